@@ -1,0 +1,83 @@
+// A phrase's versions, how each was made from another, and which of them are current. Nothing here
+// knows about people or the store.
+//
+// A status is never saved. It's worked out from the wording numbers whenever it's asked for, so a
+// correction has no flags to set, and can't miss one.
+
+pub type Words = Text
+  where not it.is_blank() and it.char_count() <= 2_000,
+    "Enter the wording, in up to 2,000 characters."
+
+// The wording that a translator worked from: its language, and its number in that language.
+pub data Basis { language: Text, number: Int }
+
+// A phrase in one language. `number` goes up whenever `text` changes. Only the original has no
+// `basis`.
+pub data Version { text: Words, number: Int, basis: Basis? }
+
+pub type Status =
+  | current
+  | source_changed  // The wording that it was translated from has been corrected.
+  | waiting         // Its source reads as it did, but isn't current.
+  | missing         // Nobody has translated it yet.
+
+pub data Chain { versions: Map<Text, Version> = Map() }  // by language
+
+// Returns what a version becomes when it's saved. If the words are the same it keeps its number, so
+// that the translations below it aren't disturbed.
+pub fn revised(saved: Version?, text: Words, basis: Basis?) -> Version {
+  previous = saved else return Version { text, number: 1, basis }
+  Version {
+    text,
+    number: if text == previous.text { previous.number } else { previous.number + 1 },
+    basis,
+  }
+}
+
+pub fn Chain.basis_of(self, language: Str) -> Basis? { @versions.get(language)?.basis }
+
+// Whether this is still its language's wording.
+pub fn Chain.is_latest(self, basis: Basis) -> Bool {
+  @versions.get(basis.language)?.number == basis.number
+}
+
+pub fn Chain.status(self, language: Str) -> Status {
+  if not @versions.has(language) { return :missing }
+  if @basis_of(language) is some(basis) and not @is_latest(basis) { return :source_changed }
+  if @is_current(language, @versions.size) { :current } else { :waiting }
+}
+
+// No way back to the original is longer than the chain, so this and the walks below give up after
+// that many `steps`. They therefore end even if they're given a loop.
+fn Chain.is_current(self, language: Str, steps: Size) -> Bool {
+  basis = @basis_of(language) else return @versions.has(language)
+  steps > 0 and @is_latest(basis) and @is_current(basis.language, steps - 1)
+}
+
+// Whether `language` may be translated from `source`, which it can't if that would make a loop.
+pub fn Chain.can_translate(self, language: Str, source: Str) -> Bool {
+  @reaches_original(source, language, @versions.size)
+}
+
+fn Chain.reaches_original(self, language: Str, avoided: Str, steps: Size) -> Bool {
+  if language == avoided { return false }
+  basis = @basis_of(language) else return @versions.has(language)
+  steps > 0 and @reaches_original(basis.language, avoided, steps - 1)
+}
+
+// The languages that a version came through, from its source back to the original.
+pub fn Chain.upstream(self, language: Str) -> List<Text> {
+  var sources = List<Text>(), next = @basis_of(language)
+  for _ in 0..@versions.size {
+    source = copy (next?.language else break)
+    next = @basis_of(source)
+    sources.push(source)
+  }
+
+  sources
+}
+
+// The languages that a correction to this one would flag.
+pub fn Chain.downstream(self, language: Str) -> List<Text> {
+  @versions.keys().filter(other => @upstream(other).has(language))
+}
