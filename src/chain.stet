@@ -3,6 +3,7 @@
 //
 // A status is never saved. It's worked out from the wording numbers whenever it's asked for, so a
 // correction has no flags to set, and can't miss one.
+part chain_proofs
 
 pub type Words = Text
   where not it.is_blank() and it.char_count() <= 2_000,
