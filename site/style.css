@@ -9,6 +9,7 @@
 }
 
 .short-form { max-width: 26rem }
+.two-lines { display: grid; justify-items: start }
 .sign-in { width: 100%; max-width: 24rem; margin-inline: auto }
 .signed-out { visibility: hidden }
 .sign-in-again { width: 26rem; border: 0; background: none; box-shadow: none }

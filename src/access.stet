@@ -14,3 +14,10 @@ pub fn languages(db: State) -> List<Language> {
 pub fn language(db: State, code: Str) -> Language {
   db.languages.get(code) else fail calls.not_found("That language isn't on the list.")
 }
+
+// ## The team
+
+// The codes of the languages that someone is assigned to.
+pub fn languages_of(db: State, user_id: Str) -> List<Text> {
+  db.assignments.all().under(user_id).keys().map(((_, code)) => code)
+}

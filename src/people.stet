@@ -4,9 +4,12 @@
 //
 // Nothing here sets a password or an address, since whoever can do that can sign in as anyone, and
 // read what's private to them. People choose their own passwords, by a link that's mailed to them.
+import calls
+import fields
 import server/backend { After, Staff, Tx }
 import server/members
 import server/password_reset
+import ./access
 import ./account
 import ./account { UserName }
 import ./account_mail
@@ -31,10 +34,13 @@ pub data Person {
   name: Text,
   email: Text,
   role: Role,
+  languages: List<Text>,
   is_invited: Bool,
   is_disabled: Bool,
   may_change: Bool,
 }
+
+pub Person is fields.Fields
 
 export query list(staff: Staff) -> List<Person> {
   database.members().list().items.map(member => Person {
@@ -42,6 +48,7 @@ export query list(staff: Staff) -> List<Person> {
     name: account.name_of(database.state(), member.id),
     email: member.name,
     role: roles.with_rank(member.role),
+    languages: access.languages_of(database.state(), member.id),
     is_invited: member.invited,
     is_disabled: member.disabled,
     may_change: member.role < staff.role
@@ -72,6 +79,21 @@ Invitation is backend.Change {
 export mutation withdraw(staff: Staff, edit db: State, edit tx: Tx, id: Text) {
   members.withdraw_invitation(edit tx, id, members.as_staff(staff), database)
   db.names.remove(id)
+  _ = db.assignments.remove_range(:under(id))
+}
+
+// Languages are given and taken one at a time, so that two coordinators can't undo each other.
+export mutation assign(_: Staff, edit db: State, edit tx: Tx, id: Text, code: Text) {
+  if tx.members.get(id) is none {
+    fail calls.not_found("That person no longer has an account.")
+  }
+
+  db.assignments.put((id, access.language(db, code).code), ())
+}
+
+// What they've already translated stays.
+export mutation unassign(_: Staff, edit db: State, id: Text, code: Text) {
+  db.assignments.remove((id, code))
 }
 
 export mutation set_role(staff: Staff, edit _db: State, edit tx: Tx, id: Text, role: Role) {

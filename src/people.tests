@@ -1,6 +1,7 @@
-import test_tabs { open_tab }
+import test_tabs { css }
 import server/scenarios { TestClient, anonymous, checkpoint }
 import ./account { mailed_code, signed_in }
+import ./languages { french, spanish }
 import ./main { play }
 import ./people
 import ./reset
@@ -14,7 +15,7 @@ pub fn invited(name: Str, role: Role = :volunteer) -> (TestClient, Text) {
   (signed_in(name), id_of(admin, name))
 }
 
-fn id_of(staff: TestClient, name: Str) -> Text {
+pub fn id_of(staff: TestClient, name: Str) -> Text {
   everyone = staff.send(Server.people.list())
   copy (everyone.first_where(it => it.email == "{name}@example.com") else panic("not listed")).id
 }
@@ -24,6 +25,7 @@ test "an admin invites someone as a coordinator, demotes them, and disables them
   play(() => {
     (office, since) = (signed_in("admin").open_tab("/account"), checkpoint())
     office.click("People")
+    office.click("Invite someone")
     office.type("Their name", "ann")
     office.type("Their email", "ann@example.com")
     office.type("Their role", "coordinator")
@@ -32,9 +34,11 @@ test "an admin invites someone as a coordinator, demotes them, and disables them
 
     ann = signed_in("ann")
     expect ann.send(Server.people.list()).size == 2
-    office.click("Make ann@example.com volunteer")
+    office.click("Manage ann@example.com")
+    office.click("Make volunteer")
     expect ann.send(Server.people.list()) fails e and e.kind is :forbidden
-    office.click("Disable ann@example.com")
+    office.click("Manage ann@example.com")
+    office.click("Disable account")
     expect ann.send(Server.people.list()) fails e and e.kind is :signed_out
   })
 }
@@ -56,5 +60,38 @@ test "an admin can disable another, even the first, but not themselves" with sce
     ann.send(Server.people.set_disabled(id_of(ann, "admin"), true))
     expect first.send(Server.people.list()) fails e and e.kind is :signed_out
     expect ann.send(Server.people.set_disabled(ann_id, true)) fails e and e.kind is :forbidden
+  })
+}
+
+fn languages_of(staff: TestClient, id: Str) -> List<Text> {
+  staff.send(Server.people.list()).filter(it => it.id == id).flat_map(it => it.languages)
+}
+
+test "a coordinator gives a volunteer two languages, and takes one back" with scenarios, test_tabs {
+  play(() => {
+    ((cora, _), (_, ana_id)) = (invited("cora", :coordinator), invited("ana"))
+    for language in [spanish, french] { cora.send(Server.languages.add(language)) }
+    tab = cora.open_tab("/people")
+    for name in ["Spanish", "French"] {
+      tab.type("Languages of ana", name[..3])
+      tab.click(css("[role=option]", text: name))
+    }
+
+    expect languages_of(cora, ana_id) == ["es", "fr"]
+    tab.click("Remove: Spanish")
+    expect languages_of(cora, ana_id) == ["fr"]
+  })
+}
+
+test "only a coordinator assigns, and only a real language to a real person" with scenarios {
+  play(() => {
+    (admin, (ana, ana_id)) = (signed_in("admin"), invited("ana"))
+    admin.send(Server.languages.add(spanish))
+    expect ana.send(Server.people.assign(ana_id, "es")) fails e and e.kind is :forbidden
+    expect admin.send(Server.people.assign(ana_id, "fr")) fails e
+      and e.message == "That language isn't on the list."
+    expect admin.send(Server.people.assign("nobody", "es")) fails e
+      and e.message == "That person no longer has an account."
+    expect languages_of(admin, ana_id) == []
   })
 }

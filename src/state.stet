@@ -15,7 +15,8 @@ pub type UserName = Text
 pub type State {
   // By user id. Show these to others, and not email addresses.
   pub names: store.Table<Text, UserName> = store.Table(),
-  pub languages: store.Table<Text, Language> = store.Table(),  // by code
+  pub languages: store.Table<Text, Language> = store.Table(),      // by code
+  pub assignments: store.Table<(Text, Text), ()> = store.Table(),  // by user id and language
 }
 
 pub State is store.Tables

@@ -31,3 +31,9 @@ test "only a coordinator changes the languages" {
   expect broken_rule("ana", db => db.languages.put("es", spanish)) == rule
   expect broken_rule("ana", db => db.languages.remove("en")) == rule
 }
+
+test "only a coordinator assigns languages" {
+  rule = "only a coordinator assigns languages"
+  expect broken_rule("cora", db => db.assignments.put(("ana", "en"), ())) is none
+  expect broken_rule("ana", db => db.assignments.put(("ana", "en"), ())) == rule
+}
