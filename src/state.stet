@@ -3,8 +3,10 @@
 part rules
 
 import server/members
+import server/private_rows { Private }
 import server/saved_state { Tx }
 import server/store
+import ./chain { Basis, Chain, Version, Words, revised }
 import ./language { Language }
 import ./roles { Role }
 
@@ -12,11 +14,33 @@ import ./roles { Role }
 pub type UserName = Text
   where not it.is_blank() and it.char_count() <= 100, "Enter a name of up to 100 characters."
 
+pub type Title = Text
+  where not it.is_blank() and it.char_count() <= 60, "Enter a title of up to 60 characters."
+
+pub type Note = Text where it.char_count() <= 300, "Keep the note to 300 characters."
+
+// A topic is drawn as a picture, for those who can't read the title.
+pub type Topic = general | hours | food | health | classes | safety
+
+// `original` is the language that the coordinator wrote it in. Visitors see it while it's posted.
+pub data Phrase { title: Title, topic: Topic, original: Text, is_posted: Bool = true }
+
+// A version as someone saved it.
+pub data Entry { version: Version, author_id: Text, at: Moment, note: Note }
+
+// The owner of every private row, since the whole team shares them.
+pub const team = "team"
+
 pub type State {
-  // By user id. Show these to others, and not email addresses.
+  // By user id. The team is shown these, and not email addresses.
   pub names: store.Table<Text, UserName> = store.Table(),
-  pub languages: store.Table<Text, Language> = store.Table(),      // by code
-  pub assignments: store.Table<(Text, Text), ()> = store.Table(),  // by user id and language
+  pub languages: store.Table<Text, Language> = store.Table(),        // by code
+  pub assignments: store.Table<(Text, Text), ()> = store.Table(),    // by user id and language
+  pub phrases: store.Table<Text, Phrase> = store.Table(),            // by id
+  pub versions: store.Table<(Text, Text), Version> = store.Table(),  // by phrase and language
+
+  // By phrase, language and an id that sorts after earlier ones.
+  pub history: store.Table<(Text, Text, Text), Private<Entry>> = store.Table(),
 }
 
 pub State is store.Tables
@@ -40,5 +64,35 @@ pub State is saved_state.Stored {
 
   fn rules(before: State, after: State, edit tx: Tx) {
     check_who_changed_what(before, after, edit tx)
+    check_how_versions_changed(before, after, edit tx)
   }
+
+  fn invariants(before: State, after: State, edit checks: saved_state.Checks) {
+    check_chains(before, after, edit checks)
+  }
+}
+
+pub fn State.chain(self, phrase_id: Str) -> Chain {
+  var found = Chain {}
+  for row in @versions.all().under(phrase_id) { found.versions[row.key().1] = row.value() }
+  found
+}
+
+// Every wording is saved through here, whether it's new, corrected or only checked.
+pub fn State.save_version(
+  edit self,
+  edit tx: Tx,
+  phrase_id: Str,
+  code: Str,
+  text: Words,
+  basis: Basis?,
+  note: Note,
+) {
+  saved = @versions.get((phrase_id, code))
+  version = revised(saved, text, basis)
+  if saved == version and note.is_blank() { return }
+
+  @versions.put((phrase_id, code), version)
+  entry = Entry { version, author_id: tx.user_id, at: tx.now, note }
+  @history.insert((phrase_id, code, tx.new_id()), Private(team, entry))
 }

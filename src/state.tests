@@ -1,11 +1,32 @@
 // These tests break each rule in rules.stet on purpose. The mutations never do, so nothing else
 // would notice if a rule were weakened or removed.
-import ./languages { english, spanish }
+import ./languages { english, french, portuguese, spanish }
 
+// Ana has put the hours into Spanish, and Bo has put her words into Portuguese.
 fn sample_state() -> State {
-  var sample = State {}
-  sample.languages.insert("en", english)
-  sample
+  var db = State {}
+  for language in [english, spanish, portuguese] { db.languages.insert(language.code, language) }
+  db.assignments.insert(("ana", "en"), ())
+  db.assignments.insert(("ana", "es"), ())
+  db.assignments.insert(("bo", "pt"), ())
+  db.phrases.insert("hours", Phrase { title: "Hours", topic: :hours, original: "en" })
+  save(edit db, "en", "Open at 9", none)
+  save(edit db, "es", "Abre a las 9", based_on("en"))
+  save(edit db, "pt", "Abre às 9", based_on("es"))
+  db
+}
+
+fn based_on(language: Str, number: Int = 1) -> Basis { Basis { language, number } }
+
+fn save(edit db: State, code: Str, text: Words, basis: Basis?) {
+  db.versions.put(("hours", code), revised(db.versions.get(("hours", code)), text, basis))
+  record(edit db, code)
+}
+
+fn record(edit db: State, code: Str) {
+  version = db.versions.get(("hours", code)) else panic("there's no such version")
+  entry = Entry { version, author_id: "", at: Moment.epoch(), note: "" }
+  db.history.insert(("hours", code, "{db.history.size()}"), Private(team, entry))
 }
 
 // Returns the name of the rule that's broken if `user_id` makes this edit to the sample. Cora is
@@ -27,13 +48,69 @@ test "only a coordinator sets someone else's name" {
 
 test "only a coordinator changes the languages" {
   rule = "only a coordinator changes the languages"
-  expect broken_rule("cora", db => db.languages.put("es", spanish)) is none
-  expect broken_rule("ana", db => db.languages.put("es", spanish)) == rule
+  expect broken_rule("cora", db => db.languages.put("fr", french)) is none
+  expect broken_rule("ana", db => db.languages.put("fr", french)) == rule
   expect broken_rule("ana", db => db.languages.remove("en")) == rule
 }
 
 test "only a coordinator assigns languages" {
   rule = "only a coordinator assigns languages"
-  expect broken_rule("cora", db => db.assignments.put(("ana", "en"), ())) is none
-  expect broken_rule("ana", db => db.assignments.put(("ana", "en"), ())) == rule
+  expect broken_rule("cora", db => db.assignments.put(("ana", "pt"), ())) is none
+  expect broken_rule("ana", db => db.assignments.put(("ana", "pt"), ())) == rule
+}
+
+test "only a coordinator changes the phrases" {
+  renamed = Phrase { title: "Times", topic: :hours, original: "en" }
+  expect broken_rule("cora", db => db.phrases.put("hours", renamed)) is none
+  expect broken_rule("ana", db => db.phrases.put("hours", renamed))
+    == "only a coordinator changes the phrases"
+}
+
+test "a coordinator writes the original, and translators their own languages" {
+  rule = "a coordinator writes the original, and translators their own languages"
+  expect broken_rule("cora", db => save(edit db, "en", "Shut", none)) is none
+  expect broken_rule("ana", db => save(edit db, "es", "Cerrado", based_on("en"))) is none
+  expect broken_rule("ana", db => save(edit db, "en", "Shut", none)) == rule
+  expect broken_rule(each("bo", "cora"), db => save(edit db, "es", "Cerrado", based_on("en")))
+    == rule
+  expect broken_rule("bo", db => db.versions.remove(("hours", "pt"))) == rule
+}
+
+test "each new wording takes the next number" {
+  rule = "each new wording takes the next number, for as long as its phrase lasts"
+  misnumbered = each(
+    Version { text: "Shut", number: 1, basis: none },
+    Version { text: "Open at 9", number: 2, basis: none },
+  )
+  expect broken_rule("cora", db => db.versions.put(("hours", "en"), misnumbered)) == rule
+  expect broken_rule("cora", db => db.versions.remove(("hours", "es"))) == rule
+}
+
+test "the history has every change, and is never rewritten" {
+  unrecorded = Version { text: "Shut", number: 2, basis: none }
+  expect broken_rule("cora", db => db.versions.put(("hours", "en"), unrecorded))
+    == "every change to a version is in the history"
+  expect broken_rule("cora", db => db.history.remove(("hours", "en", "0")))
+    == "the history is never rewritten"
+}
+
+test "a version's phrase and language exist" {
+  broken = broken_rule("cora", db => {
+    db.assignments.put(("cora", "de"), ())
+    save(edit db, "de", "Ab 9 Uhr", based_on("en"))
+  })
+
+  expect broken == "a version's phrase and language exist"
+}
+
+test "a translation is marked against a wording that has existed" {
+  basis: Basis? = each(none, some(based_on("en", 2)), some(based_on("en", 0)), some(based_on("fr")))
+  expect broken_rule("ana", db => save(edit db, "es", "Cerrado", basis))
+    == "a translation is marked against a wording that has existed"
+}
+
+test "every translation leads back to the original" {
+  expect broken_rule("bo", db => save(edit db, "pt", "Fechado", based_on("en"))) is none
+  expect broken_rule("ana", db => save(edit db, "es", "Cerrado", based_on(each("es", "pt"))))
+    == "every translation leads back to the original"
 }
