@@ -1,8 +1,10 @@
 // Who may see and do what. Queries and mutations get their rows from these functions, and don't
 // test the user themselves. What only a coordinator may do is an export that takes `Staff`.
 import calls
+import server/backend { Staff, User }
 import ./language { Language }
-import ./state { State }
+import ./roles { Role }
+import ./state { Phrase, State }
 
 // ## What anyone may see
 
@@ -15,9 +17,57 @@ pub fn language(db: State, code: Str) -> Language {
   db.languages.get(code) else fail calls.not_found("That language isn't on the list.")
 }
 
+const no_such_phrase = "That phrase isn't here. It may have been taken down."
+
+// Only the team can tell a phrase that's taken down from one that never was.
+pub fn phrase(db: State, user: User?, id: Str) -> Phrase {
+  sees_all = user is some(member) and is_on_team(db, member)
+  if db.phrases.get(id) is some(found) and (found.is_posted or sees_all) { return found }
+  fail calls.not_found(no_such_phrase)
+}
+
 // ## The team
+// Anyone can make an account, so that alone earns nothing. The team is the coordinators and whoever
+// they've given a language to.
+
+pub fn is_coordinator(user: User) -> Bool { user.role >= Role.coordinator.rank() }
+
+pub fn is_on_team(db: State, user: User) -> Bool {
+  is_coordinator(user) or db.assignments.count_under(user.id) > 0
+}
 
 // The codes of the languages that someone is assigned to.
 pub fn languages_of(db: State, user_id: Str) -> List<Text> {
   db.assignments.all().under(user_id).keys().map(((_, code)) => code)
+}
+
+// ## Changing a phrase
+
+pub fn phrase_to_manage(db: State, _: Staff, id: Str) -> Phrase {
+  db.phrases.get(id) else fail calls.not_found("That phrase has been deleted.")
+}
+
+pub fn phrase_to_translate(db: State, user: User, id: Str, code: Str) -> Phrase {
+  // The store's rules would hold if everyone were refused, so this says exactly who is let through.
+  claim succeeds
+    == (db.assignments.row((user.id, code)) is not none
+      and db.phrases.row(id) is some(saved)
+      and saved.original != code)
+
+  if not db.assignments.has((user.id, code)) {
+    fail calls.forbidden("You aren't assigned to that language. A coordinator can assign you.")
+  }
+
+  found = db.phrases.get(id) else fail calls.not_found("That phrase has been deleted.")
+  if found.original == code {
+    fail calls.forbidden("That's the original, which only a coordinator can correct.")
+  }
+
+  found
+}
+
+// The languages for which the page offers this user a button.
+pub fn languages_to_translate(db: State, user: User?, saved: Phrase) -> List<Text> {
+  member = user else return []
+  languages_of(db, member.id).filter(code => code != saved.original)
 }

@@ -2,6 +2,7 @@
 import calls
 import server/backend { Password, Session, User }
 import ../share/joining { anyone_may_join }
+import ./access
 import ./account_mail
 import ./roles { Role }
 import ./state { database, State }
@@ -17,7 +18,7 @@ export query me(user: User?, db: State) -> Me? by anyone {
   member = try user
   Me {
     name: name_of(db, member.id),
-    is_coordinator: member.role >= Role.coordinator.rank(),
+    is_coordinator: access.is_coordinator(member),
     is_admin: member.role >= Role.admin.rank(),
   }
 }

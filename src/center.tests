@@ -1,0 +1,85 @@
+// A small community center, which most scenes start from.
+import calls { Edit, ExportCall }
+import server/scenarios { TestClient }
+import ./chain { Status, Words }
+import ./languages { english, french, portuguese, spanish }
+import ./people { invited }
+import ./phrases { Details }
+import ./shown { ShownVersion }
+import ./state { Note, Title }
+import ./translations
+
+// Cora coordinates. Ana writes Spanish, Bo Portuguese and Fay French. `hours` is a phrase's id.
+pub data Center { cora: TestClient, ana: TestClient, bo: TestClient, fay: TestClient, hours: Text }
+
+// The hours go from English to Spanish to Portuguese, and aren't in French yet.
+pub fn open_center() -> Center {
+  (cora, _) = invited("cora", :coordinator)
+  for language in [english, spanish, portuguese, french] {
+    cora.send(Server.languages.add(language))
+  }
+
+  center = Center {
+    ana: translator(cora, "ana", "es"),
+    bo: translator(cora, "bo", "pt"),
+    fay: translator(cora, "fay", "fr"),
+    hours: add_phrase(cora, "Hours", "We open at 9"),
+    cora,
+  }
+
+  translate(center.ana, center.hours, "es", "en", "Abrimos a las 9")
+  translate(center.bo, center.hours, "pt", "es", "Abrimos às 9")
+  center
+}
+
+pub fn translator(coordinator: TestClient, name: Str, code: Str) -> TestClient {
+  (client, id) = invited(name)
+  coordinator.send(Server.people.assign(id, code))
+  client
+}
+
+pub fn add_phrase(coordinator: TestClient, title: Title, text: Words, code: Str = "en") -> Text {
+  coordinator.send(Server.phrases.add(Details { title, text }, code))
+}
+
+pub fn Center.correct_hours(self, text: Words, note: Note = "") {
+  seen = @cora.send(Server.phrases.get(@hours)).details
+  _ = @cora.send(Server.phrases.correct(@hours, Edit.of(seen, Details { ..seen, text }), note))
+}
+
+pub fn Center.version(self, code: Str) -> ShownVersion? { version_of(@cora, @hours, code) }
+
+// The statuses of the hours in Spanish, Portuguese and French.
+pub fn Center.statuses(self) -> List<Status> {
+  ["es", "pt", "fr"].map(code => @version(code)?.status else :missing)
+}
+
+fn version_of(reader: TestClient, id: Str, code: Str) -> ShownVersion? {
+  versions = reader.send(Server.phrases.get(id)).versions
+  copy versions.first_where(it => it.language.code == code)
+}
+
+// The call that a screen which is opened now would make, however much later it's sent.
+pub fn translation(
+  writer: TestClient,
+  id: Str,
+  code: Str,
+  source: Str,
+  text: Words,
+  note: Note = "",
+) -> ExportCall<Words?> {
+  seen_number = version_of(writer, id, source)?.number else 1
+  change = Edit.of(version_of(writer, id, code)?.text, some(text))
+  Server.translations.save(id, code, source, seen_number, change, note)
+}
+
+pub fn translate(
+  writer: TestClient,
+  id: Str,
+  code: Str,
+  source: Str,
+  text: Words,
+  note: Note = "",
+) {
+  _ = writer.send(translation(writer, id, code, source, text, note))
+}

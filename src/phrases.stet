@@ -1,0 +1,69 @@
+// Reading a phrase in all its languages, and what coordinators do to one.
+import calls { Edit }
+import server/backend { Staff, Tx, User }
+import ./access
+import ./chain { Words }
+import ./language { Language }
+import ./shown { ShownVersion }
+import ./state { Note, Phrase, State, Title, Topic }
+import ./typing { tidied }
+
+// What the coordinator writes. `text` is the original wording.
+pub data Details { title: Title, topic: Topic = :general, text: Words }
+
+// `may_translate` has the codes of the languages that this user may put it into.
+pub data ShownPhrase {
+  key id: Text,
+  details: Details,
+  is_posted: Bool,
+  versions: List<ShownVersion>,
+  missing: List<Language>,
+  may_translate: List<Text>,
+  may_manage: Bool,
+}
+
+export query get(user: User?, db: State, id: Text) -> ShownPhrase by anyone {
+  phrase = access.phrase(db, user, id)
+  (chain, languages) = (db.chain(id), access.languages(db))
+  ShownPhrase {
+    id,
+    details: details_of(db, id, phrase),
+    is_posted: phrase.is_posted,
+    versions: shown.versions(db, chain),
+    missing: languages.filter(it => not chain.versions.has(it.code)),
+    may_translate: access.languages_to_translate(db, user, phrase),
+    may_manage: user is some(member) and access.is_coordinator(member),
+  }
+}
+
+fn details_of(db: State, id: Str, phrase: Phrase) -> Details {
+  original =
+    db.versions.get((id, phrase.original)) else panic("a phrase is added with its original")
+  Details { title: phrase.title, topic: phrase.topic, text: original.text }
+}
+
+// Returns the new phrase's id.
+export mutation add(_: Staff, edit db: State, edit tx: Tx, details: Details, code: Text) -> Text {
+  original = access.language(db, code).code
+  id = tx.new_id()
+  db.phrases.insert(id, Phrase { title: details.title, topic: details.topic, original })
+  db.save_version(edit tx, id, original, tidied(details.text), none, "")
+  id
+}
+
+// Only a change to the text flags the translations, since the title and the topic aren't in them.
+export mutation correct(
+  staff: Staff,
+  edit db: State,
+  edit tx: Tx,
+  id: Text,
+  change: Edit<Details>,
+  note: Note,
+) -> Details {
+  phrase = access.phrase_to_manage(db, staff, id)
+  typed = change.over(details_of(db, id, phrase))
+  text = tidied(typed.text)
+  db.phrases.put(id, Phrase { ..phrase, title: typed.title, topic: typed.topic })
+  db.save_version(edit tx, id, phrase.original, text, none, note)
+  Details { ..typed, text }
+}

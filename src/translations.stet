@@ -1,0 +1,42 @@
+// What translators do.
+import calls { Edit }
+import server/backend { Tx, User }
+import ./access
+import ./chain { Basis, Words }
+import ./state { Note, State }
+import ./typing { tidied }
+
+// Saves a new translation, a correction, or the same words again to say that they're still right.
+// `seen_number` is the number of the source's wording that was on the translator's screen. If the
+// source has been corrected since, the work is still saved, and so awaits another look.
+export mutation save(
+  user: User,
+  edit db: State,
+  edit tx: Tx,
+  id: Text,
+  code: Text,
+  source: Text,
+  seen_number: Int,
+  change: Edit<Words?>,
+  note: Note,
+) -> Words? {
+  _ = access.phrase_to_translate(db, user, id, code)
+  basis = Basis { language: source, number: seen_number }
+  check_basis(db, id, code, basis)
+  text = tidied(change.over(db.versions.get((id, code))?.text) else "")
+  db.save_version(edit tx, id, code, text, basis, note)
+  text
+}
+
+fn check_basis(db: State, id: Str, code: Str, basis: Basis) {
+  latest = db.versions.get((id, basis.language))?.number else 0
+  if not 1 <= basis.number <= latest {
+    fail calls.invalid("This phrase has no such wording to translate from. Choose another source.")
+  }
+
+  if not db.chain(id).can_translate(code, basis.language) {
+    fail calls.invalid(
+      "That version comes from yours, so the chain would never reach the original. Choose another source."
+    )
+  }
+}
