@@ -17,3 +17,17 @@
 .sign-in-again > .row { order: -1 }
 .sign-in-again::backdrop { background: var(--background) }
 fieldset[name=code] { display: contents }
+
+.wording {
+  font-size: var(--wording-size, 1.15rem);
+  line-height: 1.5;
+  white-space: pre-line;
+  overflow-wrap: anywhere;
+}
+
+/* A card whose version isn't current. */
+.behind { border-color: color-mix(in oklab, var(--warning) 60%, transparent) }
+
+@media print {
+  .screen-only { display: none !important }
+}

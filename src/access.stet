@@ -17,13 +17,16 @@ pub fn language(db: State, code: Str) -> Language {
   db.languages.get(code) else fail calls.not_found("That language isn't on the list.")
 }
 
-const no_such_phrase = "That phrase isn't here. It may have been taken down."
+// Oldest first, with their ids.
+pub fn posted_phrases(db: State) -> List<(Text, Phrase)> {
+  db.phrases.all().to_list().filter(((_, saved)) => saved.is_posted)
+}
 
 // Only the team can tell a phrase that's taken down from one that never was.
 pub fn phrase(db: State, user: User?, id: Str) -> Phrase {
   sees_all = user is some(member) and is_on_team(db, member)
   if db.phrases.get(id) is some(found) and (found.is_posted or sees_all) { return found }
-  fail calls.not_found(no_such_phrase)
+  fail calls.not_found("That phrase isn't here. It may have been taken down.")
 }
 
 // ## The team

@@ -40,6 +40,7 @@ pub view Layout(children: view()) {
 
 view Navigation(me: Me) {
   <nav>
+    <SectionLink section=""><Icon name={icons.megaphone}/>"Notices"</SectionLink>
     if me.is_coordinator {
       <SectionLink section="languages"><Icon name={icons.languages}/>"Languages"</SectionLink>
       <SectionLink section="people"><Icon name={icons.users}/>"People"</SectionLink>

@@ -1,0 +1,55 @@
+import test_tabs { css, open_tab }
+import server/scenarios { becomes_true }
+import ./center { add_phrase, open_center, translate }
+import ./main { play }
+
+with scenarios
+
+test "a new server's board says that it's empty" with test_tabs {
+  play(() => {
+    expect open_tab("/").is_visible("No notices have been posted yet.")
+  })
+}
+
+test "a visitor reads the notices, and their statuses, in their own language" with test_tabs {
+  play(() => {
+    center = open_center()
+    pantry = add_phrase(center.cora, "Pantry", "Bring a bag")
+    _ = add_phrase(center.cora, "Alarm", "Use the stairs")
+    translate(center.ana, pantry, "es", "en", "Traiga una bolsa")
+    center.correct_hours("We open at 10")
+
+    tab = open_tab("/?language=unknown")
+    expect tab.texts(css(".wording")) == ["We open at 10", "Bring a bag", "Use the stairs"]
+    tab.click("Spanish")
+    expect tab.is_visible("1 of 3 current in Spanish")
+    expect tab.texts(css("article .badge")) == ["Pendiente", "Al día", "Sin traducir"]
+    expect tab.texts(css("article > .wording")) == ["Abrimos a las 9", "Traiga una bolsa"]
+    expect tab.texts(css("aside .wording")) == ["We open at 10", "Use the stairs"]
+
+    tab.type("Search", "BOLSA")
+    expect tab.texts(css("article h2")) == ["Pantry"]
+    tab.type("Search", "zebra")
+    expect tab.is_visible("No notice has those words.")
+  })
+}
+
+test "an open board follows a correction down the chain" with test_tabs {
+  play(() => {
+    center = open_center()
+    tab = open_tab("/?language=pt")
+    expect tab.is_visible("English → Spanish → Portuguese") and tab.is_visible("Current")
+
+    center.correct_hours("We open at 10")
+    expect becomes_true(5s, () => tab.is_visible("Awaiting another look"))
+    expect tab.texts(css("aside .wording")) == ["We open at 10"]
+
+    translate(center.ana, center.hours, "es", "en", "Abrimos a las 10")
+    expect becomes_true(5s, () => tab.texts(css("aside .wording")) == ["Abrimos a las 10"])
+    expect tab.is_visible("Awaiting another look")
+
+    translate(center.bo, center.hours, "pt", "es", "Abrimos às 10")
+    expect becomes_true(5s, () => tab.is_visible("Current"))
+    expect tab.texts(css(".wording")) == ["Abrimos às 10"]
+  })
+}
