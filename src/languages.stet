@@ -26,7 +26,7 @@ export mutation update(_: Staff, edit db: State, code: Text, change: Edit<Langua
   language
 }
 
-fn save(edit db: State, language: Language) {
+pub fn save(edit db: State, language: Language) {
   name = unicode.name_key(language.name)
   if access.languages(db)
       .any(it => it.code != language.code and unicode.name_key(it.name) == name) {

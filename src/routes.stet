@@ -8,6 +8,7 @@ import ./languages
 import ./people
 import ./phrases
 import ./reset
+import ./sample
 import ./state { database }
 import ./translations
 
@@ -26,6 +27,7 @@ pub fn add(edit router: backend.Router) {
   people.add_routes(edit router)
   phrases.add_routes(edit router)
   reset.add_routes(edit router)
+  sample.add_routes(edit router)
   translations.add_routes(edit router)
   backend.add_sign_out(edit router, database)
   router.background(() => account_mail.send_codes(database))

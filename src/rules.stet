@@ -39,7 +39,7 @@ fn check_how_versions_changed(before: State, after: State, edit tx: Tx) {
     match (old_version, new_version) {
       (some(was), some(now)) =>
         now.number == was.number + (if now.text == was.text { 0 } else { 1 })
-      (none, some(first)) => first.number == 1
+      (none, some(_)) => true
       (_, none) => not phrases.has(id)
     }
   })

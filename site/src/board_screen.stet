@@ -1,10 +1,12 @@
 // The first screen, where a visitor picks their language and reads the notices.
 import icons { Icon }
 import text_search
+import ../../src/account
 import ../../src/board { Board, Notice }
 import ../../src/chain { Status }
 import ../../src/language { Language }
 import ../../src/languages
+import ../../src/sample
 import ./badges { StatusIcon, TopicIcon, status_label, status_tone }
 import ./layout { Layout }
 import ./words { OwnName, Wording, route_of }
@@ -30,8 +32,19 @@ view BoardScreen(language: Text = "") at "/" in Layout {
     </nav>
     <Notices shown={shown}/>
   } else {
-    <p class="empty">"No notices have been posted yet."</p>
+    <NoNotices/>
   }
+}
+
+view NoNotices() {
+  live me = Server.account.me()
+
+  <div class="empty">
+    <p>"No notices have been posted yet."</p>
+    if @me is some(some(me)) and me.is_coordinator {
+      <button on.click={await Server.sample.load()}>"Load sample notices"</button>
+    }
+  </div>
 }
 
 view Notices(shown: Board) {
