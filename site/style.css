@@ -19,6 +19,7 @@
 fieldset[name=code] { display: contents }
 
 .wording {
+  margin: 0;
   font-size: var(--wording-size, 1.15rem);
   line-height: 1.5;
   white-space: pre-line;

@@ -51,7 +51,10 @@ pub fn Chain.status(self, language: Str) -> Status {
 // No way back to the original is longer than the chain, so this and the walks below give up after
 // that many `steps`. They therefore end even if they're given a loop.
 fn Chain.is_current(self, language: Str, steps: Size) -> Bool {
+  claim terminates
+
   basis = @basis_of(language) else return @versions.has(language)
+  // allow(deep-input): It goes no deeper than there are languages.
   steps > 0 and @is_latest(basis) and @is_current(basis.language, steps - 1)
 }
 
@@ -61,8 +64,11 @@ pub fn Chain.can_translate(self, language: Str, source: Str) -> Bool {
 }
 
 fn Chain.reaches_original(self, language: Str, avoided: Str, steps: Size) -> Bool {
+  claim terminates
+
   if language == avoided { return false }
   basis = @basis_of(language) else return @versions.has(language)
+  // allow(deep-input): It goes no deeper than there are languages.
   steps > 0 and @reaches_original(basis.language, avoided, steps - 1)
 }
 

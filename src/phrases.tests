@@ -1,5 +1,6 @@
+import test_tabs { BrowserTab, css, open_tab }
 import server/scenarios
-import ./center { open_center }
+import ./center { open_center, translate }
 import ./main { play }
 
 with scenarios
@@ -35,5 +36,41 @@ test "a new title, a new topic or a stray space flags nothing" {
     expect center.cora.send(Server.phrases.get(center.hours)).details
       == Details { ..typed, text: "We open at 9" }
     expect center.statuses() == [:current, :current, :missing]
+  })
+}
+
+// ## Through the page
+
+// The languages that the drawing has this many arrows from the original.
+fn drawn_at(tab: BrowserTab, depth: Size) -> List<Text> {
+  tab.texts(css(".chain{" > ul > li".repeat(depth + 1)} > a strong"))
+}
+
+test "the drawing follows each translator's choice of source" with test_tabs {
+  play(() => {
+    center = open_center()
+    tab = open_tab("/")
+    tab.click("All languages of Hours")
+    expect drawn_at(tab, 0) == ["English"]
+      and drawn_at(tab, 1) == ["Spanish"]
+      and drawn_at(tab, 2) == ["Portuguese"]
+    expect tab.is_visible("Current in 3 of 4 languages") and tab.is_visible("Not translated yet")
+
+    center.correct_hours("We open at 10")
+    translate(center.fay, center.hours, "fr", "en", "Ouvert à 10 h")
+    tab.reload()
+    expect tab.texts(css(".chain .current > a strong")) == ["English", "French"]
+    expect tab.texts(css(".chain .source_changed > a strong")) == ["Spanish"]
+    expect tab.texts(css(".chain .source_changed .waiting > a strong")) == ["Portuguese"]
+    expect tab.texts(css(".wording"))
+      == ["We open at 10", "Ouvert à 10 h", "Abrimos a las 9", "Abrimos às 9"]
+    expect tab.texts(css(".versions .badge"))
+      == ["Original", "Current", "Awaiting another look", "Waiting on its source"]
+    expect tab.is_visible("Current in 2 of 4 languages")
+
+    translate(center.bo, center.hours, "pt", "fr", "Abrimos às 10")
+    tab.reload()
+    expect tab.texts(css(".chain li .current .current > a strong")) == ["Portuguese"]
+    expect tab.is_visible("Translated from French") and tab.count(css(".chain .waiting")) == 0
   })
 }

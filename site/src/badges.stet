@@ -25,6 +25,12 @@ pub view StatusIcon(status: Status) {
   }
 }
 
+pub view StatusBadge(status: Status) {
+  <span class="badge {status_tone(status)}">
+    <StatusIcon status={status}/>{status_label(status)}
+  </span>
+}
+
 pub view TopicIcon(topic: Topic) {
   <span class="topic">
     match topic {

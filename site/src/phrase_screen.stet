@@ -1,0 +1,64 @@
+// One phrase: its chain, and its wording in every language.
+import ../../src/language { Language }
+import ../../src/phrases { ShownPhrase }
+import ../../src/shown { ShownVersion }
+import ./badges { StatusBadge, TopicIcon }
+import ./chain_drawing { ChainDrawing }
+import ./layout { Layout }
+import ./words { OwnName, Wording }
+
+view PhraseScreen(id: Text) at "/phrases/{id}" in Layout {
+  live phrase = await Server.phrases.get(id)
+
+  <title>{@phrase.details.title}</title>
+  <header>
+    <TopicIcon topic={@phrase.details.topic}/>
+    <hgroup><h1>{@phrase.details.title}</h1><p>{summary(@phrase)}</p></hgroup>
+  </header>
+  <ChainDrawing versions={@phrase.versions}/>
+  <Versions phrase={@phrase}/>
+}
+
+fn summary(phrase: ShownPhrase) -> Text {
+  current = phrase.versions.count(it => it.status == :current)
+  all = phrase.versions.size + phrase.missing.size
+  "Current in {current} of {all.with_noun("language", "languages")}"
+}
+
+view Versions(phrase: ShownPhrase) {
+  <ul class="versions">
+    for version in phrase.versions key version.language.code {
+      <li id="in-{version.language.code}">
+        <LanguageName language={version.language}/>
+        <VersionText version={version}/>
+      </li>
+    }
+    for language in phrase.missing {
+      <li>
+        <LanguageName language={language}/>
+        <div><StatusBadge status={:missing}/></div>
+      </li>
+    }
+  </ul>
+}
+
+view LanguageName(language: Language) {
+  <div class="two-lines">
+    <strong><OwnName language={language}/></strong>
+    <small class="muted">{language.name}</small>
+  </div>
+}
+
+view VersionText(version: ShownVersion) {
+  <div class="text">
+    <Wording language={version.language} text={version.text}/>
+    <div class="row">
+      if version.route.last() is some(source) {
+        <StatusBadge status={version.status}/>
+        <small class="muted">"Translated from {source.name}"</small>
+      } else {
+        <span class="badge primary">"Original"</span>
+      }
+    </div>
+  </div>
+}
