@@ -26,6 +26,20 @@ fieldset[name=code] { display: contents }
   overflow-wrap: anywhere;
 }
 
+.difference { font-size: var(--wording-size, 1.15rem) }
+.difference [dir] { direction: inherit }
+
+/* A notice is too short to need a count of its changed paragraphs. */
+.difference .prose-toolbar { display: none }
+
+/* What someone said about their correction. */
+.note {
+  margin: 0.2rem 0 0;
+  padding-inline-start: 0.7rem;
+  border-inline-start: 3px solid var(--border);
+  overflow-wrap: anywhere;
+}
+
 /* A card whose version isn't current. */
 .behind { border-color: color-mix(in oklab, var(--warning) 60%, transparent) }
 

@@ -2,9 +2,10 @@
 // test the user themselves. What only a coordinator may do is an export that takes `Staff`.
 import calls
 import server/backend { Staff, User }
+import server/private_rows { Reader }
 import ./language { Language }
 import ./roles { Role }
-import ./state { Phrase, State }
+import ./state { Entry, Phrase, State }
 
 // ## What anyone may see
 
@@ -37,6 +38,27 @@ pub fn is_coordinator(user: User) -> Bool { user.role >= Role.coordinator.rank()
 
 pub fn is_on_team(db: State, user: User) -> Bool {
   is_coordinator(user) or db.assignments.count_under(user.id) > 0
+}
+
+// Only this module can make one, and there's no other way to look inside the history.
+pub check Teammate { reader: Reader }
+
+pub fn teammate(db: State, user: User) -> Teammate {
+  claim succeeds
+    == (user.role >= Role.coordinator.rank() or db.assignments.count_under(user.id) > 0)
+
+  if not is_on_team(db, user) {
+    fail calls.forbidden("That's for translators. A coordinator can assign you a language.")
+  }
+
+  Teammate { reader: private_rows.read_as(state.team) }
+}
+
+// Each save of one version, with its id, oldest first.
+pub fn Teammate.entries(self, db: State, phrase_id: Str, code: Str) -> List<(Text, Entry)> {
+  db.history.all().under((phrase_id, code)).to_list().map((((_, _, id), stored)) => {
+    (id, copy (stored.read(@reader) else panic("the team owns every entry")))
+  })
 }
 
 // The codes of the languages that someone is assigned to.

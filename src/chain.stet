@@ -54,6 +54,7 @@ fn Chain.is_current(self, language: Str, steps: Size) -> Bool {
   claim terminates
 
   basis = @basis_of(language) else return @versions.has(language)
+
   // allow(deep-input): It goes no deeper than there are languages.
   steps > 0 and @is_latest(basis) and @is_current(basis.language, steps - 1)
 }
@@ -68,6 +69,7 @@ fn Chain.reaches_original(self, language: Str, avoided: Str, steps: Size) -> Boo
 
   if language == avoided { return false }
   basis = @basis_of(language) else return @versions.has(language)
+
   // allow(deep-input): It goes no deeper than there are languages.
   steps > 0 and @reaches_original(basis.language, avoided, steps - 1)
 }

@@ -20,6 +20,7 @@ pub data ShownPhrase {
   missing: List<Language>,
   may_translate: List<Text>,
   may_manage: Bool,
+  may_see_history: Bool,
 }
 
 export query get(user: User?, db: State, id: Text) -> ShownPhrase by anyone {
@@ -33,6 +34,7 @@ export query get(user: User?, db: State, id: Text) -> ShownPhrase by anyone {
     missing: languages.filter(it => not chain.versions.has(it.code)),
     may_translate: access.languages_to_translate(db, user, phrase),
     may_manage: user is some(member) and access.is_coordinator(member),
+    may_see_history: user is some(member) and access.is_on_team(db, member),
   }
 }
 

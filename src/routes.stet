@@ -4,6 +4,7 @@ import server/http
 import ./account
 import ./account_mail
 import ./board
+import ./history
 import ./languages
 import ./people
 import ./phrases
@@ -23,6 +24,7 @@ pub fn config() -> http.Config {
 pub fn add(edit router: backend.Router) {
   account.add_routes(edit router)
   board.add_routes(edit router)
+  history.add_routes(edit router)
   languages.add_routes(edit router)
   people.add_routes(edit router)
   phrases.add_routes(edit router)

@@ -1,9 +1,11 @@
 // One phrase: its chain, and its wording in every language.
+import widgets/tabs
 import ../../src/language { Language }
 import ../../src/phrases { ShownPhrase }
 import ../../src/shown { ShownVersion }
 import ./badges { StatusBadge, TopicIcon }
 import ./chain_drawing { ChainDrawing }
+import ./history_list { HistoryList }
 import ./layout { Layout }
 import ./words { OwnName, Wording }
 
@@ -16,7 +18,32 @@ view PhraseScreen(id: Text) at "/phrases/{id}" in Layout {
     <hgroup><h1>{@phrase.details.title}</h1><p>{summary(@phrase)}</p></hgroup>
   </header>
   <ChainDrawing versions={@phrase.versions}/>
-  <Versions phrase={@phrase}/>
+  if @phrase.may_see_history { <TeamTabs phrase={@phrase}/> } else { <Versions phrase={@phrase}/> }
+}
+
+table Tab  | label: Str {
+  versions | "Versions"
+  history  | "History"
+}
+
+view TeamTabs(phrase: ShownPhrase) {
+  var open = Tab.versions
+
+  <tabs.Tabs
+    id="about"
+    aria-label="About this phrase"
+    items={Tab.all}
+    selected={@open}
+    on.select={@open = value}
+  >
+    view label(item) { {item.label} }
+  </tabs.Tabs>
+  <tabs.Panel id="about">
+    match @open {
+      :versions => <Versions phrase={phrase}/>
+      :history => <HistoryList phrase_id={phrase.id}/>
+    }
+  </tabs.Panel>
 }
 
 fn summary(phrase: ShownPhrase) -> Text {

@@ -1,4 +1,6 @@
 // Text in one of the center's languages, which the browser is told the language and direction of.
+import extra/diff_view
+import extra/prose_diff
 import ../../src/language { Language }
 import ../../src/shown { ShownVersion }
 
@@ -12,6 +14,17 @@ pub view OwnName(language: Language) {
 
 pub view Wording(language: Language, text: Str) {
   <p class="wording" lang={language.code} dir={direction(language)}>{text}</p>
+}
+
+// Two wordings as one, with the words that were removed and added marked.
+pub view Difference(language: Language, before: Str, after: Str) {
+  <div class="difference" lang={language.code} dir={direction(language)}>
+    <diff_view.Prose
+      before={prose_diff.from_text(before)}
+      after={prose_diff.from_text(after)}
+      whole_text={true}
+    />
+  </div>
 }
 
 // Such as "English → French → Arabic".
