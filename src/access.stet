@@ -54,6 +54,9 @@ pub fn teammate(db: State, user: User) -> Teammate {
   Teammate { reader: private_rows.read_as(state.team) }
 }
 
+// This includes the phrases that are taken down.
+pub fn Teammate.phrase_ids(self, db: State) -> List<Text> { db.phrases.all().keys() }
+
 // Each save of one version, with its id, oldest first.
 pub fn Teammate.entries(self, db: State, phrase_id: Str, code: Str) -> List<(Text, Entry)> {
   db.history.all().under((phrase_id, code)).to_list().map((((_, _, id), stored)) => {

@@ -18,7 +18,7 @@ export mutation save(
   source: Text,
   seen_number: Int,
   change: Edit<Words?>,
-  note: Note,
+  note: Note = "",
 ) -> Words? {
   _ = access.phrase_to_translate(db, user, id, code)
   basis = Basis { language: source, number: seen_number }

@@ -8,6 +8,7 @@ import ./chain_drawing { ChainDrawing }
 import ./history_list { HistoryList }
 import ./layout { Layout }
 import ./words { OwnName, Wording }
+import ./workbench_screen { WorkbenchLink }
 
 view PhraseScreen(id: Text) at "/phrases/{id}" in Layout {
   live phrase = await Server.phrases.get(id)
@@ -58,12 +59,28 @@ view Versions(phrase: ShownPhrase) {
       <li id="in-{version.language.code}">
         <LanguageName language={version.language}/>
         <VersionText version={version}/>
+        if phrase.may_translate.has(version.language.code) {
+          <WorkbenchLink
+            id={phrase.id}
+            title={phrase.details.title}
+            language={version.language}
+            status={version.status}
+          />
+        }
       </li>
     }
     for language in phrase.missing {
       <li>
         <LanguageName language={language}/>
         <div><StatusBadge status={:missing}/></div>
+        if phrase.may_translate.has(language.code) {
+          <WorkbenchLink
+            id={phrase.id}
+            title={phrase.details.title}
+            language={language}
+            status={:missing}
+          />
+        }
       </li>
     }
   </ul>

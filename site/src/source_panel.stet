@@ -1,0 +1,59 @@
+// The half of the workbench that a translator reads from.
+import ../../src/shown { ShownVersion }
+import ../../src/workbench { Workbench }
+import ./badges { StatusIcon, status_label, status_tone }
+import ./change_list { ChangeList }
+import ./words { Difference, OwnName, Wording, route_of }
+
+// `source` is the wording that they're reading, which may be older than the one in `bench`.
+pub view SourcePanel(bench: Workbench, source: ShownVersion, on.choose: ShownVersion) {
+  live latest =
+    copy (bench.sources.first_where(it => it.language.code == source.language.code) else source)
+  live is_overtaken = @latest.number != source.number
+
+  <div class="card stack source">
+    <SourcePicker
+      sources={bench.sources}
+      chosen={source.language.code}
+      on.choose={on.choose(value)}
+    />
+    <div>
+      <Wording language={source.language} text={source.text}/>
+      <small class="muted">{route_of(source)}</small>
+    </div>
+    if @is_overtaken {
+      <div class="caution" role="alert">
+        <strong>"The {source.language.name} was corrected while you were working."</strong>
+        <Difference language={source.language} before={source.text} after={@latest.text}/>
+        <p>"If you save now, your work is marked against the earlier wording above."</p>
+        <button on.click={on.choose(@latest)}>"Work from the new wording"</button>
+      </div>
+    } else {
+      if @latest.status != :current {
+        <p class="caution">
+          "The {source.language.name} isn't current. You can work from it, but yours won't be current until it is."
+        </p>
+      }
+      <ChangeList changes={bench.changes}/>
+    }
+  </div>
+}
+
+view SourcePicker(sources: [ShownVersion], chosen: Str, on.choose: ShownVersion) {
+  <fieldset>
+    <legend>"Translate from"</legend>
+    <div class="choices">
+      for choice in sources key choice.language.code {
+        <button
+          aria-label="From {choice.language.name}"
+          aria-pressed={choice.language.code == chosen}
+          title={status_label(choice.status)}
+          on.click={on.choose(choice)}
+        >
+          <span class={status_tone(choice.status)}><StatusIcon status={choice.status}/></span>
+          <OwnName language={choice.language}/>
+        </button>
+      }
+    </div>
+  </fieldset>
+}

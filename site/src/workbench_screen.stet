@@ -1,0 +1,128 @@
+// Where a translator chooses a source, and writes or checks their version beside it.
+import editing { Draft }
+import locale
+import router
+import widgets/toasts
+import ../../src/chain { Status }
+import ../../src/language { Language }
+import ../../src/shown { ShownVersion }
+import ../../src/translations
+import ../../src/workbench { Workbench }
+import ./badges { StatusBadge }
+import ./layout { Field, Layout }
+import ./source_panel { SourcePanel }
+import ./words { direction }
+
+view WorkbenchScreen(id: Text, code: Text) at "/phrases/{id}/into/{code}" in Layout {
+  live bench = await Server.workbench.open(id, code)
+
+  // The rest of the screen follows other people's changes, but this doesn't. It's the wording that
+  // the translator has been reading, so it's what their work is marked against, and only they can
+  // replace it.
+  var source = @bench.usual_source
+
+  <title>"{@bench.title} in {@bench.language.name}"</title>
+  <header>
+    <hgroup>
+      <h1>"{@bench.title} in {@bench.language.name}"</h1>
+      <p><a href="/phrases/{id}">"See the whole chain"</a></p>
+    </hgroup>
+    <StatusBadge status={@bench.version?.status else :missing}/>
+  </header>
+  <div class="bench">
+    <SourcePanel bench={@bench} source={@source} on.choose={@source = value}/>
+    <TranslationForm
+      bench={@bench}
+      source={@source}
+      on.save={
+        report_outcome(@bench, @source.language.name)
+        router.return_to("/phrases/{id}")
+      }
+    />
+  </div>
+}
+
+fn report_outcome(saved: Workbench, source: Str) {
+  match saved.version?.status {
+    some(:source_changed) => toasts.show(
+      "Saved against the {source} that you saw. That has since been corrected, so yours needs another look.",
+      kind: :warning,
+      duration: 15s,
+    )
+    some(:waiting) => toasts.show("Saved. It won't be current until the {source} is.")
+    else => toasts.show("Saved. The {saved.language.name} is current.", kind: :success)
+  }
+}
+
+view TranslationForm(bench: Workbench, source: ShownVersion, on.save) {
+  claim before Server.translations.save(_, _, from, number, _, _) {
+    from == source.language.code and number == source.number
+  }
+
+  var draft = Draft.of(bench.version?.text)
+
+  // After a reload, typing is only put back in a form that has the same key. So words that were
+  // written for one wording never turn up, ready to save, beside a newer one.
+  var opened_on = "{source.language.code} {source.number}"
+
+  <form
+    class="card"
+    edits={edit @draft}
+    key={@opened_on}
+    on.submit={
+      await Server.translations.save(
+        bench.id, bench.language.code, source.language.code, source.number, form,
+      )
+      await on.save()
+    }
+  >
+    <label>
+      "Your {bench.language.name}"
+      <textarea
+        class="wording"
+        lang={bench.language.code}
+        dir={direction(bench.language)}
+        value={edit @draft}
+        required
+      ></textarea>
+    </label>
+    if not bench.downstream.is_empty() {
+      <p class="muted">"New words here will flag {locale.list(bench.downstream)}."</p>
+    }
+    if bench.version is not none {
+      <Field
+        label="Note for other translators (optional)"
+        name="note"
+        dir="auto"
+        placeholder="What changed, and why?"
+        autocomplete="off"
+      />
+    }
+    <footer>
+      <button type="button" on.click={router.return_to("/phrases/{bench.id}")}>"Cancel"</button>
+      <button class="primary">{save_label(bench.version?.text, @draft.text())}</button>
+    </footer>
+  </form>
+}
+
+fn save_label(saved: Str?, typed: Str) -> Text {
+  if saved is none { return "Save translation" }
+  if saved == typed.trim() { "It's still right" } else { "Save correction" }
+}
+
+// The button by which other screens lead here.
+pub view WorkbenchLink(id: Str, title: Str, language: Language, status: Status) {
+  live verb = match status {
+    :missing => "Translate"
+    :source_changed => "Review"
+    :current | :waiting => "Edit"
+  }
+
+  <a
+    class="button"
+    href="/phrases/{id}/into/{language.code}"
+    aria-label="{@verb}: {title} in {language.name}"
+  >
+    {@verb}
+  </a>
+}

@@ -1,0 +1,47 @@
+// All that a translator needs to put one phrase into one language.
+import server/backend { User }
+import ./access { Teammate }
+import ./changes { Change }
+import ./language { Language }
+import ./shown { ShownVersion }
+import ./state { State }
+
+// `sources` are the versions that they may work from, and `usual_source` is the one to start with.
+// `downstream` names the languages that new words would flag.
+pub data Workbench {
+  id: Text,
+  title: Text,
+  language: Language,
+  version: ShownVersion?,
+  sources: List<ShownVersion>,
+  usual_source: ShownVersion,
+  changes: List<Change>,
+  downstream: List<Text>,
+}
+
+export query open(user: User, db: State, id: Text, code: Text) -> Workbench {
+  phrase = access.phrase_to_translate(db, user, id, code)
+  (teammate, chain) = (access.teammate(db, user), db.chain(id))
+  sources = shown.versions(db, chain).filter(it => chain.can_translate(code, it.language.code))
+  usual = chain.basis_of(code)?.language
+    else last_source(db, teammate, user.id, code)
+    else phrase.original
+  Workbench {
+    id,
+    title: phrase.title,
+    language: access.language(db, code),
+    version: shown.version(db, chain, code),
+    usual_source: sources.first_where(it => it.language.code == usual) else sources[0],
+    sources,
+    changes: changes.above(db, teammate, id, chain, code),
+    downstream: chain.downstream(code).map(it => access.language(db, it).name),
+  }
+}
+
+// The language that someone last translated from, which they can evidently read.
+fn last_source(db: State, teammate: Teammate, user_id: Str, code: Str) -> Text? {
+  entries = teammate.phrase_ids(db).flat_map(id => teammate.entries(db, id, code))
+  own = entries.filter(((_, entry)) => entry.author_id == user_id)
+  (_, latest) = try own.max_by(((entry_id, _)) => entry_id)
+  latest.version.basis?.language
+}

@@ -1,0 +1,141 @@
+import test_tabs { BrowserTab, css }
+import server/scenarios { becomes_true, wait }
+import ./center { add_phrase, open_center, translate, translator }
+import ./main { play }
+
+with scenarios
+
+fn source_text(tab: BrowserTab) -> Text { tab.texts(css(".source .wording")).join("|") }
+
+fn wait_for_correction(tab: BrowserTab) {
+  expect becomes_true(5s, () => tab.is_visible("Work from the new wording"))
+  wait(1s)
+}
+
+test "a translator picks a source that they can read, and is offered it next time" with test_tabs {
+  play(() => {
+    center = open_center()
+    tab = center.fay.open_tab("/phrases/{center.hours}")
+    expect tab.texts(css(".versions a")) == ["Translate"]
+    tab.click("Translate: Hours in French")
+    expect source_text(tab) == "We open at 9"
+    tab.type("Your French", "Ouvert à 9 h")
+    tab.click("From Spanish")
+    expect source_text(tab) == "Abrimos a las 9"
+    tab.click("Save translation")
+    expect tab.is_visible("Saved. The French is current.")
+    expect center.version("fr")?.route.last()?.code == "es"
+
+    pantry = add_phrase(center.cora, "Pantry", "Bring a bag")
+    expect center.fay.send(Server.workbench.open(pantry, "fr")).usual_source.text == "Bring a bag"
+    translate(center.ana, pantry, "es", "en", "Traiga una bolsa")
+    tab.visit("/phrases/{pantry}/into/fr")
+    expect source_text(tab) == "Traiga una bolsa"
+  })
+}
+
+test "a translator sees all that changed since they last looked, and keeps their words"
+    with test_tabs {
+  play(() => {
+    center = open_center()
+    center.correct_hours("We open at nine", note: "Spelled out")
+    translate(center.ana, center.hours, "es", "en", "Abrimos a las 9")
+    center.correct_hours("Gates open at nine", note: "Less chatty")
+    center.correct_hours("Doors open at nine", note: "We have no gates")
+
+    tab = center.ana.open_tab("/phrases/{center.hours}/into/es")
+    expect tab.texts(css("del")) == ["We"] and tab.texts(css("ins")) == ["Doors"]
+    expect tab.texts(css(".note p")) == ["Less chatty", "We have no gates"]
+    expect tab.is_visible("New words here will flag Portuguese.")
+    expect not tab.is_visible("From Portuguese")
+    tab.click("It's still right")
+    expect center.statuses() == [:current, :current, :missing]
+  })
+}
+
+test "a correction doesn't replace the source that someone is working from" with test_tabs {
+  play(() => {
+    center = open_center()
+    tab = center.fay.open_tab("/phrases/{center.hours}/into/fr")
+    tab.type("Your French", "Ouvert à 9 h")
+    center.correct_hours("We open at 10")
+    wait_for_correction(tab)
+    expect source_text(tab) == "We open at 9"
+    tab.click("Save translation")
+    expect center.version("fr")?.status == :source_changed
+    expect tab.has_text(css(".toast"), "Saved against the English that you saw.")
+  })
+}
+
+test "a translator can move to the new wording, and keeps what they've typed" with test_tabs {
+  play(() => {
+    center = open_center()
+    tab = center.fay.open_tab("/phrases/{center.hours}/into/fr")
+    tab.type("Your French", "Ouvert à 9 h")
+    center.correct_hours("Doors open at 9")
+    wait_for_correction(tab)
+    tab.click("Work from the new wording")
+    expect source_text(tab) == "Doors open at 9" and tab.value("Your French") == "Ouvert à 9 h"
+    tab.click("Save translation")
+    expect center.version("fr")?.status == :current
+  })
+}
+
+test "typing comes back after a reload, but never beside a different wording" with test_tabs {
+  play(() => {
+    center = open_center()
+    tab = center.fay.open_tab("/phrases/{center.hours}/into/fr")
+    tab.type("Your French", "Ouvert à 9 h")
+    tab.reload()
+    expect tab.value("Your French") == "Ouvert à 9 h"
+
+    if each(true, false) {
+      center.correct_hours("We open at 10")
+    } else {
+      tab.click("From Spanish")
+    }
+
+    tab.reload()
+    expect tab.value("Your French") == "" and tab.has_text(css("#notices"), "Ouvert à 9 h")
+  })
+}
+
+test "a translator is asked before their words replace a colleague's" with test_tabs {
+  play(() => {
+    center = open_center()
+    eva = translator(center.cora, "eva", "es")
+    tab = center.ana.open_tab("/phrases/{center.hours}/into/es")
+    tab.type("Your Spanish", "Abrimos a las nueve")
+    translate(eva, center.hours, "es", "en", "Abierto desde las 9")
+    wait(2s)
+    tab.click("Save correction")
+    expect tab.has_text(css("form"), "Abierto desde las 9")
+    expect center.version("es")?.text == "Abierto desde las 9"
+    tab.click("Keep mine")
+    tab.click("Save correction")
+    expect center.version("es")?.text == "Abrimos a las nueve"
+  })
+}
+
+test "a correction and its note are saved once, whatever the network does" with test_tabs {
+  play(() => {
+    center = open_center()
+    tab = center.ana.open_tab("/phrases/{center.hours}/into/es")
+    tab.type("Your Spanish", "Abrimos a las nueve")
+    tab.type("Note for other translators (optional)", "En letras")
+    tab.set_network(each(:lost_request(1), :lost_reply(1), :repeat(5s)))
+    tab.click("Save correction")
+    wait(45s)
+    [change] = center.bo.send(Server.workbench.open(center.hours, "pt")).changes
+      else panic("Bo's source has changed")
+    expect change.corrections.map(it => it.note) == ["En letras"]
+  })
+}
+
+test "someone else's workbench says why it won't open" with test_tabs {
+  play(() => {
+    center = open_center()
+    tab = center.bo.open_tab("/phrases/{center.hours}/into/es")
+    expect tab.is_visible("You aren't assigned to that language. A coordinator can assign you.")
+  })
+}
