@@ -8,6 +8,8 @@
   --font-heading: Charter, "Iowan Old Style", Georgia, "Liberation Serif", serif;
 }
 
+main > section { border-top: 1px solid var(--border) }
+nav .badge { background: var(--warning); color: var(--background); font-weight: 600 }
 .short-form { max-width: 26rem }
 .two-lines { display: grid; justify-items: start }
 .sign-in { width: 100%; max-width: 24rem; margin-inline: auto }
@@ -39,6 +41,19 @@ fieldset[name=code] { display: contents }
   border-inline-start: 3px solid var(--border);
   overflow-wrap: anywhere;
 }
+
+/* The board and the desk have a card for each phrase. */
+.cards {
+  display: grid;
+  grid-template-columns: repeat(auto-fill, minmax(min(100%, 26rem), 1fr));
+  gap: 1rem;
+}
+
+.cards > article { display: flex; flex-direction: column; gap: 0.9rem; break-inside: avoid }
+.cards > article > * { margin-block: 0 }
+.cards > article > footer { margin-top: auto }
+.cards :is(header, footer) { display: flex; flex-wrap: wrap; align-items: center; gap: 0.4rem 0.7rem }
+.cards :is(h2, h3) { flex: 1 1 6rem; margin: 0; font-size: 1.1rem; overflow-wrap: anywhere }
 
 /* A card whose version isn't current. */
 .behind { border-color: color-mix(in oklab, var(--warning) 60%, transparent) }

@@ -4,6 +4,7 @@ import server/http
 import ./account
 import ./account_mail
 import ./board
+import ./desk
 import ./history
 import ./languages
 import ./people
@@ -25,6 +26,7 @@ pub fn config() -> http.Config {
 pub fn add(edit router: backend.Router) {
   account.add_routes(edit router)
   board.add_routes(edit router)
+  desk.add_routes(edit router)
   history.add_routes(edit router)
   languages.add_routes(edit router)
   people.add_routes(edit router)

@@ -39,7 +39,7 @@ export query open(user: User, db: State, id: Text, code: Text) -> Workbench {
 }
 
 // The language that someone last translated from, which they can evidently read.
-fn last_source(db: State, teammate: Teammate, user_id: Str, code: Str) -> Text? {
+pub fn last_source(db: State, teammate: Teammate, user_id: Str, code: Str) -> Text? {
   entries = teammate.phrase_ids(db).flat_map(id => teammate.entries(db, id, code))
   own = entries.filter(((_, entry)) => entry.author_id == user_id)
   (_, latest) = try own.max_by(((entry_id, _)) => entry_id)

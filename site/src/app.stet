@@ -5,6 +5,7 @@ import site
 import ./layout { Layout }
 import ./account_screen
 import ./board_screen
+import ./desk_screen
 import ./languages_screen
 import ./people_screen
 import ./phrase_screen

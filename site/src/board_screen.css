@@ -19,18 +19,10 @@
 
 input[type=search] { flex: 0 1 18rem }
 
-.notices {
-  display: grid;
-  grid-template-columns: repeat(auto-fill, minmax(min(100%, 26rem), 1fr));
-  gap: 1rem;
-}
-
-article { display: flex; flex-direction: column; gap: 0.9rem; break-inside: avoid; --wording-size: 1.3rem }
-header, footer { display: flex; flex-wrap: wrap; align-items: center; gap: 0.4rem 0.7rem }
-h2 { flex: 1 1 6rem; margin: 0; font-size: 1.1rem; overflow-wrap: anywhere }
+article { --wording-size: 1.3rem }
 aside { padding: 0.6rem 0.8rem; border-radius: var(--radius); background: var(--muted); --wording-size: 1rem }
 aside small { color: var(--muted-foreground) }
-footer { margin-top: auto; font-size: 0.875rem }
+footer { font-size: 0.875rem }
 footer a { margin-inline-start: auto }
 
 @media (width < 40rem) {

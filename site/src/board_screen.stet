@@ -62,7 +62,7 @@ view Notices(shown: Board) {
     </button>
   </div>
   if @found.is_empty() { <p class="empty">"No notice has those words."</p> }
-  <div class="notices">
+  <div class="cards">
     for notice in @found { <NoticeCard notice={notice} language={shown.language}/> }
   </div>
 }

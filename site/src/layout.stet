@@ -6,6 +6,7 @@ import widgets/dialog
 import widgets/menus
 import widgets/toasts
 import ../../src/account { Me }
+import ../../src/desk
 import ./sign_in { SignInAgain }
 
 // Goes around every screen.
@@ -26,7 +27,7 @@ pub view Layout(children: view()) {
         <Navigation me={me}/>
         <AccountMenu name={me.name}/>
       } else {
-        <a class="button ghost end" href="/account">"Volunteer sign-in"</a>
+        <a class="button ghost end" href="/desk">"Volunteer sign-in"</a>
       }
     </header>
     <main class="flow">children()</main>
@@ -39,8 +40,17 @@ pub view Layout(children: view()) {
 }
 
 view Navigation(me: Me) {
+  live to_review = Server.desk.review_count()
+
   <nav>
     <SectionLink section=""><Icon name={icons.megaphone}/>"Notices"</SectionLink>
+    <SectionLink section="desk">
+      <Icon name={icons.pen_line}/>
+      "My desk"
+      if @to_review is some(count) and count > 0 {
+        <span class="badge warning" title="Awaiting another look">"{count}"</span>
+      }
+    </SectionLink>
     if me.is_coordinator {
       <SectionLink section="languages"><Icon name={icons.languages}/>"Languages"</SectionLink>
       <SectionLink section="people"><Icon name={icons.users}/>"People"</SectionLink>

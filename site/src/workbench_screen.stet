@@ -13,13 +13,21 @@ import ./layout { Field, Layout }
 import ./source_panel { SourcePanel }
 import ./words { direction }
 
-view WorkbenchScreen(id: Text, code: Text) at "/phrases/{id}/into/{code}" in Layout {
+view WorkbenchScreen(
+  id: Text,
+  code: Text,
+  from_desk: Bool = false,
+) at "/phrases/{id}/into/{code}" in Layout {
   live bench = await Server.workbench.open(id, code)
 
   // The rest of the screen follows other people's changes, but this doesn't. It's the wording that
   // the translator has been reading, so it's what their work is marked against, and only they can
   // replace it.
   var source = @bench.usual_source
+
+  fn leave() {
+    if from_desk { router.return_to("/desk") } else { router.return_to("/phrases/{id}") }
+  }
 
   <title>"{@bench.title} in {@bench.language.name}"</title>
   <header>
@@ -36,8 +44,9 @@ view WorkbenchScreen(id: Text, code: Text) at "/phrases/{id}/into/{code}" in Lay
       source={@source}
       on.save={
         report_outcome(@bench, @source.language.name)
-        router.return_to("/phrases/{id}")
+        leave()
       }
+      on.cancel={leave()}
     />
   </div>
 }
@@ -54,7 +63,7 @@ fn report_outcome(saved: Workbench, source: Str) {
   }
 }
 
-view TranslationForm(bench: Workbench, source: ShownVersion, on.save) {
+view TranslationForm(bench: Workbench, source: ShownVersion, on.save, on.cancel) {
   claim before Server.translations.save(_, _, from, number, _, _) {
     from == source.language.code and number == source.number
   }
@@ -99,7 +108,7 @@ view TranslationForm(bench: Workbench, source: ShownVersion, on.save) {
       />
     }
     <footer>
-      <button type="button" on.click={router.return_to("/phrases/{bench.id}")}>"Cancel"</button>
+      <button type="button" on.click={on.cancel()}>"Cancel"</button>
       <button class="primary">{save_label(bench.version?.text, @draft.text())}</button>
     </footer>
   </form>
@@ -111,7 +120,13 @@ fn save_label(saved: Str?, typed: Str) -> Text {
 }
 
 // The button by which other screens lead here.
-pub view WorkbenchLink(id: Str, title: Str, language: Language, status: Status) {
+pub view WorkbenchLink(
+  id: Str,
+  title: Str,
+  language: Language,
+  status: Status,
+  from_desk: Bool = false,
+) {
   live verb = match status {
     :missing => "Translate"
     :source_changed => "Review"
@@ -120,7 +135,7 @@ pub view WorkbenchLink(id: Str, title: Str, language: Language, status: Status) 
 
   <a
     class="button"
-    href="/phrases/{id}/into/{language.code}"
+    href="/phrases/{id}/into/{language.code}?from_desk={from_desk}"
     aria-label="{@verb}: {title} in {language.name}"
   >
     {@verb}

@@ -1,0 +1,62 @@
+// A translator's own list of what needs doing, among the phrases that are posted.
+import server/backend { User }
+import ./access { Teammate }
+import ./chain { Status }
+import ./changes { Change }
+import ./language { Language }
+import ./shown { ShownVersion }
+import ./state { State, Topic }
+import ./workbench
+
+// `preview` is their own version, or until there is one, a version that they can probably read.
+pub data Job {
+  id: Text,
+  title: Text,
+  topic: Topic,
+  language: Language,
+  status: Status,
+  preview: ShownVersion,
+  changes: List<Change>,
+}
+
+pub data Desk { language_names: List<Text> = [], jobs: List<Job> = [] }
+
+export query mine(user: User, db: State) -> Desk {
+  var desk = Desk {}
+  for code in access.languages_of(db, user.id) {
+    language = access.language(db, code)
+    desk.language_names.push(language.name)
+    desk.jobs.append(jobs_in(db, access.teammate(db, user), user.id, language))
+  }
+
+  desk
+}
+
+// How many of their versions they can now bring up to date.
+export query review_count(user: User, db: State) -> Int {
+  codes = access.languages_of(db, user.id)
+  access.posted_phrases(db).sum(((id, _)) => {
+    chain = db.chain(id)
+    codes.count(code => chain.status(code) == :source_changed)
+  })
+}
+
+fn jobs_in(db: State, teammate: Teammate, user_id: Str, language: Language) -> List<Job> {
+  code = language.code
+  usual_source = workbench.last_source(db, teammate, user_id, code)
+  access.posted_phrases(db).map(((id, phrase)) => {
+    chain = db.chain(id)
+    Job {
+      id,
+      title: phrase.title,
+      topic: phrase.topic,
+      language,
+      status: chain.status(code),
+      preview: shown.version(db, chain, code)
+        else shown.version(db, chain, usual_source else phrase.original)
+        else shown.version(db, chain, phrase.original)
+        else panic("a phrase is added with its original"),
+      changes: changes.above(db, teammate, id, chain, code),
+    }
+  })
+}
