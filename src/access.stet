@@ -69,6 +69,8 @@ pub fn languages_of(db: State, user_id: Str) -> List<Text> {
   db.assignments.all().under(user_id).keys().map(((_, code)) => code)
 }
 
+pub fn all_phrases(db: State, _: Staff) -> List<(Text, Phrase)> { db.phrases.all().to_list() }
+
 // ## Changing a phrase
 
 pub fn phrase_to_manage(db: State, _: Staff, id: Str) -> Phrase {

@@ -39,9 +39,7 @@ export query get(user: User?, db: State, id: Text) -> ShownPhrase by anyone {
 }
 
 fn details_of(db: State, id: Str, phrase: Phrase) -> Details {
-  original =
-    db.versions.get((id, phrase.original)) else panic("a phrase is added with its original")
-  Details { title: phrase.title, topic: phrase.topic, text: original.text }
+  Details { title: phrase.title, topic: phrase.topic, text: db.original_text(id, phrase) }
 }
 
 // Returns the new phrase's id.

@@ -74,3 +74,28 @@ test "the drawing follows each translator's choice of source" with test_tabs {
     expect tab.is_visible("Translated from French") and tab.count(css(".chain .waiting")) == 0
   })
 }
+
+test "a coordinator writes a phrase, and corrects it once it's translated" with test_tabs {
+  play(() => {
+    center = open_center()
+    tab = center.cora.open_tab("/overview")
+    tab.click("Write a phrase")
+    tab.type("Title", "Pantry")
+    tab.type("Wording", " ")
+    tab.click("Post it")
+    expect tab.is_visible("Enter the wording, in up to 2,000 characters.")
+    tab.type("Wording", "Bring a bag")
+    tab.click("Post it")
+    expect drawn_at(tab, 0) == ["English"]
+
+    id = Text(tab.address().strip_prefix("/phrases/") else panic("the phrase opens"))
+    translate(center.ana, id, "es", "en", "Traiga una bolsa")
+    tab.reload()
+    tab.click("Correct the original")
+    expect tab.has_text(css("dialog"), "will flag 1 translation.")
+    tab.type("Wording", "Bring two bags")
+    tab.click("Save")
+    expect tab.texts(css(".chain .source_changed > a strong")) == ["Spanish"]
+    expect not center.ana.open_tab("/phrases/{id}").is_visible("Correct the original")
+  })
+}

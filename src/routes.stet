@@ -7,6 +7,7 @@ import ./board
 import ./desk
 import ./history
 import ./languages
+import ./overview
 import ./people
 import ./phrases
 import ./reset
@@ -29,6 +30,7 @@ pub fn add(edit router: backend.Router) {
   desk.add_routes(edit router)
   history.add_routes(edit router)
   languages.add_routes(edit router)
+  overview.add_routes(edit router)
   people.add_routes(edit router)
   phrases.add_routes(edit router)
   reset.add_routes(edit router)

@@ -78,6 +78,11 @@ pub fn State.chain(self, phrase_id: Str) -> Chain {
   found
 }
 
+pub fn State.original_text(self, phrase_id: Str, phrase: Phrase) -> Words {
+  @versions.get((phrase_id, phrase.original))?.text
+    else panic("a phrase is added with its original")
+}
+
 // Every wording is saved through here, whether it's new, corrected or only checked.
 pub fn State.save_version(
   edit self,

@@ -7,6 +7,7 @@ import ./account_screen
 import ./board_screen
 import ./desk_screen
 import ./languages_screen
+import ./overview_screen
 import ./people_screen
 import ./phrase_screen
 import ./reset_screens

@@ -52,6 +52,7 @@ view Navigation(me: Me) {
       }
     </SectionLink>
     if me.is_coordinator {
+      <SectionLink section="overview"><Icon name={icons.layout_grid}/>"Phrases"</SectionLink>
       <SectionLink section="languages"><Icon name={icons.languages}/>"Languages"</SectionLink>
       <SectionLink section="people"><Icon name={icons.users}/>"People"</SectionLink>
     }

@@ -7,6 +7,7 @@ import ./badges { StatusBadge, TopicIcon }
 import ./chain_drawing { ChainDrawing }
 import ./history_list { HistoryList }
 import ./layout { Layout }
+import ./phrase_buttons { PhraseButtons }
 import ./words { OwnName, Wording }
 import ./workbench_screen { WorkbenchLink }
 
@@ -17,6 +18,7 @@ view PhraseScreen(id: Text) at "/phrases/{id}" in Layout {
   <header>
     <TopicIcon topic={@phrase.details.topic}/>
     <hgroup><h1>{@phrase.details.title}</h1><p>{summary(@phrase)}</p></hgroup>
+    if @phrase.may_manage { <PhraseButtons phrase={@phrase}/> }
   </header>
   <ChainDrawing versions={@phrase.versions}/>
   if @phrase.may_see_history { <TeamTabs phrase={@phrase}/> } else { <Versions phrase={@phrase}/> }

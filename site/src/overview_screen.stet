@@ -1,0 +1,102 @@
+// The coordinators' grid of every phrase in every language.
+import icons { Icon }
+import extra/data_table { DataTable }
+import ../../src/chain { Status }
+import ../../src/language { Language }
+import ../../src/overview { PhraseRow }
+import ./badges { StatusIcon, status_label, status_tone }
+import ./layout { Layout }
+import ./phrase_forms { NewPhraseDialog }
+
+view OverviewScreen() at "/overview" in Layout {
+  live all = await Server.overview.of_phrases()
+  live columns = columns_for(@all.languages)
+  live table = data_table.table(@all.rows, it => it.id, @columns, default_sort: "-flagged,title")
+  var is_adding = false
+
+  <title>"Phrases"</title>
+  <header>
+    <hgroup>
+      <h1>"Phrases"</h1>
+      <p>"Every phrase in every language. The totals count those that are posted."</p>
+    </hgroup>
+    if @all.languages.is_empty() {
+      <a class="button primary" href="/languages">"Add a language first"</a>
+    } else {
+      <button class="primary" on.click={@is_adding = true}>
+        <Icon name={icons.plus}/>"Write a phrase"
+      </button>
+    }
+  </header>
+  <Totals rows={@all.rows}/>
+  <DataTable
+    table={@table}
+    label="Phrases"
+    empty="There are no phrases yet."
+    cards={false}
+    class="pin-first"
+  >
+    view cell(row, field) {
+      match field {
+        "title" => <TitleCell row={row}/>
+        "flagged" => "{row.flagged}"
+        else => <StatusCell row={row} languages={@all.languages} field={field}/>
+      }
+    }
+  </DataTable>
+  if @is_adding {
+    <NewPhraseDialog
+      languages={@all.languages}
+      usual={@all.rows.last()?.original else "en"}
+      on.close={@is_adding = false}
+    />
+  }
+}
+
+fn field_for(language: Language) -> Text { "in {language.code}" }
+
+fn columns_for(languages: [Language]) -> List<data_table.Column> {
+  [
+    data_table.column("title", "Phrase", also_shows: ["text"]),
+    data_table.column("flagged", "Flagged", searchable: false),
+  ] + languages.map(it => data_table.column(field_for(it), it.name, has_data: false))
+}
+
+view Totals(rows: [PhraseRow]) {
+  live statuses = rows.filter(it => it.is_posted).flat_map(it => it.statuses)
+
+  <dl class="stats">
+    for status in Status.all {
+      <div>
+        <dt>
+          <span class={status_tone(status)}><StatusIcon status={status}/></span>
+          " {status_label(status)}"
+        </dt>
+        <dd>"{@statuses.count(it => it == status)}"</dd>
+      </div>
+    }
+  </dl>
+}
+
+view TitleCell(row: PhraseRow) {
+  <div class="two-lines">
+    <span>
+      <a class="row-link" href="/phrases/{row.id}">{row.title}</a>
+      if not row.is_posted { " " <span class="badge">"Taken down"</span> }
+    </span>
+    <small class="muted excerpt" dir="auto">{row.text}</small>
+  </div>
+}
+
+view StatusCell(row: PhraseRow, languages: [Language], field: Str) {
+  position = languages.find_where(it => field_for(it) == field) else return
+  status = row.statuses.get(position) else return
+
+  if languages[position].code == row.original {
+    <span class="badge primary mark">"Original"</span>
+  } else {
+    <span class="mark symbol {status_tone(status)}">
+      <StatusIcon status={status}/><span class="sr-only">{status_label(status)}</span>
+    </span>
+  }
+}

@@ -1,0 +1,88 @@
+// The dialogs in which a coordinator writes a phrase, and corrects one.
+import editing { Draft }
+import router
+import widgets/dialog
+import ../../src/language { Language }
+import ../../src/phrases { Details, ShownPhrase }
+import ../../src/state { Topic }
+import ./layout { Field }
+
+// `usual` is the code of the language to offer first.
+pub view NewPhraseDialog(languages: [Language], usual: Str, on.close) {
+  var draft = Draft<Details>.blank()
+
+  <dialog.AlertDialog aria-label="New phrase" on.close={on.close()}>
+    <form
+      edits={edit @draft}
+      key={1}
+      on.submit={
+        id = await Server.phrases.add(form)
+        router.push("/phrases/{id}")
+      }
+    >
+      <h2>"New phrase"</h2>
+      <DetailsFields details={edit @draft}/>
+      <label>
+        "Written in"
+        <select name="code">
+          for language in languages.sorted_by(it => it.code != usual) {
+            <option value={language.code}>{language.name}</option>
+          }
+        </select>
+      </label>
+      <footer>
+        <button type="button" on.click={on.close()}>"Cancel"</button>
+        <button class="primary">"Post it"</button>
+      </footer>
+    </form>
+  </dialog.AlertDialog>
+}
+
+pub view CorrectPhraseDialog(phrase: ShownPhrase, on.close) {
+  var draft = Draft.of(phrase.details)
+  live translations = phrase.versions.size - 1
+
+  <dialog.AlertDialog aria-label="Correction" on.close={on.close()}>
+    <form
+      edits={edit @draft}
+      key={phrase.id}
+      on.submit={
+        await Server.phrases.correct(phrase.id, form)
+        on.close()
+      }
+    >
+      <h2>"Correction"</h2>
+      <DetailsFields details={edit @draft}/>
+      <Field
+        label="Note for the translators (optional)"
+        name="note"
+        dir="auto"
+        placeholder="What changed, and why?"
+        autocomplete="off"
+      />
+      if @translations > 0 {
+        <p class="muted">
+          "A new wording will flag {@translations.with_noun("translation", "translations")}. A new title or topic won't."
+        </p>
+      }
+      <footer>
+        <button type="button" on.click={on.close()}>"Cancel"</button>
+        <button class="primary">"Save"</button>
+      </footer>
+    </form>
+  </dialog.AlertDialog>
+}
+
+view DetailsFields(edit details: Draft<Details>) {
+  <Field label="Title" value={edit @details.title} required autofocus autocomplete="off"/>
+  <label>
+    "Topic"
+    <select value={edit @details.topic}>
+      for topic in Topic.all { <option value={topic.name}>{topic.name}</option> }
+    </select>
+  </label>
+  <label>
+    "Wording"
+    <textarea class="wording" dir="auto" value={edit @details.text} required></textarea>
+  </label>
+}
