@@ -1,5 +1,5 @@
 // Reading a phrase in all its languages, and what coordinators do to one.
-import calls { Edit }
+import calls { Edit, Seen }
 import server/backend { Staff, Tx, User }
 import ./access
 import ./chain { Words }
@@ -66,4 +66,22 @@ export mutation correct(
   db.phrases.put(id, Phrase { ..phrase, title: typed.title, topic: typed.topic })
   db.save_version(edit tx, id, phrase.original, text, none, note)
   Details { ..typed, text }
+}
+
+export mutation set_posted(staff: Staff, edit db: State, id: Text, is_posted: Bool) {
+  phrase = access.phrase_to_manage(db, staff, id)
+  db.phrases.put(id, Phrase { ..phrase, is_posted })
+}
+
+// `seen` is the versions that the coordinator agreed to lose, so newer work isn't lost with them.
+// allow(mass-assignment): They are only compared.
+export mutation delete(staff: Staff, edit db: State, id: Text, seen: Seen<List<ShownVersion>>) {
+  if access.phrase_to_manage(db, staff, id).is_posted {
+    fail calls.invalid("That phrase is posted. Take it down before you delete it.")
+  }
+
+  seen.check_unchanged(shown.versions(db, db.chain(id)))
+  db.phrases.remove(id)
+  _ = db.versions.remove_range(:under(id))
+  _ = db.history.remove_range(:under(id))
 }

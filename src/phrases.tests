@@ -1,7 +1,10 @@
 import test_tabs { BrowserTab, css, open_tab }
-import server/scenarios
-import ./center { open_center, translate }
+import server/scenarios { anonymous, wait }
+import ./center { add_phrase, open_center, translate, translation }
 import ./main { play }
+import ./board
+import ./desk
+import ./history
 
 with scenarios
 
@@ -36,6 +39,21 @@ test "a new title, a new topic or a stray space flags nothing" {
     expect center.cora.send(Server.phrases.get(center.hours)).details
       == Details { ..typed, text: "We open at 9" }
     expect center.statuses() == [:current, :current, :missing]
+  })
+}
+
+test "a phrase is deleted only by a coordinator, once it's down and as they saw it" {
+  play(() => {
+    center = open_center()
+    seen = Seen.of(center.cora.send(Server.phrases.get(center.hours)).versions)
+    (deleting, taking_down) =
+      (Server.phrases.delete(center.hours, seen), Server.phrases.set_posted(center.hours, false))
+    expect center.cora.send(deleting) fails e and e.message.contains("Take it down")
+    expect center.ana.send(taking_down) fails e and e.kind is :forbidden
+    center.cora.send(taking_down)
+    expect center.ana.send(deleting) fails e and e.kind is :forbidden
+    translate(center.fay, center.hours, "fr", "en", "Ouvert à 9 h")
+    expect center.cora.send(deleting) fails e and e.code == "changed_elsewhere"
   })
 }
 
@@ -97,5 +115,41 @@ test "a coordinator writes a phrase, and corrects it once it's translated" with 
     tab.click("Save")
     expect tab.texts(css(".chain .source_changed > a strong")) == ["Spanish"]
     expect not center.ana.open_tab("/phrases/{id}").is_visible("Correct the original")
+  })
+}
+
+test "a phrase that's taken down leaves the board and the desks, until it's posted again"
+    with test_tabs {
+  play(() => {
+    center = open_center()
+    center.correct_hours("We open at 10")
+    tab = center.cora.open_tab("/phrases/{center.hours}")
+    tab.click("Take down")
+    expect anonymous().send(Server.board.in_language("es")) is none
+    expect open_tab("/phrases/{center.hours}")
+      .is_visible("That phrase isn't here. It may have been taken down.")
+    expect center.ana.send(Server.desk.mine()).jobs.is_empty()
+    expect center.ana.send(Server.desk.review_count()) == 0
+    expect center.cora.open_tab("/overview").texts(css(".stats dd")) == ["0", "0", "0", "0"]
+
+    wait(1s)
+    tab.click("Post again")
+    expect open_tab("/?language=es").is_visible("Pendiente")
+  })
+}
+
+test "deleting a phrase leaves the others, and a late translation is told why" with test_tabs {
+  play(() => {
+    center = open_center()
+    pantry = add_phrase(center.cora, "Pantry", "Bring a bag")
+    center.cora.send(Server.phrases.set_posted(center.hours, false))
+    late = translation(center.fay, center.hours, "fr", "en", "Ouvert à 9 h")
+    tab = center.cora.open_tab("/phrases/{center.hours}")
+    tab.click("Delete")
+    tab.click("Delete it")
+    expect tab.texts(css(".row-link")) == ["Pantry"]
+    expect center.cora.send(Server.history.of_phrase(center.hours)).is_empty()
+    expect center.cora.send(Server.history.of_phrase(pantry)).size == 1
+    expect center.fay.send(late) fails e and e.message == "That phrase has been deleted."
   })
 }

@@ -71,6 +71,16 @@ fn check_chains(before: State, after: State, edit checks: saved_state.Checks) {
 
   checks.guard_rule("a version's phrase and language exist", is_filed)
 
+  is_whole = phrases.all_changes(before.phrases, (id, _, phrase) => {
+    if phrase is some(saved) {
+      versions.has((id, saved.original))
+    } else {
+      versions.count_under(id) == 0
+    }
+  })
+
+  checks.guard_rule("a phrase has its original, and leaves no version behind", is_whole)
+
   has_real_basis = versions.all_changes(before.versions, ((id, code), _, version) => {
     saved = version else return true
     basis = saved.basis else return phrases.get(id)?.original == code

@@ -103,6 +103,13 @@ test "a version's phrase and language exist" {
   expect broken == "a version's phrase and language exist"
 }
 
+test "a phrase has its original, and leaves no version behind" {
+  rule = "a phrase has its original, and leaves no version behind"
+  wordless = Phrase { title: "Pantry", topic: :food, original: "en" }
+  expect broken_rule("cora", db => db.phrases.put("pantry", wordless)) == rule
+  expect broken_rule("cora", db => db.phrases.remove("hours")) == rule
+}
+
 test "a translation is marked against a wording that has existed" {
   basis: Basis? = each(none, some(based_on("en", 2)), some(based_on("en", 0)), some(based_on("fr")))
   expect broken_rule("ana", db => save(edit db, "es", "Cerrado", basis))

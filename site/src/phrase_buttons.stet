@@ -1,12 +1,39 @@
 // What a coordinator can do to a phrase.
+import calls
 import icons { Icon }
+import router
+import widgets/dialog
 import ../../src/phrases { ShownPhrase }
 import ./phrase_forms { CorrectPhraseDialog }
 
 pub view PhraseButtons(phrase: ShownPhrase) {
+  live decision = calls.deciding_on(phrase.versions)
   var is_correcting = false
 
+  fn ask_to_delete() {
+    detail = "Its translations and its history go too, and can't be brought back."
+    if await dialog.confirm(
+      "Delete “{phrase.details.title}”?",
+      detail: detail,
+      accept: "Delete it",
+      is_destructive: true,
+    ) {
+      await Server.phrases.delete(phrase.id, @decision.seen)
+      router.replace("/overview")
+    }
+  }
+
   <div class="row">
+    if phrase.is_posted {
+      <button class="ghost" on.click={await Server.phrases.set_posted(phrase.id, false)}>
+        "Take down"
+      </button>
+    } else {
+      <button class="ghost danger" on.click={await ask_to_delete()}>"Delete"</button>
+      <button class="ghost" on.click={await Server.phrases.set_posted(phrase.id, true)}>
+        "Post again"
+      </button>
+    }
     <button class="primary" on.click={@is_correcting = true}>
       <Icon name={icons.pencil}/>"Correct the original"
     </button>

@@ -20,6 +20,11 @@ view PhraseScreen(id: Text) at "/phrases/{id}" in Layout {
     <hgroup><h1>{@phrase.details.title}</h1><p>{summary(@phrase)}</p></hgroup>
     if @phrase.may_manage { <PhraseButtons phrase={@phrase}/> }
   </header>
+  if not @phrase.is_posted {
+    <p class="alert">
+      "This phrase is taken down. Visitors can't see it, and it's on nobody's desk."
+    </p>
+  }
   <ChainDrawing versions={@phrase.versions}/>
   if @phrase.may_see_history { <TeamTabs phrase={@phrase}/> } else { <Versions phrase={@phrase}/> }
 }
