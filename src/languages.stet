@@ -26,6 +26,17 @@ export mutation update(_: Staff, edit db: State, code: Text, change: Edit<Langua
   language
 }
 
+export mutation remove(_: Staff, edit db: State, code: Text) {
+  if db.is_used(code) {
+    fail calls.invalid("There are phrases in that language, so it can't be removed.")
+  }
+
+  db.languages.remove(code)
+  for key in db.assignments.all().keys() {
+    if key.1 == code { db.assignments.remove(key) }
+  }
+}
+
 pub fn save(edit db: State, language: Language) {
   name = unicode.name_key(language.name)
   if access.languages(db)

@@ -1,6 +1,8 @@
 import test_tabs { css }
 import server/scenarios { anonymous }
 import ./account { joined, signed_in }
+import ./center { open_center }
+import ./desk
 import ./language { Labels }
 import ./main { play }
 
@@ -60,5 +62,22 @@ test "a volunteer can't add or edit a language" with scenarios {
     expect ana.send(Server.languages.add(french)) fails e and e.kind is :forbidden
     expect ana.send(Server.languages.update("es", Edit.of(spanish, french))) fails e
       and e.kind is :forbidden
+  })
+}
+
+test "only an unused language can be removed, and its translators then lose it"
+    with scenarios, test_tabs {
+  play(() => {
+    center = open_center()
+    expect center.fay.send(Server.languages.remove("fr")) fails e and e.kind is :forbidden
+    expect center.cora.send(Server.languages.remove("pt")) fails e
+      and e.message.contains("There are phrases in that language")
+
+    tab = center.cora.open_tab("/languages")
+    expect not tab.is_visible("Remove Portuguese")
+    tab.click("Remove French")
+    tab.click("Remove")
+    expect tab.texts(css("tbody strong")) == ["English", "Portuguese", "Spanish"]
+    expect center.fay.send(Server.desk.mine()).language_names.is_empty()
   })
 }

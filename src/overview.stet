@@ -2,7 +2,7 @@
 import fields
 import server/backend { Staff }
 import ./access
-import ./chain { Status }
+import ./chain { Chain, Status }
 import ./language { Language }
 import ./state { State }
 
@@ -39,4 +39,39 @@ export query of_phrases(staff: Staff, db: State) -> Overview {
   })
 
   Overview { languages, rows }
+}
+
+// The counts are of posted phrases. `holding_up` is how many versions in other languages are below
+// one of this language's that awaits another look.
+pub data LanguageRow {
+  language: Language,
+  is_used: Bool,
+  current: Int = 0,
+  flagged: Int = 0,
+  missing: Int = 0,
+  holding_up: Int = 0,
+}
+
+pub LanguageRow is fields.Fields
+
+export query of_languages(_: Staff, db: State) -> List<LanguageRow> {
+  var rows =
+    access.languages(db).map(it => LanguageRow { language: it, is_used: db.is_used(it.code) })
+  for (id, _) in access.posted_phrases(db) {
+    chain = db.chain(id)
+    for edit row in rows { row.add(chain) }
+  }
+
+  rows
+}
+
+fn LanguageRow.add(edit self, chain: Chain) {
+  status = chain.status(@language.code)
+  match status {
+    :current => @current += 1
+    :source_changed | :waiting => @flagged += 1
+    :missing => @missing += 1
+  }
+
+  if status == :source_changed { @holding_up += chain.downstream(@language.code).size }
 }

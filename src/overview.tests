@@ -1,8 +1,9 @@
 import test_tabs { css }
 import server/scenarios
 import ./account { signed_in }
-import ./center { add_phrase, open_center, translate }
+import ./center { add_phrase, open_center, translate, translator }
 import ./main { play }
+import ./people { id_of }
 
 with scenarios
 
@@ -32,5 +33,33 @@ test "a new server's overview says where to begin" with test_tabs {
   play(() => {
     tab = signed_in("admin").open_tab("/overview")
     expect tab.is_visible("Add a language first") and tab.is_visible("There are no phrases yet.")
+  })
+}
+
+test "the languages show who translates each, and which is holding up the others" with test_tabs {
+  play(() => {
+    center = open_center()
+    _ = translator(center.cora, "eva", "es")
+    translate(center.fay, center.hours, "fr", "pt", "Ouvert à 9 h")
+    translate(
+      center.bo,
+      add_phrase(center.cora, "Pantry", "Bring a bag"),
+      "pt",
+      "en",
+      "Traga uma sacola",
+    )
+    center.correct_hours("We open at 10")
+    center.cora.send(Server.people.set_disabled(id_of(center.cora, "fay"), true))
+
+    // The rows are English, French, Portuguese and Spanish.
+    tab = center.cora.open_tab("/languages")
+    columns = [2, 3, 4, 5, 6].map(n => tab.texts(css("tbody tr > :nth-child({n})")).join(" | "))
+    expect columns == [
+      "Nobody | Nobody | bo | ana, eva",
+      "2 | 0 | 1 | 0",
+      "0 | 1 | 1 | 1",
+      "0 | 1 | 0 | 1",
+      "0 | 0 | 0 | 2",
+    ]
   })
 }

@@ -69,7 +69,11 @@ fn check_chains(before: State, after: State, edit checks: saved_state.Checks) {
     version is none or (phrases.has(id) and languages.has(code))
   })
 
-  checks.guard_rule("a version's phrase and language exist", is_filed)
+  keeps_languages = languages.all_changes(before.languages, (code, _, language) => {
+    language is not none or not after.is_used(code)
+  })
+
+  checks.guard_rule("a version's phrase and language exist", is_filed and keeps_languages)
 
   is_whole = phrases.all_changes(before.phrases, (id, _, phrase) => {
     if phrase is some(saved) {

@@ -78,6 +78,11 @@ pub fn State.chain(self, phrase_id: Str) -> Chain {
   found
 }
 
+// Whether any phrase has a version in this language.
+pub fn State.is_used(self, code: Str) -> Bool {
+  @phrases.all().keys().any(id => @versions.has((id, code)))
+}
+
 pub fn State.original_text(self, phrase_id: Str, phrase: Phrase) -> Words {
   @versions.get((phrase_id, phrase.original))?.text
     else panic("a phrase is added with its original")

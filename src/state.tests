@@ -101,6 +101,7 @@ test "a version's phrase and language exist" {
   })
 
   expect broken == "a version's phrase and language exist"
+  expect broken_rule("cora", db => db.languages.remove("pt")) == broken
 }
 
 test "a phrase has its original, and leaves no version behind" {
