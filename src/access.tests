@@ -1,20 +1,31 @@
+import calls { Edit }
 import server/access_test { Customer }
 import server/scenarios { anonymous }
 import server/two_worlds
 import ./account { joined, signed_in }
+import ./center { add_phrase, open_center, translate, translation, translator }
+import ./language { Language }
+import ./languages { english }
 import ./main { play }
 import ./people { invited }
+import ./phrases { Details }
 
 // This fails if a user can see or change what's another's, or use what's only for coordinators. It
 // finds each export by itself. The list has what's meant for everyone.
 test "each route keeps users apart" with scenarios {
   set_time_limit(5m)
-  access_test.run(play, set_up_users, [
+  access_test.run(play_in_english, set_up_users, [
     :shared("/_calls/account/join"),
     :shared("/_calls/reset/*"),
     :shared("/_calls/board/*"),
     :shared("/_calls/languages/list"),
     :shared("/_calls/phrases/get"),
+
+    // The whole team reads every phrase, and only their languages keep translators apart.
+    :shared("/_calls/desk/*"),
+    :shared("/_calls/history/*"),
+    :shared_input("/_calls/workbench/open", "id"),
+    :shared_input("/_calls/translations/save", "id"),
   ])
 }
 
@@ -33,16 +44,61 @@ test "only coordinators can tell what a member's email address is" with scenario
   })
 }
 
+test "outsiders can't tell who translated a phrase, or what their note said" with scenarios {
+  set_time_limit(5m)
+  two_worlds.run(play, worlds => {
+    center = open_center()
+    luc = translator(center.cora, "luc", "fr")
+    _ = worlds.secretly_either(
+      owner: center.cora,
+      outsiders: [joined("mal"), anonymous()],
+      () => center.fay.post_call(
+        translation(center.fay, center.hours, "fr", "en", "Ouvert", note: "Facile")
+      ),
+      () => luc.post_call(translation(luc, center.hours, "fr", "en", "Ouvert", note: "Difficile")),
+    )
+  })
+}
+
+test "outsiders can't tell what a phrase says once it's taken down" with scenarios {
+  set_time_limit(5m)
+  two_worlds.run(play, worlds => {
+    center = open_center()
+    _ = add_phrase(center.cora, "Pantry", "Bring a bag")
+    center.cora.send(Server.phrases.set_posted(center.hours, false))
+    seen = center.cora.send(Server.phrases.get(center.hours)).details
+    change = Edit.of(seen, Details { title: "Closing", text: "We close in May" })
+    _ = worlds.secretly(owner: center.cora, outsiders: [joined("mal"), anonymous()], () => {
+      center.cora.post_call(Server.phrases.correct(center.hours, change, ""))
+    })
+  })
+}
+
+const only_for_the_team = """
+  /_calls/* except /_calls/account/* /_calls/reset/* /_calls/session /_calls/sign_out
+  /_calls/board/* /_calls/languages/list /_calls/phrases/get /_calls/desk/*
+  """
+
 // List what a lower role may use after `except`, so that a route that's added later is refused too.
 const only_for_admins = """
   /_calls/people/* except /_calls/people/list /_calls/people/invite /_calls/people/withdraw
   /_calls/people/set_disabled /_calls/people/assign /_calls/people/unassign
   """
 
+fn play_in_english(scene: fn()) {
+  play(() => {
+    signed_in("admin").send(Server.languages.add(english))
+    scene()
+  })
+}
+
 // This is called for each of two users, on one server. If the test can't make an export work, it
 // prints a line to add here, and a release waits for that.
 fn set_up_users(name: Str) -> Customer {
-  (user, signed_out, admin) = (joined(name), joined("old-{name}"), signed_in("admin"))
+  (newcomer, signed_out, admin) = (joined("new-{name}"), joined("old-{name}"), signed_in("admin"))
+  admin.send(Server.languages.add(Language { code: name, name, own_name: name }))
+  user = translator(admin, name, name)
+  translate(user, add_phrase(admin, "Hello", "Hello"), name, "en", "Hello from {name}")
   expect signed_out.post("/_calls/sign_out", "").status() == 204
   ((clerk, _), (leaver, leaver_id)) =
     (invited("clerk-{name}", :coordinator), invited("left-{name}", :coordinator))
@@ -54,7 +110,11 @@ fn set_up_users(name: Str) -> Customer {
       "/_calls/languages/remove", "/_calls/phrases/set_posted", "/_calls/phrases/delete",
       "/_calls/phrases/add", "/_calls/phrases/correct", "/_calls/sample/*", "/_calls/overview/*",
     ],
-    refused: [(signed_out, "/_calls/account/my_name"), (clerk, only_for_admins)],
+    refused: [
+      (signed_out, "/_calls/account/my_name"),
+      (newcomer, only_for_the_team),
+      (clerk, only_for_admins),
+    ],
     leavers: [(leaver, admin.new_call(Server.people.set_disabled(leaver_id, true)))],
   }
 }
