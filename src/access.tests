@@ -108,7 +108,6 @@ fn set_up_users(name: Str) -> Customer {
     staff_only: [
       "/_calls/people/*", "/_calls/languages/add", "/_calls/languages/update",
       "/_calls/languages/remove", "/_calls/phrases/set_posted", "/_calls/phrases/delete",
-      "/_calls/phrases/add", "/_calls/phrases/correct", "/_calls/sample/*", "/_calls/overview/*",
     ],
     refused: [
       (signed_out, "/_calls/account/my_name"),

@@ -11,12 +11,13 @@ pub type UserName = state.UserName
 
 pub fn name_of(db: State, user_id: Str) -> Text { db.names.get(user_id) else "" }
 
-pub data Me { name: Text, is_coordinator: Bool, is_admin: Bool }
+pub data Me { id: Text, name: Text, is_coordinator: Bool, is_admin: Bool }
 
 // Says who is signed in, or none for a visitor.
 export query me(user: User?, db: State) -> Me? by anyone {
   member = try user
   Me {
+    id: member.id,
     name: name_of(db, member.id),
     is_coordinator: access.is_coordinator(member),
     is_admin: member.role >= Role.admin.rank(),

@@ -1,5 +1,6 @@
 import test_tabs { css, open_tab }
 import server/scenarios { becomes_true }
+import ./account { joined, signed_in }
 import ./center { add_phrase, open_center, translate }
 import ./main { play }
 
@@ -51,5 +52,17 @@ test "an open board follows a correction down the chain" with test_tabs {
     translate(center.bo, center.hours, "pt", "es", "Abrimos às 10")
     expect becomes_true(5s, () => tab.is_visible("Current"))
     expect tab.texts(css(".wording")) == ["Abrimos às 10"]
+  })
+}
+
+test "a coordinator fills an empty board with samples" with test_tabs {
+  play(() => {
+    expect not joined("ana").open_tab("/").is_visible("Load sample notices")
+    tab = signed_in("admin").open_tab("/")
+    tab.click("Load sample notices")
+    expect becomes_true(30s, () => tab.has_text(css("body"), "The samples are loaded"))
+    tab.visit("/?language=ar")
+    expect tab.is_visible("3 of 5 current in Arabic")
+    expect tab.count(css("article > .wording[lang=ar][dir=rtl]")) == 4
   })
 }

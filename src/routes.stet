@@ -11,7 +11,6 @@ import ./overview
 import ./people
 import ./phrases
 import ./reset
-import ./sample
 import ./state { database }
 import ./translations
 import ./workbench
@@ -34,7 +33,6 @@ pub fn add(edit router: backend.Router) {
   people.add_routes(edit router)
   phrases.add_routes(edit router)
   reset.add_routes(edit router)
-  sample.add_routes(edit router)
   translations.add_routes(edit router)
   workbench.add_routes(edit router)
   backend.add_sign_out(edit router, database)

@@ -57,24 +57,25 @@ pub const store_options: saved_state.Options = saved_state.Options {
   },
 }
 
-pub State is saved_state.Stored {
-  keeps_members = true
-  keeps_jobs = true
-  staff_role = Role.coordinator.rank()  // The lowest rank for an export that takes `Staff`.
-
-  fn rules(before: State, after: State, edit tx: Tx) {
-    check_who_changed_what(before, after, edit tx)
-    check_how_versions_changed(before, after, edit tx)
-  }
-
-  fn invariants(before: State, after: State, edit checks: saved_state.Checks) {
-    check_chains(before, after, edit checks)
-  }
-}
-
 pub fn State.chain(self, phrase_id: Str) -> Chain {
+  claim every code: Text {
+    result.versions.get(code) == @versions.row((phrase_id, code))
+  }
+
   var found = Chain {}
-  for row in @versions.all().under(phrase_id) { found.versions[row.key().1] = row.value() }
+  for row in @versions.all().under(phrase_id) {
+    invariant every code: Text {
+      found.versions.get(code)
+        == if _rest.rows_left().has((phrase_id, code)) {
+          none
+        } else {
+          @versions.row((phrase_id, code))
+        }
+    }
+
+    found.versions[row.key().1] = row.value()
+  }
+
   found
 }
 

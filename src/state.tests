@@ -46,24 +46,14 @@ test "only a coordinator sets someone else's name" {
     == "only a coordinator sets someone else's name"
 }
 
-test "only a coordinator changes the languages" {
-  rule = "only a coordinator changes the languages"
-  expect broken_rule("cora", db => db.languages.put("fr", french)) is none
-  expect broken_rule("ana", db => db.languages.put("fr", french)) == rule
-  expect broken_rule("ana", db => db.languages.remove("en")) == rule
-}
-
-test "only a coordinator assigns languages" {
-  rule = "only a coordinator assigns languages"
-  expect broken_rule("cora", db => db.assignments.put(("ana", "pt"), ())) is none
-  expect broken_rule("ana", db => db.assignments.put(("ana", "pt"), ())) == rule
-}
-
-test "only a coordinator changes the phrases" {
+test "only a coordinator changes languages, assignments or phrases" {
+  rule: Text? = "only a coordinator changes languages, assignments or phrases"
+  (user_id, broken) = each(("cora", none), ("ana", rule))
   renamed = Phrase { title: "Times", topic: :hours, original: "en" }
-  expect broken_rule("cora", db => db.phrases.put("hours", renamed)) is none
-  expect broken_rule("ana", db => db.phrases.put("hours", renamed))
-    == "only a coordinator changes the phrases"
+  expect broken_rule(user_id, db => db.languages.put("fr", french)) == broken
+  expect broken_rule(user_id, db => db.assignments.put(("ana", "pt"), ())) == broken
+  expect broken_rule(user_id, db => db.phrases.put("hours", renamed)) == broken
+  expect broken_rule("ana", db => db.languages.remove("en")) == rule
 }
 
 test "a coordinator writes the original, and translators their own languages" {

@@ -20,6 +20,13 @@ export mutation save(
   change: Edit<Words?>,
   note: Note = "",
 ) -> Words? {
+  claim if succeeds {
+    db.versions.row((id, code)) is some(saved)
+      and saved.basis == Basis { language: source, number: seen_number }
+  }
+
+  claim db.versions.differs_only_at(old db.versions, (id, code))
+
   _ = access.phrase_to_translate(db, user, id, code)
   basis = Basis { language: source, number: seen_number }
   check_basis(db, id, code, basis)

@@ -6,9 +6,9 @@ import ../../src/board { Board, Notice }
 import ../../src/chain { Status }
 import ../../src/language { Language }
 import ../../src/languages
-import ../../src/sample
 import ./badges { StatusIcon, TopicIcon, status_label, status_tone }
 import ./layout { Layout }
+import ./sample
 import ./words { OwnName, Wording, route_of }
 
 view BoardScreen(language: Text = "") at "/" in Layout {
@@ -42,7 +42,9 @@ view NoNotices() {
   <div class="empty">
     <p>"No notices have been posted yet."</p>
     if @me is some(some(me)) and me.is_coordinator {
-      <button on.click={await Server.sample.load()}>"Load sample notices"</button>
+      <button disabled={sample.load.running} on.click={sample.load(me.id)}>
+        "Load sample notices"
+      </button>
     }
   </div>
 }

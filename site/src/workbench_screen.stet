@@ -64,10 +64,6 @@ fn report_outcome(saved: Workbench, source: Str) {
 }
 
 view TranslationForm(bench: Workbench, source: ShownVersion, on.save, on.cancel) {
-  claim before Server.translations.save(_, _, from, number, _, _) {
-    from == source.language.code and number == source.number
-  }
-
   var draft = Draft.of(bench.version?.text)
 
   // After a reload, typing is only put back in a form that has the same key. So words that were

@@ -1,7 +1,7 @@
 // The sample notices. They're for trying the app, and no native speaker has checked them.
-import ./chain { Words }
-import ./language { Labels, Language }
-import ./state { Note, Title, Topic }
+import ../../src/chain { Words }
+import ../../src/language { Labels, Language }
+import ../../src/state { Note, Title, Topic }
 
 // One save. A language's second step is a correction.
 pub data Step { code: Text, source: Text?, text: Words, note: Note }
