@@ -31,6 +31,9 @@ fieldset[name=code] { display: contents }
 .difference { font-size: var(--wording-size, 1.15rem) }
 .difference [dir] { direction: inherit }
 
+/* Otherwise a removed Arabic word would join up with the one that replaces it. */
+.difference :is(del, ins) { unicode-bidi: isolate }
+
 /* A notice is too short to need a count of its changed paragraphs. */
 .difference .prose-toolbar { display: none }
 

@@ -27,4 +27,5 @@ footer a { margin-inline-start: auto }
 
 @media (width < 40rem) {
   .languages a { flex: 1 1 auto; padding: 0.35rem 0.7rem; font-size: 1rem }
+  input[type=search] { flex-grow: 1 }
 }

@@ -84,7 +84,7 @@ view TitleCell(row: PhraseRow) {
       <a class="row-link" href="/phrases/{row.id}">{row.title}</a>
       if not row.is_posted { " " <span class="badge">"Taken down"</span> }
     </span>
-    <small class="muted excerpt" dir="auto">{row.text}</small>
+    <small class="muted excerpt wide-only" dir="auto">{row.text}</small>
   </div>
 }
 

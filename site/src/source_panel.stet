@@ -26,7 +26,7 @@ pub view SourcePanel(bench: Workbench, source: ShownVersion, on.choose: ShownVer
         <strong>"The {source.language.name} was corrected while you were working."</strong>
         <Difference language={source.language} before={source.text} after={@latest.text}/>
         <p>"If you save now, your work is marked against the earlier wording above."</p>
-        <button on.click={on.choose(@latest)}>"Work from the new wording"</button>
+        <button class="primary" on.click={on.choose(@latest)}>"Work from the new wording"</button>
       </div>
     } else {
       if @latest.status != :current {
