@@ -1,0 +1,89 @@
+#!/usr/bin/env python3
+"""Fills the built server with 150 phrases in 25 languages, corrects them all, and reads each screen.
+
+Every phrase goes through all the languages in one chain, and the first has the longest wording.
+"""
+import http.client
+import json
+import os
+import subprocess
+import tempfile
+import time
+
+PHRASES = 150
+CODES = [f"l{n:02}" for n in range(25)]
+LOGIN = {"email": "admin@example.com", "password": "a-password-for-tests"}
+
+connection = http.client.HTTPConnection("127.0.0.1", int(os.environ["PORT"]), timeout=30)
+headers = {"content-type": "application/json"}
+
+
+def call(export, **arguments):
+    connection.request("POST", f"/_calls/{export}", json.dumps(arguments), headers)
+    reply = connection.getresponse()
+    body = reply.read()
+    assert reply.status in (200, 204), (export, reply.status, body[:300])
+    if cookies := reply.headers.get_all("set-cookie"):
+        headers["cookie"] = "; ".join(cookie.split(";")[0] for cookie in cookies)
+    return json.loads(body or "null")
+
+
+def timed(export, **arguments):
+    start = time.monotonic()
+    result = call(export, **arguments)
+    print(f"{export}: {time.monotonic() - start:.3f} s, {len(json.dumps(result)) // 1000} kB")
+    return result
+
+
+def wait_for_server():
+    for _ in range(300):
+        try:
+            return connection.connect()
+        except ConnectionRefusedError:
+            time.sleep(0.1)
+    raise TimeoutError("the server didn't start")
+
+
+def add_corrected_phrase(title, text):
+    details = {"title": title, "topic": "general", "text": text}
+    phrase = call("phrases/add", details=details, code=CODES[0])
+    for source, code in zip(CODES, CODES[1:]):
+        change = {"was": None, "now": text}
+        call("translations/save", id=phrase, code=code, source=source, seen_number=1, change=change)
+    change = {"was": details, "now": {**details, "text": "!" + text[1:]}}
+    call("phrases/correct", id=phrase, change=change, note="n" * 300)
+    return phrase
+
+
+def fill_and_read():
+    call("account/sign_in", **LOGIN)
+    me = call("account/me")["id"]
+    for code in CODES:
+        call("languages/add", language={"code": code, "name": code, "own_name": code})
+        call("people/assign", id=me, code=code)
+    longest = add_corrected_phrase("Longest", "𞤀" * 2000)
+    for number in range(1, PHRASES):
+        add_corrected_phrase(f"Phrase {number}", "The food pantry is open on Tuesdays.")
+
+    notices = timed("board/in_language", code=CODES[-1])["notices"]
+    assert [notice["version"]["status"] for notice in notices] == ["waiting"] * PHRASES
+    assert len(timed("phrases/get", id=longest)["versions"]) == 25
+    assert len(timed("history/of_phrase", id=longest)) == 26
+    assert len(timed("workbench/open", id=longest, code=CODES[-1])["sources"]) == 24
+    assert timed("desk/review_count") == PHRASES
+    assert sum(job["status"] == "waiting" for job in timed("desk/mine")["jobs"]) == 23 * PHRASES
+    assert {row["flagged"] for row in timed("overview/of_phrases")["rows"]} == {24}
+    assert timed("overview/of_languages")[1]["holding_up"] == 23 * PHRASES
+
+
+with tempfile.TemporaryDirectory() as folder:
+    settings = {"DATA": folder, "ADMIN_EMAIL": LOGIN["email"], "ADMIN_PASSWORD": LOGIN["password"]}
+    server = subprocess.Popen(
+        [os.environ["PROGRAM"]], env={**os.environ, **settings}, stderr=subprocess.DEVNULL
+    )
+    try:
+        wait_for_server()
+        fill_and_read()
+    finally:
+        server.kill()
+        server.wait()
