@@ -3,6 +3,7 @@ import server/scenarios { becomes_true }
 import ./account { joined, signed_in }
 import ./center { add_phrase, open_center, translate }
 import ./main { play }
+import ./phrases { Details }
 
 with scenarios
 
@@ -32,6 +33,17 @@ test "a visitor reads the notices, and their statuses, in their own language" wi
     expect tab.texts(css("article h2")) == ["Pantry"]
     tab.type("Search", "zebra")
     expect tab.is_visible("No notice has those words.")
+  })
+}
+
+test "notices go by topic, and then oldest first" with test_tabs {
+  play(() => {
+    center = open_center()
+    _ = center.cora.send(
+      Server.phrases.add(Details { title: "Alarm", topic: :safety, text: "Leave" }, "en")
+    )
+    _ = add_phrase(center.cora, "Bags", "Bring a bag")
+    expect open_tab("/").texts(css("article h2")) == ["Hours", "Bags", "Alarm"]
   })
 }
 

@@ -53,6 +53,43 @@ test "a translator sees all that changed since they last looked, and keeps their
   })
 }
 
+test "the source that's offered is the one that this translator used last" {
+  play(() => {
+    center = open_center()
+    ids = ["Pantry", "Alarm"].map(title => add_phrase(center.cora, title, "Hello"))
+    translate(center.ana, ids[1], "es", "en", "Hola")
+    opening = Server.workbench.open(ids[1], "pt")
+    expect center.bo.send(opening).usual_source.text == "Hola"
+    expect translator(center.cora, "rui", "pt").send(opening).usual_source.text == "Hello"
+    translate(center.bo, ids[0], "pt", "en", "Olá")
+    expect center.bo.send(opening).usual_source.text == "Hello"
+  })
+}
+
+test "a translator is warned of a source that isn't current, and can still use it" with test_tabs {
+  play(() => {
+    center = open_center()
+    center.correct_hours("We open at 10")
+    tab = center.fay.open_tab("/phrases/{center.hours}/into/fr")
+    expect tab.count(css(".caution")) == 0
+    tab.click("From Portuguese")
+    expect tab.has_text(css(".caution"), "The Portuguese isn't current.")
+    tab.type("Your French", "Ouvert à 9 h")
+    tab.click("Save translation")
+    expect tab.is_visible("Saved. It won't be current until the Portuguese is.")
+  })
+}
+
+test "a translator is told if their source was changed and then changed back" with test_tabs {
+  play(() => {
+    center = open_center()
+    center.correct_hours("We open at 10")
+    center.correct_hours("We open at 9")
+    tab = center.ana.open_tab("/phrases/{center.hours}/into/es")
+    expect tab.is_visible("It was changed and then changed back, so it reads as it did.")
+  })
+}
+
 test "a correction doesn't replace the source that someone is working from" with test_tabs {
   play(() => {
     center = open_center()
