@@ -3,7 +3,7 @@ import icons { Icon }
 import ../../src/chain { Status }
 import ../../src/state { Topic }
 
-pub table status_label(status: Status) -> Str {
+pub table status_label(status: Status) -> Literal {
   :current        => "Current"
   :source_changed => "Awaiting another look"
   :waiting        => "Waiting on its source"

@@ -111,7 +111,7 @@ view ReaderBadge(status: Status, language: Language) {
     :missing => language.labels.missing
   }
 
-  <span class="badge {status_tone(status)}" title={status_label(@simplified)}>
+  <span class="badge {status_tone(status)}" data-tip={status_label(@simplified)}>
     <StatusIcon status={@simplified}/>
     if @label.is_blank() {
       {status_label(@simplified)}

@@ -5,6 +5,7 @@ import router
 import widgets/dialog
 import widgets/menus
 import widgets/toasts
+import widgets/tooltips
 import ../../src/account { Me }
 import ../../src/desk
 import ./sign_in { SignInAgain }
@@ -34,6 +35,7 @@ pub view Layout(children: view()) {
   </div>
   <dialog.ConfirmDialog/>
   <toasts.ToastList/>
+  <tooltips.Tooltips/>
 
   // The last title wins, and the screen's may be private.
   if Server.session_ended { <title>"Sign in again"</title> }
@@ -48,7 +50,7 @@ view Navigation(me: Me) {
       <Icon name={icons.pen_line}/>
       "My desk"
       if @to_review is some(count) and count > 0 {
-        <span class="badge warning" title="Awaiting another look">"{count}"</span>
+        <span class="badge warning" data-tip="Awaiting another look">"{count}"</span>
       }
     </SectionLink>
     if me.is_coordinator {

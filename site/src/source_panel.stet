@@ -47,7 +47,7 @@ view SourcePicker(sources: [ShownVersion], chosen: Str, on.choose: ShownVersion)
         <button
           aria-label="From {choice.language.name}"
           aria-pressed={choice.language.code == chosen}
-          title={status_label(choice.status)}
+          data-tip={status_label(choice.status)}
           on.click={on.choose(choice)}
         >
           <span class={status_tone(choice.status)}><StatusIcon status={choice.status}/></span>
