@@ -106,8 +106,9 @@ fn set_up_users(name: Str) -> Customer {
     people: [user],
     staff: [copy admin, copy clerk],  // They may see every user's data.
     staff_only: [
-      "/_calls/people/*", "/_calls/languages/add", "/_calls/languages/update",
-      "/_calls/languages/remove", "/_calls/phrases/set_posted", "/_calls/phrases/delete",
+      "/_calls/people/*", "/_calls/overview/*", "/_calls/languages/add", "/_calls/languages/update",
+      "/_calls/languages/remove", "/_calls/phrases/add", "/_calls/phrases/correct",
+      "/_calls/phrases/set_posted", "/_calls/phrases/delete",
     ],
     refused: [
       (signed_out, "/_calls/account/my_name"),
