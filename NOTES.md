@@ -24,6 +24,17 @@ Who may see and do what:
 6. Every translation leads back to the original. None is translated from itself, however long the way round.
 7. Nobody's save overwrites words that they haven't seen.
 8. Every change to a version is in its phrase's history, which is never rewritten. It goes only when the whole phrase is deleted.
-9. Visitors never learn who the volunteers are, what they wrote in their notes, or what has been taken down.
+9. Visitors never learn who the volunteers are, what they wrote in their notes, or what a phrase says once it's taken down.
 
 ## Other rules
+- A version whose own source has changed is "Awaiting another look". One further down is "Waiting on its source". The notice board calls both by the first name, in the reader's language if a coordinator has entered that.
+- A translator may work from a source that isn't current, and may change source at any time. A new translation starts from the source that they last used.
+- If a source is corrected while someone works from it, their screen keeps the old wording until they choose the new one. After a reload, typing that was meant for another wording is quoted in a notice, and isn't put back in the form.
+- Spaces at either end of a wording, and how an accent is encoded, aren't corrections. Nor is a new title or topic.
+- A wording has up to 2,000 characters, a title 60 and a note 300.
+- A phrase may be written in any listed language, and its original stays in that one.
+- Notices go by topic, and then oldest first. The board opens in the language of the oldest.
+- A phrase that's taken down leaves the board, the desks and the totals. The team can still open it by its address, and translate it.
+- A phrase is deleted only once it's down, and not if a version has changed since the coordinator saw it.
+- No two languages share a code or a name, and a code never changes. A language can be removed only while no phrase has a version in it.
+- Someone who loses a language can no longer change it, but what they translated stays.
