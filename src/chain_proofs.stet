@@ -68,6 +68,46 @@ proof fn flag_passes_down(chain: Chain, language: Str, flagged: Str, distance: S
   }
 }
 
+// ## The opposite harm: a good version is flagged, and no work can clear it
+
+// This leaves no freedom in any status, so a program that flagged too much would break it.
+pub proof fn status_is_exact(chain: Chain, language: Str) {
+  claim chain.status(language) == status_by_rule(chain, language)
+
+  current_needs_current_source(chain, language)
+  if chain.basis_of(language) is some(basis) and chain.status(basis.language) == :current {
+    distance = distance_to_top(chain, basis.language, chain.versions.size)
+    current_has_depth(chain, basis.language, chain.versions.size)
+    depth_is_under_size(chain, language, distance + 1)
+    current_within(chain, basis.language, distance, chain.versions.size, chain.versions.size - 1)
+  }
+}
+
+spec fn status_by_rule(chain: Chain, language: Str) -> Status {
+  version = chain.versions.get(language) else return :missing
+  basis = version.basis else return :current
+  if chain.versions.get(basis.language)?.number != basis.number { return :source_changed }
+  if chain.status(basis.language) == :current { :current } else { :waiting }
+}
+
+proof fn current_has_depth(chain: Chain, language: Str, steps: Size) {
+  require chain.is_current(language, steps)
+  claim has_depth(chain, language, distance_to_top(chain, language, steps))
+
+  if steps > 0 and chain.basis_of(language) is some(basis) {
+    current_has_depth(chain, basis.language, steps - 1)
+  }
+}
+
+proof fn current_within(chain: Chain, language: Str, depth: Int, steps: Size, fewer: Size) {
+  require chain.is_current(language, steps), has_depth(chain, language, depth), depth <= fewer
+  claim chain.is_current(language, fewer)
+
+  if steps > 0 and fewer > 0 and chain.basis_of(language) is some(basis) {
+    current_within(chain, basis.language, depth - 1, steps - 1, fewer - 1)
+  }
+}
+
 // ## No loops
 
 // A language is never allowed itself as a source, or anything that's below it.
@@ -84,5 +124,95 @@ proof fn way_is_blocked(chain: Chain, language: Str, avoided: Str, distance: Siz
 
   if distance > 0 and steps > 0 and chain.basis_of(language) is some(basis) {
     way_is_blocked(chain, basis.language, avoided, distance - 1, steps - 1)
+  }
+}
+
+// Any other version that leads back to the original is allowed, however long its way is.
+pub proof fn any_other_source_is_allowed(chain: Chain, language: Str, source: Str, depth: Size) {
+  require has_depth(chain, source, depth)
+  require every distance in 0..=depth { not is_below(chain, source, language, distance) }
+  claim chain.can_translate(language, source)
+
+  depth_is_under_size(chain, source, depth)
+  way_is_open(chain, source, language, depth, chain.versions.size)
+}
+
+proof fn way_is_open(chain: Chain, language: Str, avoided: Str, depth: Size, steps: Size) {
+  require has_depth(chain, language, depth), depth <= steps
+  require every distance in 0..=depth { not is_below(chain, language, avoided, distance) }
+  claim chain.reaches_original(language, avoided, steps)
+
+  prove not is_below(chain, language, avoided, 0)
+
+  if depth > 0 and chain.basis_of(language) is some(basis) {
+    prove every distance in 0..depth { not is_below(chain, basis.language, avoided, distance) } by {
+      prove not is_below(chain, language, avoided, distance + 1)
+    }
+
+    way_is_open(chain, basis.language, avoided, depth - 1, steps - 1)
+  }
+}
+
+// ## No walk gives up too soon
+
+// Whether `language` leads back to an original in exactly this many steps.
+pub spec fn has_depth(chain: Chain, language: Str, depth: Int) -> Bool {
+  version = chain.versions.get(language) else return false
+  basis = version.basis else return depth == 0
+  depth > 0 and has_depth(chain, basis.language, depth - 1)
+}
+
+spec fn distance_to_top(chain: Chain, language: Str, limit: Size) -> Int {
+  claim 0 <= result <= limit
+
+  basis = chain.basis_of(language) else return 0
+  if limit == 0 { 0 } else { 1 + distance_to_top(chain, basis.language, limit - 1) }
+}
+
+// The languages on the way have different depths, so none of them comes twice.
+proof fn depth_is_under_size(chain: Chain, language: Str, depth: Int) {
+  require has_depth(chain, language, depth)
+  claim depth < chain.versions.size
+
+  way = way_back(chain, language, depth)
+  way_has_depths(chain, language, depth)
+  prove every i, a in way {
+    every j, b in way {
+      if a == b { i == j }
+    }
+  } by {
+    one_depth(chain, a, i, j)
+  }
+
+  pigeonhole(way, it => it, chain.versions.keys())
+}
+
+spec fn way_back(chain: Chain, language: Str, depth: Int) -> [Text] {
+  if depth > 0 and chain.versions.get(language)?.basis is some(basis) {
+    return way_back(chain, basis.language, depth - 1) + [Text(language)]
+  }
+
+  [Text(language)]
+}
+
+proof fn way_has_depths(chain: Chain, language: Str, depth: Int) {
+  require has_depth(chain, language, depth)
+  claim way_back(chain, language, depth).size == depth + 1
+  claim every i, it in way_back(chain, language, depth) {
+    has_depth(chain, it, i) and chain.versions.has(it)
+  }
+
+  if depth > 0 and chain.basis_of(language) is some(basis) {
+    way_has_depths(chain, basis.language, depth - 1)
+  }
+}
+
+proof fn one_depth(chain: Chain, language: Str, depth: Int, other: Int) {
+  claim if has_depth(chain, language, depth) and has_depth(chain, language, other) {
+    depth == other
+  }
+
+  if depth > 0 and chain.versions.get(language)?.basis is some(basis) {
+    one_depth(chain, basis.language, depth - 1, other - 1)
   }
 }
