@@ -44,6 +44,19 @@ fn details_of(db: State, id: Str, phrase: Phrase) -> Details {
 
 // Returns the new phrase's id.
 export mutation add(_: Staff, edit db: State, edit tx: Tx, details: Details, code: Text) -> Text {
+  claim succeeds == ((old db).languages.row(code) is not none and tidied(details.text) returns _)
+  claim if succeeds {
+    db.languages.row(code) is some(language)
+      and db.phrases.row(result) == Phrase {
+        title: details.title,
+        topic: details.topic,
+        original: language.code,
+        is_posted: true,
+      }
+      and is_original(db, result, language.code, tidied(details.text))
+      and db.versions.differs_only_at(old db.versions, (result, language.code))
+  }
+
   original = access.language(db, code).code
   id = tx.new_id()
   db.phrases.insert(id, Phrase { title: details.title, topic: details.topic, original })
@@ -60,6 +73,26 @@ export mutation correct(
   change: Edit<Details>,
   note: Note,
 ) -> Details {
+  // `over` returns only if they saw the details that are stored, as typing.stet proves.
+  claim succeeds
+    == (saved_details(old db, id) is some(stored)
+      and change.over(stored) returns wanted
+      and tidied(wanted.text) returns _)
+
+  claim if succeeds {
+    saved_details(old db, id) is some(stored)
+      and change.over(stored) returns wanted
+      and result == Details { ..wanted, text: tidied(wanted.text) }
+  }
+
+  claim if succeeds {
+    (old db).phrases.row(id) is some(was)
+      and db.phrases.row(id) == Phrase { ..was, title: result.title, topic: result.topic }
+      and is_original(db, id, was.original, result.text)
+      and db.phrases.differs_only_at(old db.phrases, id)
+      and db.versions.differs_only_at(old db.versions, (id, was.original))
+  }
+
   phrase = access.phrase_to_manage(db, staff, id)
   typed = change.over(details_of(db, id, phrase))
   text = tidied(typed.text)
@@ -68,7 +101,20 @@ export mutation correct(
   Details { ..typed, text }
 }
 
+spec fn is_original(db: State, id: Str, code: Str, text: Str) -> Bool {
+  db.versions.row((id, code)) is some(saved) and saved.text == text and saved.basis is none
+}
+
+spec fn saved_details(db: State, id: Str) -> Details? {
+  phrase = try db.phrases.row(id)
+  original = try db.versions.row((id, phrase.original))
+  Details { title: phrase.title, topic: phrase.topic, text: original.text }
+}
+
 export mutation set_posted(staff: Staff, edit db: State, id: Text, is_posted: Bool) {
+  claim succeeds == ((old db).phrases.row(id) is not none)
+  claim if succeeds { db.phrases.row(id)?.is_posted == is_posted }
+
   phrase = access.phrase_to_manage(db, staff, id)
   db.phrases.put(id, Phrase { ..phrase, is_posted })
 }

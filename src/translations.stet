@@ -20,9 +20,18 @@ export mutation save(
   change: Edit<Words?>,
   note: Note = "",
 ) -> Words? {
+  spec stored = (old db).versions.row((id, code))?.text
+  spec is_allowed = may_translate(old db, user.id, id, code, source, seen_number)
+
+  // `over` returns only if they saw the words that are stored, as typing.stet proves.
+  claim succeeds
+    == (is_allowed and change.over(stored) returns typed and tidied(typed else "") returns _)
+
   claim if succeeds {
     db.versions.row((id, code)) is some(saved)
+      and saved.text == tidied(change.over(stored) else "")
       and saved.basis == Basis { language: source, number: seen_number }
+      and result == saved.text
   }
 
   claim db.versions.differs_only_at(old db.versions, (id, code))
@@ -33,6 +42,22 @@ export mutation save(
   text = tidied(change.over(db.versions.get((id, code))?.text) else "")
   db.save_version(edit tx, id, code, text, basis, note)
   text
+}
+
+spec fn may_translate(
+  db: State,
+  user_id: Str,
+  id: Str,
+  code: Str,
+  source: Str,
+  seen_number: Int,
+) -> Bool {
+  db.assignments.row((user_id, code)) is not none
+    and db.phrases.row(id) is some(phrase)
+    and phrase.original != code
+    and db.versions.row((id, source)) is some(latest)
+    and 1 <= seen_number <= latest.number
+    and db.chain(id).can_translate(code, source)
 }
 
 fn check_basis(db: State, id: Str, code: Str, basis: Basis) {

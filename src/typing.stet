@@ -1,11 +1,15 @@
-// Cleans up a wording that someone has typed.
-import calls
+// What becomes of a wording that someone has typed.
+import calls { Edit }
 import unicode
 import ./chain { Words }
 
 // A stray space at the end, or a keyboard that encodes an accent differently, isn't a correction,
 // and shouldn't send everyone downstream back to work.
 pub fn tidied(typed: Str) -> Words {
+  spec cleaned = unicode.nfc(unicode.trim(typed))
+  claim succeeds == (not cleaned.is_blank() and cleaned.char_count() <= 2_000)
+  claim if succeeds { result == cleaned }
+
   Words.of(unicode.nfc(unicode.trim(typed)))
     else fail calls.invalid("Enter the wording, in up to 2,000 characters.")
 }
@@ -13,3 +17,16 @@ pub fn tidied(typed: Str) -> Words {
 expect tidied(" cafe\u{301}\u{a0}\n") == "caf\u{e9}"
 expect tidied("one\ntwo") == "one\ntwo"
 expect tidied("\u{3000}") fails _
+
+// Rule 7 rests on `Edit.over`. An edit goes over just one value, which is the one that was seen.
+// The first claim is needed too, since a form's edit holds more than `Edit.of` gives it.
+pub proof fn edit_replaces_only_what_was_seen<T: Owned + Copy + Equal>(
+  change: Edit<T>,
+  seen: T,
+  typed: T,
+  stored: T,
+) {
+  claim if change.over(seen) returns _ and change.over(stored) returns _ { stored == seen }
+  claim (Edit.of(seen, typed).over(stored) returns _) == (stored == seen)
+  claim Edit.of(seen, typed).over(seen) == typed
+}
