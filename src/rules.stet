@@ -20,6 +20,13 @@ pub State is saved_state.Stored {
     )
     proved require kept_lists
 
+    kept_originals =
+      tx.keeps_rule("a phrase keeps its original language", keeps_originals(before, after))
+    proved require kept_originals
+
+    kept_posted = tx.keeps_rule("a posted phrase isn't deleted", keeps_posted(before, after))
+    proved require kept_posted
+
     kept_writers = tx.keeps_rule(
       "a coordinator writes the original, and translators their own languages",
       is_by_right_writer(before, after, tx),
@@ -74,6 +81,22 @@ fn is_by_right_writer(before: State, after: State, tx: Tx) -> Bool {
     if version is none or after.phrases.get(id)?.original == code { return is_coordinator(tx) }
     after.assignments.has((tx.user_id, code))
   })
+}
+
+// ## How a phrase changes
+
+// Otherwise a translator could come to write the original, or a coordinator a translation.
+fn keeps_originals(before: State, after: State) -> Bool {
+  after.phrases.all_changes(before.phrases, (_, was, now) => {
+    was is none or now is none or was?.original == now?.original
+  })
+}
+
+fn keeps_posted(before: State, after: State) -> Bool {
+  after.phrases.all_changes(
+    before.phrases,
+    (_, was, now) => now is not none or was?.is_posted != true,
+  )
 }
 
 // ## How a version changes

@@ -3,13 +3,13 @@
 import ./languages { english, french, portuguese, spanish }
 
 // Ana has put the hours into Spanish, and Bo has put her words into Portuguese.
-fn sample_state() -> State {
+fn sample_state(is_posted: Bool) -> State {
   var db = State {}
   for language in [english, spanish, portuguese] { db.languages.insert(language.code, language) }
   db.assignments.insert(("ana", "en"), ())
   db.assignments.insert(("ana", "es"), ())
   db.assignments.insert(("bo", "pt"), ())
-  db.phrases.insert("hours", Phrase { title: "Hours", topic: :hours, original: "en" })
+  db.phrases.insert("hours", Phrase { title: "Hours", topic: :hours, original: "en", is_posted })
   save(edit db, "en", "Open at 9", none)
   save(edit db, "es", "Abre a las 9", based_on("en"))
   save(edit db, "pt", "Abre às 9", based_on("es"))
@@ -31,8 +31,8 @@ fn record(edit db: State, code: Str) {
 
 // Returns the name of the rule that's broken if `user_id` makes this edit to the sample. Cora is
 // the coordinator.
-fn broken_rule(user_id: Str, make_edit: fn(edit State)) -> Text? {
-  before = sample_state()
+fn broken_rule(user_id: Str, make_edit: fn(edit State), is_posted: Bool = true) -> Text? {
+  before = sample_state(is_posted)
   role = if user_id == "cora" { Role.coordinator } else { Role.volunteer }
   var after = copy before, tx = saved_state.fake_tx(user_id, Moment.epoch(), role.rank())
   make_edit(edit after)
@@ -54,6 +54,23 @@ test "only a coordinator changes languages, assignments or phrases" {
   expect broken_rule(user_id, db => db.assignments.put(("ana", "pt"), ())) == broken
   expect broken_rule(user_id, db => db.phrases.put("hours", renamed)) == broken
   expect broken_rule("ana", db => db.languages.remove("en")) == rule
+}
+
+test "a phrase keeps its original language" {
+  in_spanish = Phrase { title: "Hours", topic: :hours, original: "es" }
+  expect broken_rule("cora", db => db.phrases.put("hours", in_spanish))
+    == "a phrase keeps its original language"
+}
+
+fn delete_hours(edit db: State) {
+  db.phrases.remove("hours")
+  _ = db.versions.remove_range(:under("hours"))
+  _ = db.history.remove_range(:under("hours"))
+}
+
+test "a posted phrase isn't deleted" {
+  expect broken_rule("cora", delete_hours, is_posted: false) is none
+  expect broken_rule("cora", delete_hours) == "a posted phrase isn't deleted"
 }
 
 test "a coordinator writes the original, and translators their own languages" {
@@ -98,7 +115,7 @@ test "a phrase has its original, and leaves no version behind" {
   rule = "a phrase has its original, and leaves no version behind"
   wordless = Phrase { title: "Pantry", topic: :food, original: "en" }
   expect broken_rule("cora", db => db.phrases.put("pantry", wordless)) == rule
-  expect broken_rule("cora", db => db.phrases.remove("hours")) == rule
+  expect broken_rule("cora", db => db.phrases.remove("hours"), is_posted: false) == rule
 }
 
 test "a translation is marked against a wording that has existed" {
