@@ -43,6 +43,12 @@ pub State is saved_state.Stored {
       tx.keeps_rule("every change to a version is in the history", is_recorded(before, after))
     proved require kept_record
 
+    kept_entries = tx.keeps_rule(
+      "a new entry holds the version that was saved, who saved it and when",
+      has_true_entries(before, after, tx, private_rows.read_as(team)),
+    )
+    proved require kept_entries
+
     kept_history = tx.keeps_rule("the history is never rewritten", keeps_history(before, after))
     proved require kept_history
   }
@@ -61,6 +67,10 @@ pub State is saved_state.Stored {
       has_real_bases(before, after),
     )
     checks.guard_rule("every translation leads back to the original", has_no_loop(before, after))
+    checks.guard_rule(
+      "a version's history has each of its wordings in turn, and ends with it",
+      has_whole_histories(before, after, private_rows.read_as(team)),
+    )
   }
 }
 
@@ -117,6 +127,16 @@ fn is_recorded(before: State, after: State) -> Bool {
   })
 }
 
+fn has_true_entries(before: State, after: State, tx: Tx, reader: Reader) -> Bool {
+  after.history.all_changes(before.history, ((id, code, _), _, new_entry) => {
+    stored = new_entry else return true
+    stored.read(reader) is some(entry)
+      and after.versions.get((id, code)) == entry.version
+      and entry.author_id == tx.user_id
+      and entry.at == tx.now
+  })
+}
+
 fn keeps_history(before: State, after: State) -> Bool {
   after.history.all_changes(before.history, ((id, _, _), old_entry, _) => {
     old_entry is none or not after.phrases.has(id)
@@ -156,5 +176,18 @@ fn has_no_loop(before: State, after: State) -> Bool {
   after.versions.all_changes(before.versions, ((id, code), _, version) => {
     basis = version?.basis else return true
     after.chain(id).can_translate(code, basis.language)
+  })
+}
+
+fn has_whole_histories(before: State, after: State, reader: Reader) -> Bool {
+  after.versions.all_changes(before.versions, ((id, code), _, version) => {
+    var replayed: Version? = none
+    for stored in after.history.all().under((id, code)).values() {
+      saved = stored.read(reader)?.version else return false
+      replayed = revised(replayed, saved.text, saved.basis)
+      if replayed != saved { return false }
+    }
+
+    replayed == version
   })
 }

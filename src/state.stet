@@ -3,7 +3,7 @@
 part rules
 
 import server/members
-import server/private_rows { Private }
+import server/private_rows { Private, Reader }
 import server/saved_state { Tx }
 import server/store
 import ./chain { Basis, Chain, Version, Words, revised }
@@ -99,6 +99,17 @@ pub fn State.save_version(
   basis: Basis?,
   note: Note,
 ) {
+  // The store's rules can't see the note that was sent, so this says that it's kept.
+  claim if not note.is_blank()
+      or @versions.row((phrase_id, code)) != (old @versions).row((phrase_id, code)) {
+    @versions.row((phrase_id, code)) is some(now) and @has_entry(phrase_id, code, Entry {
+      version: now,
+      author_id: tx.user_id,
+      at: tx.now,
+      note,
+    })
+  }
+
   saved = @versions.get((phrase_id, code))
   version = revised(saved, text, basis)
   if saved == version and note.is_blank() { return }
@@ -106,4 +117,10 @@ pub fn State.save_version(
   @versions.put((phrase_id, code), version)
   entry = Entry { version, author_id: tx.user_id, at: tx.now, note }
   @history.insert((phrase_id, code, tx.new_id()), Private(team, entry))
+}
+
+spec fn State.has_entry(self, phrase_id: Str, code: Str, entry: Entry) -> Bool {
+  any entry_id: Text {
+    @history.row((phrase_id, code, entry_id)) == Private(team, entry)
+  }
 }

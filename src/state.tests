@@ -10,23 +10,26 @@ fn sample_state(is_posted: Bool) -> State {
   db.assignments.insert(("ana", "es"), ())
   db.assignments.insert(("bo", "pt"), ())
   db.phrases.insert("hours", Phrase { title: "Hours", topic: :hours, original: "en", is_posted })
-  save(edit db, "en", "Open at 9", none)
-  save(edit db, "es", "Abre a las 9", based_on("en"))
-  save(edit db, "pt", "Abre às 9", based_on("es"))
+  save(edit db, "cora", "en", "Open at 9", none)
+  save(edit db, "ana", "es", "Abre a las 9", based_on("en"))
+  save(edit db, "bo", "pt", "Abre às 9", based_on("es"))
   db
 }
 
 fn based_on(language: Str, number: Int = 1) -> Basis { Basis { language, number } }
 
-fn save(edit db: State, code: Str, text: Words, basis: Basis?) {
+fn save(edit db: State, author_id: Str, code: Str, text: Words, basis: Basis?) {
   db.versions.put(("hours", code), revised(db.versions.get(("hours", code)), text, basis))
-  record(edit db, code)
+  record(edit db, code, entry_by(db, author_id, code))
 }
 
-fn record(edit db: State, code: Str) {
+fn entry_by(db: State, author_id: Str, code: Str) -> Entry {
   version = db.versions.get(("hours", code)) else panic("there's no such version")
-  entry = Entry { version, author_id: "", at: Moment.epoch(), note: "" }
-  db.history.insert(("hours", code, "{db.history.size()}"), Private(team, entry))
+  Entry { version, author_id, at: Moment.epoch(), note: "" }
+}
+
+fn record(edit db: State, code: Str, entry: Entry, owner: Str = team) {
+  db.history.insert(("hours", code, "{db.history.size()}"), Private(owner, entry))
 }
 
 // Returns the name of the rule that's broken if `user_id` makes this edit to the sample. Cora is
@@ -75,11 +78,11 @@ test "a posted phrase isn't deleted" {
 
 test "a coordinator writes the original, and translators their own languages" {
   rule = "a coordinator writes the original, and translators their own languages"
-  expect broken_rule("cora", db => save(edit db, "en", "Shut", none)) is none
-  expect broken_rule("ana", db => save(edit db, "es", "Cerrado", based_on("en"))) is none
-  expect broken_rule("ana", db => save(edit db, "en", "Shut", none)) == rule
-  expect broken_rule(each("bo", "cora"), db => save(edit db, "es", "Cerrado", based_on("en")))
-    == rule
+  expect broken_rule("cora", db => save(edit db, "cora", "en", "Shut", none)) is none
+  expect broken_rule("ana", db => save(edit db, "ana", "es", "Cerrado", based_on("en"))) is none
+  expect broken_rule("ana", db => save(edit db, "ana", "en", "Shut", none)) == rule
+  other = each("bo", "cora")
+  expect broken_rule(other, db => save(edit db, other, "es", "Cerrado", based_on("en"))) == rule
   expect broken_rule("bo", db => db.versions.remove(("hours", "pt"))) == rule
 }
 
@@ -99,12 +102,47 @@ test "the history has every change, and is never rewritten" {
     == "every change to a version is in the history"
   expect broken_rule("cora", db => db.history.remove(("hours", "en", "0")))
     == "the history is never rewritten"
+  expect broken_rule(
+    "cora",
+    db => db.history.put(("hours", "es", "1"), Private(team, entry_by(db, "cora", "es"))),
+  ) == "the history is never rewritten"
+}
+
+test "a new entry holds the version that was saved, who saved it and when" {
+  rule = "a new entry holds the version that was saved, who saved it and when"
+  honest = entry_by(sample_state(true), "ana", "es")
+  expect broken_rule("ana", db => record(edit db, "es", honest)) is none
+  expect broken_rule("ana", db => record(edit db, "pt", honest)) == rule
+  expect broken_rule("ana", db => record(edit db, "es", honest, owner: "ana")) == rule
+
+  forged = each(
+    Entry { ..honest, author_id: "bo" },
+    Entry { ..honest, at: Moment.epoch() + 1h },
+    Entry { ..honest, version: Version { ..honest.version, text: "Cerrado" } },
+    Entry { ..honest, version: Version { ..honest.version, basis: based_on("pt") } },
+  )
+  expect broken_rule("ana", db => record(edit db, "es", forged)) == rule
+}
+
+test "a version's history has each of its wordings in turn, and ends with it" {
+  filed_first = broken_rule("ana", db => {
+    db.versions.put(("hours", "es"), Version { text: "Cerrado", number: 2, basis: based_on("en") })
+    db.history.insert(("hours", "es", "0"), Private(team, entry_by(db, "ana", "es")))
+  })
+
+  left_behind = broken_rule("cora", is_posted: false, db => {
+    db.phrases.remove("hours")
+    _ = db.versions.remove_range(:under("hours"))
+  })
+
+  expect filed_first == "a version's history has each of its wordings in turn, and ends with it"
+  expect left_behind == filed_first
 }
 
 test "a version's phrase and language exist" {
   broken = broken_rule("cora", db => {
     db.assignments.put(("cora", "de"), ())
-    save(edit db, "de", "Ab 9 Uhr", based_on("en"))
+    save(edit db, "cora", "de", "Ab 9 Uhr", based_on("en"))
   })
 
   expect broken == "a version's phrase and language exist"
@@ -120,12 +158,12 @@ test "a phrase has its original, and leaves no version behind" {
 
 test "a translation is marked against a wording that has existed" {
   basis: Basis? = each(none, some(based_on("en", 2)), some(based_on("en", 0)), some(based_on("fr")))
-  expect broken_rule("ana", db => save(edit db, "es", "Cerrado", basis))
+  expect broken_rule("ana", db => save(edit db, "ana", "es", "Cerrado", basis))
     == "a translation is marked against a wording that has existed"
 }
 
 test "every translation leads back to the original" {
-  expect broken_rule("bo", db => save(edit db, "pt", "Fechado", based_on("en"))) is none
-  expect broken_rule("ana", db => save(edit db, "es", "Cerrado", based_on(each("es", "pt"))))
+  expect broken_rule("bo", db => save(edit db, "bo", "pt", "Fechado", based_on("en"))) is none
+  expect broken_rule("ana", db => save(edit db, "ana", "es", "Cerrado", based_on(each("es", "pt"))))
     == "every translation leads back to the original"
 }
