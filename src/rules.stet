@@ -51,13 +51,19 @@ pub State is saved_state.Stored {
 
     kept_history = tx.keeps_rule("the history is never rewritten", keeps_history(before, after))
     proved require kept_history
+
+    if not tx.skips_proof {
+      proved require if before.is_valid() { after.is_valid() }
+    }
   }
 
   fn invariants(before: State, after: State, edit checks: saved_state.Checks) {
+    checks.guard_rule("a language is filed under its own code", has_own_codes(before, after))
     checks.guard_rule(
       "a version's phrase and language exist",
       is_filed(before, after) and keeps_used_languages(before, after),
     )
+    checks.guard_rule("an assignment's language exists", has_real_assignments(before, after))
     checks.guard_rule(
       "a phrase has its original, and leaves no version behind",
       has_whole_phrases(before, after),
@@ -145,6 +151,21 @@ fn keeps_history(before: State, after: State) -> Bool {
 
 // ## How the tables agree
 
+fn has_own_codes(before: State, after: State) -> Bool {
+  after.languages.all_changes(before.languages, (code, _, language) => {
+    language is none or language?.code == code
+  })
+}
+
+fn has_real_assignments(before: State, after: State) -> Bool {
+  after.assignments.all_changes(before.assignments, ((_, code), _, assignment) => {
+    assignment is none or after.languages.has(code)
+  })
+    and after.languages.all_changes(before.languages, (code, _, language) => {
+      language is not none or after.assignments.all().keys().all(key => key.1 != code)
+    })
+}
+
 fn is_filed(before: State, after: State) -> Bool {
   after.versions.all_changes(before.versions, ((id, code), _, version) => {
     version is none or (after.phrases.has(id) and after.languages.has(code))
@@ -160,7 +181,7 @@ fn keeps_used_languages(before: State, after: State) -> Bool {
 fn has_whole_phrases(before: State, after: State) -> Bool {
   after.phrases.all_changes(before.phrases, (id, _, phrase) => {
     saved = phrase else return after.versions.count_under(id) == 0
-    after.versions.has((id, saved.original))
+    after.versions.get((id, saved.original)) is some(original) and original.basis is none
   })
 }
 

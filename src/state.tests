@@ -5,10 +5,15 @@ import ./languages { english, french, portuguese, spanish }
 // Ana has put the hours into Spanish, and Bo has put her words into Portuguese.
 fn sample_state(is_posted: Bool) -> State {
   var db = State {}
-  for language in [english, spanish, portuguese] { db.languages.insert(language.code, language) }
+  italian = Language { code: "it", name: "Italian", own_name: "Italiano" }
+  for language in [english, spanish, portuguese, italian] {
+    db.languages.insert(language.code, language)
+  }
+
   db.assignments.insert(("ana", "en"), ())
   db.assignments.insert(("ana", "es"), ())
   db.assignments.insert(("bo", "pt"), ())
+  db.assignments.insert(("bo", "it"), ())
   db.phrases.insert("hours", Phrase { title: "Hours", topic: :hours, original: "en", is_posted })
   save(edit db, "cora", "en", "Open at 9", none)
   save(edit db, "ana", "es", "Abre a las 9", based_on("en"))
@@ -137,6 +142,17 @@ test "a version's history has each of its wordings in turn, and ends with it" {
 
   expect filed_first == "a version's history has each of its wordings in turn, and ends with it"
   expect left_behind == filed_first
+}
+
+test "a language is filed under its own code" {
+  expect broken_rule("cora", db => db.languages.put("de", french))
+    == "a language is filed under its own code"
+}
+
+test "an assignment's language exists" {
+  rule = "an assignment's language exists"
+  expect broken_rule("cora", db => db.assignments.put(("ana", "de"), ())) == rule
+  expect broken_rule("cora", db => db.languages.remove("it")) == rule
 }
 
 test "a version's phrase and language exist" {
