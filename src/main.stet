@@ -19,7 +19,11 @@ import ./state { database }
 
 // Nothing can look inside the history without first showing that the caller is on the team, apart
 // from the store's rules, which only say whether they hold.
-claim never uses private_rows.read_as except [access.teammate, state.State.rules, state.State.invariants]
+claim never uses private_rows.read_as except [
+  access.teammate,
+  state.State.rules,
+  state.State.invariants,
+]
 
 fn main() {
   system.private_file_modes()  // so that this machine's other users can't read what it saves

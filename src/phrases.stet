@@ -127,7 +127,5 @@ export mutation delete(staff: Staff, edit db: State, id: Text, seen: Seen<List<S
   }
 
   seen.check_unchanged(shown.versions(db, db.chain(id)))
-  db.phrases.remove(id)
-  _ = db.versions.remove_range(:under(id))
-  _ = db.history.remove_range(:under(id))
+  db.delete_phrase(id)
 }

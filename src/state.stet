@@ -111,13 +111,27 @@ pub fn State.save_version(
     })
   }
 
+  claim if is_on_record(old @versions, old @history) { is_on_record(@versions, @history) }
+
   saved = @versions.get((phrase_id, code))
   version = revised(saved, text, basis)
   if saved == version and note.is_blank() { return }
 
   @versions.put((phrase_id, code), version)
   entry = Entry { version, author_id: tx.user_id, at: tx.now, note }
-  @history.insert((phrase_id, code, tx.new_id()), Private(team, entry))
+  entry_id = tx.new_id()
+  spec new_id = entry_id
+  @history.insert((phrase_id, code, entry_id), Private(team, entry))
+  proof saving_keeps_record(old self, self, phrase_id, code, new_id)
+}
+
+pub fn State.delete_phrase(edit self, id: Str) {
+  claim if is_on_record(old @versions, old @history) { is_on_record(@versions, @history) }
+
+  @phrases.remove(id)
+  _ = @versions.remove_range(:under(id))
+  _ = @history.remove_range(:under(id))
+  proof deleting_keeps_record(old self, self, id)
 }
 
 spec fn State.has_entry(self, phrase_id: Str, code: Str, entry: Entry) -> Bool {

@@ -2,11 +2,15 @@
 // every change leaves it so. None of this runs.
 part of state
 
+type Versions = store.Table<(Text, Text), Version>
+type History = store.Table<(Text, Text, Text), Private<Entry>>
+
 pub spec fn State.is_valid(self) -> Bool {
   @has_valid_languages()
     and @has_valid_assignments()
     and @has_valid_phrases()
     and @has_valid_versions()
+    and is_on_record(@versions, @history)
 }
 
 pub proof fn new_state_is_valid() { claim State {}.is_valid() }
@@ -54,4 +58,113 @@ spec fn State.has_valid_versions(self) -> Bool {
       }
     }
   }
+}
+
+// ## The history
+
+spec fn is_on_record(versions: Versions, history: History) -> Bool {
+  opaque
+  has_every_wording(versions, history) and has_true_wordings(versions, history)
+}
+
+// The version that an entry records, if the team can open it.
+pub spec fn recorded(stored: Private<Entry>?) -> Version? {
+  opaque
+  (try stored).read(private_rows.read_as(team))?.version
+}
+
+// Each wording that a version has had is in its history.
+spec fn has_every_wording(versions: Versions, history: History) -> Bool {
+  every id: Text {
+    every code: Text {
+      every number: Int {
+        if versions.row((id, code)) is some(version) and 1 <= number <= version.number {
+          has_wording(history, id, code, number)
+        }
+      }
+    }
+  }
+}
+
+spec fn has_wording(history: History, id: Str, code: Str, number: Int) -> Bool {
+  any entry_id: Text {
+    recorded(history.row((id, code, entry_id)))?.number == number
+  }
+}
+
+// No entry is ahead of its version, and one with the same number has the same words.
+spec fn has_true_wordings(versions: Versions, history: History) -> Bool {
+  every id: Text {
+    every code: Text {
+      every entry_id: Text {
+        if history.row((id, code, entry_id)) is not none {
+          recorded(history.row((id, code, entry_id))) is some(then)
+            and versions.row((id, code)) is some(now)
+            and (then.number < now.number or (then.number == now.number and then.text == now.text))
+        }
+      }
+    }
+  }
+}
+
+proof fn saving_keeps_record(before: State, after: State, id: Text, code: Text, entry_id: Text) {
+  require after.versions.differs_only_at(before.versions, (id, code))
+  require after.versions.row((id, code)) is some(now)
+    and now == revised(before.versions.row((id, code)), now.text, now.basis)
+  require after.history.differs_only_at(before.history, (id, code, entry_id))
+  require before.history.row((id, code, entry_id)) is none
+  require recorded(after.history.row((id, code, entry_id))) == after.versions.row((id, code))
+  claim if is_on_record(before.versions, before.history) {
+    is_on_record(after.versions, after.history)
+  }
+
+  if not is_on_record(before.versions, before.history) { return }
+  prove has_true_wordings(after.versions, after.history)
+  prove has_wording(after.history, id, code, after.versions.row((id, code))?.number else 0)
+  prove every i: Text {
+    every c: Text {
+      every n: Int {
+        if has_wording(before.history, i, c, n) { has_wording(after.history, i, c, n) }
+      }
+    }
+  }
+
+  prove has_every_wording(after.versions, after.history)
+}
+
+// Whether `after` has all the versions and entries of `before`, apart from one phrase's.
+spec fn is_without(before: State, after: State, deleted: Str) -> Bool {
+  keeps_versions = every key: (Text, Text) {
+    identical(
+      after.versions.row(key),
+      if key.0 == deleted { none } else { before.versions.row(key) },
+    )
+  }
+
+  keeps_entries = every key: (Text, Text, Text) {
+    identical(after.history.row(key), if key.0 == deleted { none } else { before.history.row(key) })
+  }
+
+  keeps_versions and keeps_entries
+}
+
+proof fn deleting_keeps_record(before: State, after: State, deleted: Str) {
+  require is_without(before, after, deleted)
+  claim if is_on_record(before.versions, before.history) {
+    is_on_record(after.versions, after.history)
+  }
+
+  if not is_on_record(before.versions, before.history) { return }
+  prove has_true_wordings(after.versions, after.history)
+  prove every i: Text {
+    every c: Text {
+      every n: Int {
+        if i != deleted and has_wording(before.history, i, c, n) {
+          has_wording(after.history, i, c, n)
+        }
+      }
+    }
+  }
+
+  prove has_every_wording(after.versions, after.history)
 }
