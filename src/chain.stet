@@ -64,7 +64,7 @@ pub fn Chain.can_translate(self, language: Str, source: Str) -> Bool {
   @reaches_original(source, language, @versions.size)
 }
 
-fn Chain.reaches_original(self, language: Str, avoided: Str, steps: Size) -> Bool {
+pub fn Chain.reaches_original(self, language: Str, avoided: Str, steps: Size) -> Bool {
   claim terminates
 
   if language == avoided { return false }

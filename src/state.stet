@@ -2,6 +2,7 @@
 // the reply is sent. rules.stet says how they may change, and access.stet who may see them.
 part rules
 part valid
+part valid_proofs
 
 import server/members
 import server/private_rows { Private, Reader }
@@ -112,6 +113,9 @@ pub fn State.save_version(
   }
 
   claim if is_on_record(old @versions, old @history) { is_on_record(@versions, @history) }
+  claim if is_rooted(old @versions) and is_rooted_basis(@versions, phrase_id, basis) {
+    is_rooted(@versions)
+  }
 
   saved = @versions.get((phrase_id, code))
   version = revised(saved, text, basis)
@@ -123,15 +127,18 @@ pub fn State.save_version(
   spec new_id = entry_id
   @history.insert((phrase_id, code, entry_id), Private(team, entry))
   proof saving_keeps_record(old self, self, phrase_id, code, new_id)
+  proof saving_keeps_roots(old @versions, @versions, phrase_id, code)
 }
 
 pub fn State.delete_phrase(edit self, id: Str) {
   claim if is_on_record(old @versions, old @history) { is_on_record(@versions, @history) }
+  claim if is_rooted(old @versions) { is_rooted(@versions) }
 
   @phrases.remove(id)
   _ = @versions.remove_range(:under(id))
   _ = @history.remove_range(:under(id))
   proof deleting_keeps_record(old self, self, id)
+  proof deleting_keeps_roots(old self, self, id)
 }
 
 spec fn State.has_entry(self, phrase_id: Str, code: Str, entry: Entry) -> Bool {

@@ -2,7 +2,7 @@
 import calls { Edit }
 import server/backend { Tx, User }
 import ./access
-import ./chain { Basis, Words }
+import ./chain { Basis, Chain, Words }
 import ./state { Note, State }
 import ./typing { tidied }
 
@@ -38,9 +38,11 @@ export mutation save(
 
   _ = access.phrase_to_translate(db, user, id, code)
   basis = Basis { language: source, number: seen_number }
-  check_basis(db, id, code, basis)
+  chain = db.chain(id)
+  check_basis(chain, code, basis)
   text = tidied(change.over(db.versions.get((id, code))?.text) else "")
   db.save_version(edit tx, id, code, text, basis, note)
+  proof state.checked_source_leads_back(chain, db.versions, id, code, source, chain.versions.size)
   text
 }
 
@@ -60,13 +62,13 @@ spec fn may_translate(
     and db.chain(id).can_translate(code, source)
 }
 
-fn check_basis(db: State, id: Str, code: Str, basis: Basis) {
-  latest = db.versions.get((id, basis.language))?.number else 0
+fn check_basis(chain: Chain, code: Str, basis: Basis) {
+  latest = chain.versions.get(basis.language)?.number else 0
   if not 1 <= basis.number <= latest {
     fail calls.invalid("This phrase has no such wording to translate from. Choose another source.")
   }
 
-  if not db.chain(id).can_translate(code, basis.language) {
+  if not chain.can_translate(code, basis.language) {
     fail calls.invalid(
       "That version comes from yours, so the chain would never reach the original. Choose another source."
     )

@@ -2,7 +2,7 @@
 // every change leaves it so. None of this runs.
 part of state
 
-type Versions = store.Table<(Text, Text), Version>
+pub type Versions = store.Table<(Text, Text), Version>
 type History = store.Table<(Text, Text, Text), Private<Entry>>
 
 pub spec fn State.is_valid(self) -> Bool {
@@ -10,6 +10,7 @@ pub spec fn State.is_valid(self) -> Bool {
     and @has_valid_assignments()
     and @has_valid_phrases()
     and @has_valid_versions()
+    and is_rooted(@versions)
     and is_on_record(@versions, @history)
 }
 
@@ -107,64 +108,27 @@ spec fn has_true_wordings(versions: Versions, history: History) -> Bool {
   }
 }
 
-proof fn saving_keeps_record(before: State, after: State, id: Text, code: Text, entry_id: Text) {
-  require after.versions.differs_only_at(before.versions, (id, code))
-  require after.versions.row((id, code)) is some(now)
-    and now == revised(before.versions.row((id, code)), now.text, now.basis)
-  require after.history.differs_only_at(before.history, (id, code, entry_id))
-  require before.history.row((id, code, entry_id)) is none
-  require recorded(after.history.row((id, code, entry_id))) == after.versions.row((id, code))
-  claim if is_on_record(before.versions, before.history) {
-    is_on_record(after.versions, after.history)
-  }
+// ## The way back to the original
 
-  if not is_on_record(before.versions, before.history) { return }
-  prove has_true_wordings(after.versions, after.history)
-  prove has_wording(after.history, id, code, after.versions.row((id, code))?.number else 0)
-  prove every i: Text {
-    every c: Text {
-      every n: Int {
-        if has_wording(before.history, i, c, n) { has_wording(after.history, i, c, n) }
-      }
+// A count with no upper limit, which an Int has.
+spec data Steps { count: Int }
+
+pub spec fn is_rooted(versions: Versions) -> Bool {
+  opaque
+  every id: Text {
+    every code: Text {
+      if versions.row((id, code)) is not none { leads_back(versions, id, code) }
     }
   }
-
-  prove has_every_wording(after.versions, after.history)
 }
 
-// Whether `after` has all the versions and entries of `before`, apart from one phrase's.
-spec fn is_without(before: State, after: State, deleted: Str) -> Bool {
-  keeps_versions = every key: (Text, Text) {
-    identical(
-      after.versions.row(key),
-      if key.0 == deleted { none } else { before.versions.row(key) },
-    )
-  }
-
-  keeps_entries = every key: (Text, Text, Text) {
-    identical(after.history.row(key), if key.0 == deleted { none } else { before.history.row(key) })
-  }
-
-  keeps_versions and keeps_entries
+spec fn leads_back(versions: Versions, id: Str, code: Str) -> Bool {
+  any steps: Steps { leads_back_in(versions, id, code, steps.count) }
 }
 
-proof fn deleting_keeps_record(before: State, after: State, deleted: Str) {
-  require is_without(before, after, deleted)
-  claim if is_on_record(before.versions, before.history) {
-    is_on_record(after.versions, after.history)
-  }
-
-  if not is_on_record(before.versions, before.history) { return }
-  prove has_true_wordings(after.versions, after.history)
-  prove every i: Text {
-    every c: Text {
-      every n: Int {
-        if i != deleted and has_wording(before.history, i, c, n) {
-          has_wording(after.history, i, c, n)
-        }
-      }
-    }
-  }
-
-  prove has_every_wording(after.versions, after.history)
+// Whether following each version's source comes to one that has none, in at most this many steps.
+spec fn leads_back_in(versions: Versions, id: Str, code: Str, steps: Int) -> Bool {
+  version = versions.row((id, code)) else return false
+  basis = version.basis else return steps >= 0
+  steps > 0 and leads_back_in(versions, id, basis.language, steps - 1)
 }
