@@ -20,6 +20,13 @@ pub fn language(db: State, code: Str) -> Language {
 
 // Oldest first, with their ids.
 pub fn posted_phrases(db: State) -> List<(Text, Phrase)> {
+  claim every (id, saved) in result { db.phrases.row(id) == saved and saved.is_posted }
+  claim every id: Text {
+    if db.phrases.row(id)?.is_posted == true {
+      any it in result { it.0 == id }
+    }
+  }
+
   db.phrases.all().to_list().filter(((_, saved)) => saved.is_posted)
 }
 
@@ -66,6 +73,10 @@ pub fn Teammate.entries(self, db: State, phrase_id: Str, code: Str) -> List<(Tex
 
 // The codes of the languages that someone is assigned to.
 pub fn languages_of(db: State, user_id: Str) -> List<Text> {
+  claim every code: Text {
+    result.has(code) == (db.assignments.row((user_id, code)) is not none)
+  }
+
   db.assignments.all().under(user_id).keys().map(((_, code)) => code)
 }
 

@@ -15,17 +15,51 @@ pub data Notice {
 
 pub data Board { language: Language, notices: List<Notice> }
 
+// What it offers as "Current in …" is current, and it's offered whenever the version isn't.
+spec fn Notice.is_true(self, db: State, code: Str) -> Bool {
+  status = db.true_status(@id, code)
+  has_version = if @version is some(it) { it.is_true(db, @id, code) } else { status == :missing }
+  has_version
+    and if @fallback is some(it) {
+      status != :current and it.status == :current and it.is_true(db, @id, it.language.code)
+    } else {
+      status == :current
+    }
+}
+
 // Returns none while nothing is posted. Without a known `code`, it's in the language that the
 // oldest notice was written in.
 export query in_language(db: State, code: Text) -> Board? by anyone {
+  claim if succeeds and result is some(board) and db.is_valid() {
+    every it in board.notices {
+      it.is_true(db, board.language.code) and db.phrases.row(it.id)?.is_posted == true
+    }
+  }
+
+  // No posted phrase is left out.
+  claim every id: Text {
+    if succeeds and db.is_valid() and db.phrases.row(id)?.is_posted == true {
+      result is some(board) and any it in board.notices { it.id == id }
+    }
+  }
+
+  claim if succeeds and result is some(board) and db.languages.row(code) is some(chosen) {
+    board.language == chosen
+  }
+
   posted = access.posted_phrases(db)
   (_, oldest) = try posted.first()
   language = access.language(db, if db.languages.has(code) { code } else { oldest.original })
   notices = posted.map(((id, phrase)) => notice(db, id, phrase, language.code))
+  prove every i in 0..posted.size { notices[i].id == posted[i].0 }
   Board { language, notices: notices.sorted_by(it => Int(it.topic)) }
 }
 
 fn notice(db: State, id: Str, phrase: Phrase, code: Str) -> Notice {
+  claim if succeeds and db.is_valid() and db.phrases.row(id) == phrase {
+    result.id == id and result.is_true(db, code)
+  }
+
   chain = db.chain(id)
 
   // A reader is likelier to know a language that their translator worked from than the original's.

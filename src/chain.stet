@@ -50,7 +50,7 @@ pub fn Chain.status(self, language: Str) -> Status {
 
 // No way back to the original is longer than the chain, so this and the walks below give up after
 // that many `steps`. They therefore end even if they're given a loop.
-fn Chain.is_current(self, language: Str, steps: Size) -> Bool {
+pub fn Chain.is_current(self, language: Str, steps: Size) -> Bool {
   claim terminates
 
   basis = @basis_of(language) else return @versions.has(language)

@@ -22,14 +22,38 @@ pub data Job {
 pub data Desk { language_names: List<Text> = [], jobs: List<Job> = [] }
 
 export query mine(user: User, db: State) -> Desk {
+  claim if succeeds {
+    every job in result.jobs { job.status == db.true_status(job.id, job.language.code) }
+  }
+
+  // Each posted phrase is on the desk, in each of its owner's languages.
+  claim every code: Text {
+    if succeeds and db.is_valid() and db.assignments.row((user.id, code)) is not none {
+      has_every_phrase(db, result.jobs, code)
+    }
+  }
+
   var desk = Desk {}
-  for code in access.languages_of(db, user.id) {
+  codes = access.languages_of(db, user.id)
+  for done, code in codes {
+    invariant every earlier in codes[..done] {
+      if db.is_valid() { has_every_phrase(db, desk.jobs, earlier) }
+    }
+
     language = access.language(db, code)
     desk.language_names.push(language.name)
     desk.jobs.append(jobs_in(db, access.teammate(db, user), user.id, language))
   }
 
   desk
+}
+
+spec fn has_every_phrase(db: State, jobs: [Job], code: Str) -> Bool {
+  every id: Text {
+    if db.phrases.row(id)?.is_posted == true {
+      any job in jobs { job.id == id and job.language.code == code }
+    }
+  }
 }
 
 // How many of their versions they can now bring up to date.
@@ -42,6 +66,12 @@ export query review_count(user: User, db: State) -> Int {
 }
 
 fn jobs_in(db: State, teammate: Teammate, user_id: Str, language: Language) -> List<Job> {
+  claim if succeeds {
+    every job in result { job.status == db.true_status(job.id, job.language.code) }
+  }
+
+  claim if succeeds { has_every_phrase(db, result, language.code) }
+
   code = language.code
   usual_source = workbench.last_source(db, teammate, user_id, code)
   access.posted_phrases(db).map(((id, phrase)) => {

@@ -23,6 +23,12 @@ pub PhraseRow is fields.Fields
 pub data Overview { languages: List<Language>, rows: List<PhraseRow> }
 
 export query of_phrases(staff: Staff, db: State) -> Overview {
+  claim if succeeds {
+    every row in result.rows {
+      row.statuses == result.languages.map(it => db.true_status(row.id, it.code))
+    }
+  }
+
   languages = access.languages(db)
   rows = access.all_phrases(db, staff).map(((id, phrase)) => {
     chain = db.chain(id)

@@ -24,6 +24,10 @@ pub data ShownPhrase {
 }
 
 export query get(user: User?, db: State, id: Text) -> ShownPhrase by anyone {
+  claim if succeeds and db.is_valid() {
+    every it in result.versions { it.is_true(db, id, it.language.code) }
+  }
+
   phrase = access.phrase(db, user, id)
   (chain, languages) = (db.chain(id), access.languages(db))
   ShownPhrase {

@@ -13,7 +13,29 @@ pub data ShownVersion {
   route: List<Language>,
 }
 
+// Whether this has the words and the number that are saved for that phrase and language, and the
+// status that they truly have.
+pub spec fn ShownVersion.is_true(self, db: State, id: Str, code: Str) -> Bool {
+  db.languages.row(code) == @language
+    and db.versions.row((id, code)) is some(saved)
+    and @text == saved.text
+    and @number == saved.number
+    and @status == db.true_status(id, code)
+}
+
+spec fn ShownVersion.is_from(self, db: State, chain: Chain, code: Text) -> Bool {
+  db.languages.row(code) == @language
+    and chain.versions.get(code) is some(saved)
+    and @text == saved.text
+    and @number == saved.number
+    and @status == chain.status(code)
+}
+
 pub fn version(db: State, chain: Chain, code: Str) -> ShownVersion? {
+  claim if succeeds {
+    if result is some(it) { it.is_from(db, chain, code) } else { not chain.versions.has(code) }
+  }
+
   saved = try chain.versions.get(code)
   ShownVersion {
     language: access.language(db, code),
@@ -26,6 +48,12 @@ pub fn version(db: State, chain: Chain, code: Str) -> ShownVersion? {
 
 // The original is first, and each version is followed by those that were made from it.
 pub fn versions(db: State, chain: Chain) -> List<ShownVersion> {
+  claim if succeeds {
+    every it in result {
+      any code in chain.versions.keys() { it.is_from(db, chain, code) }
+    }
+  }
+
   all = chain.versions.keys().filter_map(code => version(db, chain, code))
   all.sorted_by(it => it.route.map(source => source.name) + [it.language.name])
 }

@@ -1,6 +1,7 @@
 // What the server saves. Rows are held in memory, and each change is synced to a log on disk before
 // the reply is sent. rules.stet says how they may change, and access.stet who may see them.
 part rules
+part true_status
 part valid
 part valid_proofs
 
@@ -8,7 +9,7 @@ import server/members
 import server/private_rows { Private, Reader }
 import server/saved_state { Tx }
 import server/store
-import ./chain { Basis, Chain, Version, Words, revised }
+import ./chain { Basis, Chain, Status, Version, Words, revised, status_is_exact }
 import ./language { Language }
 import ./roles { Role }
 
@@ -62,6 +63,10 @@ pub const store_options: saved_state.Options = saved_state.Options {
 pub fn State.chain(self, phrase_id: Str) -> Chain {
   claim every code: Text {
     result.versions.get(code) == @versions.row((phrase_id, code))
+  }
+
+  claim every code: Text { result.status(code) == @true_status(phrase_id, code) } by {
+    chain_gives_true_status(self, phrase_id, result, code)
   }
 
   var found = Chain {}
