@@ -48,7 +48,7 @@ pub fn is_on_team(db: State, user: User) -> Bool {
 }
 
 // Only this module can make one, and there's no other way to look inside the history.
-pub check Teammate { reader: Reader }
+pub check Teammate { reader: Reader } where reader.owner == state.team
 
 pub fn teammate(db: State, user: User) -> Teammate {
   claim succeeds
@@ -66,6 +66,16 @@ pub fn Teammate.phrase_ids(self, db: State) -> List<Text> { db.phrases.all().key
 
 // Each save of one version, with its id, oldest first.
 pub fn Teammate.entries(self, db: State, phrase_id: Str, code: Str) -> List<(Text, Entry)> {
+  claim every (id, entry) in result {
+    state.recorded(db.history.row((phrase_id, code, id))) == entry.version
+  }
+
+  claim every id: Text {
+    if db.history.row((phrase_id, code, id)) is not none {
+      any it in result { it.0 == id }
+    }
+  }
+
   db.history.all().under((phrase_id, code)).to_list().map((((_, _, id), stored)) => {
     (id, copy (stored.read(@reader) else panic("the team owns every entry")))
   })

@@ -23,7 +23,7 @@ pub data Desk { language_names: List<Text> = [], jobs: List<Job> = [] }
 
 export query mine(user: User, db: State) -> Desk {
   claim if succeeds {
-    every job in result.jobs { job.status == db.true_status(job.id, job.language.code) }
+    every job in result.jobs { job.is_true(db) }
   }
 
   // Each posted phrase is on the desk, in each of its owner's languages.
@@ -48,6 +48,11 @@ export query mine(user: User, db: State) -> Desk {
   desk
 }
 
+spec fn Job.is_true(self, db: State) -> Bool {
+  @status == db.true_status(@id, @language.code)
+    and changes.starts_with_own_source(@changes, db, @id, @language.code)
+}
+
 spec fn has_every_phrase(db: State, jobs: [Job], code: Str) -> Bool {
   every id: Text {
     if db.phrases.row(id)?.is_posted == true {
@@ -67,7 +72,7 @@ export query review_count(user: User, db: State) -> Int {
 
 fn jobs_in(db: State, teammate: Teammate, user_id: Str, language: Language) -> List<Job> {
   claim if succeeds {
-    every job in result { job.status == db.true_status(job.id, job.language.code) }
+    every job in result { job.is_true(db) }
   }
 
   claim if succeeds { has_every_phrase(db, result, language.code) }

@@ -65,6 +65,13 @@ proof fn deleting_keeps_record(before: State, after: State, deleted: Str) {
   prove has_every_wording(after.versions, after.history)
 }
 
+pub proof fn basis_is_in_history(db: State, id: Text, code: Text, basis: Basis) {
+  require db.is_valid(), db.versions.row((id, code))?.basis == basis
+  claim has_wording(db.history, id, basis.language, basis.number)
+
+  prove has_every_wording(db.versions, db.history)
+}
+
 // ## The way back to the original
 
 proof fn more_steps_lead_back(versions: Versions, id: Text, code: Text, steps: Int, more: Int) {

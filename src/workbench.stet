@@ -21,6 +21,7 @@ pub data Workbench {
 
 export query open(user: User, db: State, id: Text, code: Text) -> Workbench {
   claim if succeeds and result.version is some(own) { own.is_true(db, id, code) }
+  claim if succeeds { changes.starts_with_own_source(result.changes, db, id, code) }
 
   // Work is marked against a source's number, so that has to come with the right words.
   claim if succeeds and db.is_valid() {
