@@ -1,6 +1,6 @@
-import calls { Edit }
+import calls { Edit, Seen }
 import server/access_test { Customer }
-import server/scenarios { anonymous }
+import server/scenarios { TestClient, anonymous }
 import server/two_worlds
 import ./account { joined, signed_in }
 import ./center { add_phrase, open_center, translate, translation, translator }
@@ -9,6 +9,7 @@ import ./languages { english }
 import ./main { play }
 import ./people { invited }
 import ./phrases { Details }
+import ./shown { ShownVersion }
 
 // This fails if a user can see or change what's another's, or use what's only for coordinators. It
 // finds each export by itself. The list has what's meant for everyone.
@@ -35,12 +36,18 @@ test "only coordinators can tell what a member's email address is" with scenario
   set_time_limit(5m)
   two_worlds.run(play, worlds => {
     (admin, (bo, _)) = (signed_in("admin"), invited("bo"))
+    admin.send(Server.languages.add(english))
+    (hours, outsiders) = (
+      add_phrase(admin, "Hours", "We open at 9"),
+      [bo, translator(admin, "eve", "en"), anonymous()],
+    )
     _ = worlds.secretly_either(
       owner: admin,
-      outsiders: [bo, anonymous()],
+      outsiders: outsiders,
       () => admin.post_call(Server.people.invite("Ann", "ann@example.com", :volunteer)),
       () => admin.post_call(Server.people.invite("Ann", "amy@example.com", :volunteer)),
     )
+    try_as_coordinator(outsiders, hours, admin.send(Server.phrases.get(hours)).versions)
   })
 }
 
@@ -49,13 +56,19 @@ test "outsiders can't tell who translated a phrase, or what their note said" wit
   two_worlds.run(play, worlds => {
     center = open_center()
     luc = translator(center.cora, "luc", "fr")
+    outsiders = [joined("mal"), anonymous()]
     _ = worlds.secretly_either(
       owner: center.cora,
-      outsiders: [joined("mal"), anonymous()],
+      outsiders: outsiders,
       () => center.fay.post_call(
         translation(center.fay, center.hours, "fr", "en", "Ouvert", note: "Facile")
       ),
       () => luc.post_call(translation(luc, center.hours, "fr", "en", "Ouvert", note: "Difficile")),
+    )
+    try_as_coordinator(
+      outsiders,
+      center.hours,
+      center.cora.send(Server.phrases.get(center.hours)).versions,
     )
   })
 }
@@ -66,12 +79,25 @@ test "outsiders can't tell what a phrase says once it's taken down" with scenari
     center = open_center()
     _ = add_phrase(center.cora, "Pantry", "Bring a bag")
     center.cora.send(Server.phrases.set_posted(center.hours, false))
-    seen = center.cora.send(Server.phrases.get(center.hours)).details
-    change = Edit.of(seen, Details { title: "Closing", text: "We close in May" })
-    _ = worlds.secretly(owner: center.cora, outsiders: [joined("mal"), anonymous()], () => {
+    seen = center.cora.send(Server.phrases.get(center.hours))
+    outsiders = [joined("mal"), anonymous()]
+    change = Edit.of(seen.details, Details { title: "Closing", text: "We close in May" })
+    _ = worlds.secretly(owner: center.cora, outsiders: outsiders, () => {
       center.cora.post_call(Server.phrases.correct(center.hours, change, ""))
     })
+
+    // This guess at the versions is right in just one of the worlds.
+    try_as_coordinator(outsiders, center.hours, seen.versions)
   })
+}
+
+// two_worlds can't make up arguments for these two calls, so each scene sends them itself.
+fn try_as_coordinator(outsiders: [TestClient], id: Str, versions: List<ShownVersion>) {
+  renaming = Edit.of(english, Language { ..english, name: "Plain English" })
+  for outsider in outsiders {
+    _ = outsider.post_call(Server.phrases.delete(id, Seen.of(versions)))
+    _ = outsider.post_call(Server.languages.update("en", renaming))
+  }
 }
 
 const only_for_the_team = """

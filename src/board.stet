@@ -20,6 +20,7 @@ spec fn Notice.is_true(self, db: State, code: Str) -> Bool {
   status = db.true_status(@id, code)
   has_version = if @version is some(it) { it.is_true(db, @id, code) } else { status == :missing }
   has_version
+    and db.phrases.row(@id)?.title == @title
     and if @fallback is some(it) {
       status != :current and it.status == :current and it.is_true(db, @id, it.language.code)
     } else {

@@ -33,9 +33,14 @@ export query mine(user: User, db: State) -> Desk {
     }
   }
 
+  claim if every code: Text { db.assignments.row((user.id, code)) is none } {
+    succeeds and result == Desk {}
+  }
+
   var desk = Desk {}
   codes = access.languages_of(db, user.id)
   for done, code in codes {
+    invariant done > 0 or desk == Desk {}
     invariant every earlier in codes[..done] {
       if db.is_valid() { has_every_phrase(db, desk.jobs, earlier) }
     }

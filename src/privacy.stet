@@ -1,0 +1,112 @@
+// Rule 9. Each function here makes one call on two stores, and is proved to get the same reply or
+// the same refusal from both. Nothing calls them.
+import server/backend { User }
+import ./board
+import ./desk
+import ./history
+import ./languages
+import ./phrases
+import ./roles { Role }
+import ./state { State }
+import ./workbench
+
+type Outcome<T, E> = replied(T) | refused(E)
+
+fn outcome<T, E>(ask: fn() -> T fails E) -> Outcome<T, E> {
+  :replied(ask() catch refusal { return :refused(refusal) })
+}
+
+// This doesn't call access.stet, or a mistake there would change the rule along with the code.
+spec fn is_outsider(db: State, user: User?) -> Bool {
+  member = user else return true
+  member.role < Role.coordinator.rank()
+    and every code: Text { db.assignments.row((member.id, code)) is none }
+}
+
+// What anyone may ask for doesn't depend on people's names, or on the history, which is all that
+// says who wrote a version and what their note was.
+pub fn public_queries_hide_people(
+  edit db: State,
+  other: State,
+  user: User?,
+  id: Text,
+  code: Text,
+) -> ProofOnly<Bool> fails nothing {
+  claim result
+
+  before = (
+    outcome(() => board.in_language(db, code)),
+    outcome(() => phrases.get(user, db, id)),
+    outcome(() => languages.list(db)),
+  )
+  db.names = copy other.names
+  db.history = copy other.history
+  after = (
+    outcome(() => board.in_language(db, code)),
+    outcome(() => phrases.get(user, db, id)),
+    outcome(() => languages.list(db)),
+  )
+  proof_only(identical(before, after))
+}
+
+// An outsider gets one answer for a phrase that's taken down, whatever it says, and for one that
+// never was.
+pub fn taken_down_looks_absent(db: State, other: State, user: User?, id: Text) -> ProofOnly<Bool>
+    fails nothing {
+  proved require is_hidden(db, user, id), is_hidden(other, user, id)
+  claim result
+
+  here = outcome(() => phrases.get(user, db, id))
+  there = outcome(() => phrases.get(user, other, id))
+  proof_only(identical(here, there))
+}
+
+spec fn is_hidden(db: State, user: User?, id: Str) -> Bool {
+  is_outsider(db, user) and db.phrases.row(id)?.is_posted != true
+}
+
+// ## The team's queries tell an outsider nothing at all about what's saved
+
+pub fn desk_tells_nothing(db: State, other: State, user: User) -> ProofOnly<Bool> fails nothing {
+  proved require is_outsider(db, user), is_outsider(other, user)
+  claim result
+
+  here = outcome(() => desk.mine(user, db))
+  there = outcome(() => desk.mine(user, other))
+  proof_only(identical(here, there))
+}
+
+pub fn review_count_tells_nothing(db: State, other: State, user: User) -> ProofOnly<Bool>
+    fails nothing {
+  proved require is_outsider(db, user), is_outsider(other, user)
+  claim result
+
+  here = outcome(() => desk.review_count(user, db))
+  there = outcome(() => desk.review_count(user, other))
+  proof_only(identical(here, there))
+}
+
+pub fn history_tells_nothing(db: State, other: State, user: User, id: Text) -> ProofOnly<Bool>
+    fails nothing {
+  proved require is_outsider(db, user), is_outsider(other, user)
+  claim result
+
+  here = outcome(() => history.of_phrase(user, db, id))
+  there = outcome(() => history.of_phrase(user, other, id))
+  proof_only(identical(here, there))
+}
+
+pub fn workbench_tells_nothing(
+  db: State,
+  other: State,
+  user: User,
+  id: Text,
+  code: Text,
+) -> ProofOnly<Bool> fails nothing {
+  proved require is_outsider(db, user), is_outsider(other, user)
+  claim result
+
+  here = outcome(() => workbench.open(user, db, id, code))
+  there = outcome(() => workbench.open(user, other, id, code))
+  proof_only(identical(here, there))
+}
