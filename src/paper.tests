@@ -1,0 +1,356 @@
+// The whole server is compared with a center that works on paper. The model has no wording numbers,
+// and calls none of the program's code. Whoever changes a wording sticks a slip on every copy of it
+// that someone has worked from, or is still working from.
+import calls { ExportCall }
+import server/scenarios { TestClient, anonymous, kill, start }
+import ./board
+import ./center { Center, add_phrase, open_center, translation }
+import ./chain { Status, Words }
+import ./changes { Change }
+import ./desk
+import ./history
+import ./main { play }
+import ./overview
+import ./people { id_of }
+import ./phrases { Details }
+import ./shown { ShownVersion }
+import ./state { Note }
+import ./workbench
+
+// These are in the order of their English names.
+table Tongue | english: Str {
+  en         | "English"
+  fr         | "French"
+  pt         | "Portuguese"
+  es         | "Spanish"
+}
+
+type Translator = ana | bo
+type PhraseIndex = Int where 0 <= it <= 1
+
+// ## The model
+
+data SourceCopy { tongue: Tongue, text: Text, slips: List<Text> = [] }
+data Sheet { text: Text, source: SourceCopy? }
+
+// A workbench that's been left open. `own_text` is the translation as it was then.
+data Screen { tongue: Tongue, own_text: Text?, source: SourceCopy }
+
+data Folder {
+  original: Tongue,
+  is_posted: Bool = true,
+  sheets: Map<Tongue, Sheet> = Map(),
+  screens: Map<Translator, Screen> = Map(),
+  log: List<Text> = [],
+}
+
+fn Folder.text(self, tongue: Tongue) -> Text? { @sheets.get(tongue)?.text }
+
+fn Folder.copy_of(self, tongue: Tongue) -> SourceCopy? {
+  SourceCopy { tongue, text: try @text(tongue) }
+}
+
+fn Folder.write(
+  edit self,
+  author: Str,
+  tongue: Tongue,
+  text: Str,
+  source: SourceCopy?,
+  note: Str = "",
+) {
+  sheet = Sheet { text, source }
+  if @sheets.get(tongue) == sheet and note == "" { return }
+
+  is_new_wording = @text(tongue) != text
+  for _, edit other in @sheets {
+    if edit other.source is some(it) { it.add_slip(tongue, is_new_wording, "{author}: {note}") }
+  }
+
+  for _, edit screen in @screens {
+    screen.source.add_slip(tongue, is_new_wording, "{author}: {note}")
+  }
+
+  @sheets[tongue] = sheet
+  @log.push("{author} {tongue.name} {text}: {note}")
+}
+
+fn SourceCopy.add_slip(edit self, tongue: Tongue, is_new_wording: Bool, slip: Str) {
+  if @tongue == tongue and (is_new_wording or not @slips.is_empty()) { @slips.push(slip) }
+}
+
+// The copies that a sheet came through, nearest first.
+fn Folder.sources(self, tongue: Tongue) -> List<SourceCopy> {
+  source = @sheets.get(tongue)?.source else return []
+  [copy source] + @sources(source.tongue)
+}
+
+fn Folder.status(self, tongue: Tongue) -> Status {
+  if not @sheets.has(tongue) { return :missing }
+  match @sources(tongue).find_where(it => not it.slips.is_empty()) {
+    none => :current
+    some(0) => :source_changed
+    else => :waiting
+  }
+}
+
+fn Folder.is_below(self, tongue: Tongue, above: Tongue) -> Bool {
+  @sources(tongue).any(it => it.tongue == above)
+}
+
+fn Folder.may_use(self, tongue: Tongue, source: Tongue) -> Bool {
+  @sheets.has(source) and source != tongue and not @is_below(source, tongue)
+}
+
+// ## What a reader is shown, by the model and by the server
+
+data Card { code: Text, text: Text, status: Status, route: List<Text> }
+
+fn Folder.card(self, tongue: Tongue) -> Card? {
+  route = @sources(tongue).reversed().map(it => Text(it.tongue.name))
+  Card { code: tongue.name, text: try @text(tongue), status: @status(tongue), route }
+}
+
+fn card(version: ShownVersion) -> Card {
+  route = version.route.map(it => Text(it.code))
+  Card { code: version.language.code, text: version.text, status: version.status, route }
+}
+
+fn Folder.news(self, tongue: Tongue) -> List<Text> {
+  source = @sheets.get(tongue)?.source else return []
+  if source.slips.is_empty() { return @news(source.tongue) }
+  now = @text(source.tongue) else panic("a source lasts")
+  line: Text = "{source.tongue.name} {source.text} > {now} for {tongue.english}"
+  [line] + source.slips + @news(source.tongue)
+}
+
+fn news(changes: [Change]) -> List<Text> {
+  changes.flat_map(change => {
+    line: Text = "{change.language.code} {change.before} > {change.after} for {change.awaited_in}"
+    [line] + change.corrections.map(it => "{it.author}: {it.note}")
+  })
+}
+
+// ## Taking each step in both
+
+data Task { who: Translator, phrase: PhraseIndex, tongue: Tongue, source: Tongue }
+data Typing { says_yes: Bool, has_note: Bool }
+
+fn Typing.text(self) -> Words {
+  if @says_yes { "yes" } else { "no" }
+}
+
+fn Typing.note(self) -> Note {
+  if @has_note { "because" } else { "" }
+}
+
+type Step =
+  | translate(Task, Typing)
+  | open_screen(Task, Typing)
+  | save_screens
+  | correct(PhraseIndex, Typing)
+  | toggle_assignment(Translator, Tongue)
+  | toggle_posted(PhraseIndex)
+
+data Unsent { call: ExportCall<Words?>, typing: Typing }
+
+data Both {
+  center: Center,
+  ids: List<Text>,
+  folders: List<Folder>,
+  assigned: Set<(Translator, Tongue)> = Set(),
+  unsent: Map<(Translator, Int), Unsent> = Map(),
+}
+
+// Ana and Bo start with every language, so that most steps are allowed, and they often collide.
+fn open_both() -> Both {
+  center = open_center()
+  var hours = Folder { original: :en }, pantry = Folder { original: :es }
+  hours.write("cora", :en, "We open at 9", none)
+  hours.write("ana", :es, "Abrimos a las 9", hours.copy_of(:en))
+  hours.write("bo", :pt, "Abrimos às 9", hours.copy_of(:es))
+  pantry.write("cora", :es, "yes", none)
+
+  ids: List<Text> = [center.hours, add_phrase(center.cora, "Pantry", "yes", code: "es")]
+  var both = Both { center, ids, folders: [hours, pantry] }
+  for who in Translator.all {
+    for tongue in Tongue.all { both.take_step(:toggle_assignment(who, tongue)) }
+  }
+
+  both
+}
+
+fn Both.client(self, who: Translator) -> read TestClient {
+  if who == :ana { @center.ana } else { @center.bo }
+}
+
+fn Both.may_write(self, who: Translator, phrase: Int, tongue: Tongue) -> Bool {
+  @assigned.has((who, tongue)) and @folders[phrase].original != tongue
+}
+
+fn Both.take_step(edit self, step: Step) {
+  cora = copy @center.cora
+  match step {
+    :translate(task, typing) => {
+      @open_screen(task, typing)
+      @save_screen(task.who, task.phrase)
+    }
+    :open_screen(task, typing) => @open_screen(task, typing)
+    :save_screens => for (who, phrase) in @unsent.keys() { @save_screen(who, phrase) }
+    :correct(phrase, typing) => {
+      seen = cora.send(Server.phrases.get(@ids[phrase])).details
+      change = calls.Edit.of(seen, Details { ..seen, text: typing.text() })
+      _ = cora.send(Server.phrases.correct(@ids[phrase], change, typing.note()))
+      original = @folders[phrase].original
+      @folders[phrase].write("cora", original, typing.text(), none, note: typing.note())
+    }
+    :toggle_assignment(who, tongue) => if @assigned.has((who, tongue)) {
+      cora.send(Server.people.unassign(id_of(cora, who.name), tongue.name))
+      @assigned.swap_remove((who, tongue))
+    } else {
+      cora.send(Server.people.assign(id_of(cora, who.name), tongue.name))
+      @assigned.add((who, tongue))
+    }
+    :toggle_posted(phrase) => {
+      @folders[phrase].is_posted = not @folders[phrase].is_posted
+      cora.send(Server.phrases.set_posted(@ids[phrase], @folders[phrase].is_posted))
+    }
+  }
+}
+
+fn Both.open_screen(edit self, task: Task, typing: Typing) {
+  Task { who, phrase, tongue, source } = task
+  edit folder = @folders[phrase]
+  seen = folder.copy_of(source) else return
+  folder.screens[who] = Screen { tongue, own_text: folder.text(tongue), source: seen }
+  call = translation(
+    @center.cora,
+    @ids[phrase],
+    tongue.name,
+    source.name,
+    typing.text(),
+    note: typing.note(),
+  )
+  @unsent[(who, phrase)] = Unsent { call, typing }
+}
+
+fn Both.save_screen(edit self, who: Translator, phrase: Int) {
+  Unsent { call, typing } = @unsent.swap_remove((who, phrase)) else return
+  screen = @folders[phrase].screens.swap_remove(who) else panic("it was opened")
+  is_allowed = @may_write(who, phrase, screen.tongue)
+  edit folder = @folders[phrase]
+  reply = (if who == :ana { @center.ana } else { @center.bo }).post_call(call)
+  if not is_allowed {
+    expect reply.status() == 403
+  } else if not folder.may_use(screen.tongue, screen.source.tongue) {
+    expect reply.contains("would never reach the original")
+  } else if folder.text(screen.tongue) != screen.own_text {
+    expect reply.contains("changed_elsewhere")
+  } else {
+    expect reply.status() == 200
+    folder.write(who.name, screen.tongue, typing.text(), screen.source, note: typing.note())
+  }
+}
+
+// ## Comparing every query
+
+fn Both.compare(self) {
+  posted = [0, 1].filter(phrase => @folders[phrase].is_posted)
+  for phrase in 0..@ids.size { @compare_phrase(phrase) }
+  for tongue in Tongue.all { @compare_board(tongue, posted) }
+  for who in Translator.all { @compare_desk(who, posted) }
+  @compare_overview(posted)
+}
+
+fn Both.compare_phrase(self, phrase: Int) {
+  (id, folder) = (@ids[phrase], @folders[phrase])
+  reader = if folder.is_posted { anonymous() } else { copy @center.cora }
+  expect reader.send(Server.phrases.get(id)).versions.map(card).sorted_by(it => it.code)
+    == Tongue.all.filter_map(it => folder.card(it)).sorted_by(it => it.code)
+
+  events = @center.fay.send(Server.history.of_phrase(id))
+  expect events.map(it => "{it.author} {it.language.code} {it.text}: {it.note}")
+    == folder.log.reversed()
+
+  for tongue in Tongue.all {
+    opening = Server.workbench.open(id, tongue.name)
+    if not @may_write(:ana, phrase, tongue) {
+      expect @center.ana.send(opening) fails e and e.kind is :forbidden
+      continue
+    }
+
+    bench = @center.ana.send(opening)
+    sources = Tongue.all.filter(it => folder.may_use(tongue, it)).filter_map(it => folder.card(it))
+    below = Tongue.all.filter(it => folder.is_below(it, tongue)).map(it => Text(it.english))
+    expect bench.version.map(card) == folder.card(tongue)
+    expect bench.sources.map(card).sorted_by(it => it.code) == sources.sorted_by(it => it.code)
+    expect bench.downstream.sorted() == below
+    expect news(bench.changes) == folder.news(tongue)
+    if folder.sources(tongue).first() is some(chosen) {
+      expect bench.usual_source.language.code == chosen.tongue.name
+    }
+  }
+}
+
+fn Both.compare_board(self, tongue: Tongue, posted: [Int]) {
+  notices = anonymous().send(Server.board.in_language(tongue.name))?.notices else []
+  expect notices.map(it => it.id) == posted.map(phrase => @ids[phrase])
+  for i, phrase in posted {
+    folder = @folders[phrase]
+    above = folder.sources(tongue).map(it => it.tongue)
+    nearest = above.first_where(it => folder.status(it) == :current) else folder.original
+    expect notices[i].version.map(card) == folder.card(tongue)
+    expect notices[i].fallback.map(card)
+      == if folder.status(tongue) == :current { none } else { folder.card(nearest) }
+  }
+}
+
+fn Both.compare_desk(self, who: Translator, posted: [Int]) {
+  jobs = @client(who).send(Server.desk.mine()).jobs
+  tongues = Tongue.all.filter(it => @assigned.has((who, it)))
+  expect jobs.size == tongues.size * posted.size
+  for tongue in tongues {
+    for phrase in posted {
+      job = jobs.first_where(it => it.id == @ids[phrase] and it.language.code == tongue.name)
+      expect job?.status == @folders[phrase].status(tongue)
+      expect job.map(it => news(it.changes)) == @folders[phrase].news(tongue)
+    }
+  }
+
+  expect @client(who).send(Server.desk.review_count())
+    == jobs.count(it => it.status == :source_changed)
+}
+
+fn Both.compare_overview(self, posted: [Int]) {
+  expect @center.cora.send(Server.overview.of_phrases()).rows.map(it => it.statuses)
+    == @folders.map(folder => Tongue.all.map(it => folder.status(it)))
+
+  rows = @center.cora.send(Server.overview.of_languages())
+  folders = posted.map(phrase => @folders[phrase])
+  for i, tongue in Tongue.all {
+    behind = folders.filter(it => it.status(tongue) == :source_changed)
+    expect rows[i].current == folders.count(it => it.status(tongue) == :current)
+    expect rows[i].missing == folders.count(it => it.status(tongue) == :missing)
+    expect rows[i].flagged == folders.size - rows[i].current - rows[i].missing
+    expect rows[i].holding_up
+      == behind.sum(folder => Tongue.all.count(it => folder.is_below(it, tongue)))
+  }
+}
+
+fn play_both(steps: [Step]) {
+  play(() => {
+    var both = open_both()
+    for step in steps {
+      both.take_step(step)
+      both.compare()
+    }
+
+    kill()
+    start([])
+    both.compare()
+  })
+}
+
+test "the server agrees with a center that works on paper" (steps: [Step; 24]) with scenarios {
+  set_time_limit(5m)
+  play_both(steps)
+}
