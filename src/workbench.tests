@@ -176,3 +176,53 @@ test "someone else's workbench says why it won't open" with test_tabs {
     expect tab.is_visible("You aren't assigned to that language. A coordinator can assign you.")
   })
 }
+
+test "words that were typed after a change of source don't come back beside the first one"
+    with test_tabs {
+  play(() => {
+    center = open_center()
+    center.correct_hours("We open at 10")
+    tab = center.fay.open_tab("/phrases/{center.hours}/into/fr")
+    tab.click("From Spanish")
+    tab.type("Your French", "Ouvert à 9 h")
+    if each(true, false) {
+      tab.reload()
+    } else {
+      tab.click("See the whole chain")
+      tab.back()
+    }
+
+    expect source_text(tab) == "We open at 10" and tab.value("Your French") == ""
+  })
+}
+
+test "a save that's held up on its way is still marked against the wording that was seen"
+    with test_tabs {
+  play(() => {
+    center = open_center()
+    tab = center.fay.open_tab("/phrases/{center.hours}/into/fr")
+    tab.click("From Spanish")
+    tab.type("Your French", "Ouvert à 9 h")
+    tab.set_network(each(:offline, :late_request(5s)))
+    tab.click("Save translation")
+    translate(center.ana, center.hours, "es", "en", "Abrimos a las nueve")
+    tab.set_network(:ok)
+    wait(45s)
+    expect center.version("fr")?.text == "Ouvert à 9 h"
+    expect center.version("fr")?.status == :source_changed
+  })
+}
+
+test "It's still right, from an old screen, doesn't cover a later correction" with test_tabs {
+  play(() => {
+    center = open_center()
+    center.correct_hours("Doors open at 9")
+    tab = center.ana.open_tab("/phrases/{center.hours}/into/es")
+    center.correct_hours("Doors open at 10")
+    wait_for_correction(tab)
+    tab.click("It's still right")
+    expect center.statuses() == [:source_changed, :waiting, :missing]
+    bench = center.ana.send(Server.workbench.open(center.hours, "es"))
+    expect bench.changes.map(it => it.before) == ["Doors open at 9"]
+  })
+}
