@@ -32,6 +32,8 @@ pub fn posted_phrases(db: State) -> List<(Text, Phrase)> {
 
 // Only the team can tell a phrase that's taken down from one that never was.
 pub fn phrase(db: State, user: User?, id: Str) -> Phrase {
+  claim if db.phrases.row(id)?.is_posted == true { succeeds }
+
   sees_all = user is some(member) and is_on_team(db, member)
   if db.phrases.get(id) is some(found) and (found.is_posted or sees_all) { return found }
   fail calls.not_found("That phrase isn't here. It may have been taken down.")

@@ -68,6 +68,8 @@ data Invitation { name: UserName, email: Text, role: Role }
 
 Invitation is backend.Change {
   fn save(self, staff: Staff, edit db: State, edit tx: Tx) {
+    claim if succeeds { @role == :volunteer or staff.role >= Role.admin.rank() }
+
     if @role is not :volunteer { roles.check_is_admin(staff.role) }
     member = password_reset.invite(edit tx, @email, members.as_staff(staff), database)
     members.set_role(edit tx, member.id, @role.rank(), members.as_staff(staff), database)
@@ -97,6 +99,8 @@ export mutation unassign(_: Staff, edit db: State, id: Text, code: Text) {
 }
 
 export mutation set_role(staff: Staff, edit _db: State, edit tx: Tx, id: Text, role: Role) {
+  claim if succeeds { staff.role >= Role.admin.rank() }
+
   roles.check_is_admin(staff.role)
   members.set_role(edit tx, id, role.rank(), members.as_staff(staff), database)
 }

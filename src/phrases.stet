@@ -28,6 +28,8 @@ export query get(user: User?, db: State, id: Text) -> ShownPhrase by anyone {
     every it in result.versions { it.is_true(db, id, it.language.code) }
   }
 
+  claim if succeeds { saved_details(db, id) == result.details }
+
   phrase = access.phrase(db, user, id)
   (chain, languages) = (db.chain(id), access.languages(db))
   ShownPhrase {
