@@ -49,7 +49,8 @@ pub fn Chain.status(self, language: Str) -> Status {
 }
 
 // No way back to the original is longer than the chain, so this and the walks below give up after
-// that many `steps`. They therefore end even if they're given a loop.
+// that many `steps`. They therefore end even if they're given a loop. They're public only for
+// the store's proofs, so code should call `status` and `can_translate`.
 pub fn Chain.is_current(self, language: Str, steps: Size) -> Bool {
   claim terminates
 
