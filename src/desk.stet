@@ -5,7 +5,7 @@ import ./chain { Status }
 import ./changes { Change }
 import ./language { Language }
 import ./shown { ShownVersion }
-import ./state { State, Topic }
+import ./state { Phrase, State, Topic }
 import ./workbench
 
 // `preview` is their own version, or until there is one, a version that they can probably read.
@@ -33,9 +33,7 @@ export query mine(user: User, db: State) -> Desk {
     }
   }
 
-  claim if every code: Text { db.assignments.row((user.id, code)) is none } {
-    succeeds and result == Desk {}
-  }
+  claim if has_no_language(db, user.id) { succeeds and result == Desk {} }
 
   var desk = Desk {}
   codes = access.languages_of(db, user.id)
@@ -53,6 +51,10 @@ export query mine(user: User, db: State) -> Desk {
   desk
 }
 
+spec fn has_no_language(db: State, user_id: Str) -> Bool {
+  every code: Text { db.assignments.row((user_id, code)) is none }
+}
+
 spec fn Job.is_true(self, db: State) -> Bool {
   @status == db.true_status(@id, @language.code)
     and changes.starts_with_own_source(@changes, db, @id, @language.code)
@@ -68,6 +70,8 @@ spec fn has_every_phrase(db: State, jobs: [Job], code: Str) -> Bool {
 
 // How many of their versions they can now bring up to date.
 export query review_count(user: User, db: State) -> Int {
+  claim if has_no_language(db, user.id) { succeeds and result == 0 }
+
   codes = access.languages_of(db, user.id)
   access.posted_phrases(db).sum(((id, _)) => {
     chain = db.chain(id)
@@ -82,21 +86,35 @@ fn jobs_in(db: State, teammate: Teammate, user_id: Str, language: Language) -> L
 
   claim if succeeds { has_every_phrase(db, result, language.code) }
 
+  usual_source = workbench.last_source(db, teammate, user_id, language.code)
+  access.posted_phrases(db)
+    .map(((id, phrase)) => job_for(db, teammate, id, phrase, language, usual_source))
+}
+
+fn job_for(
+  db: State,
+  teammate: Teammate,
+  id: Text,
+  phrase: Phrase,
+  language: Language,
+  usual_source: Text?,
+) -> Job {
+  claim if succeeds {
+    result.id == id and result.language == language and result.is_true(db)
+  }
+
   code = language.code
-  usual_source = workbench.last_source(db, teammate, user_id, code)
-  access.posted_phrases(db).map(((id, phrase)) => {
-    chain = db.chain(id)
-    Job {
-      id,
-      title: phrase.title,
-      topic: phrase.topic,
-      language,
-      status: chain.status(code),
-      preview: shown.version(db, chain, code)
-        else shown.version(db, chain, usual_source else phrase.original)
-        else shown.version(db, chain, phrase.original)
-        else panic("a phrase is added with its original"),
-      changes: changes.above(db, teammate, id, chain, code),
-    }
-  })
+  chain = db.chain(id)
+  Job {
+    id,
+    title: phrase.title,
+    topic: phrase.topic,
+    language,
+    status: chain.status(code),
+    preview: shown.version(db, chain, code)
+      else shown.version(db, chain, usual_source else phrase.original)
+      else shown.version(db, chain, phrase.original)
+      else panic("a phrase is added with its original"),
+    changes: changes.above(db, teammate, id, chain, code),
+  }
 }
