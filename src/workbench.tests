@@ -226,3 +226,17 @@ test "It's still right, from an old screen, doesn't cover a later correction" wi
     expect bench.changes.map(it => it.before) == ["Doors open at 9"]
   })
 }
+
+test "a glance at another source doesn't hide a correction to the first" with test_tabs {
+  play(() => {
+    center = open_center()
+    tab = center.fay.open_tab("/phrases/{center.hours}/into/fr")
+    tab.type("Your French", "Ouvert à 9 h")
+    tab.click("From Spanish")
+    center.correct_hours("We open at 10")
+    wait(3s)
+    tab.click("From English")
+    tab.click("Save translation")
+    expect center.version("fr")?.status == :source_changed
+  })
+}
