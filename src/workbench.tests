@@ -2,6 +2,7 @@ import test_tabs { BrowserTab, css }
 import server/scenarios { becomes_true, wait }
 import ./center { add_phrase, open_center, translate, translator }
 import ./main { play }
+import ./history
 
 with scenarios
 
@@ -238,5 +239,54 @@ test "a glance at another source doesn't hide a correction to the first" with te
     tab.click("From English")
     tab.click("Save translation")
     expect center.version("fr")?.status == :source_changed
+  })
+}
+
+// ## Any order of reading and correcting
+
+table Source | button: Str {
+  en         | "From English"
+  es         | "From Spanish"
+}
+
+type Move = pick(Source) | correct(Source) | take_new_wording
+
+test "a wording that someone has read is only replaced when they ask" (moves: [Move; 8])
+    with test_tabs {
+  set_time_limit(2m)
+  play(() => {
+    center = open_center()
+    tab = center.fay.open_tab("/phrases/{center.hours}/into/fr")
+    tab.type("Your French", "Ouvert")
+    var showing = Source.en, has_read = Map<Source, Text>()
+    has_read[:en] = "We open at 9"
+    for turn, move in moves {
+      match move {
+        :pick(source) => {
+          tab.click(source.button)
+          showing = source
+        }
+        :correct(:en) => center.correct_hours("We open at {turn}")
+        :correct(:es) => translate(center.ana, center.hours, "es", "en", "Abrimos a las {turn}")
+        :take_new_wording => if tab.is_visible("Work from the new wording") {
+          tab.click("Work from the new wording")
+          _ = has_read.swap_remove(showing)
+        }
+      }
+
+      wait(3s)
+      saved = center.version(showing.name)?.text else panic("both sources exist")
+      if not has_read.has(showing) { has_read[showing] = saved }
+      expect source_text(tab) == has_read.get(showing)
+      expect tab.is_visible("Work from the new wording") == (has_read.get(showing) != saved)
+    }
+
+    tab.click("Save translation")
+    events = center.fay.send(Server.history.of_phrase(center.hours))
+    basis = events.first_where(it => {
+      it.language.name == events[0].source?.language_name and it.number == events[0].source?.number
+    })
+
+    expect events[0].text == "Ouvert" and basis?.text == has_read.get(showing)
   })
 }
