@@ -29,7 +29,7 @@ Who may see and do what:
 ## Other rules
 - A version whose own source has changed is "Awaiting another look". One further down is "Waiting on its source". The notice board calls both by the first name, in the reader's language if a coordinator has entered that.
 - A translator may work from a source that isn't current, and may change source at any time. A new translation starts from the source that they last used.
-- If a source is corrected while someone works from it, their screen keeps the old wording until they choose the new one. After a reload, typing that was meant for another wording is quoted in a notice, and isn't put back in the form.
+- If a source is corrected while someone works from it, their screen keeps the old wording until they ask for the new one, even if they look at another source in between. After a reload, typing that was meant for another wording is quoted in a notice, and isn't put back in the form.
 - Spaces at either end of a wording, and how an accent is encoded, aren't corrections. Nor is a new title or topic.
 - A wording has up to 2,000 characters, a title 60 and a note 300.
 - A phrase may be written in any listed language, and its original stays in that one.

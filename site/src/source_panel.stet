@@ -11,11 +11,20 @@ pub view SourcePanel(bench: Workbench, source: ShownVersion, on.choose: ShownVer
     copy (bench.sources.first_where(it => it.language.code == source.language.code) else source)
   live is_overtaken = @latest.number != source.number
 
+  // By language. Their words may come from any of these, so going back to one brings up the wording
+  // that they read, with a warning if it's been corrected since.
+  var last_read = Map<Text, ShownVersion>()
+
+  fn switch_to(choice: ShownVersion) {
+    @last_read[source.language.code] = source
+    on.choose(@last_read.get(choice.language.code) else choice)
+  }
+
   <div class="card stack source">
     <SourcePicker
       sources={bench.sources}
       chosen={source.language.code}
-      on.choose={on.choose(value)}
+      on.choose={switch_to(value)}
     />
     <div>
       <Wording language={source.language} text={source.text}/>
