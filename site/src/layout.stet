@@ -45,8 +45,8 @@ view Navigation(me: Me) {
   live to_review = Server.desk.review_count()
 
   <nav>
-    <SectionLink section=""><Icon name={icons.megaphone}/>"Notices"</SectionLink>
-    <SectionLink section="desk">
+    <SectionLink to="/"><Icon name={icons.megaphone}/>"Notices"</SectionLink>
+    <SectionLink to="/desk">
       <Icon name={icons.pen_line}/>
       "My desk"
       if @to_review is some(count) and count > 0 {
@@ -54,17 +54,17 @@ view Navigation(me: Me) {
       }
     </SectionLink>
     if me.is_coordinator {
-      <SectionLink section="overview"><Icon name={icons.layout_grid}/>"Phrases"</SectionLink>
-      <SectionLink section="languages"><Icon name={icons.languages}/>"Languages"</SectionLink>
-      <SectionLink section="people"><Icon name={icons.users}/>"People"</SectionLink>
+      <SectionLink to="/overview"><Icon name={icons.layout_grid}/>"Phrases"</SectionLink>
+      <SectionLink to="/languages"><Icon name={icons.languages}/>"Languages"</SectionLink>
+      <SectionLink to="/people"><Icon name={icons.users}/>"People"</SectionLink>
     }
   </nav>
 }
 
-view SectionLink(section: Str, children: view()) {
-  live is_open = (router.segments().first() else "") == section
+view SectionLink(to: Href, children: view()) {
+  live is_open = to.text() == "/{router.segments().first() else ""}"
 
-  <a href="/{section}" aria-current={if @is_open { "page" }}>
+  <a href={to} aria-current={if @is_open { "page" }}>
     children()
   </a>
 }

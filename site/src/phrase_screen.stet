@@ -25,7 +25,6 @@ view PhraseScreen(id: Text) at "/phrases/{id}" in Layout {
       "This phrase is taken down. Visitors can't see it, and it's on nobody's desk."
     </p>
   }
-  <ChainDrawing versions={@phrase.versions}/>
   if @phrase.may_see_history { <TeamTabs phrase={@phrase}/> } else { <Versions phrase={@phrase}/> }
 }
 
@@ -60,7 +59,9 @@ fn summary(phrase: ShownPhrase) -> Text {
   "Current in {current} of {all.with_noun("language", "languages")}"
 }
 
+// The chain links to the rows of the list, so the two are always drawn together.
 view Versions(phrase: ShownPhrase) {
+  <ChainDrawing versions={phrase.versions}/>
   <ul class="versions">
     for version in phrase.versions key version.language.code {
       <li id="in-{version.language.code}">
