@@ -38,3 +38,4 @@ Who may see and do what:
 - A phrase is deleted only once it's down, and not if a version has changed since the coordinator saw it.
 - No two languages share a code or a name, and a code never changes. A language can be removed only while no phrase has a version in it.
 - Someone who loses a language can no longer change it, but what they translated stays.
+- A click outside a form's dialog does nothing, and Escape asks before it discards what's been entered. Cancel doesn't ask.

@@ -1,14 +1,14 @@
 // The dialogs that add a language and edit one.
 import editing { Draft }
-import widgets/dialog
 import ../../src/language { Language }
 import ../../src/languages
+import ./form_dialog { FormDialog }
 import ./layout { Field }
 
 pub view NewLanguageDialog(on.close) {
   var draft = Draft<Language>.blank()
 
-  <dialog.Dialog aria-label="New language" on.close={on.close()}>
+  <FormDialog aria-label="New language" on.close={on.close()}>
     <form
       edits={edit @draft}
       key={1}
@@ -20,13 +20,13 @@ pub view NewLanguageDialog(on.close) {
       <h2>"New language"</h2>
       <LanguageFields language={edit @draft} is_new={true} on.cancel={on.close()}/>
     </form>
-  </dialog.Dialog>
+  </FormDialog>
 }
 
 pub view EditLanguageDialog(language: Language, on.close) {
   var draft = Draft.of(language)
 
-  <dialog.Dialog aria-label={language.name} on.close={on.close()}>
+  <FormDialog aria-label={language.name} on.close={on.close()}>
     <form
       edits={edit @draft}
       key={language.code}
@@ -38,7 +38,7 @@ pub view EditLanguageDialog(language: Language, on.close) {
       <h2>{language.name}</h2>
       <LanguageFields language={edit @draft} is_new={false} on.cancel={on.close()}/>
     </form>
-  </dialog.Dialog>
+  </FormDialog>
 }
 
 view LanguageFields(edit language: Draft<Language>, is_new: Bool, on.cancel) {

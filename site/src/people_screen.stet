@@ -4,7 +4,6 @@ import icons { Icon }
 import text_search
 import extra/data_table { DataTable }
 import widgets/combobox { MultiSelect, Option }
-import widgets/dialog
 import widgets/menus
 import widgets/toasts
 import ../../src/account
@@ -12,6 +11,7 @@ import ../../src/language { Language }
 import ../../src/languages
 import ../../src/people { Person }
 import ../../src/roles { Role }
+import ./form_dialog { FormDialog }
 import ./layout { Field, Layout }
 
 view PeopleScreen() at "/people" in Layout {
@@ -107,7 +107,7 @@ view PersonMenu(person: Person, is_admin: Bool) {
 }
 
 view InviteDialog(is_admin: Bool, on.close) {
-  <dialog.Dialog aria-label="Invitation" on.close={on.close()}>
+  <FormDialog aria-label="Invitation" on.close={on.close()}>
     <form
       on.submit={
         await Server.people.invite(form)
@@ -134,5 +134,5 @@ view InviteDialog(is_admin: Bool, on.close) {
         <button class="primary">"Invite"</button>
       </footer>
     </form>
-  </dialog.Dialog>
+  </FormDialog>
 }

@@ -1,17 +1,17 @@
 // The dialogs in which a coordinator writes a phrase, and corrects one.
 import editing { Draft }
 import router
-import widgets/dialog
 import ../../src/language { Language }
 import ../../src/phrases { Details, ShownPhrase }
 import ../../src/state { Topic }
+import ./form_dialog { FormDialog }
 import ./layout { Field }
 
 // `usual` is the code of the language to offer first.
 pub view NewPhraseDialog(languages: [Language], usual: Str, on.close) {
   var draft = Draft<Details>.blank()
 
-  <dialog.AlertDialog aria-label="New phrase" on.close={on.close()}>
+  <FormDialog aria-label="New phrase" on.close={on.close()}>
     <form
       edits={edit @draft}
       key={1}
@@ -35,14 +35,14 @@ pub view NewPhraseDialog(languages: [Language], usual: Str, on.close) {
         <button class="primary">"Post it"</button>
       </footer>
     </form>
-  </dialog.AlertDialog>
+  </FormDialog>
 }
 
 pub view CorrectPhraseDialog(phrase: ShownPhrase, on.close) {
   var draft = Draft.of(phrase.details)
   live translations = phrase.versions.size - 1
 
-  <dialog.AlertDialog aria-label="Correction" on.close={on.close()}>
+  <FormDialog aria-label="Correction" on.close={on.close()}>
     <form
       edits={edit @draft}
       key={phrase.id}
@@ -70,7 +70,7 @@ pub view CorrectPhraseDialog(phrase: ShownPhrase, on.close) {
         <button class="primary">"Save"</button>
       </footer>
     </form>
-  </dialog.AlertDialog>
+  </FormDialog>
 }
 
 view DetailsFields(edit details: Draft<Details>) {
