@@ -135,3 +135,11 @@ test "a correction is saved once, even if the server crashes or its disk fails" 
     expect center.statuses() == [:current, :source_changed, :missing]
   })
 }
+
+test "a translation that's only a direction mark is refused" {
+  play(() => {
+    center = open_center()
+    expect translate(center.fay, center.hours, "fr", "en", "\u{200f}") fails e
+      and e.message == "Enter the wording, in up to 2,000 characters."
+  })
+}
