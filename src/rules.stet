@@ -39,6 +39,9 @@ pub State is saved_state.Stored {
     )
     proved require kept_numbers
 
+    kept_ink = tx.keeps_rule("a saved wording has something to see", is_inked(before, after))
+    proved require kept_ink
+
     kept_record =
       tx.keeps_rule("every change to a version is in the history", is_recorded(before, after))
     proved require kept_record
@@ -123,6 +126,13 @@ fn is_numbered(before: State, after: State) -> Bool {
     was = old_version else return new_version?.number == 1
     now = new_version else return not after.phrases.has(id)
     if now.text == was.text { now.number == was.number } else { now.number == was.number + 1 }
+  })
+}
+
+fn is_inked(before: State, after: State) -> Bool {
+  after.versions.all_changes(before.versions, (_, _, version) => {
+    saved = version else return true
+    has_ink(saved.text)
   })
 }
 

@@ -12,6 +12,7 @@ import server/store
 import ./chain { Basis, Chain, Status, Version, Words, revised, status_is_exact }
 import ./language { Language }
 import ./roles { Role }
+import ./typing { has_ink }
 
 // A form shows the message that follows each `where`.
 pub type UserName = Text

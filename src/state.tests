@@ -101,6 +101,11 @@ test "each new wording takes the next number" {
   expect broken_rule("cora", db => db.versions.remove(("hours", "es"))) == rule
 }
 
+test "a saved wording has something to see" {
+  expect broken_rule("ana", db => save(edit db, "ana", "es", "\u{ad}", based_on("en")))
+    == "a saved wording has something to see"
+}
+
 test "the history has every change, and is never rewritten" {
   unrecorded = Version { text: "Shut", number: 2, basis: none }
   expect broken_rule("cora", db => db.versions.put(("hours", "en"), unrecorded))

@@ -3,6 +3,17 @@ import calls { Edit }
 import unicode
 import ./chain { Words }
 
+// Whether a reader would see anything. `is_blank` can't say, since it takes a direction mark or a
+// soft hyphen for text. Private-use characters count, as some scripts are written in nothing else.
+pub fn has_ink(text: Str) -> Bool { not unicode.trim_where(text, is_invisible).is_empty() }
+
+fn is_invisible(c: Char) -> Bool {
+  c.is_space() or unicode.is_default_ignorable(c) or unicode.category(c) == :control
+}
+
+expect not has_ink(each("", "\u{200f}", "\u{2067} \u{2069}", "\u{ad}\n\u{3164}", "\u{7}"))
+expect has_ink(each("9", "\u{200f}نعم\u{200f}", "\u{26a0}\u{fe0f}", "\u{e000}"))
+
 // A stray space at the end, or a keyboard that encodes an accent differently, isn't a correction,
 // and shouldn't send everyone downstream back to work.
 pub fn tidied(typed: Str) -> Words {
