@@ -32,6 +32,7 @@ Who may see and do what:
 - If a source is corrected while someone works from it, their screen keeps the old wording until they ask for the new one, even if they look at another source in between. After a reload, typing that was meant for another wording is quoted in a notice, and isn't put back in the form.
 - Spaces at either end of a wording, and how an accent is encoded, aren't corrections. Nor is a new title or topic.
 - A wording has up to 2,000 characters, a title 60 and a note 300.
+- A wording, title, name or label that has only invisible characters, such as a direction mark, counts as blank.
 - A phrase may be written in any listed language, and its original stays in that one.
 - Notices go by topic, and then oldest first. The board opens in the language of the oldest.
 - A phrase that's taken down leaves the board, the desks and the totals. The team can still open it by its address, and translate it.

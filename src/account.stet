@@ -6,6 +6,7 @@ import ./access
 import ./account_mail
 import ./roles { Role }
 import ./state { database, State }
+import ./typing
 
 pub type UserName = state.UserName
 
@@ -40,6 +41,7 @@ export mutation join(
   safe to repeat
 
   if not anyone_may_join { fail calls.forbidden("You need an invitation to join.") }
+  typing.check_has_ink(name, "name")
   account_mail.check_can_send()
   backend.sign_up_with_code(edit session, email, password, code, database, (draft, user) => {
     draft.state.names.insert(user.id, name)

@@ -3,8 +3,9 @@ import calls { Edit }
 import unicode
 import server/backend { Staff }
 import ./access
-import ./language { Language }
+import ./language { Label, Labels, Language }
 import ./state { State }
+import ./typing { check_has_ink, has_ink }
 
 export query list(db: State) -> List<Language> by anyone { access.languages(db) }
 
@@ -14,16 +15,14 @@ export mutation add(_: Staff, edit db: State, language: Language) {
     fail calls.invalid("{other.name} already has that code.", field: "code")
   }
 
-  save(edit db, language)
+  _ = save(edit db, language)
 }
 
 // A language keeps its code, since its versions are filed under that.
 // allow(mass-assignment): A coordinator may change every other part.
 export mutation update(_: Staff, edit db: State, code: Text, change: Edit<Language>) -> Language {
   saved = access.language(db, code)
-  language = Language { ..change.over(saved), code: saved.code }
-  save(edit db, language)
-  language
+  save(edit db, Language { ..change.over(saved), code: saved.code })
 }
 
 export mutation remove(_: Staff, edit db: State, code: Text) {
@@ -37,12 +36,29 @@ export mutation remove(_: Staff, edit db: State, code: Text) {
   }
 }
 
-pub fn save(edit db: State, language: Language) {
+// Returns the language as it was saved.
+pub fn save(edit db: State, language: Language) -> Language {
+  check_has_ink(language.name, "name")
+  check_has_ink(language.own_name, "own_name")
   name = unicode.name_key(language.name)
   if access.languages(db)
       .any(it => it.code != language.code and unicode.name_key(it.name) == name) {
     fail calls.invalid("There's already a language with that name.", field: "name")
   }
 
-  db.languages.put(language.code, language)
+  Labels { current, awaiting, missing } = language.labels
+  labels = Labels {
+    current: or_blank(current),
+    awaiting: or_blank(awaiting),
+    missing: or_blank(missing),
+  }
+
+  saved = Language { ..language, labels }
+  db.languages.put(saved.code, saved)
+  saved
+}
+
+// The board falls back on English for a label that's blank, so one that only looks it is made so.
+fn or_blank(label: Label) -> Label {
+  if has_ink(label) { label } else { "" }
 }

@@ -6,7 +6,7 @@ import ./chain { Words }
 import ./language { Language }
 import ./shown { ShownVersion }
 import ./state { Note, Phrase, State, Title, Topic }
-import ./typing { tidied }
+import ./typing { check_has_ink, has_ink, tidied }
 
 // What the coordinator writes. `text` is the original wording.
 pub data Details { title: Title, topic: Topic = :general, text: Words }
@@ -50,7 +50,10 @@ fn details_of(db: State, id: Str, phrase: Phrase) -> Details {
 
 // Returns the new phrase's id.
 export mutation add(_: Staff, edit db: State, edit tx: Tx, details: Details, code: Text) -> Text {
-  claim succeeds == ((old db).languages.row(code) is not none and tidied(details.text) returns _)
+  claim succeeds
+    == ((old db).languages.row(code) is not none
+      and has_ink(details.title)
+      and tidied(details.text) returns _)
   claim if succeeds {
     db.languages.row(code) is some(language)
       and db.phrases.row(result) == Phrase {
@@ -63,6 +66,7 @@ export mutation add(_: Staff, edit db: State, edit tx: Tx, details: Details, cod
       and db.versions.differs_only_at(old db.versions, (result, language.code))
   }
 
+  check_has_ink(details.title, "title")
   original = access.language(db, code).code
   id = tx.new_id()
   db.phrases.insert(id, Phrase { title: details.title, topic: details.topic, original })
@@ -83,6 +87,7 @@ export mutation correct(
   claim succeeds
     == (saved_details(old db, id) is some(stored)
       and change.over(stored) returns wanted
+      and has_ink(wanted.title)
       and tidied(wanted.text) returns _)
 
   claim if succeeds {
@@ -101,6 +106,7 @@ export mutation correct(
 
   phrase = access.phrase_to_manage(db, staff, id)
   typed = change.over(details_of(db, id, phrase))
+  check_has_ink(typed.title, "title")
   text = tidied(typed.text)
   db.phrases.put(id, Phrase { ..phrase, title: typed.title, topic: typed.topic })
   db.save_version(edit tx, id, phrase.original, text, none, note)

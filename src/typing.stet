@@ -1,4 +1,4 @@
-// What becomes of a wording that someone has typed.
+// What becomes of the words that someone has typed.
 import calls { Edit }
 import unicode
 import ./chain { Words }
@@ -14,15 +14,23 @@ fn is_invisible(c: Char) -> Bool {
 expect not has_ink(each("", "\u{200f}", "\u{2067} \u{2069}", "\u{ad}\n\u{3164}", "\u{7}"))
 expect has_ink(each("9", "\u{200f}نعم\u{200f}", "\u{26a0}\u{fe0f}", "\u{e000}"))
 
+pub fn check_has_ink(text: Str, field: Str) {
+  claim succeeds == has_ink(text)
+
+  if not has_ink(text) {
+    fail calls.invalid("Enter something that can be seen.", field: field)
+  }
+}
+
 // A stray space at the end, or a keyboard that encodes an accent differently, isn't a correction,
 // and shouldn't send everyone downstream back to work.
 pub fn tidied(typed: Str) -> Words {
   spec cleaned = unicode.nfc(unicode.trim(typed))
-  claim succeeds == (not cleaned.is_blank() and cleaned.char_count() <= 2_000)
+  claim succeeds == (not cleaned.is_blank() and has_ink(cleaned) and cleaned.char_count() <= 2_000)
   claim if succeeds { result == cleaned }
 
-  Words.of(unicode.nfc(unicode.trim(typed)))
-    else fail calls.invalid("Enter the wording, in up to 2,000 characters.")
+  if Words.of(unicode.nfc(unicode.trim(typed))) is some(words) and has_ink(words) { return words }
+  fail calls.invalid("Enter the wording, in up to 2,000 characters.")
 }
 
 expect tidied(" cafe\u{301}\u{a0}\n") == "caf\u{e9}"
