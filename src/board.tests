@@ -2,6 +2,7 @@ import test_tabs { css, open_tab }
 import server/scenarios { becomes_true }
 import ./account { joined, signed_in }
 import ./center { add_phrase, open_center, translate }
+import ./languages { spanish }
 import ./main { play }
 import ./phrases { Details }
 
@@ -76,5 +77,15 @@ test "a coordinator fills an empty board with samples" with test_tabs {
     tab.visit("/?language=ar")
     expect tab.is_visible("3 of 5 current in Arabic")
     expect tab.count(css("article > .wording[lang=ar][dir=rtl]")) == 4
+  })
+}
+
+test "the samples load in a center whose Spanish has another code" with test_tabs {
+  play(() => {
+    admin = signed_in("admin")
+    admin.send(Server.languages.add(Language { ..spanish, code: "es-mx" }))
+    tab = admin.open_tab("/?language=es-mx")
+    tab.click("Load sample notices")
+    expect becomes_true(30s, () => tab.has_text(css("body"), "The samples are loaded"))
   })
 }
