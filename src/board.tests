@@ -1,10 +1,11 @@
 import test_tabs { css, open_tab }
-import server/scenarios { becomes_true }
+import server/scenarios { TestClient, becomes_true }
 import ./account { joined, signed_in }
 import ./center { add_phrase, open_center, translate }
-import ./languages { spanish }
+import ./languages { english, spanish }
 import ./main { play }
 import ./phrases { Details }
+import ./overview
 
 with scenarios
 
@@ -87,5 +88,35 @@ test "the samples load in a center whose Spanish has another code" with test_tab
     tab = admin.open_tab("/?language=es-mx")
     tab.click("Load sample notices")
     expect becomes_true(30s, () => tab.has_text(css("body"), "The samples are loaded"))
+  })
+}
+
+// Tries each way in which a center might already have this language, or not.
+fn list_somehow(admin: TestClient, language: Language) {
+  listed: Language? = each(
+    none,
+    some(copy language),
+    some(Language { ..language, name: "Plain {language.name}" }),
+    some(Language {
+      ..language,
+      code: "{language.code}-us",
+      name: "{language.name.upper_ascii()}\u{a0}",
+    }),
+  )
+  if listed is some(own) { admin.send(Server.languages.add(own)) }
+}
+
+test "the samples use the languages that a center has, however it has listed them" with test_tabs {
+  play(() => {
+    admin = signed_in("admin")
+    for language in [english, spanish] { list_somehow(admin, language) }
+    own = admin.send(Server.languages.list())
+    tab = admin.open_tab("/")
+    tab.click("Load sample notices")
+    expect becomes_true(30s, () => tab.has_text(css("body"), "The samples are loaded"))
+
+    rows = admin.send(Server.overview.of_languages())
+    expect rows.size == 8 and own.all(language => rows.any(it => it.language == language))
+    expect rows.sum(it => it.current) == 26 and rows.sum(it => it.flagged) == 6
   })
 }
