@@ -88,6 +88,11 @@ export mutation withdraw(staff: Staff, edit db: State, edit tx: Tx, id: Text) {
 
 // Languages are given and taken one at a time, so that two coordinators can't undo each other.
 export mutation assign(_: Staff, edit db: State, edit tx: Tx, id: Text, code: Text) {
+  claim if succeeds and (old db).is_valid() {
+    db.assignments.row((id, code)) is not none
+      and db.assignments.differs_only_at(old db.assignments, (id, code))
+  }
+
   if tx.members.get(id) is none {
     fail calls.not_found("That person no longer has an account.")
   }
@@ -97,6 +102,9 @@ export mutation assign(_: Staff, edit db: State, edit tx: Tx, id: Text, code: Te
 
 // What they've already translated stays.
 export mutation unassign(_: Staff, edit db: State, id: Text, code: Text) {
+  claim db.assignments.row((id, code)) is none
+  claim db.assignments.differs_only_at(old db.assignments, (id, code))
+
   db.assignments.remove((id, code))
 }
 

@@ -125,7 +125,11 @@ spec fn saved_details(db: State, id: Str) -> Details? {
 
 export mutation set_posted(staff: Staff, edit db: State, id: Text, is_posted: Bool) {
   claim succeeds == ((old db).phrases.row(id) is not none)
-  claim if succeeds { db.phrases.row(id)?.is_posted == is_posted }
+  claim if (old db).phrases.row(id) is some(was) {
+    db.phrases.row(id) == Phrase { ..was, is_posted }
+  }
+
+  claim db.phrases.differs_only_at(old db.phrases, id)
 
   phrase = access.phrase_to_manage(db, staff, id)
   db.phrases.put(id, Phrase { ..phrase, is_posted })
@@ -134,6 +138,10 @@ export mutation set_posted(staff: Staff, edit db: State, id: Text, is_posted: Bo
 // `seen` is the versions that the coordinator agreed to lose, so newer work isn't lost with them.
 // allow(mass-assignment): They are only compared.
 export mutation delete(staff: Staff, edit db: State, id: Text, seen: Seen<List<ShownVersion>>) {
+  // By the store's rules, the phrases that stay also keep their versions and their history.
+  claim if succeeds { db.phrases.row(id) is none }
+  claim db.phrases.differs_only_at(old db.phrases, id)
+
   if access.phrase_to_manage(db, staff, id).is_posted {
     fail calls.invalid("That phrase is posted. Take it down before you delete it.")
   }

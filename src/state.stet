@@ -137,6 +137,7 @@ pub fn State.save_version(
 }
 
 pub fn State.delete_phrase(edit self, id: Str) {
+  claim @phrases.row(id) is none and @phrases.differs_only_at(old @phrases, id)
   claim if is_on_record(old @versions, old @history) { is_on_record(@versions, @history) }
   claim if is_rooted(old @versions) { is_rooted(@versions) }
 
