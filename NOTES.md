@@ -5,6 +5,11 @@
 - **If a translator finds that their words are still right, must everyone below look too?** We say no. Their source is current again and its words never changed, so they're current again at once.
 - **Should visitors be shown a version that awaits another look?** We show it, clearly marked, with the nearest current version above it in the chain. Hiding it would leave some people with nothing that they can read.
 - **May a coordinator change a translation?** Only in a language that they've been assigned, like anyone else. They can assign themselves.
+- **Should a late "It's still right" undo a colleague's newer check?** It does, since it's marked against the wording that was seen, and so the version is flagged again. We could refuse it instead.
+- **Should a translator be told when a colleague's words arrive in their open form?** Only if they've typed. Otherwise the form just shows the new words, and "It's still right" vouches for those. We could stop that press once.
+- **Should "Post again" check that its coordinator has seen the latest wording?** It doesn't, so from an old screen it publishes what a colleague wrote while the phrase was down. Delete does check.
+- **Should the samples be offered once a center has phrases of its own?** They're offered whenever nothing is posted, and one press publishes five made-up notices. We could offer them only while there's no phrase at all.
+- **Should there be a limit on a translator's saves?** There's none, and the history keeps them all. README.md says what that can cost.
 
 ## Rules that must always hold
 Who may see and do what:
