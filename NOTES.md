@@ -1,15 +1,7 @@
 # Notes
 
 ## Open questions about the spec
-- **Is a source "unchanged" if it was corrected and then changed back?** We say no. Its translations await another look, which takes one click.
-- **If a translator finds that their words are still right, must everyone below look too?** We say no. Their source is current again and its words never changed, so they're current again at once.
-- **Should visitors be shown a version that awaits another look?** We show it, clearly marked, with the nearest current version above it in the chain. Hiding it would leave some people with nothing that they can read.
-- **May a coordinator change a translation?** Only in a language that they've been assigned, like anyone else. They can assign themselves.
-- **Should a late "It's still right" undo a colleague's newer check?** It does, since it's marked against the wording that was seen, and so the version is flagged again. We could refuse it instead.
-- **Should a translator be told when a colleague's words arrive in their open form?** Only if they've typed. Otherwise the form just shows the new words, and "It's still right" vouches for those. We could stop that press once.
-- **Should "Post again" check that its coordinator has seen the latest wording?** It doesn't, so from an old screen it publishes what a colleague wrote while the phrase was down. Delete does check.
-- **Should the samples be offered once a center has phrases of its own?** They're offered whenever nothing is posted, and one press publishes five made-up notices. We could offer them only while there's no phrase at all.
-- **Should there be a limit on a translator's saves?** There's none, and the history keeps them all. README.md says what that can cost.
+None.
 
 ## Rules that must always hold
 Who may see and do what:
@@ -30,17 +22,29 @@ Who may see and do what:
 7. Nobody's save overwrites words that they haven't seen.
 8. Every change to a version is in its phrase's history, which is never rewritten. It goes only when the whole phrase is deleted.
 9. Visitors never learn who the volunteers are, what they wrote in their notes, or what a phrase says once it's taken down.
+10. A check made beside a wording that has since been corrected never flags a version that was current.
+11. "Post again" never publishes a title or an original that its coordinator hasn't been shown.
 
 ## Other rules
 - A version whose own source has changed is "Awaiting another look". One further down is "Waiting on its source". The notice board calls both by the first name, in the reader's language if a coordinator has entered that.
+- A source that's corrected and then changed back still flags its translations.
+- "It's still right" also clears the versions below that only waited on it, since its words never changed.
+- Visitors are shown a flagged version, clearly marked, with the nearest current version above it in the chain.
+- A coordinator needs an assignment to translate, like anyone else, and can assign themselves.
 - A translator may work from a source that isn't current, and may change source at any time. A new translation starts from the source that they last used.
 - If a source is corrected while someone works from it, their screen keeps the old wording until they ask for the new one, even if they look at another source in between. After a reload, typing that was meant for another wording is quoted in a notice, and isn't put back in the form.
+- "It's still right" is refused if the source wording on the screen has since been corrected, and the version is already marked against a later wording of that source, or the latest wording of another. The screen says why, and keeps the note. Any other late check, and any late save of new words, goes by rule 5.
+- New words that arrive in an untouched form are announced beside the box, with what changed. The next "It's still right" saves nothing and asks for them to be read, and each further change stops it once again. Once someone has typed, even just a note, their next save of any kind is stopped once instead.
+- A check that changes nothing and has no note is left out of the history, unless it's of words that arrived in an untouched form.
 - Spaces at either end of a wording, and how an accent is encoded, aren't corrections. Nor is a new title or topic.
 - A wording has up to 2,000 characters, a title 60 and a note 300.
 - A wording, title, name or label that has only invisible characters, such as a direction mark, counts as blank.
 - A phrase may be written in any listed language, and its original stays in that one.
 - Notices go by topic, and then oldest first. The board opens in the language of the oldest.
 - A phrase that's taken down leaves the board, the desks and the totals. The team can still open it by its address, and translate it.
+- "Post again" is refused if the title, the topic or the original's words differ from what the screen showed at the press. The coordinator is told why, and shown the phrase as it stands. New translations don't stop it, and "Take down" is never refused for this.
+- "Load sample notices" is offered only while there's no phrase at all, posted or not. Once there is one, a press from an old screen loads nothing, and says why.
+- There's no limit on a translator's saves.
 - A phrase is deleted only once it's down, and not if a version has changed since the coordinator saw it.
 - No two languages share a code or a name, and a code never changes. A language can be removed only while no phrase has a version in it.
 - Someone who loses a language can no longer change it, but what they translated stays.
