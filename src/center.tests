@@ -2,6 +2,7 @@
 import calls { Edit, ExportCall }
 import server/scenarios { TestClient }
 import ./chain { Status, Words }
+import ./history
 import ./languages { english, french, portuguese, spanish }
 import ./people { invited }
 import ./phrases { Details }
@@ -52,6 +53,12 @@ pub fn Center.version(self, code: Str) -> ShownVersion? { version_of(@cora, @hou
 // The statuses of the hours in Spanish, Portuguese and French.
 pub fn Center.statuses(self) -> List<Status> {
   ["es", "pt", "fr"].map(code => @version(code)?.status else :missing)
+}
+
+// The checks in the history of the hours, oldest first, each as "who: the words".
+pub fn Center.checks(self) -> List<Text> {
+  events = @cora.send(Server.history.of_phrase(@hours)).reversed()
+  events.filter(it => it.deed is :checked).map(it => "{it.author}: {it.text}")
 }
 
 fn version_of(reader: TestClient, id: Str, code: Str) -> ShownVersion? {
