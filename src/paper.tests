@@ -101,6 +101,15 @@ fn Folder.may_use(self, tongue: Tongue, source: Tongue) -> Bool {
   @sheets.has(source) and source != tongue and not @is_below(source, tongue)
 }
 
+// Whether a screen's copy has been corrected, and the sheet already goes by a later copy of the
+// same source, or a clean copy of another. Of two copies, the later one has fewer slips.
+fn Folder.is_ahead_of(self, screen: Screen) -> Bool {
+  marked = @sheets.get(screen.tongue)?.source else return false
+  if screen.source.slips.is_empty() { return false }
+  if marked.tongue == screen.source.tongue { return marked.slips.size < screen.source.slips.size }
+  marked.slips.is_empty()
+}
+
 // ## What a reader is shown, by the model and by the server
 
 data Card { code: Text, text: Text, status: Status, route: List<Text> }
@@ -245,6 +254,8 @@ fn Both.save_screen(edit self, who: Translator, phrase: Int) {
     expect reply.contains("would never reach the original")
   } else if folder.text(screen.tongue) != screen.own_text {
     expect reply.contains("changed_elsewhere")
+  } else if screen.own_text == typing.text() and folder.is_ahead_of(screen) {
+    expect reply.contains("has already been checked against a newer wording")
   } else {
     expect reply.status() == 200
     folder.write(who.name, screen.tongue, typing.text(), screen.source, note: typing.note())
@@ -352,5 +363,27 @@ fn play_both(steps: [Step]) {
 
 test "the server agrees with a center that works on paper" (steps: [Step; 24]) with scenarios {
   set_time_limit(5m)
+  play_both(steps)
+}
+
+// Those steps seldom leave a screen open while both its source and its own sheet move on.
+type Meanwhile = new_english | new_spanish | check_from_english | check_from_spanish
+
+test "the server agrees with paper about a late check" (moves: [Meanwhile; 4]) with scenarios {
+  set_time_limit(5m)
+  yes = Typing { says_yes: true, has_note: false }
+  french = Task { who: :ana, phrase: 0, tongue: :fr, source: :en }
+  var steps: List<Step> = [:translate(french, yes), :open_screen(Task { ..french, who: :bo }, yes)]
+  for turn, move in moves {
+    new_words = Typing { ..yes, says_yes: moves[..turn].count(it => it == move) % 2 == 0 }
+    steps.push(match move {
+      :new_english => :correct(0, new_words)
+      :new_spanish => :translate(Task { ..french, tongue: :es }, new_words)
+      :check_from_english => :translate(french, yes)
+      :check_from_spanish => :translate(Task { ..french, source: :es }, yes)
+    })
+  }
+
+  steps.push(:save_screens)
   play_both(steps)
 }

@@ -42,6 +42,12 @@ pub State is saved_state.Stored {
     kept_ink = tx.keeps_rule("a saved wording has something to see", is_inked(before, after))
     proved require kept_ink
 
+    kept_checks = tx.keeps_rule(
+      "a check never moves a version from a latest wording to an outdated one",
+      keeps_checks(before, after),
+    )
+    proved require kept_checks
+
     kept_record =
       tx.keeps_rule("every change to a version is in the history", is_recorded(before, after))
     proved require kept_record
@@ -134,6 +140,19 @@ fn is_inked(before: State, after: State) -> Bool {
     saved = version else return true
     has_ink(saved.text)
   })
+}
+
+// A check is a save that keeps the words.
+fn keeps_checks(before: State, after: State) -> Bool {
+  after.versions.all_changes(before.versions, ((id, _), old_version, new_version) => {
+    was = old_version else return true
+    now = new_version else return true
+    now.text != was.text or has_old_basis(before, id, was) or not has_old_basis(after, id, now)
+  })
+}
+
+fn has_old_basis(db: State, id: Str, version: Version) -> Bool {
+  version.basis is some(basis) and db.versions.get((id, basis.language))?.number != basis.number
 }
 
 fn is_recorded(before: State, after: State) -> Bool {

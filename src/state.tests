@@ -40,7 +40,10 @@ fn record(edit db: State, code: Str, entry: Entry, owner: Str = team) {
 // Returns the name of the rule that's broken if `user_id` makes this edit to the sample. Cora is
 // the coordinator.
 fn broken_rule(user_id: Str, make_edit: fn(edit State), is_posted: Bool = true) -> Text? {
-  before = sample_state(is_posted)
+  broken_rule_from(sample_state(is_posted), user_id, make_edit)
+}
+
+fn broken_rule_from(before: State, user_id: Str, make_edit: fn(edit State)) -> Text? {
   role = if user_id == "cora" { Role.coordinator } else { Role.volunteer }
   var after = copy before, tx = saved_state.fake_tx(user_id, Moment.epoch(), role.rank())
   make_edit(edit after)
@@ -104,6 +107,22 @@ test "each new wording takes the next number" {
 test "a saved wording has something to see" {
   expect broken_rule("ana", db => save(edit db, "ana", "es", "\u{ad}", based_on("en")))
     == "a saved wording has something to see"
+}
+
+test "a check never moves a version from a latest wording to an outdated one" {
+  rule: Text? = "a check never moves a version from a latest wording to an outdated one"
+  expect rule_broken_by_portuguese("Abre às 9", based_on("es", 1)) == rule
+  expect rule_broken_by_portuguese("Abre às 9", based_on("es", 2)) is none
+  expect rule_broken_by_portuguese("Abre às 9", based_on("en", 1)) is none
+  expect rule_broken_by_portuguese("Abre às nove", based_on("es", 1)) is none
+}
+
+// Bo saves this after the Spanish has been corrected, and the Portuguese checked against it.
+fn rule_broken_by_portuguese(text: Words, basis: Basis) -> Text? {
+  var before = sample_state(true)
+  save(edit before, "ana", "es", "Abre a las nueve", based_on("en"))
+  save(edit before, "bo", "pt", "Abre às 9", based_on("es", 2))
+  broken_rule_from(before, "bo", db => save(edit db, "bo", "pt", text, basis))
 }
 
 test "the history has every change, and is never rewritten" {

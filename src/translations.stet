@@ -36,6 +36,17 @@ export mutation save(
 
   claim db.versions.differs_only_at(old db.versions, (id, code))
 
+  // Rule 10, for this version and every other.
+  claim every other: Text {
+    if succeeds
+        and (old db).is_valid()
+        and result == stored
+        and (old db).versions.row((id, source))?.number != seen_number
+        and (old db).true_status(id, other) == :current {
+      db.true_status(id, other) == :current
+    }
+  }
+
   _ = access.phrase_to_translate(db, user, id, code)
   basis = Basis { language: source, number: seen_number }
   chain = db.chain(id)
