@@ -42,6 +42,14 @@ pub fn Chain.is_latest(self, basis: Basis) -> Bool {
   @versions.get(basis.language)?.number == basis.number
 }
 
+// Whether `seen` has been corrected since, and this language's version is already marked against a
+// later wording of that source, or the latest wording of another.
+pub fn Chain.has_moved_past(self, language: Str, seen: Basis) -> Bool {
+  marked = @basis_of(language) else return false
+  if @is_latest(seen) { return false }
+  if marked.language == seen.language { marked.number > seen.number } else { @is_latest(marked) }
+}
+
 pub fn Chain.status(self, language: Str) -> Status {
   if not @versions.has(language) { return :missing }
   if @basis_of(language) is some(basis) and not @is_latest(basis) { return :source_changed }

@@ -1,7 +1,8 @@
 // "It's still right", pressed beside a source that has since been corrected.
+import tasks
 import test_tabs { css }
 import server/scenarios { wait }
-import ./center { open_center, translate, translator }
+import ./center { open_center, translate, translation, translator }
 import ./main { play }
 import ./workbench
 
@@ -75,5 +76,21 @@ test "late new words are saved against the wording that was seen, even after a n
     expect center.version("es")?.status == :source_changed
     bench = center.ana.send(Server.workbench.open(center.hours, "es"))
     expect bench.changes.map(it => it.before) == ["We open at 9"]
+  })
+}
+
+test "a late check that races a newer one flags nothing, even with a stray space" {
+  play(() => {
+    center = open_center()
+    eva = translator(center.cora, "eva", "es")
+    late = translation(center.ana, center.hours, "es", "en", "Abrimos a las 9 ")
+    center.correct_hours("We open at 9.")
+    newer = translation(eva, center.hours, "es", "en", "Abrimos a las 9")
+    checks = [center.ana.new_call(late), eva.new_call(newer)]
+    simulate(only: [], () => {
+      replies = tasks.map_index(2, i => checks[i].send())
+      expect replies[0].status() == 200 or replies[0].contains(refusal)
+      expect center.statuses() == [:current, :current, :missing]
+    })
   })
 }

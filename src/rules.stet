@@ -142,17 +142,19 @@ fn is_inked(before: State, after: State) -> Bool {
   })
 }
 
-// A check is a save that keeps the words.
+// A check is a save of a translation that keeps its words.
 fn keeps_checks(before: State, after: State) -> Bool {
-  after.versions.all_changes(before.versions, ((id, _), old_version, new_version) => {
-    was = old_version else return true
-    now = new_version else return true
-    now.text != was.text or has_old_basis(before, id, was) or not has_old_basis(after, id, now)
+  after.versions.all_changes(before.versions, ((id, _), was, now) => {
+    old_basis = was?.basis else return true
+    new_basis = now?.basis else return true
+    now?.text != was?.text
+      or not is_latest(before, id, old_basis)
+      or is_latest(after, id, new_basis)
   })
 }
 
-fn has_old_basis(db: State, id: Str, version: Version) -> Bool {
-  version.basis is some(basis) and db.versions.get((id, basis.language))?.number != basis.number
+fn is_latest(db: State, id: Str, basis: Basis) -> Bool {
+  db.versions.get((id, basis.language))?.number == basis.number
 }
 
 fn is_recorded(before: State, after: State) -> Bool {

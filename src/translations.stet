@@ -8,7 +8,8 @@ import ./typing { tidied }
 
 // Saves a new translation, a correction, or the same words again to say that they're still right.
 // `seen_number` is the number of the source's wording that was on the translator's screen. If the
-// source has been corrected since, the work is still saved, and so awaits another look.
+// source has been corrected since, the work is still saved, and so awaits another look. The
+// exception is a check that would undo a newer one.
 export mutation save(
   user: User,
   edit db: State,
@@ -25,7 +26,10 @@ export mutation save(
 
   // `over` returns only if they saw the words that are stored, as typing.stet proves.
   claim succeeds
-    == (is_allowed and change.over(stored) returns typed and tidied(typed else "") returns _)
+    == (is_allowed
+      and change.over(stored) returns typed
+      and tidied(typed else "") returns words
+      and not (words == stored and is_overtaken(old db, id, code, source, seen_number)))
 
   claim if succeeds {
     db.versions.row((id, code)) is some(saved)
@@ -51,9 +55,17 @@ export mutation save(
   basis = Basis { language: source, number: seen_number }
   chain = db.chain(id)
   check_basis(chain, code, basis)
-  text = tidied(change.over(db.versions.get((id, code))?.text) else "")
+  saved_text = db.versions.get((id, code))?.text
+  text = tidied(change.over(saved_text) else "")
+  if text == saved_text and chain.has_moved_past(code, basis) {
+    fail calls.invalid(
+      "Nothing was saved. Your source has been corrected, and this version has already been checked against a newer wording. Work from the new wording, and then check it again."
+    )
+  }
+
   db.save_version(edit tx, id, code, text, basis, note)
   proof state.checked_source_leads_back(chain, db.versions, id, code, source, chain.versions.size)
+  proof state.saving_flagged_flags_no_other(old db, db, id, code)
   text
 }
 
@@ -71,6 +83,17 @@ spec fn may_translate(
     and db.versions.row((id, source)) is some(latest)
     and 1 <= seen_number <= latest.number
     and db.chain(id).can_translate(code, source)
+}
+
+spec fn is_overtaken(db: State, id: Str, code: Str, source: Str, seen_number: Int) -> Bool {
+  db.versions.row((id, source)) is some(latest)
+    and seen_number < latest.number
+    and db.versions.row((id, code))?.basis is some(marked)
+    and if marked.language == source {
+      seen_number < marked.number
+    } else {
+      db.versions.row((id, marked.language))?.number == marked.number
+    }
 }
 
 fn check_basis(chain: Chain, code: Str, basis: Basis) {

@@ -47,3 +47,46 @@ proof fn walks_agree(versions: Versions, id: Text, chain: Chain, code: Text, ste
     walks_agree(versions, id, chain, basis.language, steps - 1)
   }
 }
+
+// ## Nothing that's current rests on a version whose source has changed
+
+pub proof fn saving_flagged_flags_no_other(before: State, after: State, id: Text, saved: Text) {
+  require after.versions.differs_only_at(before.versions, (id, saved))
+  claim every code: Text {
+    if is_behind(before.versions, id, saved) and before.true_status(id, code) == :current {
+      after.true_status(id, code) == :current
+    }
+  }
+
+  if not is_behind(before.versions, id, saved) { return }
+  prove every code: Text {
+    every steps: Size {
+      if is_unchanged_for(before.versions, id, code, steps) {
+        is_unchanged_for(after.versions, id, code, steps)
+      }
+    }
+  } by {
+    walk_avoids_flagged(before.versions, after.versions, id, saved, code, steps)
+  }
+}
+
+spec fn is_behind(versions: Versions, id: Str, code: Str) -> Bool {
+  versions.row((id, code))?.basis is some(basis)
+    and versions.row((id, basis.language))?.number != basis.number
+}
+
+proof fn walk_avoids_flagged(
+  before: Versions,
+  after: Versions,
+  id: Text,
+  saved: Text,
+  code: Text,
+  steps: Size,
+) {
+  require after.differs_only_at(before, (id, saved)), is_behind(before, id, saved)
+  claim if is_unchanged_for(before, id, code, steps) { is_unchanged_for(after, id, code, steps) }
+
+  if steps > 0 and before.row((id, code))?.basis is some(basis) {
+    walk_avoids_flagged(before, after, id, saved, basis.language, steps - 1)
+  }
+}
