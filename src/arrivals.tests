@@ -2,6 +2,7 @@
 import test_tabs { BrowserTab, css }
 import server/scenarios { wait }
 import ./center { open_center, translate, translator }
+import ./chain { Words }
 import ./main { play }
 
 with scenarios
@@ -62,5 +63,54 @@ test "new words can't be checked beside a source that they've left behind" with 
     press(tab)
     expect tab.has_text(css("form"), "has already been checked against a newer wording")
     expect center.checks().is_empty() and center.version("es")?.status == :current
+  })
+}
+
+// ## Any order of arriving, typing and pressing
+
+type Move = new_words | colleague_checks | type_note | retype_words | press
+
+test "a check is stopped just when the words have changed since the last press" (moves: [Move; 12])
+    with test_tabs {
+  set_time_limit(2m)
+  play(() => {
+    center = open_center()
+    (eva, address) = (translator(center.cora, "eva", "es"), "/phrases/{center.hours}/into/es")
+    tab = center.ana.open_tab(address)
+    var words: Words = "Abrimos a las 9"
+    var is_unread = false, has_typed = false
+    for turn, move in moves {
+      match move {
+        :new_words => {
+          words = "Abrimos a las 1{turn}"
+          translate(eva, center.hours, "es", "en", words)
+          is_unread = true
+          wait(3s)
+          expect tab.texts(css("form ins")).has("1{turn}") == not has_typed
+        }
+        :colleague_checks => translate(eva, center.hours, "es", "en", words, note: "Visto")
+        :type_note => {
+          tab.type("Note for other translators (optional)", "Nota {turn}")
+          has_typed = true
+        }
+        :retype_words => {
+          for text in ["A", words[..]] { tab.type("Your Spanish", text) }
+          has_typed = true
+        }
+        :press => {
+          checks = center.checks()
+          press(tab)
+          expect (tab.address() == address) == is_unread
+          if is_unread {
+            expect center.checks() == checks
+          } else {
+            tab.visit(address)
+            has_typed = false
+          }
+
+          is_unread = false
+        }
+      }
+    }
   })
 }
