@@ -45,6 +45,18 @@ fieldset[name=code] { display: contents }
   overflow-wrap: anywhere;
 }
 
+/* Something that a translator should know before they save. */
+.caution {
+  display: grid;
+  gap: 0.6rem;
+  padding: 0.8rem 1rem;
+  border-radius: var(--radius);
+  background: color-mix(in oklab, gold 14%, var(--card));
+  --wording-size: 1.05rem;
+}
+
+.caution p { margin: 0 }
+
 /* The board and the desk have a card for each phrase. */
 .cards {
   display: grid;

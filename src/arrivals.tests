@@ -1,17 +1,29 @@
 // A colleague's words, which arrive in a workbench that's open.
 import test_tabs { BrowserTab, css }
-import server/scenarios { wait }
-import ./center { open_center, translate, translator }
+import server/scenarios { TestClient, wait }
+import ./center { Center, open_center, translate, translator }
 import ./chain { Words }
 import ./main { play }
 
 with scenarios
 
+const note_field = "Note for other translators (optional)"
 const request = "Read the new words"
+
+// Eva's "Abrimos a las 8" has entered Ana's untouched form. Returns Eva, and Ana's tab.
+fn after_evas_words() -> (Center, TestClient, BrowserTab) {
+  center = open_center()
+  eva = translator(center.cora, "eva", "es")
+  tab = center.ana.open_tab("/phrases/{center.hours}/into/es")
+  translate(eva, center.hours, "es", "en", "Abrimos a las 8")
+  wait(3s)
+  (center, eva, tab)
+}
 
 fn press(tab: BrowserTab) {
   wait(3s)
   tab.click("It's still right")
+  wait(1s)
 }
 
 // What the form marks as removed, and then as added.
@@ -19,11 +31,7 @@ fn marked(tab: BrowserTab) -> List<Text> { tab.texts(css("form del")) + tab.text
 
 test "each change of words in an untouched form stops one check" with test_tabs {
   play(() => {
-    center = open_center()
-    eva = translator(center.cora, "eva", "es")
-    tab = center.ana.open_tab("/phrases/{center.hours}/into/es")
-    translate(eva, center.hours, "es", "en", "Abrimos a las 8")
-    wait(3s)
+    (center, eva, tab) = after_evas_words()
     expect tab.value("Your Spanish") == "Abrimos a las 8" and marked(tab) == ["9", "8"]
     press(tab)
     expect tab.has_text(css("form"), request) and center.checks().is_empty()
@@ -39,11 +47,8 @@ test "each change of words in an untouched form stops one check" with test_tabs 
 
 test "a note that's typed after new words arrive doesn't vouch for them" with test_tabs {
   play(() => {
-    center = open_center()
-    tab = center.ana.open_tab("/phrases/{center.hours}/into/es")
-    translate(translator(center.cora, "eva", "es"), center.hours, "es", "en", "Abrimos a las 8")
-    wait(3s)
-    tab.type("Note for other translators (optional)", "Bien")
+    (center, _, tab) = after_evas_words()
+    tab.type(note_field, "Bien")
     press(tab)
     expect center.checks() == []
     press(tab)
@@ -63,6 +68,96 @@ test "new words can't be checked beside a source that they've left behind" with 
     press(tab)
     expect tab.has_text(css("form"), "has already been checked against a newer wording")
     expect center.checks().is_empty() and center.version("es")?.status == :current
+  })
+}
+
+test "a double click doesn't count as the press after the stop" with test_tabs {
+  play(() => {
+    (center, _, tab) = after_evas_words()
+    tab.double_click("It's still right")
+    wait(3s)
+    expect tab.has_text(css("form"), request) and center.checks().is_empty()
+  })
+}
+
+test "several changes before a press are shown together, and stop it once" with test_tabs {
+  play(() => {
+    (center, eva, tab) = after_evas_words()
+    translate(eva, center.hours, "es", "en", "Abrimos a las 7")
+    wait(3s)
+    expect marked(tab) == ["9", "7"]
+    translate(eva, center.hours, "es", "en", "Abrimos a las 9")
+    press(tab)
+    expect tab.has_text(css("form"), "changed and then changed back") and center.checks().is_empty()
+    press(tab)
+    expect center.checks() == ["ana: Abrimos a las 9"]
+  })
+}
+
+test "changes before and after a note is typed stop just one press" with test_tabs {
+  play(() => {
+    (center, eva, tab) = after_evas_words()
+    tab.type(note_field, "Bien")
+    translate(eva, center.hours, "es", "en", "Abrimos a las 7")
+    press(tab)
+    expect center.checks().is_empty()
+    press(tab)
+    expect center.checks() == ["ana: Abrimos a las 7"]
+  })
+}
+
+test "words that have arrived can be corrected at the first press" with test_tabs {
+  play(() => {
+    (center, _, tab) = after_evas_words()
+    tab.type("Your Spanish", "Abrimos a las nueve")
+    tab.click("Save correction")
+    expect center.version("es")?.text == "Abrimos a las nueve"
+  })
+}
+
+test "a first translation that arrives in an empty form stops a check too" with test_tabs {
+  play(() => {
+    center = open_center()
+    tab = center.fay.open_tab("/phrases/{center.hours}/into/fr")
+    translate(translator(center.cora, "luc", "fr"), center.hours, "fr", "en", "Ouvert")
+    press(tab)
+    expect tab.has_text(css("form .difference"), "Ouvert") and center.checks().is_empty()
+    press(tab)
+    expect center.checks() == ["fay: Ouvert"]
+  })
+}
+
+test "words that arrive after a press from offline stop the next one" with test_tabs {
+  play(() => {
+    center = open_center()
+    tab = center.ana.open_tab("/phrases/{center.hours}/into/es")
+    tab.set_network(:offline)
+    translate(translator(center.cora, "eva", "es"), center.hours, "es", "en", "Abrimos a las 8")
+    press(tab)
+    tab.set_network(:ok)
+    wait(10s)
+    expect marked(tab) == ["9", "8"]
+    press(tab)
+    expect tab.has_text(css("form"), request) and center.checks().is_empty()
+    press(tab)
+    expect center.checks() == ["ana: Abrimos a las 8"]
+  })
+}
+
+test "a translator's own words aren't announced while their reply is on its way" with test_tabs {
+  play(() => {
+    center = open_center()
+    tab = center.ana.open_tab("/phrases/{center.hours}/into/es")
+    tab.type("Your Spanish", "Abrimos a las nueve ")
+    if each(false, true) { tab.reload() }
+    tab.set_network(:lost_reply(3))
+    tab.click("Save correction")
+    for _ in 0..20 {
+      expect tab.count(css("form .caution")) == 0
+      wait(500ms)
+    }
+
+    expect tab.address() == "/phrases/{center.hours}" and tab.is_visible("Abrimos a las nueve")
   })
 }
 
@@ -90,7 +185,7 @@ test "a check is stopped just when the words have changed since the last press" 
         }
         :colleague_checks => translate(eva, center.hours, "es", "en", words, note: "Visto")
         :type_note => {
-          tab.type("Note for other translators (optional)", "Nota {turn}")
+          tab.type(note_field, "Nota {turn}")
           has_typed = true
         }
         :retype_words => {

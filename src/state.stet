@@ -106,9 +106,11 @@ pub fn State.save_version(
   text: Words,
   basis: Basis?,
   note: Note,
+  must_record: Bool = false,
 ) {
   // The store's rules can't see the note that was sent, so this says that it's kept.
-  claim if not note.is_blank()
+  claim if must_record
+      or not note.is_blank()
       or @versions.row((phrase_id, code)) != (old @versions).row((phrase_id, code)) {
     @versions.row((phrase_id, code)) is some(now) and @has_entry(phrase_id, code, Entry {
       version: now,
@@ -125,7 +127,7 @@ pub fn State.save_version(
 
   saved = @versions.get((phrase_id, code))
   version = revised(saved, text, basis)
-  if saved == version and note.is_blank() { return }
+  if saved == version and note.is_blank() and not must_record { return }
 
   @versions.put((phrase_id, code), version)
   entry = Entry { version, author_id: tx.user_id, at: tx.now, note }

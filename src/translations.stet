@@ -9,7 +9,8 @@ import ./typing { tidied }
 // Saves a new translation, a correction, or the same words again to say that they're still right.
 // `seen_number` is the number of the source's wording that was on the translator's screen. If the
 // source has been corrected since, the work is still saved, and so awaits another look. The
-// exception is a check that would undo a newer one.
+// exception is a check that would undo a newer one. With `must_record`, a check goes in the history
+// even if it changes nothing and has no note.
 export mutation save(
   user: User,
   edit db: State,
@@ -20,6 +21,7 @@ export mutation save(
   seen_number: Int,
   change: Edit<Words?>,
   note: Note = "",
+  must_record: Bool = false,
 ) -> Words? {
   spec stored = (old db).versions.row((id, code))?.text
   spec is_allowed = may_translate(old db, user.id, id, code, source, seen_number)
@@ -63,7 +65,7 @@ export mutation save(
     )
   }
 
-  db.save_version(edit tx, id, code, text, basis, note)
+  db.save_version(edit tx, id, code, text, basis, note, must_record: must_record)
   proof state.checked_source_leads_back(chain, db.versions, id, code, source, chain.versions.size)
   proof state.saving_flagged_flags_no_other(old db, db, id, code)
   text

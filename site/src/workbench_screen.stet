@@ -1,13 +1,15 @@
 // Where a translator chooses a source, and writes or checks their version beside it.
+import calls { Edit }
 import editing { Draft }
 import locale
 import router
 import widgets/toasts
-import ../../src/chain { Status }
+import ../../src/chain { Status, Words }
 import ../../src/language { Language }
 import ../../src/shown { ShownVersion }
 import ../../src/translations
 import ../../src/workbench { Workbench }
+import ./arrival { Arrival, ArrivalNotice }
 import ./badges { StatusBadge }
 import ./layout { Field, Layout }
 import ./source_panel { SourcePanel }
@@ -70,13 +72,42 @@ view TranslationForm(bench: Workbench, source: ShownVersion, on.save, on.cancel)
   // written for one wording never turn up, ready to save, beside a newer one.
   var opened_on = "{source.language.code} {source.number}"
 
+  live saved_text = bench.version?.text else ""
+  live is_check = bench.version?.text == @draft.text().trim()
+
+  // Once they've typed in any field, the form itself stops a press after someone else's change.
+  // Before that, new words would enter the box with no sign.
+  var has_typed = false
+  var last_text: Text = @saved_text
+  var arrived: Arrival? = none
+
+  task notice_new_words {
+    restart on @saved_text
+
+    if @has_typed or @saved_text == @last_text { return }
+    before = if @arrived is some(it) and it.is_unread { it.before } else { @last_text }
+    @arrived = Arrival { before, after: @saved_text }
+    @last_text = @saved_text
+  }
+
   <form
     class="card"
     edits={edit @draft}
     key={@opened_on}
+    on.input={@has_typed = true}
     on.submit={
+      if @is_check and @arrived is some(it) and it.is_unread {
+        @arrived = Arrival { ..it, is_unread: false }
+        await ask_to_read(form)
+      }
+
       await Server.translations.save(
-        bench.id, bench.language.code, source.language.code, source.number, form,
+        bench.id,
+        bench.language.code,
+        source.language.code,
+        source.number,
+        form,
+        must_record: @arrived is not none,
       )
       await on.save()
     }
@@ -91,6 +122,9 @@ view TranslationForm(bench: Workbench, source: ShownVersion, on.save, on.cancel)
         required
       ></textarea>
     </label>
+    if @arrived is some(it) and it.after == @saved_text {
+      <ArrivalNotice language={bench.language} arrival={it}/>
+    }
     if not bench.downstream.is_empty() {
       <p class="muted">"New words here will flag {locale.list(bench.downstream)}."</p>
     }
@@ -105,14 +139,22 @@ view TranslationForm(bench: Workbench, source: ShownVersion, on.save, on.cancel)
     }
     <footer>
       <button type="button" on.click={on.cancel()}>"Cancel"</button>
-      <button class="primary">{save_label(bench.version?.text, @draft.text())}</button>
+      <button class="primary">{save_label(bench.version is none, @is_check)}</button>
     </footer>
   </form>
 }
 
-fn save_label(saved: Str?, typed: Str) -> Text {
-  if saved is none { return "Save translation" }
-  if saved == typed.trim() { "It's still right" } else { "Save correction" }
+// Taking the Edit spends any stop of the form's own on this press too, and not on the next.
+fn ask_to_read(_change: Edit<Words?>) {
+  await sleep(500ms)  // A form takes no press while it waits, so a double click can't get past.
+  fail calls.invalid(
+    "Nothing was saved. Read the new words in the box, and press again if they're right."
+  )
+}
+
+fn save_label(is_new: Bool, is_check: Bool) -> Text {
+  if is_new { return "Save translation" }
+  if is_check { "It's still right" } else { "Save correction" }
 }
 
 // The button by which other screens lead here.
