@@ -1,0 +1,79 @@
+// "Post again" and "Take down", pressed on a screen that may be behind.
+import calls { Edit }
+import test_tabs { BrowserTab, css }
+import server/scenarios { TestClient, wait }
+import ./center { Center, open_center, translate }
+import ./main { play }
+import ./people { invited }
+import ./phrases { Details }
+
+with scenarios
+
+const refusal = "has changed since you saw it, so your press didn't post it"
+const hours = Details { title: "Hours", text: "We open at 9" }
+
+// Returns Dan, who also coordinates, and Cora's tab on the hours.
+fn open_hours() -> (Center, TestClient, BrowserTab) {
+  center = open_center()
+  tab = center.cora.open_tab("/phrases/{center.hours}")
+  (center, invited("dan", :coordinator).0, tab)
+}
+
+fn correct(coordinator: TestClient, id: Str, details: Details) {
+  seen = coordinator.send(Server.phrases.get(id)).details
+  _ = coordinator.send(Server.phrases.correct(id, Edit.of(seen, details), ""))
+}
+
+fn is_posted(center: Center) -> Bool {
+  center.cora.send(Server.phrases.get(center.hours)).is_posted
+}
+
+// Presses a button, and comes back online if the tab wasn't.
+fn press(tab: BrowserTab, button: Str) {
+  tab.click(button)
+  tab.set_network(:ok)
+  wait(10s)
+}
+
+test "Post again refuses a title, a topic or words that weren't shown, and shows them"
+    with test_tabs {
+  play(() => {
+    (center, dan, tab) = open_hours()
+    press(tab, "Take down")
+    tab.set_network(:offline)
+    changed = each(
+      Details { ..hours, text: "We open at 10" },
+      Details { ..hours, title: "Times" },
+      Details { ..hours, topic: :safety },
+    )
+    correct(dan, center.hours, changed)
+    press(tab, "Post again")
+    expect not is_posted(center)
+    expect tab.has_text(css("#notices"), refusal)
+    expect tab.is_visible(changed.title) and tab.is_visible(changed.text)
+    expect tab.has_text(css("main"), changed.topic.name)
+    press(tab, "Post again")
+    expect is_posted(center)
+  })
+}
+
+test "a new translation doesn't stop Post again" with test_tabs {
+  play(() => {
+    (center, _, tab) = open_hours()
+    press(tab, "Take down")
+    tab.set_network(:offline)
+    translate(center.ana, center.hours, "es", "en", "Abrimos a las nueve")
+    press(tab, "Post again")
+    expect is_posted(center)
+  })
+}
+
+test "an unseen correction doesn't stop Take down" with test_tabs {
+  play(() => {
+    (center, dan, tab) = open_hours()
+    tab.set_network(:offline)
+    correct(dan, center.hours, Details { ..hours, text: "We open at 10" })
+    press(tab, "Take down")
+    expect not is_posted(center)
+  })
+}
