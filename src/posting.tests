@@ -77,3 +77,53 @@ test "an unseen correction doesn't stop Take down" with test_tabs {
     expect not is_posted(center)
   })
 }
+
+// ## Any order of changing, losing the network and pressing
+
+type Move = new_title | new_topic | new_words | new_spanish | go_offline | open_history | post_again
+
+// A second change of the same kind changes it back.
+fn changed_by(details: Details, move: Move) -> Details {
+  var changed = details
+  match move {
+    :new_title => changed.title = if details.title == hours.title { "Times" } else { hours.title }
+    :new_topic => changed.topic = if details.topic == hours.topic { :safety } else { hours.topic }
+    else => changed.text = if details.text == hours.text { "DRAFT" } else { hours.text }
+  }
+
+  changed
+}
+
+test "Post again posts a phrase just when the screen shows it as it stands" (moves: [Move; 14])
+    with test_tabs {
+  set_time_limit(2m)
+  play(() => {
+    (center, dan, tab) = open_hours()
+    press(tab, "Take down")
+    var saved = hours, shown = hours, is_online = true
+    for turn, move in moves {
+      match move {
+        :new_title | :new_topic | :new_words => {
+          saved = changed_by(saved, move)
+          correct(dan, center.hours, saved)
+        }
+        :new_spanish => translate(center.ana, center.hours, "es", "en", "Abrimos a las 1{turn}")
+        :go_offline => {
+          tab.set_network(:offline)
+          is_online = false
+        }
+        :open_history => tab.click("History")
+        :post_again => {
+          expect tab.is_visible(shown.title) and tab.is_visible(shown.text)
+          press(tab, "Post again")
+          is_online = true
+          expect is_posted(center) == (shown == saved)
+          if shown == saved { press(tab, "Take down") }
+        }
+      }
+
+      wait(3s)
+      if is_online { shown = saved }
+    }
+  })
+}
