@@ -78,7 +78,7 @@ test "outsiders can't tell what a phrase says once it's taken down" with scenari
   two_worlds.run(play, worlds => {
     center = open_center()
     _ = add_phrase(center.cora, "Pantry", "Bring a bag")
-    center.cora.send(Server.phrases.set_posted(center.hours, false))
+    center.cora.send(Server.phrases.take_down(center.hours))
     seen = center.cora.send(Server.phrases.get(center.hours))
     outsiders = [joined("mal"), anonymous()]
     change = Edit.of(seen.details, Details { title: "Closing", text: "We close in May" })
@@ -134,7 +134,7 @@ fn set_up_users(name: Str) -> Customer {
     staff_only: [
       "/_calls/people/*", "/_calls/overview/*", "/_calls/languages/add", "/_calls/languages/update",
       "/_calls/languages/remove", "/_calls/phrases/add", "/_calls/phrases/correct",
-      "/_calls/phrases/set_posted", "/_calls/phrases/delete",
+      "/_calls/phrases/take_down", "/_calls/phrases/post_again", "/_calls/phrases/delete",
     ],
     refused: [
       (signed_out, "/_calls/account/my_name"),

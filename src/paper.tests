@@ -221,7 +221,12 @@ fn Both.take_step(edit self, step: Step) {
     }
     :toggle_posted(phrase) => {
       @folders[phrase].is_posted = not @folders[phrase].is_posted
-      cora.send(Server.phrases.set_posted(@ids[phrase], @folders[phrase].is_posted))
+      seen = calls.Seen.of(cora.send(Server.phrases.get(@ids[phrase])).details)
+      if @folders[phrase].is_posted {
+        cora.send(Server.phrases.post_again(@ids[phrase], seen))
+      } else {
+        cora.send(Server.phrases.take_down(@ids[phrase]))
+      }
     }
   }
 }

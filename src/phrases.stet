@@ -123,16 +123,40 @@ spec fn saved_details(db: State, id: Str) -> Details? {
   Details { title: phrase.title, topic: phrase.topic, text: original.text }
 }
 
-export mutation set_posted(staff: Staff, edit db: State, id: Text, is_posted: Bool) {
+export mutation take_down(staff: Staff, edit db: State, id: Text) {
   claim succeeds == ((old db).phrases.row(id) is not none)
   claim if (old db).phrases.row(id) is some(was) {
-    db.phrases.row(id) == Phrase { ..was, is_posted }
+    db.phrases.row(id) == Phrase { ..was, is_posted: false }
   }
 
   claim db.phrases.differs_only_at(old db.phrases, id)
 
   phrase = access.phrase_to_manage(db, staff, id)
-  db.phrases.put(id, Phrase { ..phrase, is_posted })
+  db.phrases.put(id, Phrase { ..phrase, is_posted: false })
+}
+
+// `seen` leaves out the translations, since they need no coordinator's approval.
+export mutation post_again(staff: Staff, edit db: State, id: Text, seen: Seen<Details>) {
+  claim succeeds == (saved_details(old db, id) == seen.value)
+  claim if succeeds and (old db).phrases.row(id) is some(was) {
+    db.phrases.row(id) == Phrase { ..was, is_posted: true }
+  }
+
+  claim db.phrases.differs_only_at(old db.phrases, id)
+
+  // Rule 11: any phrase that visitors can now read, and couldn't before, is as it was seen.
+  claim every other: Text {
+    if db.phrases.row(other)?.is_posted == true and (old db).phrases.row(other)?.is_posted != true {
+      saved_details(db, other) == seen.value
+    }
+  }
+
+  phrase = access.phrase_to_manage(db, staff, id)
+  seen.check_unchanged(
+    details_of(db, id, phrase),
+    message: "This phrase's title, topic or wording has changed since you saw it, so your press didn't post it. Read it as it stands now.",
+  )
+  db.phrases.put(id, Phrase { ..phrase, is_posted: true })
 }
 
 // `seen` is the versions that the coordinator agreed to lose, so newer work isn't lost with them.

@@ -47,7 +47,7 @@ test "a phrase is deleted only by a coordinator, once it's down and as they saw 
     center = open_center()
     seen = Seen.of(center.cora.send(Server.phrases.get(center.hours)).versions)
     (deleting, taking_down) =
-      (Server.phrases.delete(center.hours, seen), Server.phrases.set_posted(center.hours, false))
+      (Server.phrases.delete(center.hours, seen), Server.phrases.take_down(center.hours))
     expect center.cora.send(deleting) fails e and e.message.contains("Take it down")
     expect center.ana.send(taking_down) fails e and e.kind is :forbidden
     center.cora.send(taking_down)
@@ -142,7 +142,7 @@ test "deleting a phrase leaves the others, and a late translation is told why" w
   play(() => {
     center = open_center()
     pantry = add_phrase(center.cora, "Pantry", "Bring a bag")
-    center.cora.send(Server.phrases.set_posted(center.hours, false))
+    center.cora.send(Server.phrases.take_down(center.hours))
     late = translation(center.fay, center.hours, "fr", "en", "Ouvert à 9 h")
     tab = center.cora.open_tab("/phrases/{center.hours}")
     tab.click("Delete")

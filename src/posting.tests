@@ -1,5 +1,5 @@
 // "Post again" and "Take down", pressed on a screen that may be behind.
-import calls { Edit }
+import calls { Edit, Seen }
 import test_tabs { BrowserTab, css }
 import server/scenarios { TestClient, wait }
 import ./center { Center, open_center, translate }
@@ -75,6 +75,15 @@ test "an unseen correction doesn't stop Take down" with test_tabs {
     correct(dan, center.hours, Details { ..hours, text: "We open at 10" })
     press(tab, "Take down")
     expect not is_posted(center)
+  })
+}
+
+test "only a coordinator posts a phrase again" {
+  play(() => {
+    center = open_center()
+    center.cora.send(Server.phrases.take_down(center.hours))
+    expect center.ana.send(Server.phrases.post_again(center.hours, Seen.of(hours))) fails e
+      and e.kind is :forbidden
   })
 }
 

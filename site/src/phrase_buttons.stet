@@ -1,5 +1,5 @@
 // What a coordinator can do to a phrase.
-import calls
+import calls { Seen }
 import icons { Icon }
 import router
 import widgets/dialog
@@ -23,16 +23,19 @@ pub view PhraseButtons(phrase: ShownPhrase) {
     }
   }
 
+  fn post_again() {
+    // allow(unchecked-edit): The owner's rule goes by what the screen shows at the press.
+    await Server.phrases.post_again(phrase.id, Seen.of(phrase.details))
+  }
+
   <div class="row">
     if phrase.is_posted {
-      <button class="ghost" on.click={await Server.phrases.set_posted(phrase.id, false)}>
+      <button class="ghost" on.click={await Server.phrases.take_down(phrase.id)}>
         "Take down"
       </button>
     } else {
       <button class="ghost danger" on.click={await ask_to_delete()}>"Delete"</button>
-      <button class="ghost" on.click={await Server.phrases.set_posted(phrase.id, true)}>
-        "Post again"
-      </button>
+      <button class="ghost" on.click={await post_again()}>"Post again"</button>
     }
     <button class="primary" on.click={@is_correcting = true}>
       <Icon name={icons.pencil}/>"Correct the original"

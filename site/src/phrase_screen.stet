@@ -24,8 +24,19 @@ view PhraseScreen(id: Text) at "/phrases/{id}" in Layout {
     <p class="alert">
       "This phrase is taken down. Visitors can't see it, and it's on nobody's desk."
     </p>
+    if @phrase.may_manage { <ToBePosted phrase={@phrase}/> }
   }
   if @phrase.may_see_history { <TeamTabs phrase={@phrase}/> } else { <Versions phrase={@phrase}/> }
+}
+
+// This is outside the tabs, so that it's on the screen whenever "Post again" is.
+view ToBePosted(phrase: ShownPhrase) {
+  <div class="card">
+    <small class="muted">
+      "“Post again” will publish this. Its topic is {phrase.details.topic.name}."
+    </small>
+    <Wording language={phrase.versions[0].language} text={phrase.details.text}/>
+  </div>
 }
 
 table Tab  | label: Str {
