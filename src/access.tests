@@ -10,6 +10,7 @@ import ./main { play }
 import ./people { invited }
 import ./phrases { Details }
 import ./shown { ShownVersion }
+import ./samples
 
 // This fails if a user can see or change what's another's, or use what's only for coordinators. It
 // finds each export by itself. The list has what's meant for everyone.
@@ -91,12 +92,15 @@ test "outsiders can't tell what a phrase says once it's taken down" with scenari
   })
 }
 
-// two_worlds can't make up arguments for these two calls, so each scene sends them itself.
+// two_worlds can't make up arguments for these calls, so each scene sends them itself.
 fn try_as_coordinator(outsiders: [TestClient], id: Str, versions: List<ShownVersion>) {
   renaming = Edit.of(english, Language { ..english, name: "Plain English" })
   for outsider in outsiders {
     _ = outsider.post_call(Server.phrases.delete(id, Seen.of(versions)))
     _ = outsider.post_call(Server.languages.update("en", renaming))
+    _ = outsider.post_call(
+      Server.samples.begin([english], Details { title: "Hi", text: "Hi" }, "en")
+    )
   }
 }
 
@@ -135,6 +139,7 @@ fn set_up_users(name: Str) -> Customer {
       "/_calls/people/*", "/_calls/overview/*", "/_calls/languages/add", "/_calls/languages/update",
       "/_calls/languages/remove", "/_calls/phrases/add", "/_calls/phrases/correct",
       "/_calls/phrases/take_down", "/_calls/phrases/post_again", "/_calls/phrases/delete",
+      "/_calls/samples/*",
     ],
     refused: [
       (signed_out, "/_calls/account/my_name"),

@@ -11,6 +11,7 @@ import ./overview
 import ./people
 import ./phrases
 import ./reset
+import ./samples
 import ./state { database }
 import ./translations
 import ./workbench
@@ -33,6 +34,7 @@ pub fn add(edit router: backend.Router) {
   people.add_routes(edit router)
   phrases.add_routes(edit router)
   reset.add_routes(edit router)
+  samples.add_routes(edit router)
   translations.add_routes(edit router)
   workbench.add_routes(edit router)
   backend.add_sign_out(edit router, database)

@@ -6,6 +6,7 @@ import ../../src/board { Board, Notice }
 import ../../src/chain { Status }
 import ../../src/language { Language }
 import ../../src/languages
+import ../../src/samples
 import ./badges { StatusIcon, TopicIcon, status_label, status_tone }
 import ./layout { Layout }
 import ./sample
@@ -41,12 +42,16 @@ view NoNotices() {
 
   <div class="empty">
     <p>"No notices have been posted yet."</p>
-    if @me is some(some(me)) and me.is_coordinator {
-      <button disabled={sample.load.running} on.click={sample.load(me.id)}>
-        "Load sample notices"
-      </button>
-    }
+    if @me is some(some(me)) and me.is_coordinator { <SampleButton/> }
   </div>
+}
+
+view SampleButton() {
+  live is_offered = Server.samples.are_offered()
+
+  if @is_offered is some(true) {
+    <button disabled={sample.load.running} on.click={sample.load()}>"Load sample notices"</button>
+  }
 }
 
 view Notices(shown: Board) {

@@ -1,28 +1,34 @@
-// Lets a coordinator fill an empty app with a few notices, to see how it works. They're entered by
-// the same calls as anyone's work, so the server needs no second way to write a version.
+// Lets a coordinator fill an empty app with a few notices, to see how it works. They're saved by
+// the same code as anyone's work, so the server needs no second way to write a version.
 import calls { Edit }
 import unicode
 import widgets/toasts
 import ../../src/language { Language }
 import ../../src/languages
-import ../../src/people
 import ../../src/phrases { Details }
+import ../../src/samples
 import ../../src/translations
-import ./sample_text { SamplePhrase, Step }
+import ./sample_text { Step }
 
 // The translations are saved in the coordinator's name, so this assigns them to those languages.
-pub action load(coordinator_id: Text) {
+pub action load() {
   skip if running
 
-  toasts.show("Loading the samples…")
   listed = await Server.languages.list()
-  for language in sample_text.languages {
-    code = local_code(listed, language.code)
-    if not listed.any(it => it.code == code) { await Server.languages.add(language) }
-    await Server.people.assign(coordinator_id, code)
+  needed = sample_text.languages.map(it => Language { ..it, code: local_code(listed, it.code) })
+  for i, phrase in sample_text.phrases {
+    steps = phrase.steps.map(it => in_local_codes(listed, it))
+    details = Details { title: phrase.title, topic: phrase.topic, text: steps[0].text }
+    id = if i == 0 {
+      await Server.samples.begin(needed, details, steps[0].code)
+    } else {
+      await Server.phrases.add(details, steps[0].code)
+    }
+
+    if i == 0 { toasts.show("Loading the samples…") }
+    for step in steps[1..] { await take_step(id, step) }
   }
 
-  for phrase in sample_text.phrases { await add_phrase(phrase, listed) }
   toasts.show("The samples are loaded, and you're assigned to their languages.", kind: :success)
 }
 
@@ -36,17 +42,12 @@ fn local_code(listed: [Language], code: Str) -> Text {
   own?.code else sample.code
 }
 
-fn add_phrase(phrase: SamplePhrase, listed: [Language]) {
-  steps = phrase.steps.map(step => Step {
+fn in_local_codes(listed: [Language], step: Step) -> Step {
+  Step {
     ..step,
     code: local_code(listed, step.code),
     source: step.source.map(it => local_code(listed, it)),
-  })
-
-  original = steps[0]
-  details = Details { title: phrase.title, topic: phrase.topic, text: original.text }
-  id = await Server.phrases.add(details, original.code)
-  for step in steps[1..] { await take_step(id, step) }
+  }
 }
 
 fn take_step(id: Str, step: Step) {
