@@ -18,11 +18,14 @@ connection = http.client.HTTPConnection("127.0.0.1", int(os.environ["PORT"]), ti
 headers = {"content-type": "application/json"}
 
 
-def call(export, **arguments):
+def call(export, refusal=None, **arguments):
     connection.request("POST", f"/_calls/{export}", json.dumps(arguments), headers)
     reply = connection.getresponse()
     body = reply.read()
-    assert reply.status in (200, 204), (export, reply.status, body[:300])
+    if refusal:
+        assert 400 <= reply.status < 500 and refusal in body.decode(), (export, body[:300])
+    else:
+        assert reply.status in (200, 204), (export, reply.status, body[:300])
     if cookies := reply.headers.get_all("set-cookie"):
         headers["cookie"] = "; ".join(cookie.split(";")[0] for cookie in cookies)
     return json.loads(body or "null")
@@ -74,6 +77,24 @@ def fill_and_read():
     assert sum(job["status"] == "waiting" for job in timed("desk/mine")["jobs"]) == 23 * PHRASES
     assert {row["flagged"] for row in timed("overview/of_phrases")["rows"]} == {24}
     assert timed("overview/of_languages")[1]["holding_up"] == 23 * PHRASES
+    press_late(longest)
+
+
+def press_late(phrase):
+    shown = call("phrases/get", id=phrase)
+    details, old_text = shown["details"], shown["versions"][1]["text"]
+    change = {"was": old_text, "now": old_text}
+    check = dict(id=phrase, code=CODES[1], source=CODES[0], change=change, note="n" * 300)
+    timed("translations/save", seen_number=2, **check)
+    timed("translations/save", seen_number=1, refusal="already been checked", **check)
+    assert {it["status"] for it in call("phrases/get", id=phrase)["versions"]} == {"current"}
+
+    timed("phrases/take_down", id=phrase)
+    old_details = {**details, "text": old_text}
+    timed("phrases/post_again", id=phrase, seen=old_details, refusal="since you saw it")
+    timed("phrases/post_again", id=phrase, seen=details)
+    assert timed("samples/are_offered") is False
+    timed("samples/begin", needed=[], first=details, code=CODES[0], refusal="already has a phrase")
 
 
 with tempfile.TemporaryDirectory() as folder:
