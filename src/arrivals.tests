@@ -106,6 +106,25 @@ test "changes before and after a note is typed stop just one press" with test_ta
   })
 }
 
+test "new words stop a check again once a translator has given up their own" with test_tabs {
+  play(() => {
+    (center, eva, tab) = after_evas_words()
+    tab.type("Your Spanish", "Abrimos a las nueve")
+    translate(eva, center.hours, "es", "en", "Abrimos a las 7")
+    wait(3s)
+    tab.click("Save correction")
+    tab.click("Use theirs")
+    expect tab.value("Your Spanish") == "Abrimos a las 7" and marked(tab).is_empty()
+    for hour in [6, 5] {
+      translate(eva, center.hours, "es", "en", "Abrimos a las {hour}")
+      press(tab)
+      expect center.checks() == []
+    }
+
+    expect marked(tab) == ["6", "5"]
+  })
+}
+
 test "words that have arrived can be corrected at the first press" with test_tabs {
   play(() => {
     (center, _, tab) = after_evas_words()
