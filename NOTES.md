@@ -34,7 +34,7 @@ Who may see and do what:
 - A translator may work from a source that isn't current, and may change source at any time. A new translation starts from the source that they last used.
 - If a source is corrected while someone works from it, their screen keeps the old wording until they ask for the new one, even if they look at another source in between. After a reload, typing that was meant for another wording is quoted in a notice, and isn't put back in the form.
 - "It's still right" is refused if the source wording on the screen has since been corrected, and the version is already marked against a later wording of that source, or the latest wording of another. The screen says why, and keeps the note. Any other late check, and any late save of new words, goes by rule 5.
-- New words that arrive in an untouched form are announced beside the box, with what changed. The next "It's still right" saves nothing and asks for them to be read, and each further change stops it once again. Once someone has typed, even just a note, their next save of any kind is stopped once instead.
+- New words that arrive in an untouched form are announced beside the box, with what changed. The next "It's still right" saves nothing and asks for them to be read, and each further change stops it once again. A form is untouched while its box has none of the translator's own unsaved words, even if they've typed a note.
 - A check that changes nothing and has no note is left out of the history, unless it's of words that arrived in an untouched form.
 - Spaces at either end of a wording, and how an accent is encoded, aren't corrections. Nor is a new title or topic.
 - A wording has up to 2,000 characters, a title 60 and a note 300.

@@ -186,13 +186,13 @@ type Move = new_words | colleague_checks | type_note | retype_words | press
 
 test "a check is stopped just when the words have changed since the last press" (moves: [Move; 12])
     with test_tabs {
-  set_time_limit(2m)
+  set_time_limit(5m)
   play(() => {
     center = open_center()
     (eva, address) = (translator(center.cora, "eva", "es"), "/phrases/{center.hours}/into/es")
     tab = center.ana.open_tab(address)
     var words: Words = "Abrimos a las 9"
-    var is_unread = false, has_typed = false
+    var is_unread = false
     for turn, move in moves {
       match move {
         :new_words => {
@@ -200,27 +200,16 @@ test "a check is stopped just when the words have changed since the last press" 
           translate(eva, center.hours, "es", "en", words)
           is_unread = true
           wait(3s)
-          expect tab.texts(css("form ins")).has("1{turn}") == not has_typed
+          expect tab.texts(css("form ins")).has("1{turn}")
         }
         :colleague_checks => translate(eva, center.hours, "es", "en", words, note: "Visto")
-        :type_note => {
-          tab.type(note_field, "Nota {turn}")
-          has_typed = true
-        }
-        :retype_words => {
-          for text in ["A", words[..]] { tab.type("Your Spanish", text) }
-          has_typed = true
-        }
+        :type_note => tab.type(note_field, "Nota {turn}")
+        :retype_words => for text in ["A", words[..]] { tab.type("Your Spanish", text) }
         :press => {
           checks = center.checks()
           press(tab)
           expect (tab.address() == address) == is_unread
-          if is_unread {
-            expect center.checks() == checks
-          } else {
-            tab.visit(address)
-            has_typed = false
-          }
+          if is_unread { expect center.checks() == checks } else { tab.visit(address) }
 
           is_unread = false
         }

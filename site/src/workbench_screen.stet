@@ -75,26 +75,32 @@ view TranslationForm(bench: Workbench, source: ShownVersion, on.save, on.cancel)
   live saved_text = bench.version?.text else ""
   live is_check = bench.version?.text == @draft.text().trim()
 
-  // Once they've typed in any field, the form itself stops a press after someone else's change.
-  // Before that, new words would enter the box with no sign.
-  var has_typed = false
-  var last_text: Text = @saved_text
+  // The saved words that the box last held. It's none while the box has the translator's own, and
+  // then the form itself asks about someone else's change.
+  var untouched_text: Text? = some(@saved_text)
   var arrived: Arrival? = none
 
   task notice_new_words {
-    restart on @saved_text
+    restart on @draft.text(), @saved_text
 
-    if @has_typed or @saved_text == @last_text { return }
-    before = if @arrived is some(it) and it.is_unread { it.before } else { @last_text }
-    @arrived = Arrival { before, after: @saved_text }
-    @last_text = @saved_text
+    if @untouched_text == @draft.text() { return }
+    if @draft.text() != @saved_text {
+      @untouched_text = none
+      return
+    }
+
+    if @untouched_text is some(replaced) {
+      before = if @arrived is some(it) and it.is_unread { it.before } else { replaced }
+      @arrived = Arrival { before, after: @saved_text }
+    }
+
+    @untouched_text = @saved_text
   }
 
   <form
     class="card"
     edits={edit @draft}
     key={@opened_on}
-    on.input={@has_typed = true}
     on.submit={
       if @is_check and @arrived is some(it) and it.is_unread {
         @arrived = Arrival { ..it, is_unread: false }
