@@ -1,7 +1,7 @@
 # Notes
 
 ## Open questions about the spec
-None.
+- Should the outcome of a closed doubt stay on its raiser's desk while the phrase is down? The ticket says that such a phrase's doubts "leave the desks", so for now the outcome leaves too, and is back when the phrase is posted.
 
 ## Rules that must always hold
 Who may see and do what:
@@ -9,8 +9,8 @@ Who may see and do what:
 | Person | Sees | May |
 |-|-|-|
 | A visitor, or a volunteer with no language yet | Every posted phrase in every language, its chain, and which versions are current | Change nothing but their own account |
-| A translator, who is a volunteer with a language | Also what changed, who changed it, their notes, and the phrases that are taken down | Translate into their own languages |
-| A coordinator | Also everyone's email address and languages | Write, correct, take down and delete phrases. Add languages, invite people and assign them |
+| A translator, who is a volunteer with a language | Also what changed, who changed it, their notes, every doubt, and the phrases that are taken down | Translate into their own languages, and answer the doubts about those. Doubt any version, and withdraw their own doubt |
+| A coordinator | Also everyone's email address and languages | Write, correct, take down and delete phrases. Answer a doubt about an original, and dismiss any. Add languages, invite people and assign them |
 | An admin | The same | Also give out roles |
 
 1. A translation is current only if its source is current, and hasn't changed since it was translated or last checked.
@@ -24,6 +24,9 @@ Who may see and do what:
 9. Visitors never learn who the volunteers are, what they wrote in their notes, or what a phrase says once it's taken down.
 10. A check made beside a wording that has since been corrected never flags a version that was current.
 11. "Post again" never publishes a title or an original that its coordinator hasn't been shown.
+12. No translation with an open doubt, and nothing below it, is shown or offered as current.
+13. A doubt is closed only by someone who may close it, and who has been shown it. It closes once, and its raising and its closing stay in the history.
+14. Nobody outside the team learns who raised a doubt, its reason or its answer.
 
 ## Other rules
 - A version whose own source has changed is "Awaiting another look". One further down is "Waiting on its source". The notice board calls both by the first name, in the reader's language if a coordinator has entered that.
@@ -37,15 +40,26 @@ Who may see and do what:
 - New words that arrive in an untouched form are announced beside the box, with what changed. The next "It's still right" saves nothing and asks for them to be read, and each further change stops it once again. A form is untouched while its box has none of the translator's own unsaved words, even if they've typed a note.
 - A check that changes nothing and has no note is left out of the history, unless it's of words that arrived in an untouched form.
 - Spaces at either end of a wording, and how an accent is encoded, aren't corrections. Nor is a new title or topic.
-- A wording has up to 2,000 characters, a title 60 and a note 300.
-- A wording, title, name or label that has only invisible characters, such as a direction mark, counts as blank.
+- A wording has up to 2,000 characters, a title 60, and a note, a reason or an answer 300.
+- A wording, title, name, label, reason or answer that has only invisible characters, such as a direction mark, counts as blank.
 - A phrase may be written in any listed language, and its original stays in that one.
 - Notices go by topic, and then oldest first. The board opens in the language of the oldest.
 - A phrase that's taken down leaves the board, the desks and the totals. The team can still open it by its address, and translate it.
 - "Post again" is refused if the title, the topic or the original's words differ from what the screen showed at the press. The coordinator is told why, and shown the phrase as it stands. New translations don't stop it, and "Take down" is never refused for this.
 - "Load sample notices" is offered only while there's no phrase at all, posted or not. Once there is one, a press from an old screen loads nothing, and says why.
 - There's no limit on a translator's saves.
-- A phrase is deleted only once it's down, and not if a version has changed since the coordinator saw it.
+- A phrase is deleted only once it's down, and not if a version or its status has changed since the coordinator saw it. Its doubts go with it.
 - No two languages share a code or a name, and a code never changes. A language can be removed only while no phrase has a version in it.
 - Someone who loses a language can no longer change it, but what they translated stays.
 - A click outside a form's dialog does nothing, and Escape asks before it discards what's been entered. Cancel doesn't ask.
+
+Doubts:
+- A doubt needs a reason, and a person has at most one open on each version. It stays open if they leave the team.
+- A doubt is refused if the wording on the screen has since been corrected, even if it was changed back. The dialog shows the new wording and keeps the reason, which can be sent once they choose to go on with that wording. The same goes for saying that an original is still right.
+- A translation with an open doubt is "In doubt", whatever its source's state, and holds up those below it. The notice board, the coordinators' totals and anyone outside the team have it as "Awaiting another look". A doubt about an original flags nothing, and is on no translator's desk.
+- A doubted translation heads its translators' desks, with its reasons oldest first, and counts once beside "My desk". Coordinators have every open doubt on Doubts, oldest first.
+- New words close a version's doubts, and any note is the answer. So does "It's still right", which needs a note if it would close one. A new title or topic closes nothing, even with a note.
+- A save closes only the doubts that its form opened with, and any later one that was taken up when it was announced. A reload opens the form afresh. A doubt that outlasts a correction is shown with the words that it was about.
+- A dismissal needs a reason. Withdrawing or dismissing a doubt that's already closed changes nothing, and says so. A save just passes over it.
+- When someone else closes a doubt, its raiser's desk has the outcome and any answer until they clear it. That doesn't count beside "My desk".
+- A phrase that's down can gain and close doubts, but they're on no desk, list or count. They don't stop "Post again".
