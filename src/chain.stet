@@ -1,8 +1,8 @@
 // A phrase's versions, how each was made from another, and which of them are current. Nothing here
 // knows about people or the store.
 //
-// A status is never saved. It's worked out from the wording numbers whenever it's asked for, so a
-// correction has no flags to set, and can't miss one.
+// A status is never saved. It's worked out from the wording numbers and the open doubts whenever
+// it's asked for, so a correction has no flags to set, and can't miss one.
 part chain_proofs
 
 pub type Words = Text
@@ -21,8 +21,10 @@ pub type Status =
   | source_changed  // The wording that it was translated from has been corrected.
   | waiting         // Its source reads as it did, but isn't current.
   | missing         // Nobody has translated it yet.
+  | in_doubt        // It's a translation with an open doubt, whatever its source's state.
 
-pub data Chain { versions: Map<Text, Version> = Map() }  // by language
+// Both are by language. `doubted` has those whose version has an open doubt.
+pub data Chain { versions: Map<Text, Version> = Map(), doubted: Set<Text> = Set() }
 
 // Returns what a version becomes when it's saved. If the words are the same it keeps its number, so
 // that the translations below it aren't disturbed.
@@ -52,7 +54,9 @@ pub fn Chain.has_moved_past(self, language: Str, seen: Basis) -> Bool {
 
 pub fn Chain.status(self, language: Str) -> Status {
   if not @versions.has(language) { return :missing }
-  if @basis_of(language) is some(basis) and not @is_latest(basis) { return :source_changed }
+  basis = @basis_of(language) else return :current
+  if @doubted.has(language) { return :in_doubt }
+  if not @is_latest(basis) { return :source_changed }
   if @is_current(language, @versions.size) { :current } else { :waiting }
 }
 
@@ -65,7 +69,10 @@ pub fn Chain.is_current(self, language: Str, steps: Size) -> Bool {
   basis = @basis_of(language) else return @versions.has(language)
 
   // allow(deep-input): It goes no deeper than there are languages.
-  steps > 0 and @is_latest(basis) and @is_current(basis.language, steps - 1)
+  steps > 0
+    and not @doubted.has(language)
+    and @is_latest(basis)
+    and @is_current(basis.language, steps - 1)
 }
 
 // Whether `language` may be translated from `source`, which it can't if that would make a loop.

@@ -69,13 +69,30 @@ test "a loop is never current" {
   expect chain.statuses() == [:waiting, :waiting, :waiting, :current]
 }
 
+test "a doubt outranks its source's state, and those below wait unless their own source changed" {
+  var chain = relay()
+  chain.doubted.add("es")
+  expect chain.statuses() == [:in_doubt, :waiting, :waiting, :current]
+  chain.write("en", "Open at 10")
+  expect chain.statuses() == [:in_doubt, :waiting, :waiting, :source_changed]
+  chain.translate("es", "Abre a las 10", "en")
+  chain.doubted.add("gl")
+  expect chain.statuses() == [:in_doubt, :source_changed, :in_doubt, :source_changed]
+}
+
+test "a doubt about the original flags nothing" {
+  var chain = relay()
+  chain.doubted.add("en")
+  expect chain.status("en") == :current and chain.statuses() == relay().statuses()
+}
+
 // ## A model
 // It has no numbers. It's what people would do on paper: whoever changes a wording sticks a flag on
 // each sheet that was translated from it. Sheet 0 is the original.
 
 type Slot = Int where 0 <= it <= 4
-data Sheet { text: Text, source: Int? = none, is_flagged: Bool = false }
-data Step { slot: Slot, source: Slot, says_yes: Bool, is_from_old_screen: Bool }
+data Sheet { text: Text, source: Int? = none, is_flagged: Bool = false, is_doubted: Bool = false }
+data Step { slot: Slot, source: Slot, says_yes: Bool, is_from_old_screen: Bool, is_doubted: Bool }
 
 fn sheets_above(sheets: Map<Int, Sheet>, slot: Int) -> List<Int> {
   source = sheets.get(slot)?.source else return []
@@ -84,8 +101,12 @@ fn sheets_above(sheets: Map<Int, Sheet>, slot: Int) -> List<Int> {
 
 fn paper_status(sheets: Map<Int, Sheet>, slot: Int) -> Status {
   sheet = sheets.get(slot) else return :missing
+  if sheet.is_doubted { return :in_doubt }
   if sheet.is_flagged { return :source_changed }
-  is_flagged_above = sheets_above(sheets, slot).any(it => sheets.get(it)?.is_flagged == true)
+  is_flagged_above = sheets_above(sheets, slot).any(it => {
+    sheets.get(it) is some(above) and (above.is_flagged or above.is_doubted)
+  })
+
   if is_flagged_above { :waiting } else { :current }
 }
 
@@ -119,7 +140,9 @@ test "statuses agree with flags that are passed down by hand" (steps: List<Step>
       }
     }
 
-    sheets[step.slot] = sheet
+    _ = chain.doubted.swap_remove("{step.slot}")
+    if step.is_doubted { chain.doubted.add("{step.slot}") }
+    sheets[step.slot] = Sheet { ..sheet, is_doubted: step.is_doubted and step.slot != 0 }
     for slot in 0..=4 {
       expect chain.status("{slot}") == paper_status(sheets, slot)
       expect chain.upstream("{slot}") == sheets_above(sheets, slot).map(it => "{it}")

@@ -39,7 +39,7 @@ export query of_phrases(staff: Staff, db: State) -> Overview {
       text: db.original_text(id, phrase),
       original: phrase.original,
       is_posted: phrase.is_posted,
-      flagged: statuses.count(it => it is :source_changed | :waiting),
+      flagged: statuses.count(it => it is :source_changed | :waiting | :in_doubt),
       statuses,
     }
   })
@@ -48,7 +48,7 @@ export query of_phrases(staff: Staff, db: State) -> Overview {
 }
 
 // The counts are of posted phrases. `holding_up` is how many versions in other languages are below
-// one of this language's that awaits another look.
+// one of this language's that's in doubt, or awaits another look.
 pub data LanguageRow {
   language: Language,
   is_used: Bool,
@@ -75,9 +75,9 @@ fn LanguageRow.add(edit self, chain: Chain) {
   status = chain.status(@language.code)
   match status {
     :current => @current += 1
-    :source_changed | :waiting => @flagged += 1
+    :source_changed | :waiting | :in_doubt => @flagged += 1
     :missing => @missing += 1
   }
 
-  if status == :source_changed { @holding_up += chain.downstream(@language.code).size }
+  if status is :source_changed | :in_doubt { @holding_up += chain.downstream(@language.code).size }
 }

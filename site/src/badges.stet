@@ -8,12 +8,14 @@ pub table status_label(status: Status) -> Literal {
   :source_changed => "Awaiting another look"
   :waiting        => "Waiting on its source"
   :missing        => "Not translated yet"
+  :in_doubt => "In doubt"
 }
 
 pub table status_tone(status: Status) -> Literal {
   :current                    => "success"
   :source_changed or :waiting => "warning"
   :missing                    => "muted"
+  :in_doubt => "danger"
 }
 
 pub view StatusIcon(status: Status) {
@@ -22,6 +24,7 @@ pub view StatusIcon(status: Status) {
     :source_changed => <Icon name={icons.triangle_alert}/>
     :waiting => <Icon name={icons.hourglass}/>
     :missing => <Icon name={icons.circle_dashed}/>
+    :in_doubt => <Icon name={icons.message_circle_question_mark}/>
   }
 }
 

@@ -112,7 +112,7 @@ view ReaderBadge(status: Status, language: Language) {
   live simplified: Status = if status == :waiting { :source_changed } else { status }
   live label = match status {
     :current => language.labels.current
-    :source_changed | :waiting => language.labels.awaiting
+    :source_changed | :waiting | :in_doubt => language.labels.awaiting
     :missing => language.labels.missing
   }
 

@@ -66,17 +66,19 @@ view Totals(rows: [PhraseRow]) {
   live statuses = rows.filter(it => it.is_posted).flat_map(it => it.statuses)
 
   <dl class="stats">
-    for status in Status.all {
+    for status in Status.all if counted_as(status) == status {
       <div>
         <dt>
           <span class={status_tone(status)}><StatusIcon status={status}/></span>
           " {status_label(status)}"
         </dt>
-        <dd>"{@statuses.count(it => it == status)}"</dd>
+        <dd>"{@statuses.count(it => counted_as(it) == status)}"</dd>
       </div>
     }
   </dl>
 }
+
+fn counted_as(status: Status) -> Status { if status == :in_doubt { :source_changed } else { status } }
 
 view TitleCell(row: PhraseRow) {
   <div class="two-lines">

@@ -60,6 +60,11 @@ fn report_outcome(saved: Workbench, source: Str) {
       kind: :warning,
       duration: 15s,
     )
+    some(:in_doubt) => toasts.show(
+      "Saved. The {saved.language.name} is still in doubt, because of a doubt that was raised while you were working.",
+      kind: :warning,
+      duration: 15s,
+    )
     some(:waiting) => toasts.show("Saved. It won't be current until the {source} is.")
     else => toasts.show("Saved. The {saved.language.name} is current.", kind: :success)
   }
@@ -173,7 +178,7 @@ pub view WorkbenchLink(
 ) {
   live verb = match status {
     :missing => "Translate"
-    :source_changed => "Review"
+    :source_changed | :in_doubt => "Review"
     :current | :waiting => "Edit"
   }
 
