@@ -5,7 +5,7 @@ import server/backend { Staff, User }
 import server/private_rows { Reader }
 import ./language { Language }
 import ./roles { Role }
-import ./state { Entry, Phrase, State }
+import ./state { Doubt, DoubtKey, Entry, Phrase, State }
 
 // ## What anyone may see
 
@@ -49,7 +49,7 @@ pub fn is_on_team(db: State, user: User) -> Bool {
   is_coordinator(user) or db.assignments.count_under(user.id) > 0
 }
 
-// Only this module can make one, and there's no other way to look inside the history.
+// Only this module can make one, and there's no other way to look inside the history or a doubt.
 pub check Teammate { reader: Reader } where reader.owner == state.team
 
 pub fn teammate(db: State, user: User) -> Teammate {
@@ -81,6 +81,10 @@ pub fn Teammate.entries(self, db: State, phrase_id: Str, code: Str) -> List<(Tex
   db.history.all().under((phrase_id, code)).to_list().map((((_, _, id), stored)) => {
     (id, copy (stored.read(@reader) else panic("the team owns every entry")))
   })
+}
+
+pub fn Teammate.doubt(self, db: State, key: DoubtKey) -> Doubt? {
+  copy (try db.doubts.get(key)).read(@reader)
 }
 
 // The codes of the languages that someone is assigned to.

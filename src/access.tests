@@ -26,6 +26,8 @@ test "each route keeps users apart" with scenarios {
     // The whole team reads every phrase, and only their languages keep translators apart.
     :shared("/_calls/desk/*"),
     :shared("/_calls/history/*"),
+    :shared("/_calls/doubts/of_phrase"),
+    :shared("/_calls/doubts/raise"),
     :shared_input("/_calls/workbench/open", "id"),
     :shared_input("/_calls/translations/save", "id"),
   ])

@@ -70,7 +70,7 @@ fn notice(db: State, id: Str, phrase: Phrase, code: Str) -> Notice {
     id,
     title: phrase.title,
     topic: phrase.topic,
-    version: shown.version(db, chain, code),
+    version: shown.version(db, chain, code)?.for_visitors(),
     fallback: if chain.status(code) == :current {
       none
     } else {

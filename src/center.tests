@@ -2,19 +2,20 @@
 import calls { Edit, ExportCall }
 import server/scenarios { TestClient }
 import ./chain { Status, Words }
+import ./doubts
 import ./history
 import ./languages { english, french, portuguese, spanish }
 import ./people { invited }
 import ./phrases { Details }
 import ./shown { ShownVersion }
-import ./state { Note, Title }
+import ./state { Note, Reason, Title }
 import ./translations
 
 // Cora coordinates. Ana writes Spanish, Bo Portuguese and Fay French. `hours` is a phrase's id.
 pub data Center { cora: TestClient, ana: TestClient, bo: TestClient, fay: TestClient, hours: Text }
 
 // The hours go from English to Spanish to Portuguese, and aren't in French yet.
-pub fn open_center() -> Center {
+pub fn open_center(in_spanish: Words = "Abrimos a las 9") -> Center {
   (cora, _) = invited("cora", :coordinator)
   for language in [english, spanish, portuguese, french] {
     cora.send(Server.languages.add(language))
@@ -28,8 +29,15 @@ pub fn open_center() -> Center {
     cora,
   }
 
-  translate(center.ana, center.hours, "es", "en", "Abrimos a las 9")
+  translate(center.ana, center.hours, "es", "en", in_spanish)
   translate(center.bo, center.hours, "pt", "es", "Abrimos às 9")
+  center
+}
+
+// The Spanish has a slip, the French is from the English, and all are current.
+pub fn center_with_slip() -> Center {
+  center = open_center(in_spanish: "Abrimos a las 8")
+  translate(center.fay, center.hours, "fr", "en", "Ouvert à 9 h")
   center
 }
 
@@ -59,6 +67,16 @@ pub fn Center.statuses(self) -> List<Status> {
 pub fn Center.checks(self) -> List<Text> {
   events = @cora.send(Server.history.of_phrase(@hours)).reversed()
   events.filter(it => it.deed is :checked).map(it => "{it.author}: {it.text}")
+}
+
+// Doubts the hours as they now stand in one language, and returns the doubt's id.
+pub fn Center.doubt(self, raiser: TestClient, code: Str, reason: Reason) -> Text {
+  raiser.send(Server.doubts.raise(@hours, code, @version(code)?.number else 1, reason))
+}
+
+// The open doubts about the hours, oldest first, each as "who: why".
+pub fn Center.open_doubts(self) -> List<Text> {
+  @cora.send(Server.doubts.of_phrase(@hours)).map(it => "{it.raiser}: {it.reason}")
 }
 
 fn version_of(reader: TestClient, id: Str, code: Str) -> ShownVersion? {

@@ -19,8 +19,8 @@ import ./privacy
 import ./routes
 import ./state { database }
 
-// Nothing can look inside the history without first showing that the caller is on the team, apart
-// from the store's rules, which only say whether they hold.
+// Nothing can look inside the history or a doubt without first showing that the caller is on the
+// team, apart from the store's rules, which only say whether they hold.
 claim never uses private_rows.read_as except [
   access.teammate,
   state.State.rules,

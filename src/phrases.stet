@@ -20,7 +20,7 @@ pub data ShownPhrase {
   missing: List<Language>,
   may_translate: List<Text>,
   may_manage: Bool,
-  may_see_history: Bool,
+  is_on_team: Bool,
 }
 
 export query get(user: User?, db: State, id: Text) -> ShownPhrase by anyone {
@@ -32,15 +32,17 @@ export query get(user: User?, db: State, id: Text) -> ShownPhrase by anyone {
 
   phrase = access.phrase(db, user, id)
   (chain, languages) = (db.chain(id), access.languages(db))
+  is_on_team = user is some(member) and access.is_on_team(db, member)
+  versions = shown.versions(db, chain)
   ShownPhrase {
     id,
     details: details_of(db, id, phrase),
     is_posted: phrase.is_posted,
-    versions: shown.versions(db, chain),
+    versions: if is_on_team { versions } else { versions.map(it => it.for_visitors()) },
     missing: languages.filter(it => not chain.versions.has(it.code)),
     may_translate: access.languages_to_translate(db, user, phrase),
     may_manage: user is some(member) and access.is_coordinator(member),
-    may_see_history: user is some(member) and access.is_on_team(db, member),
+    is_on_team,
   }
 }
 

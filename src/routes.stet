@@ -5,6 +5,7 @@ import ./account
 import ./account_mail
 import ./board
 import ./desk
+import ./doubts
 import ./history
 import ./languages
 import ./overview
@@ -28,6 +29,7 @@ pub fn add(edit router: backend.Router) {
   account.add_routes(edit router)
   board.add_routes(edit router)
   desk.add_routes(edit router)
+  doubts.add_routes(edit router)
   history.add_routes(edit router)
   languages.add_routes(edit router)
   overview.add_routes(edit router)

@@ -61,6 +61,18 @@ pub State is saved_state.Stored {
     kept_history = tx.keeps_rule("the history is never rewritten", keeps_history(before, after))
     proved require kept_history
 
+    kept_raisings = tx.keeps_rule(
+      "a new doubt is a teammate's, and holds the version, a reason, who raised it and when",
+      has_true_raisings(before, after, tx, private_rows.read_as(team)),
+    )
+    proved require kept_raisings
+
+    kept_doubts = tx.keeps_rule(
+      "a doubt is never rewritten",
+      keeps_doubts(before, after, private_rows.read_as(team)),
+    )
+    proved require kept_doubts
+
     if not tx.skips_proof {
       proved require if before.is_valid() { after.is_valid() }
     }
@@ -86,6 +98,15 @@ pub State is saved_state.Stored {
       "a version's history has each of its wordings in turn, and ends with it",
       has_whole_histories(before, after, private_rows.read_as(team)),
     )
+    checks.guard_rule("a doubt's version exists", has_doubted_versions(before, after))
+    checks.guard_rule(
+      "just the open doubts are listed as open",
+      lists_open_doubts(before, after, private_rows.read_as(team)),
+    )
+    checks.guard_rule(
+      "a person has at most one open doubt about a version",
+      has_one_doubt_each(before, after, private_rows.read_as(team)),
+    )
   }
 }
 
@@ -95,7 +116,17 @@ fn is_coordinator(tx: Tx) -> Bool { tx.role >= Role.coordinator.rank() }
 
 fn has_same_lists(before: State, after: State) -> Bool {
   // A new table won't compile until it's listed here.
-  State { languages, assignments, phrases, names: _, versions: _, history: _ } = after
+  State {
+    languages,
+    assignments,
+    phrases,
+    names: _,
+    versions: _,
+    history: _,
+    doubts: _,
+    open_doubts: _,
+  } = after
+
   languages.all_changes(before.languages, (_, _, _) => false)
     and assignments.all_changes(before.assignments, (_, _, _) => false)
     and phrases.all_changes(before.phrases, (_, _, _) => false)

@@ -1,4 +1,4 @@
-// A version as the page is sent it. There's nothing here that a visitor may not see.
+// A version as the page is sent it. Anyone outside the team is sent it through `for_visitors`.
 import ./access
 import ./chain { Chain, Status, Words }
 import ./language { Language }
@@ -44,6 +44,11 @@ pub fn version(db: State, chain: Chain, code: Str) -> ShownVersion? {
     status: chain.status(code),
     route: chain.upstream(code).reversed().map(it => access.language(db, it)),
   }
+}
+
+// To them, a version that's in doubt just awaits another look.
+pub fn ShownVersion.for_visitors(take self) -> ShownVersion {
+  if @status == :in_doubt { ShownVersion { ..self, status: :source_changed } } else { self }
 }
 
 // The original is first, and each version is followed by those that were made from it.

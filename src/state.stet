@@ -1,5 +1,6 @@
 // What the server saves. Rows are held in memory, and each change is synced to a log on disk before
 // the reply is sent. rules.stet says how they may change, and access.stet who may see them.
+part doubt_rules
 part rules
 part true_status
 part valid
@@ -23,6 +24,9 @@ pub type Title = Text
 
 pub type Note = Text where it.char_count() <= 300, "Keep the note to 300 characters."
 
+pub type Reason = Text
+  where not it.is_blank() and it.char_count() <= 300, "Enter a reason of up to 300 characters."
+
 // A topic is drawn as a picture, for those who can't read the title.
 pub type Topic = general | hours | food | health | classes | safety
 
@@ -31,6 +35,12 @@ pub data Phrase { title: Title, topic: Topic, original: Text, is_posted: Bool = 
 
 // A version as someone saved it.
 pub data Entry { version: Version, author_id: Text, at: Moment, note: Note }
+
+// `version` is the one that's doubted, as it stood then.
+pub data Doubt { version: Version, raiser_id: Text, at: Moment, reason: Reason }
+
+// A phrase, a language and an id that sorts after earlier ones.
+pub type DoubtKey = (Text, Text, Text)
 
 // The owner of every private row, since the whole team shares them.
 pub const team = "team"
@@ -45,6 +55,11 @@ pub type State {
 
   // By phrase, language and an id that sorts after earlier ones.
   pub history: store.Table<(Text, Text, Text), Private<Entry>> = store.Table(),
+
+  pub doubts: store.Table<DoubtKey, Private<Doubt>> = store.Table(),
+
+  // This lets a visitor's query work out a status without looking inside a doubt.
+  pub open_doubts: store.Table<DoubtKey, ()> = store.Table(),
 }
 
 pub State is store.Tables
@@ -70,7 +85,8 @@ pub fn State.chain(self, phrase_id: Str) -> Chain {
     chain_gives_true_status(self, phrase_id, result, code)
   }
 
-  var found = Chain {}
+  doubted = @open_doubts.all().under(phrase_id).keys().map(((_, code, _)) => code)
+  var found = Chain { doubted: Set.of(doubted) }
   for row in @versions.all().under(phrase_id) {
     invariant every code: Text {
       found.versions.get(code)
@@ -138,6 +154,12 @@ pub fn State.save_version(
   proof saving_keeps_roots(old @versions, @versions, phrase_id, code)
 }
 
+// Every doubt is saved through here, which keeps its two tables in step.
+pub fn State.save_doubt(edit self, key: DoubtKey, doubt: Doubt) {
+  @doubts.put(key, Private(team, doubt))
+  @open_doubts.put(key, ())
+}
+
 pub fn State.delete_phrase(edit self, id: Str) {
   claim @phrases.row(id) is none and @phrases.differs_only_at(old @phrases, id)
   claim if is_on_record(old @versions, old @history) { is_on_record(@versions, @history) }
@@ -146,6 +168,8 @@ pub fn State.delete_phrase(edit self, id: Str) {
   @phrases.remove(id)
   _ = @versions.remove_range(:under(id))
   _ = @history.remove_range(:under(id))
+  _ = @doubts.remove_range(:under(id))
+  _ = @open_doubts.remove_range(:under(id))
   proof deleting_keeps_record(old self, self, id)
   proof deleting_keeps_roots(old self, self, id)
 }

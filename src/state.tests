@@ -207,3 +207,59 @@ test "every translation leads back to the original" {
   expect broken_rule("ana", db => save(edit db, "ana", "es", "Cerrado", based_on(each("es", "pt"))))
     == "every translation leads back to the original"
 }
+
+// ## Doubts
+
+const bos_key: DoubtKey = ("hours", "es", "1")
+
+fn doubt_by(raiser_id: Str) -> Doubt {
+  version = Version { text: "Abre a las 9", number: 1, basis: based_on("en") }
+  Doubt { version, raiser_id, at: Moment.epoch(), reason: "Why?" }
+}
+
+// The same as `broken_rule`, once the phrase is down and Bo has doubted the Spanish.
+fn broken_after_doubt(user_id: Str, make_edit: fn(edit State)) -> Text? {
+  var before = sample_state(false)
+  before.save_doubt(bos_key, doubt_by("bo"))
+  broken_rule_from(before, user_id, make_edit)
+}
+
+test "a new doubt is a teammate's, and holds the version, a reason, who raised it and when" {
+  rule = "a new doubt is a teammate's, and holds the version, a reason, who raised it and when"
+  honest = doubt_by("bo")
+  expect broken_rule("bo", db => db.save_doubt(bos_key, honest)) is none
+  expect broken_rule("mal", db => db.save_doubt(bos_key, doubt_by("mal"))) == rule
+
+  forged = each(
+    doubt_by("ana"),
+    Doubt { ..honest, at: Moment.epoch() + 1h },
+    Doubt { ..honest, reason: "\u{ad}" },
+    Doubt { ..honest, version: Version { ..honest.version, text: "Cerrado" } },
+  )
+  expect broken_rule("bo", db => db.save_doubt(bos_key, forged)) == rule
+}
+
+test "a doubt is never rewritten" {
+  rule = "a doubt is never rewritten"
+  reworded = Doubt { ..doubt_by("bo"), reason: "How?" }
+  expect broken_after_doubt("bo", db => db.save_doubt(bos_key, reworded)) == rule
+  expect broken_after_doubt("cora", db => db.doubts.remove(bos_key)) == rule
+}
+
+test "a doubt's version exists" {
+  expect broken_after_doubt("cora", db => db.delete_phrase("hours")) is none
+  expect broken_after_doubt("cora", delete_hours) == "a doubt's version exists"
+}
+
+test "just the open doubts are listed as open" {
+  rule = "just the open doubts are listed as open"
+  expect broken_after_doubt("cora", db => db.open_doubts.remove(bos_key)) == rule
+  expect broken_rule("cora", db => db.open_doubts.put(bos_key, ())) == rule
+}
+
+test "a person has at most one open doubt about a version" {
+  key: DoubtKey = ("hours", "es", "2")
+  expect broken_after_doubt("ana", db => db.save_doubt(key, doubt_by("ana"))) is none
+  expect broken_after_doubt("bo", db => db.save_doubt(key, doubt_by("bo")))
+    == "a person has at most one open doubt about a version"
+}

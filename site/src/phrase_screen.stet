@@ -26,7 +26,7 @@ view PhraseScreen(id: Text) at "/phrases/{id}" in Layout {
     </p>
     if @phrase.may_manage { <ToBePosted phrase={@phrase}/> }
   }
-  if @phrase.may_see_history { <TeamTabs phrase={@phrase}/> } else { <Versions phrase={@phrase}/> }
+  if @phrase.is_on_team { <TeamTabs phrase={@phrase}/> } else { <Versions phrase={@phrase}/> }
 }
 
 // This is outside the tabs, so that it's on the screen whenever "Post again" is.

@@ -1,0 +1,61 @@
+// What rules.stet asks of the doubts.
+part of state
+
+fn opened(stored: Private<Doubt>?, reader: Reader) -> Doubt? { copy (try stored).read(reader) }
+
+fn is_on_team(db: State, tx: Tx) -> Bool {
+  is_coordinator(tx) or db.assignments.count_under(tx.user_id) > 0
+}
+
+// ## How a doubt changes
+
+fn has_true_raisings(before: State, after: State, tx: Tx, reader: Reader) -> Bool {
+  after.doubts.all_changes(before.doubts, ((id, code, _), was, now) => {
+    if was is not none { return true }
+    opened(now, reader) is some(doubt)
+      and is_on_team(before, tx)
+      and after.versions.get((id, code)) == doubt.version
+      and has_ink(doubt.reason)
+      and doubt.raiser_id == tx.user_id
+      and doubt.at == tx.now
+  })
+}
+
+fn keeps_doubts(before: State, after: State, reader: Reader) -> Bool {
+  after.doubts.all_changes(before.doubts, ((id, _, _), old_doubt, new_doubt) => {
+    was = opened(old_doubt, reader) else return true
+    now = opened(new_doubt, reader) else return not after.phrases.has(id)
+    now == was
+  })
+}
+
+// ## How the tables agree
+
+fn has_doubted_versions(before: State, after: State) -> Bool {
+  after.doubts.all_changes(before.doubts, ((id, code, _), _, doubt) => {
+    doubt is none or after.versions.has((id, code))
+  })
+    and after.versions.all_changes(before.versions, ((id, code), _, version) => {
+      version is not none or after.doubts.count_under((id, code)) == 0
+    })
+}
+
+fn lists_open_doubts(before: State, after: State, reader: Reader) -> Bool {
+  after.doubts.all_changes(before.doubts, (key, _, _) => is_listed_rightly(after, key, reader))
+    and after.open_doubts.all_changes(before.open_doubts, (key, _, _) => {
+      is_listed_rightly(after, key, reader)
+    })
+}
+
+fn is_listed_rightly(db: State, key: DoubtKey, reader: Reader) -> Bool {
+  db.open_doubts.has(key) == (opened(db.doubts.get(key), reader) is not none)
+}
+
+fn has_one_doubt_each(before: State, after: State, reader: Reader) -> Bool {
+  after.open_doubts.all_changes(before.open_doubts, ((id, code, _), _, listed) => {
+    if listed is none { return true }
+    keys = after.open_doubts.all().under((id, code)).keys()
+    Set.of(keys.filter_map(key => opened(after.doubts.get(key), reader)?.raiser_id)).size
+      == keys.size
+  })
+}

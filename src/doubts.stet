@@ -1,0 +1,81 @@
+// The team's doubts about versions. Only the team may read or raise one.
+import calls
+import server/backend { Tx, User }
+import ./access { Teammate }
+import ./account
+import ./language { Language }
+import ./state { Doubt, DoubtKey, Reason, State }
+import ./typing { check_has_ink }
+
+// `text` is the words that it was about. `is_about_older` says that they've since been corrected.
+pub data ShownDoubt {
+  key id: Text,
+  phrase_id: Text,
+  title: Text,
+  language: Language,
+  text: Text,
+  is_about_older: Bool,
+  reason: Text,
+  raiser: Text,
+  at: Moment,
+}
+
+// ## Reading
+
+// The open ones, oldest first.
+export query of_phrase(user: User, db: State, id: Text) -> List<ShownDoubt> {
+  shown(db, user, db.open_doubts.all().under(id).keys())
+}
+
+fn shown(db: State, user: User, keys: [DoubtKey]) -> List<ShownDoubt> {
+  teammate = access.teammate(db, user)
+  keys.sorted_by(key => key.2).map(key => shown_doubt(db, teammate, key))
+}
+
+fn shown_doubt(db: State, teammate: Teammate, key: DoubtKey) -> ShownDoubt {
+  (phrase_id, code, id) = key
+  doubt = teammate.doubt(db, key) else panic("every listed doubt is saved")
+  ShownDoubt {
+    id,
+    phrase_id,
+    title: db.phrases.get(phrase_id)?.title else panic("a doubt goes with its phrase"),
+    language: access.language(db, code),
+    text: doubt.version.text,
+    is_about_older: db.versions.get((phrase_id, code))?.number != doubt.version.number,
+    reason: doubt.reason,
+    raiser: account.name_of(db, doubt.raiser_id),
+    at: doubt.at,
+  }
+}
+
+// ## Raising
+
+// `seen_number` is the number of the wording that was on their screen. Returns the doubt's id.
+export mutation raise(
+  user: User,
+  edit db: State,
+  edit tx: Tx,
+  id: Text,
+  code: Text,
+  seen_number: Int,
+  reason: Reason,
+) -> Text {
+  teammate = access.teammate(db, user)
+  version = db.versions.get((id, code))
+    else fail calls.not_found("That version isn't here. Its phrase may have been deleted.")
+  check_has_ink(reason, "reason")
+  if version.number != seen_number {
+    fail calls.invalid(
+      "Your doubt wasn't raised, because this wording has been corrected. Read the new one first."
+    )
+  }
+
+  open = db.open_doubts.all().under((id, code)).keys()
+  if open.any(key => teammate.doubt(db, key)?.raiser_id == user.id) {
+    fail calls.invalid("You already have an open doubt about this version.")
+  }
+
+  doubt_id = tx.new_id()
+  db.save_doubt((id, code, doubt_id), Doubt { version, raiser_id: user.id, at: tx.now, reason })
+  doubt_id
+}
