@@ -56,6 +56,7 @@ fieldset[name=code] { display: contents }
 }
 
 .caution p { margin: 0 }
+.caution button { justify-self: start }
 
 /* The board and the desk have a card for each phrase. */
 .cards {

@@ -128,3 +128,7 @@ pub fn languages_to_translate(db: State, user: User?, saved: Phrase) -> List<Tex
   member = user else return []
   languages_of(db, member.id).filter(code => code != saved.original)
 }
+
+// ## Doubts
+
+pub fn is_raiser(user: User, doubt: Doubt) -> Bool { doubt.raiser_id == user.id }

@@ -31,12 +31,13 @@ table Opener   | button: Str {
   new_language | "Add a language"
   language     | "Edit Spanish"
   invitation   | "Invite someone"
+  doubt        | "Raise a doubt about the Spanish"
 }
 
 fn Opener.address(self, phrase_id: Str) -> Text {
   match self {
     :new_phrase => "/overview"
-    :correction => "/phrases/{phrase_id}"
+    :correction | :doubt => "/phrases/{phrase_id}"
     :new_language | :language => "/languages"
     :invitation => "/people"
   }

@@ -18,6 +18,7 @@ pub data ShownDoubt {
   reason: Text,
   raiser: Text,
   at: Moment,
+  is_mine: Bool,
 }
 
 // ## Reading
@@ -29,10 +30,10 @@ export query of_phrase(user: User, db: State, id: Text) -> List<ShownDoubt> {
 
 fn shown(db: State, user: User, keys: [DoubtKey]) -> List<ShownDoubt> {
   teammate = access.teammate(db, user)
-  keys.sorted_by(key => key.2).map(key => shown_doubt(db, teammate, key))
+  keys.sorted_by(key => key.2).map(key => shown_doubt(db, user, teammate, key))
 }
 
-fn shown_doubt(db: State, teammate: Teammate, key: DoubtKey) -> ShownDoubt {
+fn shown_doubt(db: State, user: User, teammate: Teammate, key: DoubtKey) -> ShownDoubt {
   (phrase_id, code, id) = key
   doubt = teammate.doubt(db, key) else panic("every listed doubt is saved")
   ShownDoubt {
@@ -45,6 +46,7 @@ fn shown_doubt(db: State, teammate: Teammate, key: DoubtKey) -> ShownDoubt {
     reason: doubt.reason,
     raiser: account.name_of(db, doubt.raiser_id),
     at: doubt.at,
+    is_mine: access.is_raiser(user, doubt),
   }
 }
 
@@ -71,7 +73,7 @@ export mutation raise(
   }
 
   open = db.open_doubts.all().under((id, code)).keys()
-  if open.any(key => teammate.doubt(db, key)?.raiser_id == user.id) {
+  if open.any(key => teammate.doubt(db, key) is some(it) and access.is_raiser(user, it)) {
     fail calls.invalid("You already have an open doubt about this version.")
   }
 

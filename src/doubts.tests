@@ -1,5 +1,5 @@
 import test_tabs { css, open_tab }
-import server/scenarios { anonymous }
+import server/scenarios { anonymous, wait }
 import ./account { joined }
 import ./center { center_with_slip, open_center, translate }
 import ./main { play }
@@ -69,5 +69,82 @@ test "a doubt is a teammate's only open one, about a wording that stands" {
     _ = center.doubt(center.cora, "es", "Mine")
     _ = center.doubt(center.bo, "en", "Elsewhere")
     expect center.open_doubts() == ["bo: First", "cora: Mine", "bo: Elsewhere"]
+  })
+}
+
+// ## Raising one through the page
+
+test "a doubt is raised from the phrase's screen, or beside a source" with test_tabs {
+  play(() => {
+    center = center_with_slip()
+    tab = center.bo.open_tab("/phrases/{center.hours}{each("", "/into/pt")}")
+    tab.click("Raise a doubt about the Spanish")
+    tab.type("Your reason", "x".repeat(301))
+    tab.click("Raise it")
+    expect tab.is_visible("Enter a reason of up to 300 characters.")
+    tab.type("Your reason", "¿No es a las 9?")
+    tab.click("Raise it")
+    expect center.statuses() == [:in_doubt, :waiting, :current]
+    expect tab.texts(css(".reason")) == ["¿No es a las 9?"] and tab.count(css("dialog")) == 0
+    expect not tab.is_visible("Raise a doubt about the Spanish")
+  })
+}
+
+test "a doubt about words that have since been corrected is refused, and keeps its reason"
+    with test_tabs {
+  play(() => {
+    center = center_with_slip()
+    tab = center.bo.open_tab("/phrases/{center.hours}{each("", "/into/pt")}")
+    tab.click("Raise a doubt about the Spanish")
+    tab.type("Your reason", "¿No es a las 9?")
+    tab.set_network(each(:ok, :offline))
+    translate(center.ana, center.hours, "es", "en", "Abrimos a las 9")
+    wait(3s)
+    tab.click("Raise it")
+    tab.set_network(:ok)
+    wait(10s)
+    expect center.open_doubts().is_empty() and tab.has_text(css("dialog"), "wasn't raised")
+    expect tab.texts(css("dialog .wording")) == ["Abrimos a las 9"]
+    expect tab.value("Your reason") == "¿No es a las 9?"
+
+    tab.click("Go on with the new wording")
+    tab.click("Raise it")
+    expect center.bo.send(Server.doubts.of_phrase(center.hours)).map(it => it.text)
+      == ["Abrimos a las 9"]
+  })
+}
+
+test "a doubt beside an outdated source is refused too, and the translator's typing stays"
+    with test_tabs {
+  play(() => {
+    center = center_with_slip()
+    tab = center.bo.open_tab("/phrases/{center.hours}/into/pt")
+    tab.type("Your Portuguese", "Abrimos às oito")
+    translate(center.ana, center.hours, "es", "en", "Abrimos a las 9")
+    wait(3s)
+    tab.click("Raise a doubt about the Spanish")
+    tab.type("Your reason", "¿No es a las 9?")
+    tab.click("Raise it")
+    expect center.open_doubts().is_empty() and tab.texts(css("dialog ins")) == ["9"]
+    tab.click(css("dialog button", text: "Cancel"))
+    expect tab.value("Your Portuguese") == "Abrimos às oito"
+  })
+}
+
+test "the team's drawing shows each doubt, and its key has the words of its boxes" with test_tabs {
+  play(() => {
+    center = center_with_slip()
+    center.correct_hours("We open at 10")
+    _ = center.doubt(center.bo, "es", "Eight?")
+    _ = center.doubt(center.fay, "es", "Huit ?")
+    _ = center.doubt(center.ana, "en", "Morning or evening?")
+    tab = center.fay.open_tab("/phrases/{center.hours}")
+    expect tab.texts(css(".chain small"))
+      == ["Original", "Awaiting another look", "In doubt", "Waiting on its source"]
+    expect tab.texts(css(".original .tally")) == ["1 doubt"]
+    expect tab.texts(css(".in_doubt .tally")) == ["2 doubts"]
+    key = tab.texts(css("figcaption span"))
+    expect key == ["Current", "Awaiting another look", "Waiting on its source", "In doubt"]
+    expect anonymous().open_tab("/phrases/{center.hours}").texts(css("figcaption span")) == key[..3]
   })
 }

@@ -2,12 +2,13 @@
 import server/backend { User }
 import ./access { Teammate }
 import ./changes { Change }
+import ./doubts { ShownDoubt }
 import ./language { Language }
 import ./shown { ShownVersion }
 import ./state { State }
 
 // `sources` are the versions that they may work from, and `usual_source` is the one to start with.
-// `downstream` names the languages that new words would flag.
+// `downstream` names the languages that new words would flag. `doubts` has all the phrase's open ones.
 pub data Workbench {
   id: Text,
   title: Text,
@@ -17,6 +18,7 @@ pub data Workbench {
   usual_source: ShownVersion,
   changes: List<Change>,
   downstream: List<Text>,
+  doubts: List<ShownDoubt>,
 }
 
 export query open(user: User, db: State, id: Text, code: Text) -> Workbench {
@@ -44,6 +46,7 @@ export query open(user: User, db: State, id: Text, code: Text) -> Workbench {
     sources,
     changes: changes.above(db, teammate, id, chain, code),
     downstream: chain.downstream(code).map(it => access.language(db, it).name),
+    doubts: doubts.of_phrase(user, db, id),
   }
 }
 

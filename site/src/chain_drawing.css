@@ -13,6 +13,7 @@ figure {
 
 .current { --edge-color: var(--success); --edge-style: solid }
 .source_changed { --edge-color: var(--warning); --edge-style: dashed }
+.in_doubt { --edge-color: var(--danger); --edge-style: dashed }
 .waiting { --edge-color: var(--muted-foreground); --edge-style: dotted }
 
 .chain { padding: 3px; overflow-x: auto }
@@ -36,11 +37,26 @@ a {
 }
 
 .source_changed > a { border-color: var(--warning) }
+.in_doubt > a { border-color: var(--danger) }
 a:hover { border-color: var(--primary) }
 strong { overflow: hidden; text-overflow: ellipsis }
 small { display: flex; align-items: center; gap: 0.3rem }
 .original { width: 9rem; background: var(--primary) }
 .original, .original small { color: var(--primary-foreground) }
+
+.tally {
+  position: absolute;
+  top: 0.3rem;
+  right: 0.3rem;
+  padding-inline: 0.4rem;
+  border-radius: var(--radius);
+  background: color-mix(in oklab, var(--danger) 12%, var(--card));
+  color: var(--danger);
+  font-size: 0.7rem;
+  font-weight: 600;
+}
+
+a:has(.tally) strong { margin-right: 3rem }
 
 /* A stem leaves the source, a trunk runs down past its translations, and an arrow goes to each. */
 li ul { margin-left: 1.1rem }

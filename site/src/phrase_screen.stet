@@ -1,10 +1,12 @@
 // One phrase: its chain, and its wording in every language.
 import widgets/tabs
+import ../../src/doubts { ShownDoubt }
 import ../../src/language { Language }
 import ../../src/phrases { ShownPhrase }
 import ../../src/shown { ShownVersion }
 import ./badges { StatusBadge, TopicIcon }
 import ./chain_drawing { ChainDrawing }
+import ./doubt_list { VersionDoubts }
 import ./history_list { HistoryList }
 import ./layout { Layout }
 import ./phrase_buttons { PhraseButtons }
@@ -26,7 +28,7 @@ view PhraseScreen(id: Text) at "/phrases/{id}" in Layout {
     </p>
     if @phrase.may_manage { <ToBePosted phrase={@phrase}/> }
   }
-  if @phrase.is_on_team { <TeamTabs phrase={@phrase}/> } else { <Versions phrase={@phrase}/> }
+  if @phrase.is_on_team { <TeamTabs phrase={@phrase}/> } else { <Versions phrase={@phrase} open={[]}/> }
 }
 
 // This is outside the tabs, so that it's on the screen whenever "Post again" is.
@@ -45,6 +47,7 @@ table Tab  | label: Str {
 }
 
 view TeamTabs(phrase: ShownPhrase) {
+  live open_doubts = Server.doubts.of_phrase(phrase.id)
   var open = Tab.versions
 
   <tabs.Tabs
@@ -58,7 +61,7 @@ view TeamTabs(phrase: ShownPhrase) {
   </tabs.Tabs>
   <tabs.Panel id="about">
     match @open {
-      :versions => <Versions phrase={phrase}/>
+      :versions => <Versions phrase={phrase} open={@open_doubts else []}/>
       :history => <HistoryList phrase_id={phrase.id}/>
     }
   </tabs.Panel>
@@ -71,13 +74,16 @@ fn summary(phrase: ShownPhrase) -> Text {
 }
 
 // The chain links to the rows of the list, so the two are always drawn together.
-view Versions(phrase: ShownPhrase) {
-  <ChainDrawing versions={phrase.versions}/>
+view Versions(phrase: ShownPhrase, open: [ShownDoubt]) {
+  <ChainDrawing versions={phrase.versions} open={open}/>
   <ul class="versions">
     for version in phrase.versions key version.language.code {
       <li id="in-{version.language.code}">
         <LanguageName language={version.language}/>
-        <VersionText version={version}/>
+        <div class="text">
+          <VersionText version={version}/>
+          if phrase.is_on_team { <VersionDoubts phrase_id={phrase.id} version={version} open={open}/> }
+        </div>
         if phrase.may_translate.has(version.language.code) {
           <WorkbenchLink
             id={phrase.id}
@@ -113,15 +119,13 @@ view LanguageName(language: Language) {
 }
 
 view VersionText(version: ShownVersion) {
-  <div class="text">
-    <Wording language={version.language} text={version.text}/>
-    <div class="row">
-      if version.route.last() is some(source) {
-        <StatusBadge status={version.status}/>
-        <small class="muted">"Translated from {source.name}"</small>
-      } else {
-        <span class="badge primary">"Original"</span>
-      }
-    </div>
+  <Wording language={version.language} text={version.text}/>
+  <div class="row">
+    if version.route.last() is some(source) {
+      <StatusBadge status={version.status}/>
+      <small class="muted">"Translated from {source.name}"</small>
+    } else {
+      <span class="badge primary">"Original"</span>
+    }
   </div>
 }

@@ -5,4 +5,3 @@
 .choices [aria-pressed=true] span { color: inherit }
 
 p { margin: 0 }
-.caution button { justify-self: start }

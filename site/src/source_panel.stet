@@ -3,6 +3,7 @@ import ../../src/shown { ShownVersion }
 import ../../src/workbench { Workbench }
 import ./badges { StatusIcon, status_label, status_tone }
 import ./change_list { ChangeList }
+import ./doubt_list { VersionDoubts }
 import ./words { Difference, OwnName, Wording, route_of }
 
 // `source` is the wording that they're reading, which may be older than the one in `bench`.
@@ -30,6 +31,7 @@ pub view SourcePanel(bench: Workbench, source: ShownVersion, on.choose: ShownVer
       <Wording language={source.language} text={source.text}/>
       <small class="muted">{route_of(source)}</small>
     </div>
+    <VersionDoubts phrase_id={bench.id} version={source} open={bench.doubts}/>
     if @is_overtaken {
       <div class="caution" role="alert">
         <strong>"The {source.language.name} was corrected while you were working."</strong>

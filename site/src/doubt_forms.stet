@@ -1,0 +1,57 @@
+// The dialogs in which a doubt is raised or closed.
+import ../../src/doubts
+import ../../src/phrases
+import ../../src/shown { ShownVersion }
+import ./form_dialog { FormDialog }
+import ./layout { Field }
+import ./words { Difference, Wording }
+
+pub view RaiseDialog(phrase_id: Str, version: ShownVersion, on.close) {
+  var seen = version
+
+  <FormDialog aria-label="Raise a doubt" on.close={on.close()}>
+    <form
+      key={version.language.code}
+      on.submit={
+        _ = await Server.doubts.raise(phrase_id, @seen.language.code, @seen.number, form)
+        on.close()
+      }
+    >
+      <h2>"A doubt about the {version.language.name}"</h2>
+      <SeenWording phrase_id={phrase_id} seen={edit @seen}/>
+      <Field label="Your reason" name="reason" dir="auto" required autofocus autocomplete="off"/>
+      <p class="muted">
+        if version.route.is_empty() {
+          "This goes to the coordinators, and flags nothing."
+        } else {
+          "This version and those below it won't be current until your doubt is closed."
+        }
+        " Only the team sees your name and your reason."
+      </p>
+      <footer>
+        <button type="button" on.click={on.close()}>"Cancel"</button>
+        <button class="primary">"Raise it"</button>
+      </footer>
+    </form>
+  </FormDialog>
+}
+
+// Shows a version as it stands. If that's newer than `seen`, only a press of theirs moves `seen` on.
+view SeenWording(phrase_id: Str, edit seen: ShownVersion) {
+  live phrase = Server.phrases.get(phrase_id)
+  live latest =
+    copy (@phrase?.versions.first_where(it => it.language.code == @seen.language.code) else @seen)
+
+  <Wording language={@latest.language} text={@latest.text}/>
+  if @latest.number != @seen.number {
+    <div class="caution" role="alert">
+      <strong>"The {@latest.language.name} was corrected while you had it open."</strong>
+      if @latest.text == @seen.text {
+        <p>"It was changed and then changed back, so it reads as it did."</p>
+      } else {
+        <Difference language={@latest.language} before={@seen.text} after={@latest.text}/>
+      }
+      <button type="button" on.click={@seen = @latest}>"Go on with the new wording"</button>
+    </div>
+  }
+}

@@ -1,0 +1,50 @@
+// Open doubts, as the team is shown them.
+import icons { Icon }
+import widgets/relative_time { RelativeTime }
+import ../../src/doubts { ShownDoubt }
+import ../../src/language { Language }
+import ../../src/shown { ShownVersion }
+import ./doubt_forms { RaiseDialog }
+import ./words { Wording }
+
+pub fn doubts_about(language: Language, all: [ShownDoubt]) -> List<ShownDoubt> {
+  all.filter(it => it.language.code == language.code)
+}
+
+// One version's doubts, out of all the phrase's `open` ones, and the button that raises another.
+pub view VersionDoubts(phrase_id: Str, version: ShownVersion, open: [ShownDoubt]) {
+  live own = doubts_about(version.language, open)
+  var is_raising = false
+
+  <div class="doubts">
+    for doubt in @own { <DoubtNote doubt={doubt}/> }
+    if not @own.any(it => it.is_mine) {
+      <button
+        class="link"
+        aria-label="Raise a doubt about the {version.language.name}"
+        on.click={@is_raising = true}
+      >
+        <Icon name={icons.message_circle_question_mark}/>"Raise a doubt"
+      </button>
+    }
+  </div>
+  if @is_raising {
+    <RaiseDialog
+      key={version.language.code}
+      phrase_id={phrase_id}
+      version={version}
+      on.close={@is_raising = false}
+    />
+  }
+}
+
+pub view DoubtNote(doubt: ShownDoubt) {
+  <div class="note doubt">
+    <p class="reason" dir="auto">{doubt.reason}</p>
+    <small class="muted">"{doubt.raiser} · " <RelativeTime at={doubt.at} is_past={true}/></small>
+    if doubt.is_about_older {
+      <small class="muted">"This was about an earlier wording:"</small>
+      <Wording language={doubt.language} text={doubt.text}/>
+    }
+  </div>
+}
