@@ -132,3 +132,18 @@ pub fn languages_to_translate(db: State, user: User?, saved: Phrase) -> List<Tex
 // ## Doubts
 
 pub fn is_raiser(user: User, doubt: Doubt) -> Bool { doubt.raiser_id == user.id }
+
+fn any_doubt(db: State, user: User, key: DoubtKey) -> Doubt {
+  teammate(db, user).doubt(db, key)
+    else fail calls.not_found("That doubt isn't here. Its phrase may have been deleted.")
+}
+
+pub fn own_doubt(db: State, user: User, key: DoubtKey) -> Doubt {
+  found = any_doubt(db, user, key)
+  if not is_raiser(user, found) { fail calls.forbidden("That doubt is someone else's.") }
+  found
+}
+
+pub fn doubt_to_dismiss(db: State, staff: Staff, key: DoubtKey) -> Doubt {
+  any_doubt(db, User.of_staff(staff), key)
+}

@@ -4,6 +4,7 @@ import server/scenarios { TestClient, anonymous }
 import server/two_worlds
 import ./account { joined, signed_in }
 import ./center { add_phrase, open_center, translate, translation, translator }
+import ./doubts
 import ./language { Language }
 import ./languages { english }
 import ./main { play }
@@ -130,7 +131,11 @@ fn set_up_users(name: Str) -> Customer {
   (newcomer, signed_out, admin) = (joined("new-{name}"), joined("old-{name}"), signed_in("admin"))
   admin.send(Server.languages.add(Language { code: name, name, own_name: name }))
   user = translator(admin, name, name)
-  translate(user, add_phrase(admin, "Hello", "Hello"), name, "en", "Hello from {name}")
+  hello = add_phrase(admin, "Hello", "Hello")
+  translate(user, hello, name, "en", "Hello from {name}")
+  raising = Server.doubts.raise(hello, name, 1, "A doubt from {name}")
+  user.send(Server.doubts.withdraw(hello, name, user.send(raising)))
+  _ = user.send(raising)
   expect signed_out.post("/_calls/sign_out", "").status() == 204
   ((clerk, _), (leaver, leaver_id)) =
     (invited("clerk-{name}", :coordinator), invited("left-{name}", :coordinator))
@@ -141,7 +146,7 @@ fn set_up_users(name: Str) -> Customer {
       "/_calls/people/*", "/_calls/overview/*", "/_calls/languages/add", "/_calls/languages/update",
       "/_calls/languages/remove", "/_calls/phrases/add", "/_calls/phrases/correct",
       "/_calls/phrases/take_down", "/_calls/phrases/post_again", "/_calls/phrases/delete",
-      "/_calls/samples/*",
+      "/_calls/samples/*", "/_calls/doubts/dismiss",
     ],
     refused: [
       (signed_out, "/_calls/account/my_name"),

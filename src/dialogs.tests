@@ -32,12 +32,13 @@ table Opener   | button: Str {
   language     | "Edit Spanish"
   invitation   | "Invite someone"
   doubt        | "Raise a doubt about the Spanish"
+  dismissal    | "Dismiss bo's doubt about Hours in English"
 }
 
 fn Opener.address(self, phrase_id: Str) -> Text {
   match self {
     :new_phrase => "/overview"
-    :correction | :doubt => "/phrases/{phrase_id}"
+    :correction | :doubt | :dismissal => "/phrases/{phrase_id}"
     :new_language | :language => "/languages"
     :invitation => "/people"
   }
@@ -47,6 +48,7 @@ test "a dialog keeps what's typed in any field, until it's canceled or discarded
   set_time_limit(5m)
   play(() => {
     (center, opener) = (open_center(), Opener.all[each(0..Opener.all.size)])
+    _ = center.doubt(center.bo, "en", "Morning or evening?")
     tab = center.cora.open_tab(opener.address(center.hours))
     tab.click(opener.button)
     fields = tab.texts(css("dialog label:has(textarea, input:not([type=checkbox]))"))

@@ -18,6 +18,7 @@ fn has_true_raisings(before: State, after: State, tx: Tx, reader: Reader) -> Boo
       and has_ink(doubt.reason)
       and doubt.raiser_id == tx.user_id
       and doubt.at == tx.now
+      and doubt.closing is none
   })
 }
 
@@ -25,7 +26,26 @@ fn keeps_doubts(before: State, after: State, reader: Reader) -> Bool {
   after.doubts.all_changes(before.doubts, ((id, _, _), old_doubt, new_doubt) => {
     was = opened(old_doubt, reader) else return true
     now = opened(new_doubt, reader) else return not after.phrases.has(id)
-    now == was
+    now == Doubt { ..was, closing: was.closing else now.closing }
+  })
+}
+
+fn has_true_closings(before: State, after: State, tx: Tx, reader: Reader) -> Bool {
+  after.doubts.all_changes(before.doubts, ((id, code, _), old_doubt, new_doubt) => {
+    was = opened(old_doubt, reader) else return true
+    closing = opened(new_doubt, reader)?.closing else return true
+    if was.closing is not none { return true }
+
+    is_writer = may_write(after, tx, id, code)
+    has_new_words = after.versions.get((id, code))?.text != before.versions.get((id, code))?.text
+    is_allowed = match closing.outcome {
+      :corrected => is_writer and has_new_words
+      :still_right => is_writer and not has_new_words and has_ink(closing.answer)
+      :withdrawn => was.raiser_id == tx.user_id and is_on_team(before, tx)
+      :dismissed => is_coordinator(tx) and has_ink(closing.answer)
+    }
+
+    is_allowed and closing.closer_id == tx.user_id and closing.at == tx.now
   })
 }
 
@@ -48,7 +68,7 @@ fn lists_open_doubts(before: State, after: State, reader: Reader) -> Bool {
 }
 
 fn is_listed_rightly(db: State, key: DoubtKey, reader: Reader) -> Bool {
-  db.open_doubts.has(key) == (opened(db.doubts.get(key), reader) is not none)
+  db.open_doubts.has(key) == (opened(db.doubts.get(key), reader) is some(it) and it.closing is none)
 }
 
 fn has_one_doubt_each(before: State, after: State, reader: Reader) -> Bool {

@@ -1,6 +1,6 @@
-// The team's doubts about versions. Only the team may read or raise one.
+// The team's doubts about versions. Only the team may read, raise or close one.
 import calls
-import server/backend { Tx, User }
+import server/backend { Staff, Tx, User }
 import ./access { Teammate }
 import ./account
 import ./language { Language }
@@ -19,6 +19,7 @@ pub data ShownDoubt {
   raiser: Text,
   at: Moment,
   is_mine: Bool,
+  may_dismiss: Bool,
 }
 
 // ## Reading
@@ -47,6 +48,7 @@ fn shown_doubt(db: State, user: User, teammate: Teammate, key: DoubtKey) -> Show
     raiser: account.name_of(db, doubt.raiser_id),
     at: doubt.at,
     is_mine: access.is_raiser(user, doubt),
+    may_dismiss: access.is_coordinator(user),
   }
 }
 
@@ -80,4 +82,27 @@ export mutation raise(
   doubt_id = tx.new_id()
   db.save_doubt((id, code, doubt_id), Doubt { version, raiser_id: user.id, at: tx.now, reason })
   doubt_id
+}
+
+// ## Closing
+
+export mutation withdraw(user: User, edit db: State, edit tx: Tx, id: Text, code: Text, doubt_id: Text) {
+  key: DoubtKey = (id, code, doubt_id)
+  doubt = access.own_doubt(db, user, key)
+  check_is_open(doubt)
+  db.save_doubt(key, doubt.closed(edit tx, :withdrawn, ""))
+}
+
+export mutation dismiss(staff: Staff, edit db: State, edit tx: Tx, id: Text, code: Text, doubt_id: Text, reason: Reason) {
+  key: DoubtKey = (id, code, doubt_id)
+  doubt = access.doubt_to_dismiss(db, staff, key)
+  check_is_open(doubt)
+  check_has_ink(reason, "reason")
+  db.save_doubt(key, doubt.closed(edit tx, :dismissed, reason))
+}
+
+fn check_is_open(doubt: Doubt) {
+  if doubt.closing is not none {
+    fail calls.invalid("That doubt has already been closed, so nothing was changed.")
+  }
 }

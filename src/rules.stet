@@ -68,10 +68,16 @@ pub State is saved_state.Stored {
     proved require kept_raisings
 
     kept_doubts = tx.keeps_rule(
-      "a doubt is never rewritten",
+      "a doubt is never rewritten, and closes once",
       keeps_doubts(before, after, private_rows.read_as(team)),
     )
     proved require kept_doubts
+
+    kept_closings = tx.keeps_rule(
+      "a doubt is closed by someone who may, and says how, who and when",
+      has_true_closings(before, after, tx, private_rows.read_as(team)),
+    )
+    proved require kept_closings
 
     if not tx.skips_proof {
       proved require if before.is_valid() { after.is_valid() }
@@ -134,9 +140,13 @@ fn has_same_lists(before: State, after: State) -> Bool {
 
 fn is_by_right_writer(before: State, after: State, tx: Tx) -> Bool {
   after.versions.all_changes(before.versions, ((id, code), _, version) => {
-    if version is none or after.phrases.get(id)?.original == code { return is_coordinator(tx) }
-    after.assignments.has((tx.user_id, code))
+    if version is none { is_coordinator(tx) } else { may_write(after, tx, id, code) }
   })
+}
+
+fn may_write(db: State, tx: Tx, id: Str, code: Str) -> Bool {
+  if db.phrases.get(id)?.original == code { return is_coordinator(tx) }
+  db.assignments.has((tx.user_id, code))
 }
 
 // ## How a phrase changes

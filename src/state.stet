@@ -36,8 +36,19 @@ pub data Phrase { title: Title, topic: Topic, original: Text, is_posted: Bool = 
 // A version as someone saved it.
 pub data Entry { version: Version, author_id: Text, at: Moment, note: Note }
 
-// `version` is the one that's doubted, as it stood then.
-pub data Doubt { version: Version, raiser_id: Text, at: Moment, reason: Reason }
+// `version` is the one that's doubted, as it stood then. A doubt is open until it has a `closing`.
+pub data Doubt {
+  version: Version,
+  raiser_id: Text,
+  at: Moment,
+  reason: Reason,
+  closing: Closing? = none,
+}
+
+pub type Outcome = corrected | still_right | withdrawn | dismissed
+
+// `id` gives its place in the phrase's history.
+pub data Closing { id: Text, outcome: Outcome, closer_id: Text, at: Moment, answer: Note }
 
 // A phrase, a language and an id that sorts after earlier ones.
 pub type DoubtKey = (Text, Text, Text)
@@ -157,7 +168,12 @@ pub fn State.save_version(
 // Every doubt is saved through here, which keeps its two tables in step.
 pub fn State.save_doubt(edit self, key: DoubtKey, doubt: Doubt) {
   @doubts.put(key, Private(team, doubt))
-  @open_doubts.put(key, ())
+  if doubt.closing is none { @open_doubts.put(key, ()) } else { @open_doubts.remove(key) }
+}
+
+pub fn Doubt.closed(self, edit tx: Tx, outcome: Outcome, answer: Note) -> Doubt {
+  closing = Closing { id: tx.new_id(), outcome, closer_id: tx.user_id, at: tx.now, answer }
+  Doubt { ..self, closing }
 }
 
 pub fn State.delete_phrase(edit self, id: Str) {

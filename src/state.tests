@@ -232,6 +232,7 @@ test "a new doubt is a teammate's, and holds the version, a reason, who raised i
 
   forged = each(
     doubt_by("ana"),
+    closed_by("bo", :withdrawn),
     Doubt { ..honest, at: Moment.epoch() + 1h },
     Doubt { ..honest, reason: "\u{ad}" },
     Doubt { ..honest, version: Version { ..honest.version, text: "Cerrado" } },
@@ -239,11 +240,43 @@ test "a new doubt is a teammate's, and holds the version, a reason, who raised i
   expect broken_rule("bo", db => db.save_doubt(bos_key, forged)) == rule
 }
 
-test "a doubt is never rewritten" {
-  rule = "a doubt is never rewritten"
+fn closed_by(closer_id: Str, outcome: Outcome, answer: Note = "Because") -> Doubt {
+  closing = Closing { id: "2", outcome, closer_id, at: Moment.epoch(), answer }
+  Doubt { ..doubt_by("bo"), closing }
+}
+
+test "a doubt is never rewritten, and closes once" {
+  rule = "a doubt is never rewritten, and closes once"
   reworded = Doubt { ..doubt_by("bo"), reason: "How?" }
   expect broken_after_doubt("bo", db => db.save_doubt(bos_key, reworded)) == rule
   expect broken_after_doubt("cora", db => db.doubts.remove(bos_key)) == rule
+
+  var before = sample_state(true)
+  before.save_doubt(bos_key, closed_by("bo", :withdrawn))
+  later = each(doubt_by("bo"), closed_by("cora", :dismissed))
+  expect broken_rule_from(before, "cora", db => db.save_doubt(bos_key, later)) == rule
+}
+
+test "a doubt is closed by someone who may, and says how, who and when" {
+  rule: Text? = "a doubt is closed by someone who may, and says how, who and when"
+  (outcome, rightful) = each(
+    (Outcome.corrected, "ana"),
+    (Outcome.still_right, "ana"),
+    (Outcome.withdrawn, "bo"),
+    (Outcome.dismissed, "cora"),
+  )
+  (closer, has_new_words) = each(("ana", true), ("ana", false), ("bo", false), ("cora", false))
+  (signer, answer): (Str, Note) = each((closer, "Because"), (closer, ""), ("mal", "Because"))
+  broken = broken_after_doubt(closer, db => {
+    if has_new_words { save(edit db, closer, "es", "Cerrado", based_on("en")) }
+    db.save_doubt(bos_key, closed_by(signer, outcome, answer))
+  })
+
+  is_allowed = closer == rightful
+    and signer == closer
+    and has_new_words == (outcome == :corrected)
+    and (answer != "" or outcome is :corrected | :withdrawn)
+  expect broken == if is_allowed { none } else { rule }
 }
 
 test "a doubt's version exists" {

@@ -1,7 +1,8 @@
 // The dialogs in which a doubt is raised or closed.
-import ../../src/doubts
+import ../../src/doubts { ShownDoubt }
 import ../../src/phrases
 import ../../src/shown { ShownVersion }
+import ./doubt_list { DoubtNote }
 import ./form_dialog { FormDialog }
 import ./layout { Field }
 import ./words { Difference, Wording }
@@ -31,6 +32,26 @@ pub view RaiseDialog(phrase_id: Str, version: ShownVersion, on.close) {
       <footer>
         <button type="button" on.click={on.close()}>"Cancel"</button>
         <button class="primary">"Raise it"</button>
+      </footer>
+    </form>
+  </FormDialog>
+}
+
+pub view DismissDialog(doubt: ShownDoubt, on.close) {
+  <FormDialog aria-label="Dismiss a doubt" on.close={on.close()}>
+    <form
+      key={doubt.id}
+      on.submit={
+        await Server.doubts.dismiss(doubt.phrase_id, doubt.language.code, doubt.id, form)
+        on.close()
+      }
+    >
+      <h2>"Dismiss a doubt about the {doubt.language.name}"</h2>
+      <DoubtNote doubt={doubt}/>
+      <Field label="Your reason" name="reason" dir="auto" required autofocus autocomplete="off"/>
+      <footer>
+        <button type="button" on.click={on.close()}>"Cancel"</button>
+        <button class="primary">"Dismiss it"</button>
       </footer>
     </form>
   </FormDialog>

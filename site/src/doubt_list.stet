@@ -4,7 +4,7 @@ import widgets/relative_time { RelativeTime }
 import ../../src/doubts { ShownDoubt }
 import ../../src/language { Language }
 import ../../src/shown { ShownVersion }
-import ./doubt_forms { RaiseDialog }
+import ./doubt_forms { DismissDialog, RaiseDialog }
 import ./words { Wording }
 
 pub fn doubts_about(language: Language, all: [ShownDoubt]) -> List<ShownDoubt> {
@@ -15,9 +15,14 @@ pub fn doubts_about(language: Language, all: [ShownDoubt]) -> List<ShownDoubt> {
 pub view VersionDoubts(phrase_id: Str, version: ShownVersion, open: [ShownDoubt]) {
   live own = doubts_about(version.language, open)
   var is_raising = false
+  var dismissing: ShownDoubt? = none
 
   <div class="doubts">
-    for doubt in @own { <DoubtNote doubt={doubt}/> }
+    for doubt in @own {
+      <DoubtNote doubt={doubt}>
+        <DoubtButtons doubt={doubt} on.dismiss={@dismissing = doubt}/>
+      </DoubtNote>
+    }
     if not @own.any(it => it.is_mine) {
       <button
         class="link"
@@ -36,12 +41,36 @@ pub view VersionDoubts(phrase_id: Str, version: ShownVersion, open: [ShownDoubt]
       on.close={@is_raising = false}
     />
   }
+  if @dismissing is some(doubt) { <DismissDialog doubt={doubt} on.close={@dismissing = none}/> }
 }
 
-pub view DoubtNote(doubt: ShownDoubt) {
+// The caller draws the dialog for dismissing, so that it stays if someone else closes the doubt.
+pub view DoubtButtons(doubt: ShownDoubt, on.dismiss) {
+  live subject = "doubt about {doubt.title} in {doubt.language.name}"
+
+  if doubt.is_mine {
+    <button
+      class="ghost small"
+      aria-label="Withdraw your {@subject}"
+      on.click={await Server.doubts.withdraw(doubt.phrase_id, doubt.language.code, doubt.id)}
+    >
+      "Withdraw"
+    </button>
+  }
+  if doubt.may_dismiss {
+    <button class="ghost small" aria-label="Dismiss {doubt.raiser}'s {@subject}" on.click={on.dismiss()}>
+      "Dismiss"
+    </button>
+  }
+}
+
+pub view DoubtNote(doubt: ShownDoubt, children: view()) {
   <div class="note doubt">
     <p class="reason" dir="auto">{doubt.reason}</p>
-    <small class="muted">"{doubt.raiser} · " <RelativeTime at={doubt.at} is_past={true}/></small>
+    <div class="row">
+      <small class="muted">"{doubt.raiser} · " <RelativeTime at={doubt.at} is_past={true}/></small>
+      children()
+    </div>
     if doubt.is_about_older {
       <small class="muted">"This was about an earlier wording:"</small>
       <Wording language={doubt.language} text={doubt.text}/>
