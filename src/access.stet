@@ -87,6 +87,11 @@ pub fn Teammate.doubt(self, db: State, key: DoubtKey) -> Doubt? {
   copy (try db.doubts.get(key)).read(@reader)
 }
 
+pub fn Teammate.open_doubt(self, db: State, key: DoubtKey) -> Doubt? {
+  found = try @doubt(db, key)
+  if found.closing is none { found } else { none }
+}
+
 // The codes of the languages that someone is assigned to.
 pub fn languages_of(db: State, user_id: Str) -> List<Text> {
   claim every code: Text {

@@ -133,12 +133,12 @@ fn set_up_users(name: Str) -> Customer {
   user = translator(admin, name, name)
   hello = add_phrase(admin, "Hello", "Hello")
   translate(user, hello, name, "en", "Hello from {name}")
-  raising = Server.doubts.raise(hello, name, 1, "A doubt from {name}")
-  user.send(Server.doubts.withdraw(hello, name, user.send(raising)))
-  _ = user.send(raising)
   expect signed_out.post("/_calls/sign_out", "").status() == 204
   ((clerk, _), (leaver, leaver_id)) =
     (invited("clerk-{name}", :coordinator), invited("left-{name}", :coordinator))
+  raising = Server.doubts.raise(hello, name, 1, "A doubt from {name}")
+  user.send(Server.doubts.withdraw(hello, name, user.send(raising)))
+  _ = user.send(raising)
   Customer {
     people: [user],
     staff: [copy admin, copy clerk],  // They may see every user's data.

@@ -1,11 +1,13 @@
 // The ways in which a doubt is closed.
 import test_tabs { css }
 import server/scenarios { wait }
-import ./center { center_with_slip }
+import ./center { center_with_slip, translator }
 import ./doubts
 import ./main { play }
 
 with scenarios
+
+const answer_field = "Note, as your answer"
 
 // ## Withdrawing and dismissing
 
@@ -64,5 +66,113 @@ test "a coordinator is told if the doubt was closed while they typed" with test_
     wait(3s)
     tab.click("Dismiss it")
     expect tab.has_text(css("dialog"), "already been closed")
+  })
+}
+
+// ## On the workbench
+
+test "new words close a doubt, and flag what's below" with test_tabs {
+  play(() => {
+    center = center_with_slip()
+    _ = center.doubt(center.bo, "es", "¿No es a las 9?")
+    tab = center.ana.open_tab("/phrases/{center.hours}/into/es")
+    expect tab.texts(css("form .included .reason")) == ["¿No es a las 9?"]
+    tab.type("Your Spanish", "Abrimos a las 9")
+    tab.click("Save correction")
+    expect center.statuses() == [:current, :source_changed, :current]
+  })
+}
+
+test "It's still right needs a note, and then closes each doubt that the form opened with"
+    with test_tabs {
+  play(() => {
+    center = center_with_slip()
+    _ = center.doubt(center.bo, "es", "Nine?")
+    _ = center.doubt(center.cora, "es", "Eight?")
+    tab = center.ana.open_tab("/phrases/{center.hours}/into/es")
+    tab.type(answer_field, each("", "\u{200f}"))
+    tab.click("It's still right")
+    expect tab.has_text(css("form"), "say why it's still right") and center.checks().is_empty()
+    expect center.open_doubts() == ["bo: Nine?", "cora: Eight?"]
+
+    tab.type(answer_field, "La puerta abre a las 8")
+    tab.click("It's still right")
+    expect center.statuses() == [:current, :current, :current]
+  })
+}
+
+test "a later doubt outlasts a save, and is shown with the words that it was about" with test_tabs {
+  play(() => {
+    center = center_with_slip()
+    _ = center.doubt(center.bo, "es", "Nine?")
+    tab = center.ana.open_tab("/phrases/{center.hours}/into/es")
+    is_online = each(true, false)
+    if not is_online { tab.set_network(:offline) }
+    fays = center.doubt(center.fay, "es", "Neuf ?")
+    wait(3s)
+    expect tab.is_visible("Take up fay's doubt") == is_online
+    tab.type("Your Spanish", "Abrimos a las 9")
+    tab.click("Save correction")
+    tab.set_network(:ok)
+    wait(10s)
+    expect center.version("es")?.text == "Abrimos a las 9"
+      and center.open_doubts() == ["fay: Neuf ?"]
+    expect tab.has_text(css(".toast"), "still in doubt")
+    expect tab.texts(css(".doubt .wording")) == ["Abrimos a las 8"]
+    expect center.statuses() == [:in_doubt, :source_changed, :current]
+
+    center.fay.send(Server.doubts.withdraw(center.hours, "es", fays))
+    expect center.statuses() == [:current, :source_changed, :current]
+  })
+}
+
+test "a later doubt is closed if it's taken up" with test_tabs {
+  play(() => {
+    center = center_with_slip()
+    tab = center.ana.open_tab("/phrases/{center.hours}/into/es")
+    tab.type("Your Spanish", "Abrimos a las 9")
+    _ = center.doubt(center.bo, "es", "Nine?")
+    _ = center.doubt(center.fay, "es", "Neuf ?")
+    wait(3s)
+    tab.click("Take up fay's doubt")
+    expect tab.texts(css(".included .reason")) == ["Neuf ?"] and center.open_doubts().size == 2
+    tab.click("Save correction")
+    expect center.open_doubts() == ["bo: Nine?"]
+  })
+}
+
+test "a save isn't refused for a doubt that has been closed since" with test_tabs {
+  play(() => {
+    center = center_with_slip()
+    doubt_id = center.doubt(center.bo, "es", "Nine?")
+    center.correct_hours("We open at 10")
+    tab = center.ana.open_tab("/phrases/{center.hours}/into/es")
+    tab.set_network(each(:ok, :offline))
+    center.cora.send(Server.doubts.dismiss(center.hours, "es", doubt_id, "The hours have changed"))
+    wait(3s)
+    tab.type("Your Spanish", each("Abrimos a las 10", "Abrimos a las 8"))
+    tab.click(css("form .primary"))
+    tab.set_network(:ok)
+    wait(10s)
+    expect center.version("es")?.status == :current
+  })
+}
+
+test "a doubt outlasts a check that leaves it out, and one that's refused as late" with test_tabs {
+  play(() => {
+    center = center_with_slip()
+    eva = translator(center.cora, "eva", "es").open_tab("/phrases/{center.hours}/into/es")
+    _ = center.doubt(center.bo, "es", "Nine?")
+    ana = center.ana.open_tab("/phrases/{center.hours}/into/es")
+    center.correct_hours("We open at 9.")
+    wait(3s)
+    eva.click("Work from the new wording")
+    eva.click("It's still right")
+    expect center.checks() == ["eva: Abrimos a las 8"] and center.open_doubts() == ["bo: Nine?"]
+
+    ana.type(answer_field, "La puerta abre a las 8")
+    ana.click("It's still right")
+    expect ana.has_text(css("form"), "has already been checked against a newer wording")
+    expect center.open_doubts() == ["bo: Nine?"]
   })
 }

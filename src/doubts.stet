@@ -4,8 +4,8 @@ import server/backend { Staff, Tx, User }
 import ./access { Teammate }
 import ./account
 import ./language { Language }
-import ./state { Doubt, DoubtKey, Reason, State }
-import ./typing { check_has_ink }
+import ./state { Doubt, DoubtKey, Note, Outcome, Reason, State }
+import ./typing { check_has_ink, has_ink }
 
 // `text` is the words that it was about. `is_about_older` says that they've since been corrected.
 pub data ShownDoubt {
@@ -85,6 +85,31 @@ export mutation raise(
 }
 
 // ## Closing
+
+// Closes the doubts that a version's form showed, as part of saving it. Any that have been closed
+// since are left alone.
+pub fn answer(
+  teammate: Teammate,
+  edit db: State,
+  edit tx: Tx,
+  id: Text,
+  code: Text,
+  doubt_ids: [Text],
+  has_new_words: Bool,
+  note: Note,
+) {
+  is_silent_check = not has_new_words and not has_ink(note)
+  if is_silent_check and doubt_ids.any(it => teammate.open_doubt(db, (id, code, it)) is not none) {
+    fail calls.invalid("To answer a doubt, say why it's still right.", field: "note")
+  }
+
+  outcome = if has_new_words { Outcome.corrected } else { Outcome.still_right }
+  for doubt_id in doubt_ids {
+    key: DoubtKey = (id, code, doubt_id)
+    doubt = teammate.open_doubt(db, key) else continue
+    db.save_doubt(key, doubt.closed(edit tx, outcome, note))
+  }
+}
 
 export mutation withdraw(user: User, edit db: State, edit tx: Tx, id: Text, code: Text, doubt_id: Text) {
   key: DoubtKey = (id, code, doubt_id)

@@ -3,6 +3,7 @@ import calls { Edit }
 import server/backend { Tx, User }
 import ./access
 import ./chain { Basis, Chain, Words }
+import ./doubts
 import ./state { Note, State }
 import ./typing { tidied }
 
@@ -10,7 +11,7 @@ import ./typing { tidied }
 // `seen_number` is the number of the source's wording that was on the translator's screen. If the
 // source has been corrected since, the work is still saved, and so awaits another look. The
 // exception is a check that would undo a newer one. With `must_record`, a check goes in the history
-// even if it changes nothing and has no note.
+// even if it changes nothing and has no note. `doubt_ids` names the doubts that the save answers.
 export mutation save(
   user: User,
   edit db: State,
@@ -22,6 +23,7 @@ export mutation save(
   change: Edit<Words?>,
   note: Note = "",
   must_record: Bool = false,
+  doubt_ids: List<Text> = [],
 ) -> Words? {
   spec stored = (old db).versions.row((id, code))?.text
   spec is_allowed = may_translate(old db, user.id, id, code, source, seen_number)
@@ -65,6 +67,7 @@ export mutation save(
     )
   }
 
+  doubts.answer(access.teammate(db, user), edit db, edit tx, id, code, doubt_ids, text != saved_text, note)
   db.save_version(edit tx, id, code, text, basis, note, must_record: must_record)
   proof state.checked_source_leads_back(chain, db.versions, id, code, source, chain.versions.size)
   proof state.saving_flagged_flags_no_other(old db, db, id, code)

@@ -8,7 +8,8 @@ import ./shown { ShownVersion }
 import ./state { State }
 
 // `sources` are the versions that they may work from, and `usual_source` is the one to start with.
-// `downstream` names the languages that new words would flag. `doubts` has all the phrase's open ones.
+// `downstream` names the languages that new words would flag. `doubts` has all the phrase's open
+// ones.
 pub data Workbench {
   id: Text,
   title: Text,

@@ -77,3 +77,26 @@ pub view DoubtNote(doubt: ShownDoubt, children: view()) {
     }
   </div>
 }
+
+// A version's `open` doubts, inside a form that can close them. `included` has the ids that its save
+// names, which are those that it opened with and any that have been taken up since.
+pub view DoubtsToAnswer(open: [ShownDoubt], edit included: List<Text>, heading: Str) {
+  live taken = open.filter(it => @included.has(it.id))
+
+  if not @taken.is_empty() {
+    <div class="doubts included">
+      <strong>{heading}</strong>
+      for doubt in @taken { <DoubtNote doubt={doubt}/> }
+    </div>
+  }
+  for doubt in open if not @included.has(doubt.id) {
+    <div class="caution" role="alert">
+      <strong>"A doubt was raised while you were working."</strong>
+      <DoubtNote doubt={doubt}/>
+      <p>"It stays open when you save, unless you take it up."</p>
+      <button type="button" aria-label="Take up {doubt.raiser}'s doubt" on.click={@included.push(doubt.id)}>
+        "Take it up"
+      </button>
+    </div>
+  }
+}

@@ -11,6 +11,7 @@ import ../../src/translations
 import ../../src/workbench { Workbench }
 import ./arrival { Arrival, ArrivalNotice }
 import ./badges { StatusBadge }
+import ./doubt_list { DoubtsToAnswer, doubts_about }
 import ./layout { Field, Layout }
 import ./source_panel { SourcePanel }
 import ./words { direction }
@@ -80,6 +81,10 @@ view TranslationForm(bench: Workbench, source: ShownVersion, on.save, on.cancel)
   live saved_text = bench.version?.text else ""
   live is_check = bench.version?.text == @draft.text().trim()
 
+  live doubts = doubts_about(bench.language, bench.doubts)
+  var included = @doubts.map(it => it.id)
+  live is_answering = @doubts.any(it => @included.has(it.id))
+
   // The saved words that the box last held. It's none while the box has the translator's own, and
   // then the form itself asks about someone else's change.
   var untouched_text: Text? = some(@saved_text)
@@ -119,10 +124,16 @@ view TranslationForm(bench: Workbench, source: ShownVersion, on.save, on.cancel)
         source.number,
         form,
         must_record: @arrived is not none,
+        doubt_ids: @included,
       )
       await on.save()
     }
   >
+    <DoubtsToAnswer
+      open={@doubts}
+      included={edit @included}
+      heading="New words, or a note on why it's still right, will close:"
+    />
     <label>
       "Your {bench.language.name}"
       <textarea
@@ -141,10 +152,10 @@ view TranslationForm(bench: Workbench, source: ShownVersion, on.save, on.cancel)
     }
     if bench.version is not none {
       <Field
-        label="Note for other translators (optional)"
+        label={if @is_answering { "Note, as your answer" } else { "Note for other translators (optional)" }}
         name="note"
         dir="auto"
-        placeholder="What changed, and why?"
+        placeholder={if @is_answering { "What changed, or why is it still right?" } else { "What changed, and why?" }}
         autocomplete="off"
       />
     }
