@@ -146,7 +146,7 @@ fn set_up_users(name: Str) -> Customer {
       "/_calls/people/*", "/_calls/overview/*", "/_calls/languages/add", "/_calls/languages/update",
       "/_calls/languages/remove", "/_calls/phrases/add", "/_calls/phrases/correct",
       "/_calls/phrases/take_down", "/_calls/phrases/post_again", "/_calls/phrases/delete",
-      "/_calls/samples/*", "/_calls/doubts/dismiss",
+      "/_calls/phrases/confirm", "/_calls/samples/*", "/_calls/doubts/dismiss",
     ],
     refused: [
       (signed_out, "/_calls/account/my_name"),

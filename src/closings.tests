@@ -1,9 +1,13 @@
 // The ways in which a doubt is closed.
+import calls { Edit }
 import test_tabs { css }
 import server/scenarios { wait }
 import ./center { center_with_slip, translator }
+import ./chain { Status }
 import ./doubts
 import ./main { play }
+import ./phrases
+import ./translations
 
 with scenarios
 
@@ -174,5 +178,85 @@ test "a doubt outlasts a check that leaves it out, and one that's refused as lat
     ana.click("It's still right")
     expect ana.has_text(css("form"), "has already been checked against a newer wording")
     expect center.open_doubts() == ["bo: Nine?"]
+  })
+}
+
+test "a save can't close a doubt about another version" {
+  play(() => {
+    center = center_with_slip()
+    ids = ["en", "pt"].map(code => center.doubt(center.fay, code, "About {code}"))
+    change = Edit.of(center.version("es")?.text, some("Abrimos a las 9"))
+    _ = center.ana.send(
+      Server.translations.save(center.hours, "es", "en", 1, change, doubt_ids: ids)
+    )
+    confirming = Server.phrases.confirm(center.hours, 1, ids, "Yes")
+    expect translator(center.cora, "eve", "en").send(confirming) fails e and e.kind is :forbidden
+    expect center.open_doubts() == ["fay: About en", "fay: About pt"]
+    center.cora.send(confirming)
+    expect center.open_doubts() == ["fay: About pt"]
+  })
+}
+
+// ## About an original
+
+test "a new title closes nothing, and a coordinator's answer flags nothing" with test_tabs {
+  play(() => {
+    center = center_with_slip()
+    _ = center.doubt(center.ana, "en", "Morning or evening?")
+    expect center.statuses() == [:current, :current, :current]
+    tab = center.cora.open_tab("/phrases/{center.hours}")
+    tab.click("Correct the original")
+    tab.type("Title", "Times")
+    tab.type("Note for the translators (optional)", each("", "A better title"))
+    tab.click("Save")
+    expect tab.texts(css("h1")) == ["Times"]
+      and center.open_doubts() == ["ana: Morning or evening?"]
+
+    tab.click("Say it's still right")
+    tab.type("Your answer", "\u{200f}")
+    tab.click("It's still right")
+    expect tab.has_text(css("dialog"), "say why it's still right")
+    tab.type("Your answer", "Morning")
+    tab.click("It's still right")
+    expect center.open_doubts().is_empty() and center.statuses() == [:current, :current, :current]
+  })
+}
+
+test "an original's dialogs close the doubts that they opened with, or took up" with test_tabs {
+  play(() => {
+    center = center_with_slip()
+    _ = center.doubt(center.ana, "en", "Morning or evening?")
+    (opener, field, button, status) = each(
+      ("Correct the original", "Wording", "Save", Status.source_changed),
+      ("Say it's still right", "Your answer", "It's still right", Status.current),
+    )
+    tab = center.cora.open_tab("/phrases/{center.hours}")
+    tab.click(opener)
+    tab.type(field, "We open at 9 am")
+    _ = center.doubt(center.bo, "en", "Which days?")
+    _ = center.doubt(center.fay, "en", "Am or pm?")
+    wait(3s)
+    tab.click("Take up fay's doubt")
+    tab.click(button)
+    expect center.open_doubts() == ["bo: Which days?"]
+    expect center.version("es")?.status == status and center.version("fr")?.status == status
+  })
+}
+
+test "a coordinator can't say that an original is still right without having seen it"
+    with test_tabs {
+  play(() => {
+    center = center_with_slip()
+    _ = center.doubt(center.ana, "en", "Morning or evening?")
+    tab = center.cora.open_tab("/phrases/{center.hours}")
+    tab.click("Say it's still right")
+    center.correct_hours("We open at 10")
+    wait(3s)
+    tab.type("Your answer", "Morning")
+    tab.click("It's still right")
+    expect tab.has_text(css("dialog"), "Nothing was saved") and center.open_doubts().size == 1
+    tab.click("Go on with the new wording")
+    tab.click("It's still right")
+    expect center.open_doubts().is_empty() and center.checks() == ["cora: We open at 10"]
   })
 }

@@ -33,12 +33,13 @@ table Opener   | button: Str {
   invitation   | "Invite someone"
   doubt        | "Raise a doubt about the Spanish"
   dismissal    | "Dismiss bo's doubt about Hours in English"
+  still_right  | "Say it's still right"
 }
 
 fn Opener.address(self, phrase_id: Str) -> Text {
   match self {
     :new_phrase => "/overview"
-    :correction | :doubt | :dismissal => "/phrases/{phrase_id}"
+    :correction | :doubt | :dismissal | :still_right => "/phrases/{phrase_id}"
     :new_language | :language => "/languages"
     :invitation => "/people"
   }

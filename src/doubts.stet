@@ -19,7 +19,7 @@ pub data ShownDoubt {
   raiser: Text,
   at: Moment,
   is_mine: Bool,
-  may_dismiss: Bool,
+  may_manage: Bool,
 }
 
 // ## Reading
@@ -48,7 +48,7 @@ fn shown_doubt(db: State, user: User, teammate: Teammate, key: DoubtKey) -> Show
     raiser: account.name_of(db, doubt.raiser_id),
     at: doubt.at,
     is_mine: access.is_raiser(user, doubt),
-    may_dismiss: access.is_coordinator(user),
+    may_manage: access.is_coordinator(user),
   }
 }
 
@@ -95,15 +95,14 @@ pub fn answer(
   id: Text,
   code: Text,
   doubt_ids: [Text],
-  has_new_words: Bool,
+  outcome: Outcome,
   note: Note,
 ) {
-  is_silent_check = not has_new_words and not has_ink(note)
+  is_silent_check = outcome == :still_right and not has_ink(note)
   if is_silent_check and doubt_ids.any(it => teammate.open_doubt(db, (id, code, it)) is not none) {
     fail calls.invalid("To answer a doubt, say why it's still right.", field: "note")
   }
 
-  outcome = if has_new_words { Outcome.corrected } else { Outcome.still_right }
   for doubt_id in doubt_ids {
     key: DoubtKey = (id, code, doubt_id)
     doubt = teammate.open_doubt(db, key) else continue

@@ -3,6 +3,7 @@ import calls { Edit, Seen }
 import server/backend { Staff, Tx, User }
 import ./access
 import ./chain { Words }
+import ./doubts
 import ./language { Language }
 import ./shown { ShownVersion }
 import ./state { Note, Phrase, State, Title, Topic }
@@ -77,6 +78,7 @@ export mutation add(_: Staff, edit db: State, edit tx: Tx, details: Details, cod
 }
 
 // Only a change to the text flags the translations, since the title and the topic aren't in them.
+// Only that closes the doubts in `doubt_ids`, too.
 export mutation correct(
   staff: Staff,
   edit db: State,
@@ -84,6 +86,7 @@ export mutation correct(
   id: Text,
   change: Edit<Details>,
   note: Note,
+  doubt_ids: List<Text> = [],
 ) -> Details {
   // `over` returns only if they saw the details that are stored, as typing.stet proves.
   claim succeeds
@@ -110,9 +113,37 @@ export mutation correct(
   typed = change.over(details_of(db, id, phrase))
   check_has_ink(typed.title, "title")
   text = tidied(typed.text)
+  if text != db.original_text(id, phrase) {
+    teammate = access.teammate(db, User.of_staff(staff))
+    doubts.answer(teammate, edit db, edit tx, id, phrase.original, doubt_ids, :corrected, note)
+  }
+
   db.phrases.put(id, Phrase { ..phrase, title: typed.title, topic: typed.topic })
   db.save_version(edit tx, id, phrase.original, text, none, note)
   Details { ..typed, text }
+}
+
+// Answers doubts about the original, by saying that its wording `seen_number` is still right.
+export mutation confirm(
+  staff: Staff,
+  edit db: State,
+  edit tx: Tx,
+  id: Text,
+  seen_number: Int,
+  doubt_ids: List<Text>,
+  note: Note,
+) {
+  code = access.phrase_to_manage(db, staff, id).original
+  original = db.versions.get((id, code)) else panic("a phrase is added with its original")
+  if original.number != seen_number {
+    fail calls.invalid(
+      "Nothing was saved, because this wording has been corrected. Read the new one first."
+    )
+  }
+
+  teammate = access.teammate(db, User.of_staff(staff))
+  doubts.answer(teammate, edit db, edit tx, id, code, doubt_ids, :still_right, note)
+  db.save_version(edit tx, id, code, original.text, original.basis, note)
 }
 
 spec fn is_original(db: State, id: Str, code: Str, text: Str) -> Bool {

@@ -4,7 +4,7 @@ import server/backend { Tx, User }
 import ./access
 import ./chain { Basis, Chain, Words }
 import ./doubts
-import ./state { Note, State }
+import ./state { Note, Outcome, State }
 import ./typing { tidied }
 
 // Saves a new translation, a correction, or the same words again to say that they're still right.
@@ -67,7 +67,8 @@ export mutation save(
     )
   }
 
-  doubts.answer(access.teammate(db, user), edit db, edit tx, id, code, doubt_ids, text != saved_text, note)
+  outcome: Outcome = if text == saved_text { :still_right } else { :corrected }
+  doubts.answer(access.teammate(db, user), edit db, edit tx, id, code, doubt_ids, outcome, note)
   db.save_version(edit tx, id, code, text, basis, note, must_record: must_record)
   proof state.checked_source_leads_back(chain, db.versions, id, code, source, chain.versions.size)
   proof state.saving_flagged_flags_no_other(old db, db, id, code)

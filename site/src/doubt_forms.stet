@@ -2,7 +2,7 @@
 import ../../src/doubts { ShownDoubt }
 import ../../src/phrases
 import ../../src/shown { ShownVersion }
-import ./doubt_list { DoubtNote }
+import ./doubt_list { DoubtNote, DoubtsToAnswer }
 import ./form_dialog { FormDialog }
 import ./layout { Field }
 import ./words { Difference, Wording }
@@ -52,6 +52,31 @@ pub view DismissDialog(doubt: ShownDoubt, on.close) {
       <footer>
         <button type="button" on.click={on.close()}>"Cancel"</button>
         <button class="primary">"Dismiss it"</button>
+      </footer>
+    </form>
+  </FormDialog>
+}
+
+// Where a coordinator answers the `open` doubts about an original, and keeps its words.
+pub view StillRightDialog(phrase_id: Str, original: ShownVersion, open: [ShownDoubt], on.close) {
+  var seen = original
+  var included = open.map(it => it.id)
+
+  <FormDialog aria-label="The original is still right" on.close={on.close()}>
+    <form
+      key={phrase_id}
+      on.submit={
+        await Server.phrases.confirm(phrase_id, @seen.number, @included, form)
+        on.close()
+      }
+    >
+      <h2>"The original is still right"</h2>
+      <SeenWording phrase_id={phrase_id} seen={edit @seen}/>
+      <DoubtsToAnswer open={open} included={edit @included} heading="Your answer will close:"/>
+      <Field label="Your answer" name="note" dir="auto" required autofocus autocomplete="off"/>
+      <footer>
+        <button type="button" on.click={on.close()}>"Cancel"</button>
+        <button class="primary">"It's still right"</button>
       </footer>
     </form>
   </FormDialog>

@@ -4,17 +4,18 @@ import widgets/relative_time { RelativeTime }
 import ../../src/doubts { ShownDoubt }
 import ../../src/language { Language }
 import ../../src/shown { ShownVersion }
-import ./doubt_forms { DismissDialog, RaiseDialog }
+import ./doubt_forms { DismissDialog, RaiseDialog, StillRightDialog }
 import ./words { Wording }
 
 pub fn doubts_about(language: Language, all: [ShownDoubt]) -> List<ShownDoubt> {
   all.filter(it => it.language.code == language.code)
 }
 
-// One version's doubts, out of all the phrase's `open` ones, and the button that raises another.
+// One version's doubts, out of all the phrase's `open` ones, and what can be done about them.
 pub view VersionDoubts(phrase_id: Str, version: ShownVersion, open: [ShownDoubt]) {
   live own = doubts_about(version.language, open)
   var is_raising = false
+  var is_confirming = false
   var dismissing: ShownDoubt? = none
 
   <div class="doubts">
@@ -22,6 +23,9 @@ pub view VersionDoubts(phrase_id: Str, version: ShownVersion, open: [ShownDoubt]
       <DoubtNote doubt={doubt}>
         <DoubtButtons doubt={doubt} on.dismiss={@dismissing = doubt}/>
       </DoubtNote>
+    }
+    if version.route.is_empty() and @own.any(it => it.may_manage) {
+      <button class="small" on.click={@is_confirming = true}>"Say it's still right"</button>
     }
     if not @own.any(it => it.is_mine) {
       <button
@@ -41,6 +45,9 @@ pub view VersionDoubts(phrase_id: Str, version: ShownVersion, open: [ShownDoubt]
       on.close={@is_raising = false}
     />
   }
+  if @is_confirming {
+    <StillRightDialog phrase_id={phrase_id} original={version} open={@own} on.close={@is_confirming = false}/>
+  }
   if @dismissing is some(doubt) { <DismissDialog doubt={doubt} on.close={@dismissing = none}/> }
 }
 
@@ -57,7 +64,7 @@ pub view DoubtButtons(doubt: ShownDoubt, on.dismiss) {
       "Withdraw"
     </button>
   }
-  if doubt.may_dismiss {
+  if doubt.may_manage {
     <button class="ghost small" aria-label="Dismiss {doubt.raiser}'s {@subject}" on.click={on.dismiss()}>
       "Dismiss"
     </button>

@@ -3,11 +3,14 @@ import calls { Seen }
 import icons { Icon }
 import router
 import widgets/dialog
+import ../../src/doubts
 import ../../src/phrases { ShownPhrase }
+import ./doubt_list { doubts_about }
 import ./phrase_forms { CorrectPhraseDialog }
 
 pub view PhraseButtons(phrase: ShownPhrase) {
   live decision = calls.deciding_on(phrase.versions)
+  live open_doubts = Server.doubts.of_phrase(phrase.id)
   var is_correcting = false
 
   fn ask_to_delete() {
@@ -42,6 +45,6 @@ pub view PhraseButtons(phrase: ShownPhrase) {
     </button>
   </div>
   if @is_correcting {
-    <CorrectPhraseDialog key={phrase.id} phrase={phrase} on.close={@is_correcting = false}/>
+    <CorrectPhraseDialog key={phrase.id} phrase={phrase} open={doubts_about(phrase.versions[0].language, @open_doubts else [])} on.close={@is_correcting = false}/>
   }
 }

@@ -1,9 +1,11 @@
 // The dialogs in which a coordinator writes a phrase, and corrects one.
 import editing { Draft }
 import router
+import ../../src/doubts { ShownDoubt }
 import ../../src/language { Language }
 import ../../src/phrases { Details, ShownPhrase }
 import ../../src/state { Topic }
+import ./doubt_list { DoubtsToAnswer }
 import ./form_dialog { FormDialog }
 import ./layout { Field }
 
@@ -38,8 +40,10 @@ pub view NewPhraseDialog(languages: [Language], usual: Str, on.close) {
   </FormDialog>
 }
 
-pub view CorrectPhraseDialog(phrase: ShownPhrase, on.close) {
+// `open` has the open doubts about the original.
+pub view CorrectPhraseDialog(phrase: ShownPhrase, open: [ShownDoubt], on.close) {
   var draft = Draft.of(phrase.details)
+  var included = open.map(it => it.id)
   live translations = phrase.versions.size - 1
 
   <FormDialog aria-label="Correction" on.close={on.close()}>
@@ -47,11 +51,12 @@ pub view CorrectPhraseDialog(phrase: ShownPhrase, on.close) {
       edits={edit @draft}
       key={phrase.id}
       on.submit={
-        await Server.phrases.correct(phrase.id, form)
+        await Server.phrases.correct(phrase.id, form, doubt_ids: @included)
         on.close()
       }
     >
       <h2>"Correction"</h2>
+      <DoubtsToAnswer open={open} included={edit @included} heading="A new wording, but not a new title or topic, will close:"/>
       <DetailsFields details={edit @draft}/>
       <Field
         label="Note for the translators (optional)"
