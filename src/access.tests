@@ -4,6 +4,7 @@ import server/scenarios { TestClient, anonymous }
 import server/two_worlds
 import ./account { joined, signed_in }
 import ./center { add_phrase, open_center, translate, translation, translator }
+import ./chain { Words }
 import ./doubts
 import ./language { Language }
 import ./languages { english }
@@ -12,6 +13,7 @@ import ./people { invited }
 import ./phrases { Details }
 import ./shown { ShownVersion }
 import ./samples
+import ./translations
 
 // This fails if a user can see or change what's another's, or use what's only for coordinators. It
 // finds each export by itself. The list has what's meant for everyone.
@@ -138,7 +140,10 @@ fn set_up_users(name: Str) -> Customer {
     (invited("clerk-{name}", :coordinator), invited("left-{name}", :coordinator))
   raising = Server.doubts.raise(hello, name, 1, "A doubt from {name}")
   user.send(Server.doubts.withdraw(hello, name, user.send(raising)))
-  _ = user.send(raising)
+  answered: List<Text> = [user.send(raising), admin.send(raising)]
+  change = Edit<Words?>.of(some("Hello from {name}"), some("Hi from {name}"))
+  _ = user.send(Server.translations.save(hello, name, "en", 1, change, doubt_ids: answered))
+  _ = user.send(Server.doubts.raise(hello, name, 2, "Another doubt from {name}"))
   Customer {
     people: [user],
     staff: [copy admin, copy clerk],  // They may see every user's data.
@@ -147,6 +152,7 @@ fn set_up_users(name: Str) -> Customer {
       "/_calls/languages/remove", "/_calls/phrases/add", "/_calls/phrases/correct",
       "/_calls/phrases/take_down", "/_calls/phrases/post_again", "/_calls/phrases/delete",
       "/_calls/phrases/confirm", "/_calls/samples/*", "/_calls/doubts/dismiss",
+      "/_calls/doubts/list", "/_calls/doubts/list_size",
     ],
     refused: [
       (signed_out, "/_calls/account/my_name"),

@@ -3,6 +3,7 @@ import server/backend { User }
 import ./access { Teammate }
 import ./chain { Status }
 import ./changes { Change }
+import ./doubts { ShownDoubt }
 import ./language { Language }
 import ./shown { ShownVersion }
 import ./state { Phrase, State, Topic }
@@ -17,6 +18,7 @@ pub data Job {
   status: Status,
   preview: ShownVersion,
   changes: List<Change>,
+  doubts: List<ShownDoubt>,
 }
 
 pub data Desk { language_names: List<Text> = [], jobs: List<Job> = [] }
@@ -45,7 +47,7 @@ export query mine(user: User, db: State) -> Desk {
 
     language = access.language(db, code)
     desk.language_names.push(language.name)
-    desk.jobs.append(jobs_in(db, access.teammate(db, user), user.id, language))
+    desk.jobs.append(jobs_in(db, access.teammate(db, user), user, language))
   }
 
   desk
@@ -75,25 +77,26 @@ export query review_count(user: User, db: State) -> Int {
   codes = access.languages_of(db, user.id)
   access.posted_phrases(db).sum(((id, _)) => {
     chain = db.chain(id)
-    codes.count(code => chain.status(code) == :source_changed)
+    codes.count(code => chain.status(code) is :source_changed | :in_doubt)
   })
 }
 
-fn jobs_in(db: State, teammate: Teammate, user_id: Str, language: Language) -> List<Job> {
+fn jobs_in(db: State, teammate: Teammate, user: User, language: Language) -> List<Job> {
   claim if succeeds {
     every job in result { job.is_true(db) }
   }
 
   claim if succeeds { has_every_phrase(db, result, language.code) }
 
-  usual_source = workbench.last_source(db, teammate, user_id, language.code)
+  usual_source = workbench.last_source(db, teammate, user.id, language.code)
   access.posted_phrases(db)
-    .map(((id, phrase)) => job_for(db, teammate, id, phrase, language, usual_source))
+    .map(((id, phrase)) => job_for(db, teammate, user, id, phrase, language, usual_source))
 }
 
 fn job_for(
   db: State,
   teammate: Teammate,
+  user: User,
   id: Text,
   phrase: Phrase,
   language: Language,
@@ -105,16 +108,18 @@ fn job_for(
 
   code = language.code
   chain = db.chain(id)
+  status = chain.status(code)
   Job {
     id,
     title: phrase.title,
     topic: phrase.topic,
     language,
-    status: chain.status(code),
+    status,
     preview: shown.version(db, chain, code)
       else shown.version(db, chain, usual_source else phrase.original)
       else shown.version(db, chain, phrase.original)
       else panic("a phrase is added with its original"),
     changes: changes.above(db, teammate, id, chain, code),
+    doubts: if status == :in_doubt { doubts.of_version(user, db, id, code) } else { [] },
   }
 }

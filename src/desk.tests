@@ -1,7 +1,7 @@
 import test_tabs { css, open_tab }
 import server/scenarios { becomes_true }
 import ./account { join_by_form }
-import ./center { add_phrase, open_center, translate }
+import ./center { add_phrase, center_with_slip, open_center, translate, translator }
 import ./main { play }
 import ./people { id_of }
 
@@ -58,5 +58,38 @@ test "a new volunteer is told how to get started" with test_tabs {
     tab.click("Account menu")
     tab.click("Sign out")
     expect tab.is_visible("Volunteer sign-in")
+  })
+}
+
+// ## Doubts
+
+test "a doubted translation heads its translators' desks, and counts once" with test_tabs {
+  play(() => {
+    center = center_with_slip()
+    eva = translator(center.cora, "eva", "es")
+    _ = add_phrase(center.cora, "Pantry", "Bring a bag")
+    _ = center.doubt(center.bo, "es", "Nine?")
+    _ = center.doubt(center.cora, "es", "Eight?")
+    has_changed = each(false, true)
+    if has_changed { center.correct_hours("We open at 10") }
+
+    for owner in [center.ana, eva] {
+      tab = owner.open_tab("/desk")
+      expect tab.texts(css("h2")) == ["In doubt (1)", "To translate (1)"]
+      expect tab.texts(css(".reason")) == ["Nine?", "Eight?"]
+        and tab.texts(css("nav .badge")) == ["1"]
+      expect tab.texts(css(".in_doubt ins")).has("10") == has_changed
+    }
+
+    expect center.bo.open_tab("/desk").count(css("nav .badge")) == 0
+  })
+}
+
+test "a doubt about an original is on nobody's desk" with test_tabs {
+  play(() => {
+    center = center_with_slip()
+    _ = center.doubt(center.ana, "en", "Morning or evening?")
+    tab = translator(center.cora, "eve", "en").open_tab("/desk")
+    expect tab.is_visible("There's nothing to do. Thank you!") and tab.count(css("nav .badge")) == 0
   })
 }

@@ -1,5 +1,6 @@
 // The team's doubts about versions. Only the team may read, raise or close one.
 import calls
+import fields
 import server/backend { Staff, Tx, User }
 import ./access { Teammate }
 import ./account
@@ -22,11 +23,28 @@ pub data ShownDoubt {
   may_manage: Bool,
 }
 
-// ## Reading
+pub ShownDoubt is fields.Fields
 
-// The open ones, oldest first.
+// ## Reading the open ones
+// Each list is oldest first.
+
 export query of_phrase(user: User, db: State, id: Text) -> List<ShownDoubt> {
   shown(db, user, db.open_doubts.all().under(id).keys())
+}
+
+pub fn of_version(user: User, db: State, id: Str, code: Str) -> List<ShownDoubt> {
+  shown(db, user, db.open_doubts.all().under((id, code)).keys())
+}
+
+// The coordinators' list, which leaves out the phrases that are taken down.
+export query list(staff: Staff, db: State) -> List<ShownDoubt> {
+  shown(db, User.of_staff(staff), listed_keys(db))
+}
+
+export query list_size(_: Staff, db: State) -> Int { listed_keys(db).size }
+
+fn listed_keys(db: State) -> List<DoubtKey> {
+  db.open_doubts.all().keys().filter(key => db.phrases.get(key.0)?.is_posted == true)
 }
 
 fn shown(db: State, user: User, keys: [DoubtKey]) -> List<ShownDoubt> {
@@ -110,14 +128,29 @@ pub fn answer(
   }
 }
 
-export mutation withdraw(user: User, edit db: State, edit tx: Tx, id: Text, code: Text, doubt_id: Text) {
+export mutation withdraw(
+  user: User,
+  edit db: State,
+  edit tx: Tx,
+  id: Text,
+  code: Text,
+  doubt_id: Text,
+) {
   key: DoubtKey = (id, code, doubt_id)
   doubt = access.own_doubt(db, user, key)
   check_is_open(doubt)
   db.save_doubt(key, doubt.closed(edit tx, :withdrawn, ""))
 }
 
-export mutation dismiss(staff: Staff, edit db: State, edit tx: Tx, id: Text, code: Text, doubt_id: Text, reason: Reason) {
+export mutation dismiss(
+  staff: Staff,
+  edit db: State,
+  edit tx: Tx,
+  id: Text,
+  code: Text,
+  doubt_id: Text,
+  reason: Reason,
+) {
   key: DoubtKey = (id, code, doubt_id)
   doubt = access.doubt_to_dismiss(db, staff, key)
   check_is_open(doubt)

@@ -1,7 +1,7 @@
 import test_tabs { css, open_tab }
 import server/scenarios { anonymous, wait }
 import ./account { joined }
-import ./center { center_with_slip, open_center, translate }
+import ./center { add_phrase, center_with_slip, open_center, translate }
 import ./main { play }
 import ./overview
 
@@ -146,5 +146,32 @@ test "the team's drawing shows each doubt, and its key has the words of its boxe
     key = tab.texts(css("figcaption span"))
     expect key == ["Current", "Awaiting another look", "Waiting on its source", "In doubt"]
     expect anonymous().open_tab("/phrases/{center.hours}").texts(css("figcaption span")) == key[..3]
+  })
+}
+
+// ## The coordinators' list
+
+test "coordinators have every open doubt, oldest first, and its count" with test_tabs {
+  play(() => {
+    center = center_with_slip()
+    pantry = add_phrase(center.cora, "Pantry", "Bring a bag")
+    tab = center.cora.open_tab("/doubts")
+    expect tab.is_visible("There are no open doubts.") and tab.count(css("nav .badge")) == 0
+
+    _ = center.doubt(center.bo, "es", "Nine?")
+    _ = center.fay.send(Server.doubts.raise(pantry, "en", 1, "How big?"))
+    _ = center.doubt(center.cora, "es", "Eight?")
+    _ = center.doubt(center.ana, "en", "Morning?")
+    wait(3s)
+    expect tab.texts(css(".reason")) == ["Nine?", "How big?", "Eight?", "Morning?"]
+    expect tab.texts(css("tbody a"))[..2] == ["Hours in Spanish", "Pantry in English"]
+    expect tab.texts(css("nav .badge")) == ["4"]
+
+    tab.click("Withdraw your doubt about Hours in Spanish")
+    tab.click("Dismiss bo's doubt about Hours in Spanish")
+    tab.type("Your reason", "It's eight")
+    tab.click("Dismiss it")
+    expect tab.texts(css(".reason")) == ["How big?", "Morning?"]
+    expect tab.texts(css("nav .badge")) == ["2"]
   })
 }

@@ -64,11 +64,13 @@ test "every link on the team's screens leads somewhere" with test_tabs {
   play(() => {
     center = open_center()
     center.cora.send(Server.people.assign(id_of(center.cora, "cora"), "fr"))
+    _ = center.doubt(center.bo, "es", "Nine?")
     phrase: Text = "/phrases/{center.hours}"
     address: Text = each(
       "/desk",
       copy phrase,
       "{phrase}/into/fr",
+      "/doubts",
       "/overview",
       "/languages",
       "/people",

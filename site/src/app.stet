@@ -6,6 +6,7 @@ import ./layout { Layout }
 import ./account_screen
 import ./board_screen
 import ./desk_screen
+import ./doubts_screen
 import ./languages_screen
 import ./overview_screen
 import ./people_screen

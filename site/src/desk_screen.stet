@@ -4,6 +4,7 @@ import ../../src/chain { Status }
 import ../../src/desk { Desk, Job }
 import ./badges { TopicIcon }
 import ./change_list { ChangeList }
+import ./doubt_list { DoubtNote }
 import ./layout { Layout }
 import ./words { Wording, route_of }
 import ./workbench_screen { WorkbenchLink }
@@ -23,6 +24,12 @@ view DeskScreen() at "/desk" in Layout {
   } else if @mine.jobs.all(it => it.status == :current) {
     <p class="empty">"There's nothing to do. Thank you!"</p>
   }
+  <Pile
+    jobs={@mine.jobs}
+    status={:in_doubt}
+    heading="In doubt"
+    hint="Correct the words, or say why they're still right."
+  />
   <Pile
     jobs={@mine.jobs}
     status={:source_changed}
@@ -62,7 +69,7 @@ view Pile(jobs: [Job], status: Status, heading: Str, hint: Str) {
 }
 
 view JobCard(job: Job) {
-  <article class="card" class.behind={job.status == :source_changed}>
+  <article class="card" class.behind={job.status is :source_changed | :in_doubt}>
     <header>
       <TopicIcon topic={job.topic}/>
       <h3>"{job.title} in {job.language.name}"</h3>
@@ -78,6 +85,7 @@ view JobCard(job: Job) {
       <Wording language={job.preview.language} text={job.preview.text}/>
       <small class="muted">{route_of(job.preview)}</small>
     </div>
+    for doubt in job.doubts { <DoubtNote doubt={doubt}/> }
     <ChangeList changes={job.changes}/>
   </article>
 }

@@ -8,6 +8,7 @@ import widgets/toasts
 import widgets/tooltips
 import ../../src/account { Me }
 import ../../src/desk
+import ../../src/doubts
 import ./sign_in { SignInAgain }
 
 // Goes around every screen.
@@ -50,15 +51,28 @@ view Navigation(me: Me) {
       <Icon name={icons.pen_line}/>
       "My desk"
       if @to_review is some(count) and count > 0 {
-        <span class="badge warning" data-tip="Awaiting another look">"{count}"</span>
+        <span class="badge warning" data-tip="In doubt, or awaiting another look">"{count}"</span>
       }
     </SectionLink>
     if me.is_coordinator {
+      <DoubtsLink/>
       <SectionLink to="/overview"><Icon name={icons.layout_grid}/>"Phrases"</SectionLink>
       <SectionLink to="/languages"><Icon name={icons.languages}/>"Languages"</SectionLink>
       <SectionLink to="/people"><Icon name={icons.users}/>"People"</SectionLink>
     }
   </nav>
+}
+
+view DoubtsLink() {
+  live open = Server.doubts.list_size()
+
+  <SectionLink to="/doubts">
+    <Icon name={icons.message_circle_question_mark}/>
+    "Doubts"
+    if @open is some(count) and count > 0 {
+      <span class="badge warning" data-tip="Open doubts">"{count}"</span>
+    }
+  </SectionLink>
 }
 
 view SectionLink(to: Href, children: view()) {

@@ -1,0 +1,1 @@
+.two-lines { --wording-size: 1rem }
