@@ -83,6 +83,13 @@ pub fn Teammate.entries(self, db: State, phrase_id: Str, code: Str) -> List<(Tex
   })
 }
 
+// A phrase's doubts, whether they're open or closed.
+pub fn Teammate.doubts(self, db: State, phrase_id: Str) -> List<(DoubtKey, Doubt)> {
+  db.doubts.all().under(phrase_id).to_list().map(((key, stored)) => {
+    (key, copy (stored.read(@reader) else panic("the team owns every doubt")))
+  })
+}
+
 pub fn Teammate.doubt(self, db: State, key: DoubtKey) -> Doubt? {
   copy (try db.doubts.get(key)).read(@reader)
 }

@@ -111,7 +111,7 @@ fn try_as_coordinator(outsiders: [TestClient], id: Str, versions: List<ShownVers
 
 const only_for_the_team = """
   /_calls/* except /_calls/account/* /_calls/reset/* /_calls/session /_calls/sign_out
-  /_calls/board/* /_calls/languages/list /_calls/phrases/get /_calls/desk/*
+  /_calls/board/* /_calls/languages/list /_calls/phrases/get /_calls/desk/* /_calls/doubts/replies
   """
 
 // List what a lower role may use after `except`, so that a route that's added later is refused too.
@@ -143,6 +143,7 @@ fn set_up_users(name: Str) -> Customer {
   answered: List<Text> = [user.send(raising), admin.send(raising)]
   change = Edit<Words?>.of(some("Hello from {name}"), some("Hi from {name}"))
   _ = user.send(Server.translations.save(hello, name, "en", 1, change, doubt_ids: answered))
+  user.send(Server.doubts.clear(hello, name, answered[0]))
   _ = user.send(Server.doubts.raise(hello, name, 2, "Another doubt from {name}"))
   Customer {
     people: [user],

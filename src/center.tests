@@ -79,6 +79,11 @@ pub fn Center.open_doubts(self) -> List<Text> {
   @cora.send(Server.doubts.of_phrase(@hours)).map(it => "{it.raiser}: {it.reason}")
 }
 
+// What someone's desk says became of their doubts, each as "outcome by whom: answer".
+pub fn replies_to(raiser: TestClient) -> List<Text> {
+  raiser.send(Server.doubts.replies()).map(it => "{it.outcome.name} by {it.closer}: {it.answer}")
+}
+
 fn version_of(reader: TestClient, id: Str, code: Str) -> ShownVersion? {
   versions = reader.send(Server.phrases.get(id)).versions
   copy versions.first_where(it => it.language.code == code)

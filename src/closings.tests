@@ -2,7 +2,7 @@
 import calls { Edit }
 import test_tabs { css }
 import server/scenarios { wait }
-import ./center { center_with_slip, translator }
+import ./center { center_with_slip, replies_to, translator }
 import ./chain { Status }
 import ./doubts
 import ./main { play }
@@ -39,7 +39,7 @@ test "only its raiser withdraws a doubt, and only a coordinator dismisses one" w
     // A late press is about the first doubt, and not the one that took its place.
     _ = center.doubt(center.bo, "es", "Really eight?")
     expect center.bo.send(withdrawal) fails e and e.message.contains("already been closed")
-    expect center.open_doubts() == ["bo: Really eight?"]
+    expect center.open_doubts() == ["bo: Really eight?"] and replies_to(center.bo).is_empty()
   })
 }
 
@@ -75,7 +75,7 @@ test "a coordinator is told if the doubt was closed while they typed" with test_
 
 // ## On the workbench
 
-test "new words close a doubt, and flag what's below" with test_tabs {
+test "new words close a doubt, and its raiser's desk says so until they clear it" with test_tabs {
   play(() => {
     center = center_with_slip()
     _ = center.doubt(center.bo, "es", "¿No es a las 9?")
@@ -84,6 +84,12 @@ test "new words close a doubt, and flag what's below" with test_tabs {
     tab.type("Your Spanish", "Abrimos a las 9")
     tab.click("Save correction")
     expect center.statuses() == [:current, :source_changed, :current]
+
+    bo = center.bo.open_tab("/desk")
+    expect bo.is_visible("Your doubt led to a correction.") and bo.is_visible("¿No es a las 9?")
+    bo.click("Clear: Hours in Spanish")
+    bo.reload()
+    expect bo.texts(css("h2")) == ["Needs another look (1)"]
   })
 }
 
@@ -102,6 +108,11 @@ test "It's still right needs a note, and then closes each doubt that the form op
     tab.type(answer_field, "La puerta abre a las 8")
     tab.click("It's still right")
     expect center.statuses() == [:current, :current, :current]
+    for raiser in [center.bo, center.cora] {
+      expect raiser.open_tab("/desk").texts(css(".answer")) == ["La puerta abre a las 8"]
+    }
+
+    expect replies_to(center.ana).is_empty() and replies_to(center.fay).is_empty()
   })
 }
 
@@ -159,6 +170,9 @@ test "a save isn't refused for a doubt that has been closed since" with test_tab
     tab.set_network(:ok)
     wait(10s)
     expect center.version("es")?.status == :current
+    expect replies_to(center.bo) == ["dismissed by cora: The hours have changed"]
+    expect center.cora.send(Server.doubts.clear(center.hours, "es", doubt_id)) fails e
+      and e.kind is :forbidden
   })
 }
 
@@ -219,6 +233,7 @@ test "a new title closes nothing, and a coordinator's answer flags nothing" with
     tab.type("Your answer", "Morning")
     tab.click("It's still right")
     expect center.open_doubts().is_empty() and center.statuses() == [:current, :current, :current]
+    expect replies_to(center.ana) == ["still_right by cora: Morning"]
   })
 }
 

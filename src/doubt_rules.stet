@@ -26,7 +26,7 @@ fn keeps_doubts(before: State, after: State, reader: Reader) -> Bool {
   after.doubts.all_changes(before.doubts, ((id, _, _), old_doubt, new_doubt) => {
     was = opened(old_doubt, reader) else return true
     now = opened(new_doubt, reader) else return not after.phrases.has(id)
-    now == Doubt { ..was, closing: was.closing else now.closing }
+    now == Doubt { ..was, closing: was.closing else now.closing, is_cleared: now.is_cleared }
   })
 }
 
@@ -46,6 +46,14 @@ fn has_true_closings(before: State, after: State, tx: Tx, reader: Reader) -> Boo
     }
 
     is_allowed and closing.closer_id == tx.user_id and closing.at == tx.now
+  })
+}
+
+fn has_true_clearings(before: State, after: State, tx: Tx, reader: Reader) -> Bool {
+  after.doubts.all_changes(before.doubts, (_, old_doubt, new_doubt) => {
+    now = opened(new_doubt, reader) else return true
+    was_cleared = opened(old_doubt, reader)?.is_cleared == true
+    now.is_cleared == was_cleared or (now.raiser_id == tx.user_id and now.closing is not none)
   })
 }
 

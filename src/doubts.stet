@@ -5,7 +5,7 @@ import server/backend { Staff, Tx, User }
 import ./access { Teammate }
 import ./account
 import ./language { Language }
-import ./state { Doubt, DoubtKey, Note, Outcome, Reason, State }
+import ./state { Closing, Doubt, DoubtKey, Note, Outcome, Reason, State }
 import ./typing { check_has_ink, has_ink }
 
 // `text` is the words that it was about. `is_about_older` says that they've since been corrected.
@@ -106,7 +106,7 @@ export mutation raise(
 
 // Closes the doubts that a version's form showed, as part of saving it. Any that have been closed
 // since are left alone.
-pub fn answer(
+pub fn close_by_save(
   teammate: Teammate,
   edit db: State,
   edit tx: Tx,
@@ -162,4 +162,35 @@ fn check_is_open(doubt: Doubt) {
   if doubt.closing is not none {
     fail calls.invalid("That doubt has already been closed, so nothing was changed.")
   }
+}
+
+// ## Telling the raiser
+
+pub data Reply { doubt: ShownDoubt, outcome: Outcome, closer: Text, at: Moment, answer: Text }
+
+// The user's own doubts about posted phrases that someone else has closed, until they're cleared.
+export query replies(user: User, db: State) -> List<Reply> {
+  if not access.is_on_team(db, user) { return [] }
+  teammate = access.teammate(db, user)
+  var found = List<Reply>()
+  for (id, _) in access.posted_phrases(db) {
+    for (key, doubt) in teammate.doubts(db, id) {
+      Closing { outcome, closer_id, at, answer, id: _ } = doubt.closing else continue
+      if not access.is_raiser(user, doubt) or closer_id == doubt.raiser_id or doubt.is_cleared {
+        continue
+      }
+
+      closer = account.name_of(db, closer_id)
+      found.push(Reply { doubt: shown_doubt(db, user, teammate, key), outcome, closer, at, answer })
+    }
+  }
+
+  found.sorted_by(it => it.doubt.id)
+}
+
+export mutation clear(user: User, edit db: State, id: Text, code: Text, doubt_id: Text) {
+  key: DoubtKey = (id, code, doubt_id)
+  doubt = access.own_doubt(db, user, key)
+  if doubt.closing is none { fail calls.invalid("That doubt is still open.") }
+  db.save_doubt(key, Doubt { ..doubt, is_cleared: true })
 }

@@ -115,7 +115,7 @@ export mutation correct(
   text = tidied(typed.text)
   if text != db.original_text(id, phrase) {
     teammate = access.teammate(db, User.of_staff(staff))
-    doubts.answer(teammate, edit db, edit tx, id, phrase.original, doubt_ids, :corrected, note)
+    doubts.close_by_save(teammate, edit db, edit tx, id, phrase.original, doubt_ids, :corrected, note)
   }
 
   db.phrases.put(id, Phrase { ..phrase, title: typed.title, topic: typed.topic })
@@ -142,7 +142,7 @@ export mutation confirm(
   }
 
   teammate = access.teammate(db, User.of_staff(staff))
-  doubts.answer(teammate, edit db, edit tx, id, code, doubt_ids, :still_right, note)
+  doubts.close_by_save(teammate, edit db, edit tx, id, code, doubt_ids, :still_right, note)
   db.save_version(edit tx, id, code, original.text, original.basis, note)
 }
 

@@ -79,6 +79,12 @@ pub State is saved_state.Stored {
     )
     proved require kept_closings
 
+    kept_clearings = tx.keeps_rule(
+      "only its raiser clears a doubt, once it's closed",
+      has_true_clearings(before, after, tx, private_rows.read_as(team)),
+    )
+    proved require kept_clearings
+
     if not tx.skips_proof {
       proved require if before.is_valid() { after.is_valid() }
     }

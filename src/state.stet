@@ -43,6 +43,7 @@ pub data Doubt {
   at: Moment,
   reason: Reason,
   closing: Closing? = none,
+  is_cleared: Bool = false,  // Its raiser has taken its outcome off their desk.
 }
 
 pub type Outcome = corrected | still_right | withdrawn | dismissed

@@ -279,6 +279,20 @@ test "a doubt is closed by someone who may, and says how, who and when" {
   expect broken == if is_allowed { none } else { rule }
 }
 
+test "only its raiser clears a doubt, once it's closed" {
+  rule = "only its raiser clears a doubt, once it's closed"
+  (closed, open) = (closed_by("cora", :dismissed), doubt_by("bo"))
+  var before = sample_state(true)
+  before.save_doubt(bos_key, closed)
+  expect broken_rule_from(before, "bo", db => clear(edit db, closed)) is none
+  expect broken_rule_from(before, "cora", db => clear(edit db, closed)) == rule
+  expect broken_after_doubt("bo", db => clear(edit db, open)) == rule
+}
+
+fn clear(edit db: State, doubt: Doubt) {
+  db.save_doubt(bos_key, Doubt { ..doubt, is_cleared: true })
+}
+
 test "a doubt's version exists" {
   expect broken_after_doubt("cora", db => db.delete_phrase("hours")) is none
   expect broken_after_doubt("cora", delete_hours) == "a doubt's version exists"

@@ -68,7 +68,7 @@ export mutation save(
   }
 
   outcome: Outcome = if text == saved_text { :still_right } else { :corrected }
-  doubts.answer(access.teammate(db, user), edit db, edit tx, id, code, doubt_ids, outcome, note)
+  doubts.close_by_save(access.teammate(db, user), edit db, edit tx, id, code, doubt_ids, outcome, note)
   db.save_version(edit tx, id, code, text, basis, note, must_record: must_record)
   proof state.checked_source_leads_back(chain, db.versions, id, code, source, chain.versions.size)
   proof state.saving_flagged_flags_no_other(old db, db, id, code)

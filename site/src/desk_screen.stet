@@ -2,15 +2,18 @@
 import locale
 import ../../src/chain { Status }
 import ../../src/desk { Desk, Job }
+import ../../src/doubts
 import ./badges { TopicIcon }
 import ./change_list { ChangeList }
 import ./doubt_list { DoubtNote }
 import ./layout { Layout }
+import ./replies { Replies }
 import ./words { Wording, route_of }
 import ./workbench_screen { WorkbenchLink }
 
 view DeskScreen() at "/desk" in Layout {
   live mine = await Server.desk.mine()
+  live closed = await Server.doubts.replies()
 
   <title>"My desk"</title>
   <hgroup>
@@ -30,6 +33,7 @@ view DeskScreen() at "/desk" in Layout {
     heading="In doubt"
     hint="Correct the words, or say why they're still right."
   />
+  <Replies replies={@closed}/>
   <Pile
     jobs={@mine.jobs}
     status={:source_changed}
