@@ -1,9 +1,13 @@
+import calls { Seen }
 import test_tabs { css, open_tab }
-import server/scenarios { anonymous, wait }
+import server/scenarios { anonymous, kill, start, wait }
 import ./account { joined }
-import ./center { add_phrase, center_with_slip, open_center, translate }
+import ./center { add_phrase, center_with_slip, open_center, replies_to, translate }
+import ./history
 import ./main { play }
 import ./overview
+import ./people { id_of }
+import ./phrases
 
 with scenarios
 
@@ -173,5 +177,57 @@ test "coordinators have every open doubt, oldest first, and its count" with test
     tab.click("Dismiss it")
     expect tab.texts(css(".reason")) == ["How big?", "Morning?"]
     expect tab.texts(css("nav .badge")) == ["2"]
+  })
+}
+
+// ## When the raiser or the phrase goes
+
+test "a doubt outlasts its raiser's leaving, its phrase's taking down and a restart"
+    with test_tabs {
+  play(() => {
+    center = center_with_slip()
+    (doubt_id, address) = (center.doubt(center.bo, "es", "Nine?"), "/phrases/{center.hours}")
+    bo = center.bo.open_tab(address)
+    center.cora.send(Server.people.unassign(id_of(center.cora, "bo"), "pt"))
+    wait(3s)
+    expect not bo.screen().contains("Nine?")
+    expect center.bo.send(Server.doubts.of_phrase(center.hours)) fails e and e.kind is :forbidden
+    expect center.bo.send(Server.doubts.withdraw(center.hours, "es", doubt_id)) fails e
+      and e.kind is :forbidden
+
+    center.cora.send(Server.phrases.take_down(center.hours))
+    kill()
+    start([])
+    (ana, cora) = (center.ana.open_tab("/desk"), center.cora.open_tab("/doubts"))
+    for tab in [ana, cora] {
+      expect tab.count(css(".reason")) == 0 and tab.count(css("nav .badge")) == 0
+      tab.visit(address)
+      expect tab.texts(css(".reason")) == ["Nine?"]
+    }
+
+    cora.click("Post again")
+    ana.visit("/desk")
+    expect center.statuses() == [:in_doubt, :waiting, :current]
+    expect ana.texts(css(".in_doubt .reason")) == ["Nine?"]
+  })
+}
+
+test "a phrase that's down gains and closes doubts, and takes them along when it's deleted" {
+  play(() => {
+    center = center_with_slip()
+    (cora, hours) = (center.cora, center.hours)
+    cora.send(Server.phrases.take_down(hours))
+    seen = Seen.of(cora.send(Server.phrases.get(hours)).details)
+    cora.send(Server.doubts.dismiss(hours, "es", center.doubt(center.bo, "es", "Nine?"), "No"))
+    _ = center.doubt(center.fay, "es", "Neuf ?")
+    expect replies_to(center.bo).is_empty()
+    cora.send(Server.phrases.post_again(hours, seen))
+    expect replies_to(center.bo) == ["dismissed by cora: No"]
+    cora.send(Server.people.unassign(id_of(cora, "bo"), "pt"))
+    expect replies_to(center.bo).is_empty()
+
+    cora.send(Server.phrases.take_down(hours))
+    cora.send(Server.phrases.delete(hours, Seen.of(cora.send(Server.phrases.get(hours)).versions)))
+    expect center.open_doubts().is_empty() and cora.send(Server.history.of_phrase(hours)).is_empty()
   })
 }

@@ -1,7 +1,8 @@
 import test_tabs { css }
 import server/scenarios { anonymous }
 import ./account { joined }
-import ./center { open_center, translate, translation }
+import ./center { center_with_slip, open_center, translate, translation }
+import ./doubts
 import ./main { play }
 
 with scenarios
@@ -45,5 +46,35 @@ test "the history is closed to visitors, and to volunteers with no language" wit
     expect mal.send(Server.history.of_phrase(center.hours)) fails e and e.kind is :forbidden
     expect anonymous().send(Server.history.of_phrase(center.hours)) fails e
       and e.kind is :signed_out
+  })
+}
+
+test "the history has each raising and closing, with what was written" with test_tabs {
+  play(() => {
+    center = center_with_slip()
+    _ = center.doubt(center.bo, "es", "Nine?")
+    _ = center.doubt(center.cora, "es", "Eight?")
+    tab = center.ana.open_tab("/phrases/{center.hours}/into/es")
+    tab.type("Note, as your answer", "La puerta")
+    tab.click("It's still right")
+    ids = ["en", "pt"].map(code => center.doubt(center.fay, code, "About {code}"))
+    center.fay.send(Server.doubts.withdraw(center.hours, "pt", ids[1]))
+    center.cora.send(Server.doubts.dismiss(center.hours, "en", ids[0], "It's fine"))
+    center.fay.send(Server.doubts.clear(center.hours, "en", ids[0]))
+
+    tab.click("History")
+    expect tab.texts(css("ol strong"))[..9].reversed() == [
+      "bo doubted the Spanish",
+      "cora doubted the Spanish",
+      "ana answered bo's doubt: the Spanish is still right",
+      "ana answered cora's doubt: the Spanish is still right",
+      "ana checked the Spanish",
+      "fay doubted the English",
+      "fay doubted the Portuguese",
+      "fay withdrew their doubt about the Portuguese",
+      "cora dismissed fay's doubt about the English",
+    ]
+    expect tab.texts(css("blockquote")).reversed().join("|")
+      == "Nine?|Eight?|La puerta|La puerta|La puerta|About en|About pt|It's fine"
   })
 }

@@ -1,7 +1,7 @@
 // A phrase's history, for the team.
 import avatar { Avatar }
 import widgets/relative_time { RelativeTime }
-import ../../src/history { Event }
+import ../../src/history { ClosedDoubt, Event }
 import ./words { Difference, Wording }
 
 pub view HistoryList(phrase_id: Str) {
@@ -24,13 +24,13 @@ view EventRow(happened: Event) {
         <RelativeTime at={happened.at} is_past={true}/> " · " <span>{provenance(happened)}</span>
       </small>
       match happened.deed {
-        :wrote => <Wording language={happened.language} text={happened.text}/>
+        :wrote | :doubted => <Wording language={happened.language} text={happened.text}/>
         :corrected(earlier) => <Difference
           language={happened.language}
           before={earlier}
           after={happened.text}
         />
-        :checked => {}
+        :checked | :closed(_) => {}
       }
       if not happened.note.is_blank() {
         <blockquote class="note" dir="auto">{happened.note}</blockquote>
@@ -44,12 +44,24 @@ fn headline(happened: Event) -> Text {
     :wrote => "wrote"
     :corrected(_) => "corrected"
     :checked => "checked"
+    :doubted => "doubted"
+    :closed(doubt) => return "{happened.author} {closing_phrase(doubt, happened.language.name)}"
   }
 
   "{happened.author} {verb} the {happened.language.name}"
 }
 
+fn closing_phrase(doubt: ClosedDoubt, language: Str) -> Text {
+  match doubt.outcome {
+    :corrected => "closed {doubt.raiser}'s doubt by correcting the {language}"
+    :still_right => "answered {doubt.raiser}'s doubt: the {language} is still right"
+    :withdrawn => "withdrew their doubt about the {language}"
+    :dismissed => "dismissed {doubt.raiser}'s doubt about the {language}"
+  }
+}
+
 fn provenance(happened: Event) -> Text {
+  if happened.deed is :doubted | :closed(_) { return "A doubt about wording {happened.number}" }
   source = happened.source else return "Wording {happened.number} of the original"
   "Wording {happened.number}, from {source.language_name} wording {source.number}"
 }
