@@ -97,10 +97,11 @@ pub fn translation(
   source: Str,
   text: Words,
   note: Note = "",
+  doubt_ids: List<Text> = [],
 ) -> ExportCall<Words?> {
   seen_number = version_of(writer, id, source)?.number else 1
   change = Edit.of(version_of(writer, id, code)?.text, some(text))
-  Server.translations.save(id, code, source, seen_number, change, note)
+  Server.translations.save(id, code, source, seen_number, change, note, doubt_ids: doubt_ids)
 }
 
 pub fn translate(

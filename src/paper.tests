@@ -4,10 +4,11 @@
 import calls { ExportCall }
 import server/scenarios { TestClient, anonymous, kill, start }
 import ./board
-import ./center { Center, add_phrase, open_center, translation }
+import ./center { Center, add_phrase, open_center, replies_to, translation }
 import ./chain { Status, Words }
 import ./changes { Change }
 import ./desk
+import ./doubts { ShownDoubt }
 import ./history
 import ./main { play }
 import ./overview
@@ -33,8 +34,12 @@ type PhraseIndex = Int where 0 <= it <= 1
 data SourceCopy { tongue: Tongue, text: Text, slips: List<Text> = [] }
 data Sheet { text: Text, source: SourceCopy? }
 
-// A workbench that's been left open. `own_text` is the translation as it was then.
-data Screen { tongue: Tongue, own_text: Text?, source: SourceCopy }
+// A workbench that's been left open. `own_text` is the translation as it was then, and `tags` has
+// the ids of those that were on it.
+data Screen { tongue: Tongue, own_text: Text?, source: SourceCopy, tags: List<Text> }
+
+// A doubt is a tag on a sheet. It has the server's id, so that a later call can name it.
+data Tag { id: Text, who: Translator, tongue: Tongue, about: Text, reason: Text }
 
 data Folder {
   original: Tongue,
@@ -42,6 +47,8 @@ data Folder {
   sheets: Map<Tongue, Sheet> = Map(),
   screens: Map<Translator, Screen> = Map(),
   log: List<Text> = [],
+  tags: List<Tag> = [],
+  replies: List<(Tag, Text)> = [],
 }
 
 fn Folder.text(self, tongue: Tongue) -> Text? { @sheets.get(tongue)?.text }
@@ -86,11 +93,31 @@ fn Folder.sources(self, tongue: Tongue) -> List<SourceCopy> {
 
 fn Folder.status(self, tongue: Tongue) -> Status {
   if not @sheets.has(tongue) { return :missing }
+  if @is_tagged(tongue) { return :in_doubt }
   match @sources(tongue).find_where(it => not it.slips.is_empty()) {
-    none => :current
+    none if not @sources(tongue).any(it => @is_tagged(it.tongue)) => :current
     some(0) => :source_changed
     else => :waiting
   }
+}
+
+fn Folder.tags_on(self, tongue: Tongue) -> List<Text> {
+  @tags.filter(it => it.tongue == tongue).map(it => it.id)
+}
+
+fn Folder.is_tagged(self, tongue: Tongue) -> Bool {
+  tongue != @original and not @tags_on(tongue).is_empty()
+}
+
+fn Folder.has_any_tag(self, ids: [Text]) -> Bool { @tags.any(it => ids.has(it.id)) }
+
+fn Folder.untag(edit self, ids: [Text], closer: Str, outcome: Str, answer: Str) {
+  for tag in @tags.filter(it => ids.has(it.id)) {
+    @log.push("{closer} {tag.tongue.name} {tag.about}: {answer}")
+    if closer != tag.who.name { @replies.push((tag, "{outcome} by {closer}: {answer}")) }
+  }
+
+  @tags.retain(it => not ids.has(it.id))
 }
 
 fn Folder.is_below(self, tongue: Tongue, above: Tongue) -> Bool {
@@ -114,9 +141,10 @@ fn Folder.is_ahead_of(self, screen: Screen) -> Bool {
 
 data Card { code: Text, text: Text, status: Status, route: List<Text> }
 
-fn Folder.card(self, tongue: Tongue) -> Card? {
+fn Folder.card(self, tongue: Tongue, is_public: Bool = false) -> Card? {
   route = @sources(tongue).reversed().map(it => Text(it.tongue.name))
-  Card { code: tongue.name, text: try @text(tongue), status: @status(tongue), route }
+  status: Status = if is_public and @is_tagged(tongue) { :source_changed } else { @status(tongue) }
+  Card { code: tongue.name, text: try @text(tongue), status, route }
 }
 
 fn card(version: ShownVersion) -> Card {
@@ -139,6 +167,12 @@ fn news(changes: [Change]) -> List<Text> {
   })
 }
 
+fn Tag.line(self) -> Text { "{@who.name} {@tongue.name} {@about}: {@reason}" }
+
+fn doubt_line(doubt: ShownDoubt) -> Text {
+  "{doubt.raiser} {doubt.language.code} {doubt.text}: {doubt.reason}"
+}
+
 // ## Taking each step in both
 
 data Task { who: Translator, phrase: PhraseIndex, tongue: Tongue, source: Tongue }
@@ -159,6 +193,10 @@ type Step =
   | correct(PhraseIndex, Typing)
   | toggle_assignment(Translator, Tongue)
   | toggle_posted(PhraseIndex)
+  | doubting(PhraseIndex, Doubting)
+
+// A withdrawal or a dismissal is of the phrase's oldest open doubt.
+type Doubting = raise(Translator, Tongue) | withdraw(Translator) | dismiss | confirm | clear
 
 data Unsent { call: ExportCall<Words?>, typing: Typing }
 
@@ -168,6 +206,7 @@ data Both {
   folders: List<Folder>,
   assigned: Set<(Translator, Tongue)> = Set(),
   unsent: Map<(Translator, Int), Unsent> = Map(),
+  raised: List<Text> = [],  // Every doubt's id, oldest first.
 }
 
 // Ana and Bo start with every language, so that most steps are allowed, and they often collide.
@@ -208,8 +247,13 @@ fn Both.take_step(edit self, step: Step) {
     :correct(phrase, typing) => {
       seen = cora.send(Server.phrases.get(@ids[phrase])).details
       change = calls.Edit.of(seen, Details { ..seen, text: typing.text() })
-      _ = cora.send(Server.phrases.correct(@ids[phrase], change, typing.note()))
       original = @folders[phrase].original
+      tags = @folders[phrase].tags_on(original)
+      _ = cora.send(Server.phrases.correct(@ids[phrase], change, typing.note(), doubt_ids: tags))
+      if @folders[phrase].text(original) != typing.text() {
+        @folders[phrase].untag(tags, "cora", "corrected", typing.note())
+      }
+
       @folders[phrase].write("cora", original, typing.text(), none, note: typing.note())
     }
     :toggle_assignment(who, tongue) => if @assigned.has((who, tongue)) {
@@ -219,6 +263,7 @@ fn Both.take_step(edit self, step: Step) {
       cora.send(Server.people.assign(id_of(cora, who.name), tongue.name))
       @assigned.add((who, tongue))
     }
+    :doubting(phrase, doubting) => @take_doubting(phrase, doubting)
     :toggle_posted(phrase) => {
       @folders[phrase].is_posted = not @folders[phrase].is_posted
       seen = calls.Seen.of(cora.send(Server.phrases.get(@ids[phrase])).details)
@@ -231,11 +276,65 @@ fn Both.take_step(edit self, step: Step) {
   }
 }
 
+fn Both.is_on_team(self, who: Translator) -> Bool { Tongue.all.any(it => @assigned.has((who, it))) }
+
+fn Both.take_doubting(edit self, phrase: Int, doubting: Doubting) {
+  (id, folder) = (copy @ids[phrase], copy @folders[phrase])
+  match doubting {
+    :raise(who, tongue) => @raise(phrase, who, tongue)
+    :withdraw(who) => if folder.tags.first() is some(tag) {
+      withdrawal = Server.doubts.withdraw(id, tag.tongue.name, tag.id)
+      if tag.who == who and @is_on_team(who) {
+        @client(who).send(withdrawal)
+        @folders[phrase].untag([tag.id], who.name, "withdrawn", "")
+      } else {
+        expect @client(who).send(withdrawal) fails e and e.kind is :forbidden
+      }
+    }
+    :dismiss => if folder.tags.first() is some(tag) {
+      @center.cora.send(Server.doubts.dismiss(id, tag.tongue.name, tag.id, "no"))
+      @folders[phrase].untag([tag.id], "cora", "dismissed", "no")
+    }
+    :confirm => {
+      (original, tags) = (folder.original, folder.tags_on(folder.original))
+      number = @center.cora.send(Server.phrases.get(id)).versions[0].number
+      @center.cora.send(Server.phrases.confirm(id, number, tags, "sure"))
+      text = folder.text(original) else panic("a folder has its original")
+      @folders[phrase].untag(tags, "cora", "still_right", "sure")
+      @folders[phrase].write("cora", original, text, none, note: "sure")
+    }
+    :clear => if folder.replies.first() is some((tag, _)) and @is_on_team(tag.who) {
+      @client(tag.who).send(Server.doubts.clear(id, tag.tongue.name, tag.id))
+      _ = @folders[phrase].replies.remove(0)
+    }
+  }
+}
+
+fn Both.raise(edit self, phrase: Int, who: Translator, tongue: Tongue) {
+  about = @folders[phrase].text(tongue) else return
+  versions = @center.cora.send(Server.phrases.get(@ids[phrase])).versions
+  number =
+    versions.first_where(it => it.language.code == tongue.name)?.number else panic("it has a sheet")
+  raising = Server.doubts.raise(@ids[phrase], tongue.name, number, "why")
+  if not @is_on_team(who) {
+    expect @client(who).send(raising) fails e and e.kind is :forbidden
+  } else if @folders[phrase].tags.any(it => it.who == who and it.tongue == tongue) {
+    expect @client(who).send(raising) fails e and e.message.contains("already have")
+  } else {
+    id = @client(who).send(raising)
+    tag = Tag { id, who, tongue, about, reason: "why" }
+    @raised.push(id)
+    @folders[phrase].log.push(tag.line())
+    @folders[phrase].tags.push(tag)
+  }
+}
+
 fn Both.open_screen(edit self, task: Task, typing: Typing) {
   Task { who, phrase, tongue, source } = task
   edit folder = @folders[phrase]
   seen = folder.copy_of(source) else return
-  folder.screens[who] = Screen { tongue, own_text: folder.text(tongue), source: seen }
+  tags = folder.tags_on(tongue)
+  folder.screens[who] = Screen { tongue, own_text: folder.text(tongue), source: seen, tags }
   call = translation(
     @center.cora,
     @ids[phrase],
@@ -243,6 +342,7 @@ fn Both.open_screen(edit self, task: Task, typing: Typing) {
     source.name,
     typing.text(),
     note: typing.note(),
+    doubt_ids: tags,
   )
   @unsent[(who, phrase)] = Unsent { call, typing }
 }
@@ -261,8 +361,14 @@ fn Both.save_screen(edit self, who: Translator, phrase: Int) {
     expect reply.contains("changed_elsewhere")
   } else if screen.own_text == typing.text() and folder.is_ahead_of(screen) {
     expect reply.contains("has already been checked against a newer wording")
+  } else if screen.own_text == typing.text()
+      and not typing.has_note
+      and folder.has_any_tag(screen.tags) {
+    expect reply.contains("say why it's still right")
   } else {
     expect reply.status() == 200
+    outcome = if screen.own_text == typing.text() { "still_right" } else { "corrected" }
+    folder.untag(screen.tags, who.name, outcome, typing.note())
     folder.write(who.name, screen.tongue, typing.text(), screen.source, note: typing.note())
   }
 }
@@ -275,13 +381,16 @@ fn Both.compare(self) {
   for tongue in Tongue.all { @compare_board(tongue, posted) }
   for who in Translator.all { @compare_desk(who, posted) }
   @compare_overview(posted)
+  @compare_doubts(posted)
 }
 
 fn Both.compare_phrase(self, phrase: Int) {
   (id, folder) = (@ids[phrase], @folders[phrase])
   reader = if folder.is_posted { anonymous() } else { copy @center.cora }
   expect reader.send(Server.phrases.get(id)).versions.map(card).sorted_by(it => it.code)
-    == Tongue.all.filter_map(it => folder.card(it)).sorted_by(it => it.code)
+    == Tongue.all
+      .filter_map(it => folder.card(it, is_public: folder.is_posted))
+      .sorted_by(it => it.code)
 
   events = @center.fay.send(Server.history.of_phrase(id))
   expect events.map(it => "{it.author} {it.language.code} {it.text}: {it.note}")
@@ -299,6 +408,7 @@ fn Both.compare_phrase(self, phrase: Int) {
     below = Tongue.all.filter(it => folder.is_below(it, tongue)).map(it => Text(it.english))
     expect bench.version.map(card) == folder.card(tongue)
     expect bench.sources.map(card).sorted_by(it => it.code) == sources.sorted_by(it => it.code)
+    expect bench.doubts.map(doubt_line) == folder.tags.map(it => it.line())
     expect bench.downstream.sorted() == below
     expect news(bench.changes) == folder.news(tongue)
     if folder.sources(tongue).first() is some(chosen) {
@@ -314,7 +424,7 @@ fn Both.compare_board(self, tongue: Tongue, posted: [Int]) {
     folder = @folders[phrase]
     above = folder.sources(tongue).map(it => it.tongue)
     nearest = above.first_where(it => folder.status(it) == :current) else folder.original
-    expect notices[i].version.map(card) == folder.card(tongue)
+    expect notices[i].version.map(card) == folder.card(tongue, is_public: true)
     expect notices[i].fallback.map(card)
       == if folder.status(tongue) == :current { none } else { folder.card(nearest) }
   }
@@ -329,11 +439,13 @@ fn Both.compare_desk(self, who: Translator, posted: [Int]) {
       job = jobs.first_where(it => it.id == @ids[phrase] and it.language.code == tongue.name)
       expect job?.status == @folders[phrase].status(tongue)
       expect job.map(it => news(it.changes)) == @folders[phrase].news(tongue)
+      tags = @folders[phrase].tags_on(tongue).filter(_ => tongue != @folders[phrase].original)
+      expect job?.doubts.map(it => it.id) == tags
     }
   }
 
   expect @client(who).send(Server.desk.review_count())
-    == jobs.count(it => it.status == :source_changed)
+    == jobs.count(it => it.status is :source_changed | :in_doubt)
 }
 
 fn Both.compare_overview(self, posted: [Int]) {
@@ -343,12 +455,26 @@ fn Both.compare_overview(self, posted: [Int]) {
   rows = @center.cora.send(Server.overview.of_languages())
   folders = posted.map(phrase => @folders[phrase])
   for i, tongue in Tongue.all {
-    behind = folders.filter(it => it.status(tongue) == :source_changed)
+    behind = folders.filter(it => it.status(tongue) is :source_changed | :in_doubt)
     expect rows[i].current == folders.count(it => it.status(tongue) == :current)
     expect rows[i].missing == folders.count(it => it.status(tongue) == :missing)
     expect rows[i].flagged == folders.size - rows[i].current - rows[i].missing
     expect rows[i].holding_up
       == behind.sum(folder => Tongue.all.count(it => folder.is_below(it, tongue)))
+  }
+}
+
+fn Both.compare_doubts(self, posted: [Int]) {
+  tags = posted.flat_map(phrase => @folders[phrase].tags)
+  oldest_first = @raised.flat_map(id => tags.filter(it => it.id == id))
+  expect @center.cora.send(Server.doubts.list()).map(doubt_line)
+    == oldest_first.map(it => it.line())
+  expect @center.cora.send(Server.doubts.list_size()) == tags.size
+
+  replies = posted.flat_map(phrase => @folders[phrase].replies)
+  for who in Translator.all {
+    own = replies.filter(((tag, _)) => tag.who == who and @is_on_team(who))
+    expect replies_to(@client(who)).sorted() == own.map(((_, reply)) => reply).sorted()
   }
 }
 
@@ -366,7 +492,7 @@ fn play_both(steps: [Step]) {
   })
 }
 
-test "the server agrees with a center that works on paper" (steps: [Step; 24]) with scenarios {
+test "the server agrees with a center that works on paper" (steps: [Step; 28]) with scenarios {
   set_time_limit(5m)
   play_both(steps)
 }
@@ -390,5 +516,30 @@ test "the server agrees with paper about a late check" (moves: [Meanwhile; 4]) w
   }
 
   steps.push(:save_screens)
+  play_both(steps)
+}
+
+// Nor do they often bring several doubts and saves to one sheet.
+type AboutSpanish =
+  | doubt(Translator)
+  | open_bench(Translator, Typing)
+  | save_benches
+  | new_english(Typing)
+  | other(Doubting)
+
+test "the server agrees with paper about doubts" (moves: [AboutSpanish; 20]) with scenarios {
+  set_time_limit(5m)
+  spanish = Task { who: :ana, phrase: 0, tongue: :es, source: :en }
+  var steps: List<Step> = [:translate(spanish, Typing { says_yes: true, has_note: false })]
+  for move in moves {
+    steps.push(match move {
+      :doubt(who) => :doubting(0, :raise(who, :es))
+      :open_bench(who, typing) => :open_screen(Task { ..spanish, who }, typing)
+      :save_benches => :save_screens
+      :new_english(typing) => :correct(0, typing)
+      :other(doubting) => :doubting(0, doubting)
+    })
+  }
+
   play_both(steps)
 }
