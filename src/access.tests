@@ -1,9 +1,9 @@
 import calls { Edit, Seen }
 import server/access_test { Customer }
-import server/scenarios { TestClient, anonymous }
+import server/scenarios { Reply, TestClient, anonymous }
 import server/two_worlds
 import ./account { joined, signed_in }
-import ./center { add_phrase, open_center, translate, translation, translator }
+import ./center { Center, add_phrase, open_center, translate, translation, translator }
 import ./chain { Words }
 import ./doubts
 import ./language { Language }
@@ -13,6 +13,7 @@ import ./people { invited }
 import ./phrases { Details }
 import ./shown { ShownVersion }
 import ./samples
+import ./state { Reason }
 import ./translations
 
 // This fails if a user can see or change what's another's, or use what's only for coordinators. It
@@ -79,6 +80,32 @@ test "outsiders can't tell who translated a phrase, or what their note said" wit
   })
 }
 
+test "outsiders can't tell who doubted a version, why, or what they were answered" with scenarios {
+  set_time_limit(5m)
+  two_worlds.run(play, worlds => {
+    center = open_center()
+    outsiders = [joined("mal"), anonymous()]
+    _ = worlds.secretly_either(
+      owner: center.cora,
+      outsiders: outsiders,
+      () => doubt_twice(center, center.bo, "Nove?", "Sim"),
+      () => doubt_twice(center, center.fay, "Neuf ?", "Oui"),
+    )
+    try_as_coordinator(
+      outsiders,
+      center.hours,
+      center.cora.send(Server.phrases.get(center.hours)).versions,
+    )
+  })
+}
+
+// The first doubt stays open, and the second is dismissed.
+fn doubt_twice(center: Center, raiser: TestClient, reason: Reason, answer: Reason) -> Reply {
+  _ = center.doubt(raiser, "es", reason)
+  doubt_id = center.doubt(raiser, "pt", reason)
+  center.cora.post_call(Server.doubts.dismiss(center.hours, "pt", doubt_id, answer))
+}
+
 test "outsiders can't tell what a phrase says once it's taken down" with scenarios {
   set_time_limit(5m)
   two_worlds.run(play, worlds => {
@@ -140,6 +167,7 @@ fn set_up_users(name: Str) -> Customer {
     (invited("clerk-{name}", :coordinator), invited("left-{name}", :coordinator))
   raising = Server.doubts.raise(hello, name, 1, "A doubt from {name}")
   user.send(Server.doubts.withdraw(hello, name, user.send(raising)))
+  admin.send(Server.doubts.dismiss(hello, name, user.send(raising), "An answer for {name}"))
   answered: List<Text> = [user.send(raising), admin.send(raising)]
   change = Edit<Words?>.of(some("Hello from {name}"), some("Hi from {name}"))
   _ = user.send(Server.translations.save(hello, name, "en", 1, change, doubt_ids: answered))

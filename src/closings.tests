@@ -1,10 +1,12 @@
 // The ways in which a doubt is closed.
 import calls { Edit }
+import tasks
 import test_tabs { css }
 import server/scenarios { wait }
-import ./center { center_with_slip, replies_to, translator }
+import ./center { center_with_slip, replies_to, translation, translator }
 import ./chain { Status }
 import ./doubts
+import ./history
 import ./main { play }
 import ./phrases
 import ./translations
@@ -273,5 +275,46 @@ test "a coordinator can't say that an original is still right without having see
     tab.click("Go on with the new wording")
     tab.click("It's still right")
     expect center.open_doubts().is_empty() and center.checks() == ["cora: We open at 10"]
+  })
+}
+
+// ## At the same time
+
+test "a doubt that three people close at once is closed once, and the save goes through" {
+  play(() => {
+    center = center_with_slip()
+    (hours, doubt_id) = (center.hours, center.doubt(center.bo, "es", "Nine?"))
+    saving = translation(center.ana, hours, "es", "en", "Abrimos a las 9", doubt_ids: [doubt_id])
+    closings = [
+      center.ana.new_call(saving),
+      center.bo.new_call(Server.doubts.withdraw(hours, "es", doubt_id)),
+      center.cora.new_call(Server.doubts.dismiss(hours, "es", doubt_id, "No")),
+    ]
+    simulate(only: [], () => {
+      is_refused = tasks.map_index(3, i => closings[i].send().contains("already been closed"))
+      events = center.cora.send(Server.history.of_phrase(hours))
+      [closing] = events.filter(it => it.deed is :closed(_)) else panic("it closes once")
+      expect is_refused == [false, closing.author != "bo", closing.author != "cora"]
+      expect center.statuses() == [:current, :source_changed, :current]
+    })
+  })
+}
+
+test "two doubts that race a correction leave at most one, about the words that were seen" {
+  play(() => {
+    center = center_with_slip()
+    racing = [
+      center.bo.new_call(Server.doubts.raise(center.hours, "es", 1, "Nine?")),
+      center.bo.new_call(Server.doubts.raise(center.hours, "es", 1, "Eight?")),
+      center.ana.new_call(translation(center.ana, center.hours, "es", "en", "Abrimos a las 9")),
+    ]
+    simulate(only: [], () => {
+      has_worked = tasks.map_index(3, i => racing[i].send().status() == 200)
+      open = center.cora.send(Server.doubts.list())
+      expect has_worked[2] and open.size <= 1 and open.size == has_worked[..2].count(it => it)
+      expect open.all(it => it.text == "Abrimos a las 8")
+      expect center.version("es")?.status
+        == if open.is_empty() { Status.current } else { Status.in_doubt }
+    })
   })
 }
