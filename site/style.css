@@ -74,6 +74,11 @@ fieldset[name=code] { display: contents }
 /* A card whose version isn't current. */
 .behind { border-color: color-mix(in oklab, var(--warning) 60%, transparent) }
 
+/* Otherwise a coordinator's six links push the account menu off a tablet. */
+@media (48rem < width < 66rem) {
+  .shell > header nav svg, .shell > header .wide-only { display: none }
+}
+
 @media print {
   .screen-only { display: none !important }
 }

@@ -88,7 +88,7 @@ export mutation raise(
   check_has_ink(reason, "reason")
   if version.number != seen_number {
     fail calls.invalid(
-      "Your doubt wasn't raised, because this wording has been corrected. Read the new one first."
+      "Your doubt wasn't raised, because this wording has been corrected. Read the new one, and go on with it if you still have a doubt."
     )
   }
 

@@ -137,7 +137,7 @@ export mutation confirm(
   original = db.versions.get((id, code)) else panic("a phrase is added with its original")
   if original.number != seen_number {
     fail calls.invalid(
-      "Nothing was saved, because this wording has been corrected. Read the new one first."
+      "Nothing was saved, because this wording has been corrected. Read the new one, and go on with it if it's right."
     )
   }
 

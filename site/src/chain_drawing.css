@@ -13,7 +13,7 @@ figure {
 
 .current { --edge-color: var(--success); --edge-style: solid }
 .source_changed { --edge-color: var(--warning); --edge-style: dashed }
-.in_doubt { --edge-color: var(--danger); --edge-style: dashed }
+.in_doubt { --edge-color: var(--destructive); --edge-style: dashed }
 .waiting { --edge-color: var(--muted-foreground); --edge-style: dotted }
 
 .chain { padding: 3px; overflow-x: auto }
@@ -37,7 +37,7 @@ a {
 }
 
 .source_changed > a { border-color: var(--warning) }
-.in_doubt > a { border-color: var(--danger) }
+.in_doubt > a { border-color: var(--destructive) }
 a:hover { border-color: var(--primary) }
 strong { overflow: hidden; text-overflow: ellipsis }
 small { display: flex; align-items: center; gap: 0.3rem }
@@ -50,8 +50,8 @@ small { display: flex; align-items: center; gap: 0.3rem }
   right: 0.3rem;
   padding-inline: 0.4rem;
   border-radius: var(--radius);
-  background: color-mix(in oklab, var(--danger) 12%, var(--card));
-  color: var(--danger);
+  background: color-mix(in oklab, var(--destructive) 12%, var(--card));
+  color: var(--destructive);
   font-size: 0.7rem;
   font-weight: 600;
 }

@@ -50,7 +50,7 @@ view DeskScreen() at "/desk" in Layout {
     jobs={@mine.jobs}
     status={:waiting}
     heading="On its way to you"
-    hint="Something further up the chain has changed. You can wait for it, or switch to a source that's current."
+    hint="Something further up the chain has changed, or is in doubt. You can wait for it, or switch to a source that's current."
   />
 }
 

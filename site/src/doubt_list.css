@@ -5,7 +5,7 @@
   display: grid;
   justify-items: start;
   gap: 0.15rem;
-  border-color: var(--danger);
+  border-color: var(--destructive);
   --wording-size: 1rem;
 }
 
