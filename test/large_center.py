@@ -2,6 +2,7 @@
 """Fills the built server with 150 phrases in 25 languages, corrects them all, and reads each screen.
 
 Every phrase goes through all the languages in one chain, and the first has the longest wording.
+In the end every version is doubted, with the longest reason.
 """
 import http.client
 import json
@@ -78,6 +79,7 @@ def fill_and_read():
     assert {row["flagged"] for row in timed("overview/of_phrases")["rows"]} == {24}
     assert timed("overview/of_languages")[1]["holding_up"] == 23 * PHRASES
     press_late(longest)
+    doubt_everything(longest)
 
 
 def press_late(phrase):
@@ -95,6 +97,37 @@ def press_late(phrase):
     timed("phrases/post_again", id=phrase, seen=details)
     assert timed("samples/are_offered") is False
     timed("samples/begin", needed=[], first=details, code=CODES[0], refusal="already has a phrase")
+
+
+def doubt_everything(phrase):
+    reason = "𞤀" * 300
+    for row in call("overview/of_phrases")["rows"]:
+        for code in CODES:
+            number = 2 if code == CODES[0] else 1
+            call("doubts/raise", id=row["id"], code=code, seen_number=number, reason=reason)
+
+    assert len(timed("doubts/list")) == timed("doubts/list_size") == 25 * PHRASES
+    assert timed("desk/review_count") == 24 * PHRASES
+    assert sum(len(job["doubts"]) for job in timed("desk/mine")["jobs"]) == 24 * PHRASES
+    assert timed("overview/of_languages")[2]["holding_up"] == 22 * PHRASES
+    notices = timed("board/in_language", code=CODES[-1])["notices"]
+    assert {notice["version"]["status"] for notice in notices} == {"source_changed"}
+
+    ids = [doubt["id"] for doubt in timed("doubts/of_phrase", id=phrase)]
+    text = timed("workbench/open", id=phrase, code=CODES[1])["version"]["text"]
+    check = dict(code=CODES[1], source=CODES[0], seen_number=2, change={"was": text, "now": text})
+    timed("phrases/confirm", id=phrase, seen_number=2, doubt_ids=ids * 2000, note=reason)
+    timed("translations/save", id=phrase, doubt_ids=ids * 2000, note=reason, **check)
+    timed("doubts/withdraw", id=phrase, code=CODES[2], doubt_id=ids[2])
+    timed("doubts/dismiss", id=phrase, code=CODES[3], doubt_id=ids[3], reason=reason)
+    timed("doubts/clear", id=phrase, code=CODES[3], doubt_id=ids[3])
+    again = timed("doubts/raise", id=phrase, code=CODES[0], seen_number=2, reason=reason)
+    details = call("phrases/get", id=phrase)["details"]
+    change = {"was": details, "now": {**details, "text": text}}
+    timed("phrases/correct", id=phrase, change=change, note=reason, doubt_ids=[again] * 50_000)
+    assert [doubt["id"] for doubt in call("doubts/of_phrase", id=phrase)] == ids[4:]
+    assert timed("doubts/replies") == []
+    assert len(timed("history/of_phrase", id=phrase)) == 30 + 26 + 5  # saves, doubts and closings
 
 
 with tempfile.TemporaryDirectory() as folder:
