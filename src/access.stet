@@ -49,6 +49,12 @@ pub fn is_on_team(db: State, user: User) -> Bool {
   is_coordinator(user) or db.assignments.count_under(user.id) > 0
 }
 
+// The same, for a claim, which then doesn't share a mistake in the code.
+pub spec fn is_teammate(db: State, user: User) -> Bool {
+  user.role >= Role.coordinator.rank()
+    or any code: Text { db.assignments.row((user.id, code)) is not none }
+}
+
 // Only this module can make one, and there's no other way to look inside the history or a doubt.
 pub check Teammate { reader: Reader } where reader.owner == state.team
 

@@ -18,11 +18,18 @@ pub data Board { language: Language, notices: List<Notice> }
 // What it offers as "Current in …" is current, and it's offered whenever the version isn't.
 spec fn Notice.is_true(self, db: State, code: Str) -> Bool {
   status = db.true_status(@id, code)
-  has_version = if @version is some(it) { it.is_true(db, @id, code) } else { status == :missing }
+  has_version = if @version is some(it) {
+    it.is_true(db, @id, code, is_public: true)
+  } else {
+    status == :missing
+  }
+
   has_version
     and db.phrases.row(@id)?.title == @title
     and if @fallback is some(it) {
-      status != :current and it.status == :current and it.is_true(db, @id, it.language.code)
+      status != :current
+        and it.status == :current
+        and it.is_true(db, @id, it.language.code, is_public: true)
     } else {
       status == :current
     }

@@ -53,13 +53,29 @@ pub proof fn correction_flags_everything_below(
   require made_from.number <= old_source.number and new_text != old_source.text
   require chain.versions.get(made_from.language) == revised(old_source, new_text, new_basis)
   require is_below(chain, language, translation, distance)
-  claim chain.status(language) is :source_changed | :waiting
+  claim chain.status(language) is :source_changed | :waiting | :in_doubt
+
+  flag_passes_down(chain, language, translation, distance, chain.versions.size)
+}
+
+// Rule 12: the same goes for a translation with an open doubt.
+pub proof fn doubt_flags_everything_below(
+  chain: Chain,
+  translation: Str,
+  language: Str,
+  distance: Size,
+) {
+  require chain.versions.get(translation)?.basis is not none, chain.doubted.has(translation)
+  require is_below(chain, language, translation, distance)
+  claim chain.status(translation) == :in_doubt
+  claim chain.status(language) is :source_changed | :waiting | :in_doubt
 
   flag_passes_down(chain, language, translation, distance, chain.versions.size)
 }
 
 proof fn flag_passes_down(chain: Chain, language: Str, flagged: Str, distance: Size, steps: Size) {
-  require chain.basis_of(flagged) is some(old_basis) and not chain.is_latest(old_basis)
+  require chain.basis_of(flagged) is some(old_basis)
+    and (chain.doubted.has(flagged) or not chain.is_latest(old_basis))
   require is_below(chain, language, flagged, distance)
   claim not chain.is_current(language, steps)
 
@@ -86,6 +102,7 @@ pub proof fn status_is_exact(chain: Chain, language: Str) {
 spec fn status_by_rule(chain: Chain, language: Str) -> Status {
   version = chain.versions.get(language) else return :missing
   basis = version.basis else return :current
+  if chain.doubted.has(language) { return :in_doubt }
   if chain.versions.get(basis.language)?.number != basis.number { return :source_changed }
   if chain.status(basis.language) == :current { :current } else { :waiting }
 }

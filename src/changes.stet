@@ -30,7 +30,7 @@ spec fn Change.is_since(self, db: State, id: Str, basis: Basis) -> Bool {
 
 // If a version's own source has changed, then that's the first of these.
 pub spec fn starts_with_own_source(changes: [Change], db: State, id: Str, code: Str) -> Bool {
-  if db.true_status(id, code) != :source_changed { return true }
+  if not state.is_behind(db.versions, id, code) { return true }
   db.versions.row((id, code))?.basis is some(basis)
     and changes.size > 0
     and changes[0].is_since(db, id, basis)

@@ -40,12 +40,19 @@ fn has_true_closings(before: State, after: State, tx: Tx, reader: Reader) -> Boo
     has_new_words = after.versions.get((id, code))?.text != before.versions.get((id, code))?.text
     is_allowed = match closing.outcome {
       :corrected => is_writer and has_new_words
-      :still_right => is_writer and not has_new_words and has_ink(closing.answer)
+      :still_right => is_writer and not has_new_words
       :withdrawn => was.raiser_id == tx.user_id and is_on_team(before, tx)
-      :dismissed => is_coordinator(tx) and has_ink(closing.answer)
+      :dismissed => is_coordinator(tx)
     }
 
     is_allowed and closing.closer_id == tx.user_id and closing.at == tx.now
+  })
+}
+
+fn has_needed_answers(before: State, after: State, reader: Reader) -> Bool {
+  after.doubts.all_changes(before.doubts, (_, _, doubt) => {
+    closing = opened(doubt, reader)?.closing else return true
+    closing.outcome is :corrected | :withdrawn or has_ink(closing.answer)
   })
 }
 

@@ -82,6 +82,27 @@ export mutation raise(
   seen_number: Int,
   reason: Reason,
 ) -> Text {
+  spec has_one_open = any other: Text {
+    (old db).is_open((id, code, other))
+      and (old db).doubt_at((id, code, other))?.raiser_id == user.id
+  }
+
+  claim if (old db).is_valid() {
+    succeeds
+      == (access.is_teammate(old db, user)
+        and (old db).versions.row((id, code))?.number == seen_number
+        and has_ink(reason)
+        and not has_one_open)
+  }
+
+  claim if succeeds {
+    access.is_teammate(old db, user)
+      and db.versions.row((id, code)) is some(saved)
+      and db.doubt_at((id, code, result))
+        == Doubt { version: saved, raiser_id: tx.user_id, at: tx.now, reason }
+      and db.doubts.differs_only_at(old db.doubts, (id, code, result))
+  }
+
   teammate = access.teammate(db, user)
   version = db.versions.get((id, code))
     else fail calls.not_found("That version isn't here. Its phrase may have been deleted.")
@@ -98,33 +119,78 @@ export mutation raise(
   }
 
   doubt_id = tx.new_id()
-  db.save_doubt((id, code, doubt_id), Doubt { version, raiser_id: user.id, at: tx.now, reason })
+  if db.doubts.has((id, code, doubt_id)) { panic("a new id isn't in use") }
+  db.save_doubt((id, code, doubt_id), Doubt { version, raiser_id: tx.user_id, at: tx.now, reason })
   doubt_id
 }
 
 // ## Closing
+
+// Rule 13: whether each open doubt that's named has been given this closing, and no other has
+// changed.
+pub spec fn closes_just(
+  before: State,
+  after: State,
+  id: Text,
+  code: Text,
+  doubt_ids: [Text],
+  closing: Closing,
+) -> Bool {
+  every key: DoubtKey {
+    if key.0 == id and key.1 == code and doubt_ids.has(key.2) and before.is_open(key) {
+      before.doubt_at(key) is some(was)
+        and after.doubt_at(key)?.closing is some(given)
+        and identical(given, Closing { ..closing, id: given.id })
+        and identical(after.doubt_at(key), some(Doubt { ..was, closing: given }))
+        and after.open_doubts.row(key) is none
+    } else {
+      identical(after.doubts.row(key), before.doubts.row(key))
+        and after.open_doubts.row(key) == before.open_doubts.row(key)
+    }
+  }
+}
+
+pub spec fn closing_by(tx: Tx, outcome: Outcome, answer: Note) -> Closing {
+  Closing { id: "", outcome, closer_id: tx.user_id, at: tx.now, answer }
+}
+
+pub spec fn are_unchanged(before: State, after: State) -> Bool {
+  every key: DoubtKey { identical(after.doubts.row(key), before.doubts.row(key)) }
+}
+
+// Whether a check with this note would close a doubt without answering it.
+pub spec fn lacks_answer(db: State, id: Text, code: Text, doubt_ids: [Text], note: Note) -> Bool {
+  not has_ink(note) and any doubt_id in doubt_ids { db.is_open((id, code, doubt_id)) }
+}
 
 // Closes the doubts that a version's form showed, as part of saving it. Any that have been closed
 // since are left alone.
 pub fn close_by_save(
   teammate: Teammate,
   edit db: State,
-  edit tx: Tx,
   id: Text,
   code: Text,
   doubt_ids: [Text],
-  outcome: Outcome,
-  note: Note,
+  closing: Closing,
 ) {
-  is_silent_check = outcome == :still_right and not has_ink(note)
+  claim fails
+    == (closing.outcome == :still_right
+      and lacks_answer(old db, id, code, doubt_ids, closing.answer))
+  claim if succeeds { closes_just(old db, db, id, code, doubt_ids, closing) }
+  claim identical(db, State { ..old db, doubts: db.doubts, open_doubts: db.open_doubts })
+  claim if (old db).has_valid_doubts() { db.has_valid_doubts() }
+
+  is_silent_check = closing.outcome == :still_right and not has_ink(closing.answer)
   if is_silent_check and doubt_ids.any(it => teammate.open_doubt(db, (id, code, it)) is not none) {
     fail calls.invalid("To answer a doubt, say why it's still right.", field: "note")
   }
 
-  for doubt_id in doubt_ids {
+  for done, doubt_id in doubt_ids {
+    invariant closes_just(old db, db, id, code, doubt_ids[..done], closing)
+
     key: DoubtKey = (id, code, doubt_id)
     doubt = teammate.open_doubt(db, key) else continue
-    db.save_doubt(key, doubt.closed(edit tx, outcome, note))
+    db.save_doubt(key, Doubt { ..doubt, closing })
   }
 }
 
@@ -136,10 +202,18 @@ export mutation withdraw(
   code: Text,
   doubt_id: Text,
 ) {
+  claim succeeds
+    == (access.is_teammate(old db, user)
+      and (old db).is_open((id, code, doubt_id))
+      and (old db).doubt_at((id, code, doubt_id))?.raiser_id == user.id)
+  claim if succeeds {
+    closes_just(old db, db, id, code, [doubt_id], closing_by(tx, :withdrawn, ""))
+  }
+
   key: DoubtKey = (id, code, doubt_id)
   doubt = access.own_doubt(db, user, key)
   check_is_open(doubt)
-  db.save_doubt(key, doubt.closed(edit tx, :withdrawn, ""))
+  db.save_doubt(key, Doubt { ..doubt, closing: Closing(edit tx, :withdrawn, "") })
 }
 
 export mutation dismiss(
@@ -151,11 +225,17 @@ export mutation dismiss(
   doubt_id: Text,
   reason: Reason,
 ) {
+  require access.is_coordinator(User.of_staff(staff))  // Every `Staff` is.
+  claim succeeds == ((old db).is_open((id, code, doubt_id)) and has_ink(reason))
+  claim if succeeds {
+    closes_just(old db, db, id, code, [doubt_id], closing_by(tx, :dismissed, reason))
+  }
+
   key: DoubtKey = (id, code, doubt_id)
   doubt = access.doubt_to_dismiss(db, staff, key)
   check_is_open(doubt)
   check_has_ink(reason, "reason")
-  db.save_doubt(key, doubt.closed(edit tx, :dismissed, reason))
+  db.save_doubt(key, Doubt { ..doubt, closing: Closing(edit tx, :dismissed, reason) })
 }
 
 fn check_is_open(doubt: Doubt) {

@@ -89,7 +89,7 @@ fn events_of(db: State, key: DoubtKey, doubt: Doubt) -> List<Event> {
   closing = doubt.closing else return [raising]
   closed = Event {
     ..raising,
-    id: closing.id,
+    id: "{closing.id} {id}",
     deed: :closed(ClosedDoubt { outcome: closing.outcome, raiser: raising.author }),
     author: account.name_of(db, closing.closer_id),
     at: closing.at,

@@ -6,7 +6,7 @@ import ./chain { Words }
 import ./doubts
 import ./language { Language }
 import ./shown { ShownVersion }
-import ./state { Note, Phrase, State, Title, Topic }
+import ./state { Closing, Note, Phrase, State, Title, Topic }
 import ./typing { check_has_ink, has_ink, tidied }
 
 // What the coordinator writes. `text` is the original wording.
@@ -25,8 +25,9 @@ pub data ShownPhrase {
 }
 
 export query get(user: User?, db: State, id: Text) -> ShownPhrase by anyone {
+  spec is_public = not (user is some(caller) and access.is_teammate(db, caller))
   claim if succeeds and db.is_valid() {
-    every it in result.versions { it.is_true(db, id, it.language.code) }
+    every it in result.versions { it.is_true(db, id, it.language.code, is_public: is_public) }
   }
 
   claim if succeeds { saved_details(db, id) == result.details }
@@ -88,6 +89,8 @@ export mutation correct(
   note: Note,
   doubt_ids: List<Text> = [],
 ) -> Details {
+  require access.is_coordinator(User.of_staff(staff))  // Every `Staff` is.
+
   // `over` returns only if they saw the details that are stored, as typing.stet proves.
   claim succeeds
     == (saved_details(old db, id) is some(stored)
@@ -109,15 +112,31 @@ export mutation correct(
       and db.versions.differs_only_at(old db.versions, (id, was.original))
   }
 
+  claim if succeeds and (old db).phrases.row(id) is some(was) {
+    if saved_details(old db, id)?.text == result.text {
+      doubts.are_unchanged(old db, db)
+    } else {
+      doubts.closes_just(
+        old db,
+        db,
+        id,
+        was.original,
+        doubt_ids,
+        doubts.closing_by(tx, :corrected, note),
+      )
+    }
+  }
+
+  claim if succeeds { state.adds_true_entries(old db, db, tx) }
+
   phrase = access.phrase_to_manage(db, staff, id)
   typed = change.over(details_of(db, id, phrase))
   check_has_ink(typed.title, "title")
   text = tidied(typed.text)
-  if text != db.original_text(id, phrase) {
-    teammate = access.teammate(db, User.of_staff(staff))
-    doubts.close_by_save(teammate, edit db, edit tx, id, phrase.original, doubt_ids, :corrected, note)
-  }
-
+  answered = if text == db.original_text(id, phrase) { List<Text>() } else { doubt_ids }
+  teammate = access.teammate(db, User.of_staff(staff))
+  closing = Closing(edit tx, :corrected, note)
+  doubts.close_by_save(teammate, edit db, id, phrase.original, answered, closing)
   db.phrases.put(id, Phrase { ..phrase, title: typed.title, topic: typed.topic })
   db.save_version(edit tx, id, phrase.original, text, none, note)
   Details { ..typed, text }
@@ -133,6 +152,26 @@ export mutation confirm(
   doubt_ids: List<Text>,
   note: Note,
 ) {
+  require access.is_coordinator(User.of_staff(staff))  // Every `Staff` is.
+  claim succeeds
+    == ((old db).phrases.row(id) is some(it)
+      and (old db).versions.row((id, it.original))?.number == seen_number
+      and not doubts.lacks_answer(old db, id, it.original, doubt_ids, note))
+  claim if succeeds and db.phrases.row(id) is some(it) {
+    doubts.closes_just(
+      old db,
+      db,
+      id,
+      it.original,
+      doubt_ids,
+      doubts.closing_by(tx, :still_right, note),
+    )
+  }
+
+  claim every key: (Text, Text) { db.versions.row(key) == (old db).versions.row(key) }
+  claim if succeeds and not has_ink(note) { doubts.are_unchanged(old db, db) }
+  claim if succeeds { state.adds_true_entries(old db, db, tx) }
+
   code = access.phrase_to_manage(db, staff, id).original
   original = db.versions.get((id, code)) else panic("a phrase is added with its original")
   if original.number != seen_number {
@@ -142,7 +181,8 @@ export mutation confirm(
   }
 
   teammate = access.teammate(db, User.of_staff(staff))
-  doubts.close_by_save(teammate, edit db, edit tx, id, code, doubt_ids, :still_right, note)
+  closing = Closing(edit tx, :still_right, note)
+  doubts.close_by_save(teammate, edit db, id, code, doubt_ids, closing)
   db.save_version(edit tx, id, code, original.text, original.basis, note)
 }
 

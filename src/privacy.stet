@@ -1,8 +1,9 @@
-// Rule 9. Each function here makes one call on two stores, and is proved to get the same reply or
-// the same refusal from both. Nothing calls them.
+// Rules 9 and 14. Each function here makes one call on two stores, and is proved to get the same
+// reply or the same refusal from both. Nothing calls them.
 import server/backend { User }
 import ./board
 import ./desk
+import ./doubts
 import ./history
 import ./languages
 import ./phrases
@@ -23,8 +24,8 @@ spec fn is_outsider(db: State, user: User?) -> Bool {
     and every code: Text { db.assignments.row((member.id, code)) is none }
 }
 
-// What anyone may ask for doesn't depend on people's names, or on the history, which is all that
-// says who wrote a version and what their note was.
+// What anyone may ask for doesn't depend on people's names, the history or the doubts, which are
+// all that say who did something and what they wrote. It does depend on which doubts are open.
 pub fn public_queries_hide_people(
   edit db: State,
   other: State,
@@ -41,6 +42,7 @@ pub fn public_queries_hide_people(
   )
   db.names = copy other.names
   db.history = copy other.history
+  db.doubts = copy other.doubts
   after = (
     outcome(() => board.in_language(db, code)),
     outcome(() => phrases.get(user, db, id)),
@@ -108,5 +110,16 @@ pub fn workbench_tells_nothing(
 
   here = outcome(() => workbench.open(user, db, id, code))
   there = outcome(() => workbench.open(user, other, id, code))
+  proof_only(identical(here, there))
+}
+
+pub fn doubts_tell_nothing(db: State, other: State, user: User, id: Text) -> ProofOnly<Bool>
+    fails nothing {
+  proved require is_outsider(db, user), is_outsider(other, user)
+  claim result
+
+  here = (outcome(() => doubts.of_phrase(user, db, id)), outcome(() => doubts.replies(user, db)))
+  there =
+    (outcome(() => doubts.of_phrase(user, other, id)), outcome(() => doubts.replies(user, other)))
   proof_only(identical(here, there))
 }

@@ -79,6 +79,12 @@ pub State is saved_state.Stored {
     )
     proved require kept_closings
 
+    // No proof was found for this as a rule, so each mutation that closes a doubt claims it.
+    tx.guard_rule(
+      "a doubt that's dismissed, or found still right, has an answer",
+      has_needed_answers(before, after, private_rows.read_as(team)),
+    )
+
     kept_clearings = tx.keeps_rule(
       "only its raiser clears a doubt, once it's closed",
       has_true_clearings(before, after, tx, private_rows.read_as(team)),

@@ -14,13 +14,14 @@ pub data ShownVersion {
 }
 
 // Whether this has the words and the number that are saved for that phrase and language, and the
-// status that they truly have.
-pub spec fn ShownVersion.is_true(self, db: State, id: Str, code: Str) -> Bool {
+// status that they truly have. In public, "In doubt" has to be "Awaiting another look".
+pub spec fn ShownVersion.is_true(self, db: State, id: Str, code: Str, is_public: Bool) -> Bool {
+  status = db.true_status(id, code)
   db.languages.row(code) == @language
     and db.versions.row((id, code)) is some(saved)
     and @text == saved.text
     and @number == saved.number
-    and @status == db.true_status(id, code)
+    and @status == if is_public and status == :in_doubt { Status.source_changed } else { status }
 }
 
 spec fn ShownVersion.is_from(self, db: State, chain: Chain, code: Text) -> Bool {

@@ -48,7 +48,7 @@ pub data Doubt {
 
 pub type Outcome = corrected | still_right | withdrawn | dismissed
 
-// `id` gives its place in the phrase's history.
+// `id` gives its place in the phrase's history. The doubts that one save closes share it.
 pub data Closing { id: Text, outcome: Outcome, closer_id: Text, at: Moment, answer: Note }
 
 // A phrase, a language and an id that sorts after earlier ones.
@@ -93,12 +93,12 @@ pub fn State.chain(self, phrase_id: Str) -> Chain {
     result.versions.get(code) == @versions.row((phrase_id, code))
   }
 
+  claim every code: Text { result.doubted.has(code) == @is_doubted(phrase_id, code) }
   claim every code: Text { result.status(code) == @true_status(phrase_id, code) } by {
     chain_gives_true_status(self, phrase_id, result, code)
   }
 
-  doubted = @open_doubts.all().under(phrase_id).keys().map(((_, code, _)) => code)
-  var found = Chain { doubted: Set.of(doubted) }
+  var found = Chain { doubted: Set.of(@doubted_languages(phrase_id)) }
   for row in @versions.all().under(phrase_id) {
     invariant every code: Text {
       found.versions.get(code)
@@ -113,6 +113,15 @@ pub fn State.chain(self, phrase_id: Str) -> Chain {
   }
 
   found
+}
+
+fn State.doubted_languages(self, phrase_id: Str) -> List<Text> {
+  claim every code: Text { result.has(code) == @is_doubted(phrase_id, code) }
+
+  keys = @open_doubts.all().under(phrase_id).keys()
+  prove every (_, code, id) in keys { @open_doubts.row((phrase_id, code, id)) is not none }
+  prove every (_, code, _) in keys { @is_doubted(phrase_id, code) }
+  keys.map(((_, code, _)) => code)
 }
 
 // Whether any phrase has a version in this language.
@@ -172,9 +181,8 @@ pub fn State.save_doubt(edit self, key: DoubtKey, doubt: Doubt) {
   if doubt.closing is none { @open_doubts.put(key, ()) } else { @open_doubts.remove(key) }
 }
 
-pub fn Doubt.closed(self, edit tx: Tx, outcome: Outcome, answer: Note) -> Doubt {
-  closing = Closing { id: tx.new_id(), outcome, closer_id: tx.user_id, at: tx.now, answer }
-  Doubt { ..self, closing }
+pub fn Closing.new(edit tx: Tx, outcome: Outcome, answer: Note) -> Closing {
+  Closing { id: tx.new_id(), outcome, closer_id: tx.user_id, at: tx.now, answer }
 }
 
 pub fn State.delete_phrase(edit self, id: Str) {
@@ -194,5 +202,17 @@ pub fn State.delete_phrase(edit self, id: Str) {
 spec fn State.has_entry(self, phrase_id: Str, code: Str, entry: Entry) -> Bool {
   any entry_id: Text {
     @history.row((phrase_id, code, entry_id)) == Private(team, entry)
+  }
+}
+
+// Whether each new entry holds the version that was saved, who saved it and when.
+pub spec fn adds_true_entries(before: State, after: State, tx: Tx) -> Bool {
+  every key: (Text, Text, Text) {
+    identical(after.history.row(key), before.history.row(key))
+      or (after.history.row(key) is some(stored)
+        and stored.read(private_rows.read_as(team)) is some(entry)
+        and after.versions.row((key.0, key.1)) == entry.version
+        and entry.author_id == tx.user_id
+        and entry.at == tx.now)
   }
 }

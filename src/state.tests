@@ -266,17 +266,22 @@ test "a doubt is closed by someone who may, and says how, who and when" {
     (Outcome.dismissed, "cora"),
   )
   (closer, has_new_words) = each(("ana", true), ("ana", false), ("bo", false), ("cora", false))
-  (signer, answer): (Str, Note) = each((closer, "Because"), (closer, ""), ("mal", "Because"))
+  signer = each(closer, "mal")
   broken = broken_after_doubt(closer, db => {
     if has_new_words { save(edit db, closer, "es", "Cerrado", based_on("en")) }
-    db.save_doubt(bos_key, closed_by(signer, outcome, answer))
+    db.save_doubt(bos_key, closed_by(signer, outcome))
   })
 
-  is_allowed = closer == rightful
-    and signer == closer
-    and has_new_words == (outcome == :corrected)
-    and (answer != "" or outcome is :corrected | :withdrawn)
+  is_allowed = closer == rightful and signer == closer and has_new_words == (outcome == :corrected)
   expect broken == if is_allowed { none } else { rule }
+}
+
+test "a doubt that's dismissed, or found still right, has an answer" {
+  (closer, outcome) = each(("ana", Outcome.still_right), ("cora", Outcome.dismissed))
+  expect broken_after_doubt(
+    closer,
+    db => db.save_doubt(bos_key, closed_by(closer, outcome, "\u{ad}")),
+  ) == "a doubt that's dismissed, or found still right, has an answer"
 }
 
 test "only its raiser clears a doubt, once it's closed" {

@@ -4,8 +4,8 @@ import server/backend { Tx, User }
 import ./access
 import ./chain { Basis, Chain, Words }
 import ./doubts
-import ./state { Note, Outcome, State }
-import ./typing { tidied }
+import ./state { Closing, Note, Outcome, State }
+import ./typing { has_ink, tidied }
 
 // Saves a new translation, a correction, or the same words again to say that they're still right.
 // `seen_number` is the number of the source's wording that was on the translator's screen. If the
@@ -33,7 +33,8 @@ export mutation save(
     == (is_allowed
       and change.over(stored) returns typed
       and tidied(typed else "") returns words
-      and not (words == stored and is_overtaken(old db, id, code, source, seen_number)))
+      and not (words == stored and is_overtaken(old db, id, code, source, seen_number))
+      and not (words == stored and doubts.lacks_answer(old db, id, code, doubt_ids, note)))
 
   claim if succeeds {
     db.versions.row((id, code)) is some(saved)
@@ -43,6 +44,17 @@ export mutation save(
   }
 
   claim db.versions.differs_only_at(old db.versions, (id, code))
+  claim if succeeds and result == stored and not has_ink(note) { doubts.are_unchanged(old db, db) }
+  claim if succeeds {
+    doubts.closes_just(
+      old db,
+      db,
+      id,
+      code,
+      doubt_ids,
+      doubts.closing_by(tx, if result == stored { :still_right } else { :corrected }, note),
+    )
+  }
 
   // Rule 10, for this version and every other.
   claim every other: Text {
@@ -54,6 +66,9 @@ export mutation save(
       db.true_status(id, other) == :current
     }
   }
+
+  claim if succeeds and (old db).is_valid() { db.is_valid() }
+  claim if succeeds { state.adds_true_entries(old db, db, tx) }
 
   _ = access.phrase_to_translate(db, user, id, code)
   basis = Basis { language: source, number: seen_number }
@@ -68,7 +83,8 @@ export mutation save(
   }
 
   outcome: Outcome = if text == saved_text { :still_right } else { :corrected }
-  doubts.close_by_save(access.teammate(db, user), edit db, edit tx, id, code, doubt_ids, outcome, note)
+  closing = Closing(edit tx, outcome, note)
+  doubts.close_by_save(access.teammate(db, user), edit db, id, code, doubt_ids, closing)
   db.save_version(edit tx, id, code, text, basis, note, must_record: must_record)
   proof state.checked_source_leads_back(chain, db.versions, id, code, source, chain.versions.size)
   proof state.saving_flagged_flags_no_other(old db, db, id, code)

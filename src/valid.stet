@@ -10,6 +10,7 @@ pub spec fn State.is_valid(self) -> Bool {
     and @has_valid_assignments()
     and @has_valid_phrases()
     and @has_valid_versions()
+    and @has_valid_doubts()
     and is_rooted(@versions)
     and is_on_record(@versions, @history)
 }
@@ -59,6 +60,22 @@ spec fn State.has_valid_versions(self) -> Bool {
       }
     }
   }
+}
+
+// ## The doubts
+
+// A saved doubt, if the team can open it.
+pub spec fn State.doubt_at(self, key: DoubtKey) -> Doubt? {
+  opened(@doubts.row(key), private_rows.read_as(team))
+}
+
+pub spec fn State.is_open(self, key: DoubtKey) -> Bool {
+  @doubt_at(key) is some(doubt) and doubt.closing is none
+}
+
+// Statuses go by `open_doubts`, which has just the doubts that are open.
+pub spec fn State.has_valid_doubts(self) -> Bool {
+  every key: DoubtKey { (@open_doubts.row(key) is not none) == @is_open(key) }
 }
 
 // ## The history

@@ -23,13 +23,13 @@ pub data Workbench {
 }
 
 export query open(user: User, db: State, id: Text, code: Text) -> Workbench {
-  claim if succeeds and result.version is some(own) { own.is_true(db, id, code) }
+  claim if succeeds and result.version is some(own) { own.is_true(db, id, code, is_public: false) }
   claim if succeeds { changes.starts_with_own_source(result.changes, db, id, code) }
 
   // Work is marked against a source's number, so that has to come with the right words.
   claim if succeeds and db.is_valid() {
-    result.usual_source.is_true(db, id, result.usual_source.language.code)
-      and every it in result.sources { it.is_true(db, id, it.language.code) }
+    result.usual_source.is_true(db, id, result.usual_source.language.code, is_public: false)
+      and every it in result.sources { it.is_true(db, id, it.language.code, is_public: false) }
   }
 
   phrase = access.phrase_to_translate(db, user, id, code)

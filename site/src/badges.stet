@@ -8,14 +8,14 @@ pub table status_label(status: Status) -> Literal {
   :source_changed => "Awaiting another look"
   :waiting        => "Waiting on its source"
   :missing        => "Not translated yet"
-  :in_doubt => "In doubt"
+  :in_doubt       => "In doubt"
 }
 
 pub table status_tone(status: Status) -> Literal {
   :current                    => "success"
   :source_changed or :waiting => "warning"
   :missing                    => "muted"
-  :in_doubt => "danger"
+  :in_doubt                   => "danger"
 }
 
 pub view StatusIcon(status: Status) {

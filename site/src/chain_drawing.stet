@@ -22,7 +22,7 @@ pub view ChainDrawing(versions: [ShownVersion], open: [ShownDoubt]) {
   </figure>
 }
 
-view KeyEntry(status: Status) {<span class="{status.name}">{status_label(status)}</span>}
+view KeyEntry(status: Status) { <span class="{status.name}">{status_label(status)}</span> }
 
 // The versions that were made from `source`, each with its own branches.
 view Branches(versions: [ShownVersion], open: [ShownDoubt], source: Str?) {
@@ -50,6 +50,8 @@ view Node(version: ShownVersion, doubt_count: Int) {
         <StatusIcon status={version.status}/>{status_label(version.status)}
       </small>
     }
-    if doubt_count > 0 { <span class="tally">{doubt_count.with_noun("doubt", "doubts")}</span> }
+    if doubt_count > 0 {
+      <span class="tally">{doubt_count.with_noun("doubt", "doubts")}</span>
+    }
   </a>
 }

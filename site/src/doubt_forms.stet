@@ -14,6 +14,7 @@ pub view RaiseDialog(phrase_id: Str, version: ShownVersion, on.close) {
     <form
       key={version.language.code}
       on.submit={
+        // allow(unchecked-edit): The field starts blank, and replaces nothing.
         _ = await Server.doubts.raise(phrase_id, @seen.language.code, @seen.number, form)
         on.close()
       }
@@ -42,6 +43,7 @@ pub view DismissDialog(doubt: ShownDoubt, on.close) {
     <form
       key={doubt.id}
       on.submit={
+        // allow(unchecked-edit): The field starts blank, and replaces nothing.
         await Server.doubts.dismiss(doubt.phrase_id, doubt.language.code, doubt.id, form)
         on.close()
       }
@@ -66,6 +68,7 @@ pub view StillRightDialog(phrase_id: Str, original: ShownVersion, open: [ShownDo
     <form
       key={phrase_id}
       on.submit={
+        // allow(unchecked-edit): The field starts blank, and replaces nothing.
         await Server.phrases.confirm(phrase_id, @seen.number, @included, form)
         on.close()
       }
@@ -82,7 +85,8 @@ pub view StillRightDialog(phrase_id: Str, original: ShownVersion, open: [ShownDo
   </FormDialog>
 }
 
-// Shows a version as it stands. If that's newer than `seen`, only a press of theirs moves `seen` on.
+// Shows a version as it stands. If that's newer than `seen`, only a press of theirs moves `seen`
+// on.
 view SeenWording(phrase_id: Str, edit seen: ShownVersion) {
   live phrase = Server.phrases.get(phrase_id)
   live latest =

@@ -46,9 +46,16 @@ pub view VersionDoubts(phrase_id: Str, version: ShownVersion, open: [ShownDoubt]
     />
   }
   if @is_confirming {
-    <StillRightDialog phrase_id={phrase_id} original={version} open={@own} on.close={@is_confirming = false}/>
+    <StillRightDialog
+      phrase_id={phrase_id}
+      original={version}
+      open={@own}
+      on.close={@is_confirming = false}
+    />
   }
-  if @dismissing is some(doubt) { <DismissDialog doubt={doubt} on.close={@dismissing = none}/> }
+  if @dismissing is some(doubt) {
+    <DismissDialog doubt={doubt} on.close={@dismissing = none}/>
+  }
 }
 
 // The caller draws the dialog for dismissing, so that it stays if someone else closes the doubt.
@@ -65,7 +72,11 @@ pub view DoubtButtons(doubt: ShownDoubt, on.dismiss) {
     </button>
   }
   if doubt.may_manage {
-    <button class="ghost small" aria-label="Dismiss {doubt.raiser}'s {@subject}" on.click={on.dismiss()}>
+    <button
+      class="ghost small"
+      aria-label="Dismiss {doubt.raiser}'s {@subject}"
+      on.click={on.dismiss()}
+    >
       "Dismiss"
     </button>
   }
@@ -85,8 +96,8 @@ pub view DoubtNote(doubt: ShownDoubt, children: view()) {
   </div>
 }
 
-// A version's `open` doubts, inside a form that can close them. `included` has the ids that its save
-// names, which are those that it opened with and any that have been taken up since.
+// A version's `open` doubts, inside a form that can close them. `included` has the ids that its
+// save names, which are those that it opened with and any that have been taken up since.
 pub view DoubtsToAnswer(open: [ShownDoubt], edit included: List<Text>, heading: Str) {
   live taken = open.filter(it => @included.has(it.id))
 
@@ -101,7 +112,11 @@ pub view DoubtsToAnswer(open: [ShownDoubt], edit included: List<Text>, heading: 
       <strong>"A doubt was raised while you were working."</strong>
       <DoubtNote doubt={doubt}/>
       <p>"It stays open when you save, unless you take it up."</p>
-      <button type="button" aria-label="Take up {doubt.raiser}'s doubt" on.click={@included.push(doubt.id)}>
+      <button
+        type="button"
+        aria-label="Take up {doubt.raiser}'s doubt"
+        on.click={@included.push(doubt.id)}
+      >
         "Take it up"
       </button>
     </div>

@@ -32,7 +32,9 @@ view DoubtsScreen() at "/doubts" in Layout {
     }
   </data_table.Table>
   <data_table.Footer table={@table}/>
-  if @dismissing is some(doubt) { <DismissDialog doubt={doubt} on.close={@dismissing = none}/> }
+  if @dismissing is some(doubt) {
+    <DismissDialog doubt={doubt} on.close={@dismissing = none}/>
+  }
 }
 
 view VersionCell(doubt: ShownDoubt) {

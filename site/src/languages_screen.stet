@@ -30,7 +30,9 @@ view LanguagesScreen() at "/languages" in Layout {
   <header>
     <hgroup>
       <h1>"Languages"</h1>
-      <p>"A language holds up the versions below it while it's in doubt, or awaits another look."</p>
+      <p>
+        "A language holds up the versions below it while it's in doubt, or awaits another look."
+      </p>
     </hgroup>
     <button class="primary" on.click={@is_adding = true}>
       <Icon name={icons.plus}/>"Add a language"

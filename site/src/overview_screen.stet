@@ -78,7 +78,9 @@ view Totals(rows: [PhraseRow]) {
   </dl>
 }
 
-fn counted_as(status: Status) -> Status { if status == :in_doubt { :source_changed } else { status } }
+fn counted_as(status: Status) -> Status {
+  if status == :in_doubt { :source_changed } else { status }
+}
 
 view TitleCell(row: PhraseRow) {
   <div class="two-lines">

@@ -45,6 +45,11 @@ pub view PhraseButtons(phrase: ShownPhrase) {
     </button>
   </div>
   if @is_correcting {
-    <CorrectPhraseDialog key={phrase.id} phrase={phrase} open={doubts_about(phrase.versions[0].language, @open_doubts else [])} on.close={@is_correcting = false}/>
+    <CorrectPhraseDialog
+      key={phrase.id}
+      phrase={phrase}
+      open={doubts_about(phrase.versions[0].language, @open_doubts else [])}
+      on.close={@is_correcting = false}
+    />
   }
 }

@@ -56,7 +56,11 @@ pub view CorrectPhraseDialog(phrase: ShownPhrase, open: [ShownDoubt], on.close) 
       }
     >
       <h2>"Correction"</h2>
-      <DoubtsToAnswer open={open} included={edit @included} heading="A new wording, but not a new title or topic, will close:"/>
+      <DoubtsToAnswer
+        open={open}
+        included={edit @included}
+        heading="A new wording, but not a new title or topic, will close:"
+      />
       <DetailsFields details={edit @draft}/>
       <Field
         label="Note for the translators (optional)"

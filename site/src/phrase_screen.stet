@@ -28,7 +28,11 @@ view PhraseScreen(id: Text) at "/phrases/{id}" in Layout {
     </p>
     if @phrase.may_manage { <ToBePosted phrase={@phrase}/> }
   }
-  if @phrase.is_on_team { <TeamTabs phrase={@phrase}/> } else { <Versions phrase={@phrase} open={[]}/> }
+  if @phrase.is_on_team {
+    <TeamTabs phrase={@phrase}/>
+  } else {
+    <Versions phrase={@phrase} open={[]}/>
+  }
 }
 
 // This is outside the tabs, so that it's on the screen whenever "Post again" is.
@@ -82,7 +86,9 @@ view Versions(phrase: ShownPhrase, open: [ShownDoubt]) {
         <LanguageName language={version.language}/>
         <div class="text">
           <VersionText version={version}/>
-          if phrase.is_on_team { <VersionDoubts phrase_id={phrase.id} version={version} open={open}/> }
+          if phrase.is_on_team {
+            <VersionDoubts phrase_id={phrase.id} version={version} open={open}/>
+          }
         </div>
         if phrase.may_translate.has(version.language.code) {
           <WorkbenchLink

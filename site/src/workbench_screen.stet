@@ -152,10 +152,22 @@ view TranslationForm(bench: Workbench, source: ShownVersion, on.save, on.cancel)
     }
     if bench.version is not none {
       <Field
-        label={if @is_answering { "Note, as your answer" } else { "Note for other translators (optional)" }}
+        label={
+          if @is_answering {
+            "Note, as your answer"
+          } else {
+            "Note for other translators (optional)"
+          }
+        }
         name="note"
         dir="auto"
-        placeholder={if @is_answering { "What changed, or why is it still right?" } else { "What changed, and why?" }}
+        placeholder={
+          if @is_answering {
+            "What changed, or why is it still right?"
+          } else {
+            "What changed, and why?"
+          }
+        }
         autocomplete="off"
       />
     }
