@@ -1,7 +1,8 @@
 # Notes
 
 ## Open questions about the spec
-- Should the outcome of a closed doubt stay on its raiser's desk while the phrase is down? The ticket says that such a phrase's doubts "leave the desks", so for now the outcome leaves too, and is back when the phrase is posted.
+- What should "Put this back" do if the entry's source is now translated from this very version? Going back to that source would break rule 6, so for now it's refused, and says why.
+- Should a wording that's put back count as the source that its presser "last used"? They may not read that language. The ticket calls it a correction like any other, so for now it does.
 
 ## Rules that must always hold
 Who may see and do what:
@@ -17,7 +18,7 @@ Who may see and do what:
 2. Correcting any wording flags everything that was translated from it, directly or through other languages.
 3. Nobody changes a translation unless they're assigned to its language.
 4. Only a coordinator writes or corrects an original, or changes the phrases, the languages or who is assigned to them.
-5. Work is marked against the source wording that its translator saw, even if a newer one has been saved since. It's never marked against a wording that doesn't exist yet.
+5. Work is marked against the source wording that its translator saw, even if a newer one has been saved since. Words that are put back are marked against the source wording that their entry names. Nothing is marked against a wording that doesn't exist yet.
 6. Every translation leads back to the original. None is translated from itself, however long the way round.
 7. Nobody's save overwrites words that they haven't seen.
 8. Every change to a version is in its phrase's history, which is never rewritten. It goes only when the whole phrase is deleted.
@@ -27,6 +28,8 @@ Who may see and do what:
 12. No translation with an open doubt, and nothing below it, is shown or offered as current.
 13. A doubt is closed only by someone who may close it, and who has been shown it. It closes once, and its raising and its closing stay in the history.
 14. Nobody outside the team learns who raised a doubt, its reason or its answer.
+15. What's put back is exactly the words of the entry that was chosen.
+16. Only someone who may change a version puts a wording back in it.
 
 ## Other rules
 - A version whose own source has changed is "Awaiting another look". One further down is "Waiting on its source". The notice board calls both by the first name, in the reader's language if a coordinator has entered that.
@@ -57,9 +60,17 @@ Doubts:
 - A doubt needs a reason, and a person has at most one open on each version. It stays open if they leave the team.
 - A doubt is refused if the wording on the screen has since been corrected, even if it was changed back. The dialog shows the new wording and keeps the reason, which can be sent once they choose to go on with that wording. The same goes for saying that an original is still right.
 - A translation with an open doubt is "In doubt", whatever its source's state, and holds up those below it. The notice board, the coordinators' totals and anyone outside the team have it as "Awaiting another look". A doubt about an original flags nothing, and is on no translator's desk.
-- A doubted translation heads its translators' desks, with its reasons oldest first, and counts once beside "My desk". Coordinators have every open doubt on Doubts, oldest first.
+- A doubted translation heads its translators' desks, with its reasons oldest first, and counts once beside "My desk". Coordinators have every open doubt on Doubts, oldest first, where those about an original are marked.
 - New words close a version's doubts, and any note is the answer. So does "It's still right", which needs a note if it would close one. A new title or topic closes nothing, even with a note.
 - A save closes only the doubts that its form opened with, and any later one that was taken up when it was announced. A reload opens the form afresh. A doubt that outlasts a correction is shown with the words that it was about.
 - A dismissal needs a reason. Withdrawing or dismissing a doubt that's already closed changes nothing, and says so. A save just passes over it.
 - When someone else closes a doubt, its raiser's desk has the outcome and any answer until they clear it. That doesn't count beside "My desk".
-- A phrase that's down can gain and close doubts, but they're on no desk, list or count. They don't stop "Post again".
+- A phrase that's down can gain and close doubts, but they're on no desk, list or count, and nor are their outcomes until it's posted. They don't stop "Post again".
+
+Putting a wording back:
+- "Put this back" is on each entry that wrote, corrected or checked a version, if its words differ from the version's, for those who may change that version. An entry that put a wording back counts as a correction, and a doubt's entries don't count.
+- It asks first, with how the words will change, the version's open doubts and an optional note. Afterward it gives the version's status.
+- A translation goes back to the entry's source, and to that wording of it. An original keeps its title and topic.
+- Otherwise it's a correction by whoever pressed, even while the phrase is down. It takes the next number, flags what's below it and closes doubts as new words do. Its entry says which wording was put back.
+- It's refused if the version's words have changed since the dialog opened. The dialog shows the change and keeps the note, which can be sent once they choose to go on with the new wording.
+- It's also refused if the version already has those words, or if they're from an early release and have only invisible characters.
