@@ -16,6 +16,7 @@ pub data ShownDoubt {
   language: Language,
   text: Text,
   is_about_older: Bool,
+  is_about_original: Bool,
   reason: Text,
   raiser: Text,
   at: Moment,
@@ -55,13 +56,15 @@ fn shown(db: State, user: User, keys: [DoubtKey]) -> List<ShownDoubt> {
 fn shown_doubt(db: State, user: User, teammate: Teammate, key: DoubtKey) -> ShownDoubt {
   (phrase_id, code, id) = key
   doubt = teammate.doubt(db, key) else panic("every listed doubt is saved")
+  phrase = db.phrases.get(phrase_id) else panic("a doubt goes with its phrase")
   ShownDoubt {
     id,
     phrase_id,
-    title: db.phrases.get(phrase_id)?.title else panic("a doubt goes with its phrase"),
+    title: phrase.title,
     language: access.language(db, code),
     text: doubt.version.text,
     is_about_older: db.versions.get((phrase_id, code))?.number != doubt.version.number,
+    is_about_original: code == phrase.original,
     reason: doubt.reason,
     raiser: account.name_of(db, doubt.raiser_id),
     at: doubt.at,

@@ -180,6 +180,25 @@ test "coordinators have every open doubt, oldest first, and its count" with test
   })
 }
 
+test "the coordinators' list marks the doubts that are about an original" with test_tabs {
+  play(() => {
+    center = open_center()
+    _ = center.doubt(center.bo, "es", "Nine?")
+    _ = center.doubt(center.ana, "en", "Morning?")
+    tab = center.cora.open_tab("/doubts")
+    expect tab.texts(css(".reason")) == ["Nine?", "Morning?"]
+    expect tab.texts(css("tbody .badge")) == ["About an original"]
+    expect tab.texts(css("tbody tr:has(.badge) .reason")) == ["Morning?"]
+
+    // The mark goes by each phrase's own original, and outlasts a correction.
+    pantry = add_phrase(center.cora, "Pantry", "Traiga una bolsa", code: "es")
+    _ = center.fay.send(Server.doubts.raise(pantry, "es", 1, "How big?"))
+    center.correct_hours("We open at 9 am")
+    wait(3s)
+    expect tab.texts(css("tbody tr:has(.badge) .reason")) == ["Morning?", "How big?"]
+  })
+}
+
 // ## When the raiser or the phrase goes
 
 test "a doubt outlasts its raiser's leaving, its phrase's taking down and a restart"

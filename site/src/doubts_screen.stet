@@ -40,6 +40,7 @@ view DoubtsScreen() at "/doubts" in Layout {
 view VersionCell(doubt: ShownDoubt) {
   <div class="two-lines">
     <a href="/phrases/{doubt.phrase_id}">"{doubt.title} in {doubt.language.name}"</a>
+    if doubt.is_about_original { <span class="badge primary">"About an original"</span> }
     if not doubt.is_about_older { <Wording language={doubt.language} text={doubt.text}/> }
   </div>
 }
