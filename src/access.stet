@@ -89,6 +89,10 @@ pub fn Teammate.entries(self, db: State, phrase_id: Str, code: Str) -> List<(Tex
   })
 }
 
+pub fn Teammate.entry(self, db: State, key: (Text, Text, Text)) -> Entry? {
+  copy (try db.history.get(key)).read(@reader)
+}
+
 // A phrase's doubts, whether they're open or closed.
 pub fn Teammate.doubts(self, db: State, phrase_id: Str) -> List<(DoubtKey, Doubt)> {
   db.doubts.all().under(phrase_id).to_list().map(((key, stored)) => {
@@ -139,6 +143,15 @@ pub fn phrase_to_translate(db: State, user: User, id: Str, code: Str) -> Phrase 
   }
 
   found
+}
+
+// The same for any version, including the original.
+pub fn phrase_to_change(db: State, user: User, id: Str, code: Str) -> Phrase {
+  if is_coordinator(user) and db.phrases.get(id) is some(found) and found.original == code {
+    return found
+  }
+
+  phrase_to_translate(db, user, id, code)
 }
 
 // The languages for which the page offers this user a button.

@@ -3,7 +3,9 @@ import server/access_test { Customer }
 import server/scenarios { Reply, TestClient, anonymous }
 import server/two_worlds
 import ./account { joined, signed_in }
-import ./center { Center, add_phrase, open_center, translate, translation, translator }
+import ./center {
+  Center, add_phrase, open_center, putting_back, translate, translation, translator,
+}
 import ./chain { Words }
 import ./doubts
 import ./language { Language }
@@ -29,11 +31,12 @@ test "each route keeps users apart" with scenarios {
 
     // The whole team reads every phrase, and only their languages keep translators apart.
     :shared("/_calls/desk/*"),
-    :shared("/_calls/history/*"),
+    :shared("/_calls/history/of_phrase"),
     :shared("/_calls/doubts/of_phrase"),
     :shared("/_calls/doubts/raise"),
     :shared_input("/_calls/workbench/open", "id"),
     :shared_input("/_calls/translations/save", "id"),
+    :shared_input("/_calls/history/put_back", "id"),
   ])
 }
 
@@ -173,6 +176,8 @@ fn set_up_users(name: Str) -> Customer {
   _ = user.send(Server.translations.save(hello, name, "en", 1, change, doubt_ids: answered))
   user.send(Server.doubts.clear(hello, name, answered[0]))
   _ = user.send(Server.doubts.raise(hello, name, 2, "Another doubt from {name}"))
+  _ = user.send(putting_back(user, hello, name, 0, note: "A note from {name}"))
+  translate(user, hello, name, "en", "Hey from {name}")
   Customer {
     people: [user],
     staff: [copy admin, copy clerk],  // They may see every user's data.

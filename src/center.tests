@@ -1,5 +1,5 @@
 // A small community center, which most scenes start from.
-import calls { Edit, ExportCall }
+import calls { Edit, ExportCall, Seen }
 import server/scenarios { TestClient }
 import ./chain { Status, Words }
 import ./doubts
@@ -102,6 +102,22 @@ pub fn translation(
   seen_number = version_of(writer, id, source)?.number else 1
   change = Edit.of(version_of(writer, id, code)?.text, some(text))
   Server.translations.save(id, code, source, seen_number, change, note, doubt_ids: doubt_ids)
+}
+
+// The call that a dialog which is opened now would make. `position` counts that version's saves,
+// from 0.
+pub fn putting_back(
+  reader: TestClient,
+  id: Str,
+  code: Str,
+  position: Int,
+  note: Note = "",
+  doubt_ids: List<Text> = [],
+) -> ExportCall<Status> {
+  events = reader.send(Server.history.of_phrase(id)).reversed()
+  saves = events.filter(it => it.language.code == code and it.deed is not (:doubted | :closed(_)))
+  seen = version_of(reader, id, code)?.text else panic("it has been saved")
+  Server.history.put_back(id, code, saves[position].id, Seen.of(seen), doubt_ids, note)
 }
 
 pub fn translate(

@@ -1,13 +1,18 @@
-// Who did what to a phrase. Only the team may read this.
-import server/backend { User }
+// Who did what to a phrase, and putting an earlier wording back. Only the team may read this.
+import calls { Seen }
+import server/backend { Tx, User }
 import ./access
 import ./account
+import ./chain { Basis, Chain, Status, Words }
+import ./doubts
 import ./language { Language }
-import ./state { Doubt, DoubtKey, Outcome, State }
+import ./state { Closing, Doubt, DoubtKey, Entry, Note, Outcome, Phrase, State }
+import ./typing { has_ink }
 
 pub type Deed =
   | wrote
   | corrected(earlier_text: Text)
+  | put_back(number: Int, earlier_text: Text)
   | checked  // They kept the words as they were.
   | doubted
   | closed(ClosedDoubt)
@@ -50,7 +55,7 @@ fn events_in(
     version = entry.version
     events.push(Event {
       id,
-      deed: deed(events.last()?.text, version.text),
+      deed: deed(events.last()?.text, entry),
       language,
       text: version.text,
       number: version.number,
@@ -67,9 +72,10 @@ fn events_in(
   events
 }
 
-fn deed(earlier_text: Str?, text: Str) -> Deed {
+fn deed(earlier_text: Str?, entry: Entry) -> Deed {
   earlier = earlier_text else return :wrote
-  if earlier == text { :checked } else { :corrected(earlier) }
+  if entry.put_back is some(number) { return :put_back(number, earlier) }
+  if earlier == entry.version.text { :checked } else { :corrected(earlier) }
 }
 
 fn events_of(db: State, key: DoubtKey, doubt: Doubt) -> List<Event> {
@@ -97,4 +103,64 @@ fn events_of(db: State, key: DoubtKey, doubt: Doubt) -> List<Event> {
   }
 
   [raising, closed]
+}
+
+// ## Putting a wording back
+
+// Corrects a version to the words of one of its entries, and to the source wording that they were
+// made from. `seen` is the words that this replaces, and `doubt_ids` names the doubts that it
+// answers. Returns the version's status.
+export mutation put_back(
+  user: User,
+  edit db: State,
+  edit tx: Tx,
+  id: Text,
+  code: Text,
+  entry_id: Text,
+  seen: Seen<Words>,
+  doubt_ids: List<Text>,
+  note: Note,
+) -> Status {
+  phrase = access.phrase_to_change(db, user, id, code)
+  teammate = access.teammate(db, user)
+  chosen = teammate.entry(db, (id, code, entry_id))?.version
+    else fail calls.not_found("That entry isn't in this version's history.")
+  chain = db.chain(id)
+  text_now = chain.versions.get(code)?.text else panic("an entry goes with its version")
+
+  // Otherwise this would be a check, which could flag a version that's current.
+  if chosen.text == text_now {
+    fail calls.invalid("Nothing was saved, because this version already has those words.")
+  }
+
+  seen.check_unchanged(
+    text_now,
+    message: "Nothing was saved, because this wording has been corrected. Read the new one, and go on with it if you still want the earlier one back.",
+  )
+
+  // An early release let such words be saved.
+  if not has_ink(chosen.text) {
+    fail calls.invalid("That wording has nothing to see, so it can't be put back.")
+  }
+
+  check_source(chain, phrase, code, chosen.basis)
+  closing = Closing(edit tx, :corrected, note)
+  doubts.close_by_save(teammate, edit db, id, code, doubt_ids, closing)
+  db.save_version(edit tx, id, code, chosen.text, chosen.basis, note, put_back: chosen.number)
+  db.chain(id).status(code)
+}
+
+// The chain may have been redrawn since an entry was made, and rule 6 still has to hold.
+fn check_source(chain: Chain, phrase: Phrase, code: Str, basis: Basis?) {
+  if (basis is none) != (code == phrase.original) { panic("just a translation has a source") }
+  source = basis else return
+  if not (chain.versions.get(source.language) is some(it) and 1 <= source.number <= it.number) {
+    panic("an entry names a wording that has existed")
+  }
+
+  if not chain.can_translate(code, source.language) {
+    fail calls.invalid(
+      "Nothing was saved. Those words were made from a version that now comes from this one, so the chain would never reach the original. You can enter them as a correction, from another source."
+    )
+  }
 }

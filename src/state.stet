@@ -33,8 +33,8 @@ pub type Topic = general | hours | food | health | classes | safety
 // `original` is the language that the coordinator wrote it in. Visitors see it while it's posted.
 pub data Phrase { title: Title, topic: Topic, original: Text, is_posted: Bool = true }
 
-// A version as someone saved it.
-pub data Entry { version: Version, author_id: Text, at: Moment, note: Note }
+// A version as someone saved it. If they put an earlier wording back, `put_back` is its number.
+pub data Entry { version: Version, author_id: Text, at: Moment, note: Note, put_back: Int? = none }
 
 // `version` is the one that's doubted, as it stood then. A doubt is open until it has a `closing`.
 pub data Doubt {
@@ -134,7 +134,7 @@ pub fn State.original_text(self, phrase_id: Str, phrase: Phrase) -> Words {
     else panic("a phrase is added with its original")
 }
 
-// Every wording is saved through here, whether it's new, corrected or only checked.
+// Every wording is saved through here, whether it's new, corrected, put back or only checked.
 pub fn State.save_version(
   edit self,
   edit tx: Tx,
@@ -144,6 +144,7 @@ pub fn State.save_version(
   basis: Basis?,
   note: Note,
   must_record: Bool = false,
+  put_back: Int? = none,
 ) {
   // The store's rules can't see the note that was sent, so this says that it's kept.
   claim if must_record
@@ -154,6 +155,7 @@ pub fn State.save_version(
       author_id: tx.user_id,
       at: tx.now,
       note,
+      put_back,
     })
   }
 
@@ -167,7 +169,7 @@ pub fn State.save_version(
   if saved == version and note.is_blank() and not must_record { return }
 
   @versions.put((phrase_id, code), version)
-  entry = Entry { version, author_id: tx.user_id, at: tx.now, note }
+  entry = Entry { version, author_id: tx.user_id, at: tx.now, note, put_back }
   entry_id = tx.new_id()
   spec new_id = entry_id
   @history.insert((phrase_id, code, entry_id), Private(team, entry))

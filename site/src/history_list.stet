@@ -25,7 +25,7 @@ view EventRow(happened: Event) {
       </small>
       match happened.deed {
         :wrote | :doubted => <Wording language={happened.language} text={happened.text}/>
-        :corrected(earlier) => <Difference
+        :corrected(earlier) | :put_back(_, earlier) => <Difference
           language={happened.language}
           before={earlier}
           after={happened.text}
@@ -40,9 +40,10 @@ view EventRow(happened: Event) {
 }
 
 fn headline(happened: Event) -> Text {
-  verb = match happened.deed {
+  verb: Text = match happened.deed {
     :wrote => "wrote"
     :corrected(_) => "corrected"
+    :put_back(number, _) => "put back wording {number} of"
     :checked => "checked"
     :doubted => "doubted"
     :closed(doubt) => return "{happened.author} {closing_phrase(doubt, happened.language.name)}"
