@@ -154,6 +154,12 @@ pub fn phrase_to_change(db: State, user: User, id: Str, code: Str) -> Phrase {
   phrase_to_translate(db, user, id, code)
 }
 
+// Whether that would let this user through.
+pub fn may_change(db: State, user: User, id: Str, code: Str) -> Bool {
+  _ = phrase_to_change(db, user, id, code) catch _ { return false }
+  true
+}
+
 // The languages for which the page offers this user a button.
 pub fn languages_to_translate(db: State, user: User?, saved: Phrase) -> List<Text> {
   member = user else return []

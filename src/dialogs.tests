@@ -34,12 +34,13 @@ table Opener   | button: Str {
   doubt        | "Raise a doubt about the Spanish"
   dismissal    | "Dismiss bo's doubt about Hours in English"
   still_right  | "Say it's still right"
+  put_back     | "Put this back: cora wrote the English. Wording 1 of the original"
 }
 
 fn Opener.address(self, phrase_id: Str) -> Text {
   match self {
     :new_phrase => "/overview"
-    :correction | :doubt | :dismissal | :still_right => "/phrases/{phrase_id}"
+    :correction | :doubt | :dismissal | :still_right | :put_back => "/phrases/{phrase_id}"
     :new_language | :language => "/languages"
     :invitation => "/people"
   }
@@ -50,7 +51,9 @@ test "a dialog keeps what's typed in any field, until it's canceled or discarded
   play(() => {
     (center, opener) = (open_center(), Opener.all[each(0..Opener.all.size)])
     _ = center.doubt(center.bo, "en", "Morning or evening?")
+    center.correct_hours("We open at 10")
     tab = center.cora.open_tab(opener.address(center.hours))
+    if opener == :put_back { tab.click("History") }
     tab.click(opener.button)
     fields = tab.texts(css("dialog label:has(textarea, input:not([type=checkbox]))"))
     expect not fields.is_empty()

@@ -31,6 +31,7 @@ pub data Event {
   author: Text,
   at: Moment,
   note: Text,
+  may_put_back: Bool = false,
 }
 
 pub data Source { language_name: Text, number: Int }
@@ -38,7 +39,7 @@ pub data Source { language_name: Text, number: Int }
 // Newest first.
 export query of_phrase(user: User, db: State, id: Text) -> List<Event> {
   teammate = access.teammate(db, user)
-  saves = access.languages(db).flat_map(language => events_in(db, teammate, id, language))
+  saves = access.languages(db).flat_map(language => events_in(db, user, teammate, id, language))
   of_doubts = teammate.doubts(db, id).flat_map(((key, doubt)) => events_of(db, key, doubt))
   events = saves + of_doubts
   events.sorted_by(it => it.id).reversed()
@@ -46,10 +47,13 @@ export query of_phrase(user: User, db: State, id: Text) -> List<Event> {
 
 fn events_in(
   db: State,
+  user: User,
   teammate: access.Teammate,
   phrase_id: Str,
   language: Language,
 ) -> List<Event> {
+  text_now = db.versions.get((phrase_id, language.code))?.text
+  may_change = access.may_change(db, user, phrase_id, language.code)
   var events = List<Event>()
   for (id, entry) in teammate.entries(db, phrase_id, language.code) {
     version = entry.version
@@ -66,6 +70,7 @@ fn events_in(
       author: account.name_of(db, entry.author_id),
       at: entry.at,
       note: entry.note,
+      may_put_back: may_change and text_now != version.text,
     })
   }
 

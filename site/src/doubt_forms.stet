@@ -93,15 +93,17 @@ view SeenWording(phrase_id: Str, edit seen: ShownVersion) {
     copy (@phrase?.versions.first_where(it => it.language.code == @seen.language.code) else @seen)
 
   <Wording language={@latest.language} text={@latest.text}/>
-  if @latest.number != @seen.number {
-    <div class="caution" role="alert">
-      <strong>"The {@latest.language.name} was corrected while you had it open."</strong>
-      if @latest.text == @seen.text {
-        <p>"It was changed and then changed back, so it reads as it did."</p>
-      } else {
-        <Difference language={@latest.language} before={@seen.text} after={@latest.text}/>
-      }
-      <button type="button" on.click={@seen = @latest}>"Go on with the new wording"</button>
-    </div>
-  }
+  if @latest.number != @seen.number { <CorrectedNotice latest={@latest} seen={edit @seen}/> }
+}
+
+pub view CorrectedNotice(latest: ShownVersion, edit seen: ShownVersion) {
+  <div class="caution" role="alert">
+    <strong>"The {latest.language.name} was corrected while you had it open."</strong>
+    if latest.text == @seen.text {
+      <p>"It was changed and then changed back, so it reads as it did."</p>
+    } else {
+      <Difference language={latest.language} before={@seen.text} after={latest.text}/>
+    }
+    <button type="button" on.click={@seen = latest}>"Go on with the new wording"</button>
+  </div>
 }

@@ -4,18 +4,18 @@ import widgets/relative_time { RelativeTime }
 import ../../src/history { ClosedDoubt, Event }
 import ./words { Difference, Wording }
 
-pub view HistoryList(phrase_id: Str) {
+pub view HistoryList(phrase_id: Str, on.put_back: Event) {
   live events = Server.history.of_phrase(phrase_id)
 
   if @events.failure is some(refusal) { <p class="alert danger">{refusal.message}</p> }
   if @events is some(events) {
     <ol>
-      for happened in events { <EventRow happened={happened}/> }
+      for happened in events { <EventRow happened={happened} on.put_back={on.put_back(happened)}/> }
     </ol>
   }
 }
 
-view EventRow(happened: Event) {
+view EventRow(happened: Event, on.put_back) {
   <li>
     <Avatar name={happened.author}/>
     <div>
@@ -34,6 +34,15 @@ view EventRow(happened: Event) {
       }
       if not happened.note.is_blank() {
         <blockquote class="note" dir="auto">{happened.note}</blockquote>
+      }
+      if happened.may_put_back {
+        <button
+          class="small"
+          aria-label="Put this back: {headline(happened)}. {provenance(happened)}"
+          on.click={on.put_back()}
+        >
+          "Put this back"
+        </button>
       }
     </div>
   </li>

@@ -1,20 +1,23 @@
 // One phrase: its chain, and its wording in every language.
 import widgets/tabs
 import ../../src/doubts { ShownDoubt }
+import ../../src/history { Event }
 import ../../src/language { Language }
 import ../../src/phrases { ShownPhrase }
 import ../../src/shown { ShownVersion }
 import ./badges { StatusBadge, TopicIcon }
 import ./chain_drawing { ChainDrawing }
-import ./doubt_list { VersionDoubts }
+import ./doubt_list { VersionDoubts, doubts_about }
 import ./history_list { HistoryList }
 import ./layout { Layout }
 import ./phrase_buttons { PhraseButtons }
+import ./put_back_dialog { PutBackDialog }
 import ./words { OwnName, Wording }
 import ./workbench_screen { WorkbenchLink }
 
 view PhraseScreen(id: Text) at "/phrases/{id}" in Layout {
   live phrase = await Server.phrases.get(id)
+  var putting_back: Event? = none
 
   <title>{@phrase.details.title}</title>
   <header>
@@ -28,8 +31,10 @@ view PhraseScreen(id: Text) at "/phrases/{id}" in Layout {
     </p>
     if @phrase.may_manage { <ToBePosted phrase={@phrase}/> }
   }
-  if @phrase.is_on_team {
-    <TeamTabs phrase={@phrase}/>
+
+  // An open dialog stays, so that someone who has just left the team is told why they're refused.
+  if @phrase.is_on_team or @putting_back is not none {
+    <TeamTabs phrase={@phrase} putting_back={edit @putting_back}/>
   } else {
     <Versions phrase={@phrase} open={[]}/>
   }
@@ -50,7 +55,7 @@ table Tab  | label: Str {
   history  | "History"
 }
 
-view TeamTabs(phrase: ShownPhrase) {
+view TeamTabs(phrase: ShownPhrase, edit putting_back: Event?) {
   live open_doubts = Server.doubts.of_phrase(phrase.id)
   var open = Tab.versions
 
@@ -66,9 +71,20 @@ view TeamTabs(phrase: ShownPhrase) {
   <tabs.Panel id="about">
     match @open {
       :versions => <Versions phrase={phrase} open={@open_doubts else []}/>
-      :history => <HistoryList phrase_id={phrase.id}/>
+      :history => <HistoryList phrase_id={phrase.id} on.put_back={@putting_back = value}/>
     }
   </tabs.Panel>
+  if @putting_back is some(entry)
+      and phrase.versions.first_where(it => it.language.code == entry.language.code) is some(own) {
+    <PutBackDialog
+      key={entry.id}
+      phrase_id={phrase.id}
+      entry={entry}
+      version={own}
+      open={doubts_about(entry.language, @open_doubts else [])}
+      on.close={@putting_back = none}
+    />
+  }
 }
 
 fn summary(phrase: ShownPhrase) -> Text {
