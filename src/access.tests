@@ -109,6 +109,27 @@ fn doubt_twice(center: Center, raiser: TestClient, reason: Reason, answer: Reaso
   center.cora.post_call(Server.doubts.dismiss(center.hours, "pt", doubt_id, answer))
 }
 
+test "outsiders can't tell who put a wording back, or what their note said" with scenarios {
+  set_time_limit(5m)
+  two_worlds.run(play, worlds => {
+    center = open_center()
+    eva = translator(center.cora, "eva", "es")
+    translate(eva, center.hours, "es", "en", "Abrimos a las 8")
+    outsiders = [joined("mal"), anonymous()]
+    _ = worlds.secretly_either(
+      owner: center.cora,
+      outsiders: outsiders,
+      () => center.ana.post_call(putting_back(center.ana, center.hours, "es", 0, note: "Eran 9")),
+      () => eva.post_call(putting_back(eva, center.hours, "es", 0, note: "Mi error")),
+    )
+    try_as_coordinator(
+      outsiders,
+      center.hours,
+      center.cora.send(Server.phrases.get(center.hours)).versions,
+    )
+  })
+}
+
 test "outsiders can't tell what a phrase says once it's taken down" with scenarios {
   set_time_limit(5m)
   two_worlds.run(play, worlds => {

@@ -4,7 +4,7 @@
 import calls { ExportCall }
 import server/scenarios { TestClient, anonymous, kill, start }
 import ./board
-import ./center { Center, add_phrase, open_center, replies_to, translation }
+import ./center { Center, add_phrase, open_center, putting_back, replies_to, translation }
 import ./chain { Status, Words }
 import ./changes { Change }
 import ./desk
@@ -45,6 +45,7 @@ data Folder {
   original: Tongue,
   is_posted: Bool = true,
   sheets: Map<Tongue, Sheet> = Map(),
+  carbons: List<(Tongue, Sheet)> = [],  // Each sheet as it was written, oldest first.
   screens: Map<Translator, Screen> = Map(),
   log: List<Text> = [],
   tags: List<Tag> = [],
@@ -73,11 +74,16 @@ fn Folder.write(
     if edit other.source is some(it) { it.add_slip(tongue, is_new_wording, "{author}: {note}") }
   }
 
+  for edit carbon in @carbons {
+    if edit carbon.1.source is some(it) { it.add_slip(tongue, is_new_wording, "{author}: {note}") }
+  }
+
   for _, edit screen in @screens {
     screen.source.add_slip(tongue, is_new_wording, "{author}: {note}")
   }
 
   @sheets[tongue] = sheet
+  @carbons.push((tongue, sheet))
   @log.push("{author} {tongue.name} {text}: {note}")
 }
 
@@ -173,6 +179,15 @@ fn doubt_line(doubt: ShownDoubt) -> Text {
   "{doubt.raiser} {doubt.language.code} {doubt.text}: {doubt.reason}"
 }
 
+fn carbon_lines(carbons: [(Tongue, Sheet)]) -> List<Text> {
+  carbons.map(((tongue, sheet)) => "{tongue.name} {sheet.text}")
+}
+
+fn offers(reader: TestClient, id: Str) -> List<Text> {
+  events = reader.send(Server.history.of_phrase(id))
+  events.filter(it => it.may_put_back).map(it => "{it.language.code} {it.text}")
+}
+
 // ## Taking each step in both
 
 data Task { who: Translator, phrase: PhraseIndex, tongue: Tongue, source: Tongue }
@@ -191,12 +206,16 @@ type Step =
   | open_screen(Task, Typing)
   | save_screens
   | correct(PhraseIndex, Typing)
+  | put_back(PhraseIndex, Undoing)
   | toggle_assignment(Translator, Tongue)
   | toggle_posted(PhraseIndex)
   | doubting(PhraseIndex, Doubting)
 
 // A withdrawal or a dismissal is of the phrase's oldest open doubt.
 type Doubting = raise(Translator, Tongue) | withdraw(Translator) | dismiss | confirm | clear
+
+// Cora presses if `who` is none. `age` counts back through the sheet's carbons, and wraps round.
+data Undoing { who: Translator?, tongue: Tongue, age: u8, has_note: Bool }
 
 data Unsent { call: ExportCall<Words?>, typing: Typing }
 
@@ -256,6 +275,7 @@ fn Both.take_step(edit self, step: Step) {
 
       @folders[phrase].write("cora", original, typing.text(), none, note: typing.note())
     }
+    :put_back(phrase, undoing) => @put_back(phrase, undoing)
     :toggle_assignment(who, tongue) => if @assigned.has((who, tongue)) {
       cora.send(Server.people.unassign(id_of(cora, who.name), tongue.name))
       @assigned.swap_remove((who, tongue))
@@ -273,6 +293,35 @@ fn Both.take_step(edit self, step: Step) {
         cora.send(Server.phrases.take_down(@ids[phrase]))
       }
     }
+  }
+}
+
+fn Both.put_back(edit self, phrase: Int, undoing: Undoing) {
+  (folder, tongue) = (copy @folders[phrase], undoing.tongue)
+  carbons = folder.carbons.filter(it => it.0 == tongue)
+  if carbons.is_empty() { return }
+
+  position = carbons.size - 1 - Int(undoing.age) % carbons.size
+  (sheet, tags) = (carbons[position].1, folder.tags_on(tongue))
+  note: Note = if undoing.has_note { "undone" } else { "" }
+  call =
+    putting_back(@center.cora, @ids[phrase], tongue.name, position, note: note, doubt_ids: tags)
+  (presser, name, is_allowed) = if undoing.who is some(who) {
+    (copy @client(who), Text(who.name), @may_write(who, phrase, tongue))
+  } else {
+    (copy @center.cora, Text("cora"), tongue == folder.original)
+  }
+
+  if not is_allowed {
+    expect presser.send(call) fails e and e.kind is :forbidden
+  } else if folder.text(tongue) == sheet.text {
+    expect presser.send(call) fails e and e.message.contains("already has those words")
+  } else if sheet.source is some(it) and not folder.may_use(tongue, it.tongue) {
+    expect presser.send(call) fails e and e.message.contains("would never reach the original")
+  } else {
+    @folders[phrase].untag(tags, name, "corrected", note)
+    @folders[phrase].write(name, tongue, sheet.text, sheet.source, note: note)
+    expect presser.send(call) == @folders[phrase].status(tongue)
   }
 }
 
@@ -396,6 +445,13 @@ fn Both.compare_phrase(self, phrase: Int) {
   expect events.map(it => "{it.author} {it.language.code} {it.text}: {it.note}")
     == folder.log.reversed()
 
+  others = folder.carbons.reversed().filter(((tongue, it)) => folder.text(tongue) != it.text)
+  expect offers(@center.cora, id) == carbon_lines(others.filter(it => it.0 == folder.original))
+  if @is_on_team(:ana) {
+    expect offers(@center.ana, id)
+      == carbon_lines(others.filter(it => @may_write(:ana, phrase, it.0)))
+  }
+
   for tongue in Tongue.all {
     opening = Server.workbench.open(id, tongue.name)
     if not @may_write(:ana, phrase, tongue) {
@@ -469,6 +525,9 @@ fn Both.compare_doubts(self, posted: [Int]) {
   oldest_first = @raised.flat_map(id => tags.filter(it => it.id == id))
   expect @center.cora.send(Server.doubts.list()).map(doubt_line)
     == oldest_first.map(it => it.line())
+  of_originals = posted.flat_map(phrase => @folders[phrase].tags_on(@folders[phrase].original))
+  expect @center.cora.send(Server.doubts.list()).map(it => it.is_about_original)
+    == oldest_first.map(it => of_originals.has(it.id))
   expect @center.cora.send(Server.doubts.list_size()) == tags.size
 
   replies = posted.flat_map(phrase => @folders[phrase].replies)
@@ -538,6 +597,37 @@ test "the server agrees with paper about doubts" (moves: [AboutSpanish; 20]) wit
       :save_benches => :save_screens
       :new_english(typing) => :correct(0, typing)
       :other(doubting) => :doubting(0, doubting)
+    })
+  }
+
+  play_both(steps)
+}
+
+// Nor do they often put a wording back once the chain has been redrawn.
+type Redrawing =
+  | spanish(from_portuguese: Bool, typing: Typing)
+  | portuguese(from_spanish: Bool, typing: Typing)
+  | english(Typing)
+  | doubt_spanish
+  | put_back(Tongue, u8)
+
+test "the server agrees with paper about putting back" (moves: [Redrawing; 20]) with scenarios {
+  set_time_limit(5m)
+  spanish = Task { who: :ana, phrase: 0, tongue: :es, source: :en }
+  portuguese = Task { ..spanish, tongue: :pt }
+  var steps: List<Step> = [:translate(portuguese, Typing { says_yes: true, has_note: false })]
+  for move in moves {
+    steps.push(match move {
+      :spanish(true, typing) => :translate(Task { ..spanish, source: :pt }, typing)
+      :spanish(false, typing) => :translate(spanish, typing)
+      :portuguese(true, typing) => :translate(Task { ..portuguese, source: :es }, typing)
+      :portuguese(false, typing) => :translate(portuguese, typing)
+      :english(typing) => :correct(0, typing)
+      :doubt_spanish => :doubting(0, :raise(:bo, :es))
+      :put_back(tongue, age) => {
+        who: Translator? = if tongue == :en { none } else { :ana }
+        :put_back(0, Undoing { who, tongue, age, has_note: false })
+      }
     })
   }
 
