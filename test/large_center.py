@@ -2,7 +2,7 @@
 """Fills the built server with 150 phrases in 25 languages, corrects them all, and reads each screen.
 
 Every phrase goes through all the languages in one chain, and the first has the longest wording.
-In the end every version is doubted, with the longest reason.
+In the end every version is doubted, with the longest reason, and the longest wordings are put back.
 """
 import http.client
 import json
@@ -80,6 +80,7 @@ def fill_and_read():
     assert timed("overview/of_languages")[1]["holding_up"] == 23 * PHRASES
     press_late(longest)
     doubt_everything(longest)
+    put_back_longest(longest)
 
 
 def press_late(phrase):
@@ -128,6 +129,26 @@ def doubt_everything(phrase):
     assert [doubt["id"] for doubt in call("doubts/of_phrase", id=phrase)] == ids[4:]
     assert timed("doubts/replies") == []
     assert len(timed("history/of_phrase", id=phrase)) == 30 + 26 + 5  # saves, doubts and closings
+
+
+def put_back_longest(phrase):
+    first, other, last = "𞤀" * 2000, "𞤁" * 2000, CODES[-1]
+    change = {"was": first, "now": other}
+    call("translations/save", id=phrase, code=last, source=CODES[0], seen_number=3, change=change)
+    offered = [event for event in timed("history/of_phrase", id=phrase) if event["may_put_back"]]
+    assert [event["language"]["code"] for event in offered] == [CODES[0], CODES[0], last]
+
+    ids = [doubt["id"] for doubt in call("doubts/of_phrase", id=phrase)]
+    common = dict(id=phrase, doubt_ids=ids * 2000, note="𞤀" * 300)
+    translation = dict(code=last, entry_id=offered[2]["id"], **common)
+    timed("history/put_back", seen=first[1:], refusal="has been corrected", **translation)
+    assert timed("history/put_back", seen=other, **translation) == "waiting"
+    original = dict(code=CODES[0], entry_id=offered[1]["id"], **common)
+    assert timed("history/put_back", seen=first, **original) == "current"
+
+    versions = call("phrases/get", id=phrase)["versions"]
+    assert (versions[0]["text"], versions[0]["number"]) == ("!" + first[1:], 4)
+    assert (versions[-1]["text"], len(versions[-1]["route"])) == (first, 24)
 
 
 with tempfile.TemporaryDirectory() as folder:
