@@ -147,6 +147,9 @@ pub fn phrase_to_translate(db: State, user: User, id: Str, code: Str) -> Phrase 
 
 // The same for any version, including the original.
 pub fn phrase_to_change(db: State, user: User, id: Str, code: Str) -> Phrase {
+  claim succeeds == is_writer(db, user, id, code)
+  claim if succeeds { identical(db.phrases.row(id), some(result)) }
+
   if is_coordinator(user) and db.phrases.get(id) is some(found) and found.original == code {
     return found
   }
@@ -154,7 +157,14 @@ pub fn phrase_to_change(db: State, user: User, id: Str, code: Str) -> Phrase {
   phrase_to_translate(db, user, id, code)
 }
 
-// Whether that would let this user through.
+// Rule 16, for a claim, which then doesn't share a mistake in the code.
+pub spec fn is_writer(db: State, user: User, id: Str, code: Str) -> Bool {
+  saved = db.phrases.row(id) else return false
+  if saved.original == code { return user.role >= Role.coordinator.rank() }
+  db.assignments.row((user.id, code)) is not none
+}
+
+// Whether `phrase_to_change` would let this user through.
 pub fn may_change(db: State, user: User, id: Str, code: Str) -> Bool {
   _ = phrase_to_change(db, user, id, code) catch _ { return false }
   true

@@ -126,6 +126,51 @@ export mutation put_back(
   doubt_ids: List<Text>,
   note: Note,
 ) -> Status {
+  spec earlier = state.recorded((old db).history.row((id, code, entry_id)))
+  spec replaced = (old db).versions.row((id, code))
+
+  claim succeeds
+    == (access.is_writer(old db, user, id, code)
+      and earlier is some(then)
+      and replaced?.text == seen.value
+      and then.text != seen.value
+      and has_ink(then.text)
+      and if then.basis is some(source) { (old db).chain(id).can_translate(code, source.language) })
+
+  // Rule 15.
+  claim if succeeds {
+    earlier is some(then)
+      and replaced is some(was)
+      and db.versions.row((id, code)) is some(saved)
+      and saved.text == then.text
+      and saved.basis == then.basis
+      and saved.number == was.number + 1
+      and db.has_entry(id, code, Entry {
+        version: saved,
+        author_id: tx.user_id,
+        at: tx.now,
+        note,
+        put_back: then.number,
+      })
+  }
+
+  claim db.versions.differs_only_at(old db.versions, (id, code))
+  claim identical(db.phrases, old db.phrases)
+  claim if succeeds { result == db.true_status(id, code) }
+  claim if succeeds {
+    doubts.closes_just(old db, db, id, code, doubt_ids, doubts.closing_by(tx, :corrected, note))
+  }
+
+  // Words that were made from an outdated wording are never passed off as current.
+  claim if succeeds
+      and earlier?.basis is some(source)
+      and (old db).versions.row((id, source.language))?.number != source.number {
+    result != :current
+  }
+
+  claim if succeeds and (old db).is_valid() { db.is_valid() }
+  claim if succeeds { state.adds_true_entries(old db, db, tx) }
+
   phrase = access.phrase_to_change(db, user, id, code)
   teammate = access.teammate(db, user)
   chosen = teammate.entry(db, (id, code, entry_id))?.version
@@ -152,11 +197,26 @@ export mutation put_back(
   closing = Closing(edit tx, :corrected, note)
   doubts.close_by_save(teammate, edit db, id, code, doubt_ids, closing)
   db.save_version(edit tx, id, code, chosen.text, chosen.basis, note, put_back: chosen.number)
+  if chosen.basis is some(source) {
+    proof state.checked_source_leads_back(
+      chain, db.versions, id, code, source.language, chain.versions.size,
+    )
+  }
+
   db.chain(id).status(code)
 }
 
 // The chain may have been redrawn since an entry was made, and rule 6 still has to hold.
 fn check_source(chain: Chain, phrase: Phrase, code: Str, basis: Basis?) {
+  claim succeeds == if basis is some(it) { chain.can_translate(code, it.language) }
+  claim if basis is some(it) {
+    code != phrase.original
+      and chain.versions.get(it.language) is some(latest)
+      and 1 <= it.number <= latest.number
+  } else {
+    code == phrase.original
+  }
+
   if (basis is none) != (code == phrase.original) { panic("just a translation has a source") }
   source = basis else return
   if not (chain.versions.get(source.language) is some(it) and 1 <= source.number <= it.number) {

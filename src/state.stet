@@ -201,7 +201,7 @@ pub fn State.delete_phrase(edit self, id: Str) {
   proof deleting_keeps_roots(old self, self, id)
 }
 
-spec fn State.has_entry(self, phrase_id: Str, code: Str, entry: Entry) -> Bool {
+pub spec fn State.has_entry(self, phrase_id: Str, code: Str, entry: Entry) -> Bool {
   any entry_id: Text {
     @history.row((phrase_id, code, entry_id)) == Private(team, entry)
   }

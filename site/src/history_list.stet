@@ -10,7 +10,9 @@ pub view HistoryList(phrase_id: Str, on.put_back: Event) {
   if @events.failure is some(refusal) { <p class="alert danger">{refusal.message}</p> }
   if @events is some(events) {
     <ol>
-      for happened in events { <EventRow happened={happened} on.put_back={on.put_back(happened)}/> }
+      for happened in events {
+        <EventRow happened={happened} on.put_back={on.put_back(happened)}/>
+      }
     </ol>
   }
 }

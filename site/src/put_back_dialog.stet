@@ -31,6 +31,7 @@ pub view PutBackDialog(
           phrase_id,
           @language.code,
           entry.id,
+          // allow(unchecked-edit): Only a press of theirs moves `seen` on.
           Seen.of(@seen.text),
           @included,
           form,
