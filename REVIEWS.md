@@ -35,3 +35,53 @@ I saw each of these, and each may be what you want.
 - **Putting back changes the presser's usual source,** which is NOTES.md's second question. Eva, who had only worked from English, put back Ana's words from the French. Her next new translation started from the French.
 - **A new title with a note is recorded as "cora checked the English",** though she only renamed the phrase.
 - **Closing the page while the samples load** left two of them on the public board, and the rest were no longer offered.
+
+## 2027-01-08, a second review, at 2b5cd97
+Four more bugs, all on the page. The first lets a colleague's correction be undone unseen, though it stays in the history. The code hasn't changed since the review above, so its two bugs are still open. I saw no leak, and no wrong status from the server.
+
+### What I tried
+All of it was on the built server, and the page was in Chromium.
+- **Two people in one form:** short and long wordings, "Keep mine" and "Use theirs", a third save in between, and typing before the page's script has come.
+- **Presses and tabs:** a double click or tap on "Take down", a double click on "Clear", Cancel, ten tabs at once, and a phrase that's added while "New phrase" is open.
+- **Accounts:** a shared computer, being disabled or unassigned with a screen open, and inviting or withdrawing someone of a higher rank or with an account.
+- **Networks and releases:** replies that are slow, held or lost, and a 45-second outage. Data and an open page from two earlier releases, going back to those, and two servers on one folder. An earlier release refused the data once it had a put-back.
+- **Text and size:** searches in 11 languages, marked changes in 14 more pairs, and the main screens with 150 phrases in 25 languages. The slowest, a desk with all 25, took some 6 seconds.
+
+### Bugs, worst first
+**1. In a wording of over 160 characters, a save can overwrite a correction that the screen never showed.**
+- *Input:* Ana and Eva write Spanish, and it has the words below. Ana opens the workbench, and changes "La despensa" to "Nuestra despensa". Meanwhile Eva corrects 555-0100 to 555-0199, with the note "Wrong number". Ana presses "Save correction", reads the notice, presses "Keep mine", and saves.
+
+      La despensa abre los martes y jueves, de 9 a 12. Traiga sus propias bolsas, un documento de identidad y un comprobante de domicilio. Si no puede venir, llámenos al 555-0100.
+
+- *Right answer:* Ana is shown Eva's change before she can replace it. Rule 7 is "Nobody's save overwrites words that they haven't seen."
+- *What it did:* it stopped her, and said `This changed to “La despensa abre … Si no puede venir, llámenos…”`. That quote is 160 characters, and all of them are the words that she started from, so it looks as if nothing has changed. Eva's number and note are nowhere in the form, and the quote can't be opened. After "Keep mine", **visitors had 555-0100 again, as "Current"**, and so did Eva's desk.
+- The other button, "Use theirs", shows Eva's words only by discarding Ana's typing. "Correct the original" cuts its quote and overwrites in the same way.
+- The quote did have Eva's change when Ana's own edit was nearer to it. A wording may have 2,000 characters, so most of a long one is never quoted.
+
+**2. In a right-to-left original, visitors get a phone number in a different order from the one that its coordinator saw.**
+- *Input:* add Arabic, written from right to left. Press "Write a phrase", choose Arabic, and post these two lines.
+
+      للحجز اتصل بنا
+      020 7946 0958
+
+- *Right answer:* the board has the number as it read in her box, which from left to right was `020 7946 0958`.
+- *What it did:* the board has **`0958 7946 020`**, as "Current". So do the phrase's screen and the source on a translator's workbench. A line with `+1 555 0100` becomes `0100 555 1+`.
+- "Correct the original" shows it the right way round again, so there seems to be nothing to correct.
+- This isn't the first review's bug, since no change is marked. It too shows only in a picture.
+
+**3. Search doesn't find the very words that were typed, in Bengali, Hindi, Punjabi or Tamil.**
+- *Input:* translate a phrase into Bengali, with the word for "time" typed as U+09B8 U+09AE U+09DF. On Notices, in Bengali, search for the same three characters, or for the whole wording as it was typed.
+- *Right answer:* the notice is found. README.md says that Notices can be searched, and the word is on the screen.
+- *What it did:* "No notice has those words." The notice's other words find it, and so does the same word with its last letter as U+09AF U+09BC, which looks identical.
+- The same goes for words with U+09DC in Bengali, U+095B or U+095C in Hindi, U+0A36 in Punjabi, and U+0BC6 U+0BBE in Tamil. The search on Phrases missed the Bengali too.
+- Two words aren't found either if there's a line break between them.
+
+**4. The workbench can say "current" of a save that isn't.** This is rare.
+- *Input:* the Spanish awaits another look, and Fay translates it into French. Her save arrives but its reply is lost, and Cora takes French from her before the page tries again.
+- *Right answer:* "Saved. It won't be current until the Spanish is", which is what she's told if she keeps her language. Rule 1 says that it isn't current.
+- *What it did:* "Saved. The French is current." The server had it as waiting on its source.
+- A workbench from an earlier release, left open through an upgrade, gave a wrong status too. It said that the source "has since been corrected", of a save against its latest wording.
+
+### For the owner to decide
+- **A wording of just U+2800, the blank Braille pattern, is saved.** The board then has that as "Current", and offers no other language. NOTES.md says that a wording with only invisible characters counts as blank. Should this one?
+- **The workbench doesn't say that a phrase has been taken down,** even if that happens while someone types. Their work is saved, and they're told that it's current.
