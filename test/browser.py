@@ -1,0 +1,142 @@
+"""Starts the built server and a real Chromium, for a script that needs to see what's drawn."""
+import contextlib
+import http.client
+import json
+import os
+import shutil
+import signal
+import subprocess
+import tempfile
+import time
+
+PORT = int(os.environ["PORT"])
+LOGIN = {"email": "admin@example.com", "password": "a-password-for-tests"}
+
+# Finds a button or a link by its name, or a field by its label. An open dialog hides the rest.
+CONTROL = """name => {
+  const within = document.querySelector("dialog[open]") ?? document
+  const label = it => it.ariaLabel ?? (it.labels?.[0]?.childNodes[0] ?? it).textContent.trim()
+  const all = within.querySelectorAll("a, button, input, select, textarea")
+  return [...all].find(it => label(it) == name && it.checkVisibility())
+}"""
+
+
+def wait_until(condition, what):
+    deadline = time.monotonic() + 60
+    while not (result := condition()):
+        assert time.monotonic() < deadline, f"gave up waiting for {what}"
+        time.sleep(0.03)
+    return result
+
+
+class Client:
+    """Calls the server's exports, as the admin."""
+
+    def __init__(self):
+        self.cookies = []
+        self.call("account/sign_in", **LOGIN)
+
+    def call(self, export, **arguments):
+        headers = {"content-type": "application/json", "cookie": "; ".join(self.cookies)}
+        with contextlib.closing(http.client.HTTPConnection("127.0.0.1", PORT, 60)) as connection:
+            connection.request("POST", f"/_calls/{export}", json.dumps(arguments), headers)
+            reply = connection.getresponse()
+            body = reply.read()
+        assert reply.status in (200, 204), (export, reply.status, body[:300])
+        if cookies := reply.headers.get_all("set-cookie"):
+            self.cookies = [cookie.split(";")[0] for cookie in cookies]
+        return json.loads(body or "null")
+
+
+class Tab:
+    """One tab, which is driven by Chromium's DevTools protocol."""
+
+    def __init__(self, chromium, cookies):
+        self.chromium, self.session, self.last_id, self.unread = chromium, {}, 0, b""
+        target = self.send("Target.createTarget", url="about:blank")
+        self.session = self.send("Target.attachToTarget", flatten=True, **target)
+        self.send("Emulation.setFocusEmulationEnabled", enabled=True)
+        for cookie in cookies:
+            name, value = cookie.split("=", 1)
+            self.send("Network.setCookie", name=name, value=value, url=f"http://127.0.0.1:{PORT}")
+        self.resize(1280, 900)
+
+    def send(self, method, **params):
+        self.last_id += 1
+        message = {"id": self.last_id, "method": method, "params": params, **self.session}
+        self.chromium.stdin.write(json.dumps(message).encode() + b"\0")
+        self.chromium.stdin.flush()
+        while True:
+            while b"\0" not in self.unread:
+                more = self.chromium.stdout.read1()
+                assert more, "Chromium has stopped"
+                self.unread += more
+            text, self.unread = self.unread.split(b"\0", 1)
+            if (reply := json.loads(text)).get("id") == self.last_id:
+                assert "result" in reply, (method, reply)
+                return reply["result"]
+
+    def run(self, function, *arguments):
+        code = f"({function})(...{json.dumps(arguments)})"
+        reply = self.send("Runtime.evaluate", expression=code, returnByValue=True)
+        assert "exceptionDetails" not in reply, reply["result"]
+        return reply["result"].get("value")
+
+    def resize(self, width, height):
+        size = dict(width=width, height=height, deviceScaleFactor=1, mobile=False)
+        self.send("Emulation.setDeviceMetricsOverride", **size)
+
+    def visit(self, path):
+        self.send("Page.navigate", url=f"http://127.0.0.1:{PORT}{path}")
+
+    def use(self, name, action):
+        steps = f"name => {{ const it = ({CONTROL})(name); if (it) {{ {action} }}; return !!it }}"
+        wait_until(lambda: self.run(steps, name), f"“{name}”")
+
+    def click(self, name):
+        self.use(name, "it.click()")
+
+    def type(self, name, text):
+        self.use(name, "it.focus(); it.select()")
+        self.send("Input.insertText", text=text)
+
+    def choose(self, name, value):
+        tell = "for (const kind of ['input', 'change']) it.dispatchEvent(new Event(kind, {bubbles: true}))"
+        self.use(name, f"it.value = {json.dumps(value)}; {tell}")
+
+
+def is_listening():
+    with contextlib.closing(http.client.HTTPConnection("127.0.0.1", PORT)) as connection:
+        with contextlib.suppress(ConnectionRefusedError):
+            connection.connect()
+            return True
+
+
+@contextlib.contextmanager
+def running(command, **options):
+    process = subprocess.Popen(command, stderr=subprocess.DEVNULL, start_new_session=True, **options)
+    try:
+        yield process
+    finally:
+        os.killpg(process.pid, signal.SIGKILL)
+        process.wait()
+
+
+@contextlib.contextmanager
+def admin_and_tab():
+    path = os.environ.get("CHROME_PATH") or shutil.which("chromium") or "google-chrome"
+    with tempfile.TemporaryDirectory(ignore_cleanup_errors=True) as folder:
+        settings = dict(ADMIN_EMAIL=LOGIN["email"], ADMIN_PASSWORD=LOGIN["password"])
+        flags = ["--headless", "--remote-debugging-pipe", f"--user-data-dir={folder}/profile"]
+        if os.geteuid() == 0 or os.environ.get("STET_NO_BROWSER_SANDBOX"):
+            flags.append("--no-sandbox")
+
+        # Chromium takes its commands from descriptor 3, and answers on 4.
+        launch = ["sh", "-c", 'exec "$@" 3<&0 4>&1 >/dev/null', "sh", path, *flags]
+        with (
+            running([os.environ["PROGRAM"]], env={**os.environ, **settings, "DATA": f"{folder}/data"}),
+            running(launch, stdin=subprocess.PIPE, stdout=subprocess.PIPE) as chromium,
+        ):
+            wait_until(is_listening, "the server")
+            admin = Client()
+            yield admin, Tab(chromium, admin.cookies)

@@ -1,0 +1,119 @@
+#!/usr/bin/env python3
+"""Measures where Chromium draws each character of a wording, since its text says nothing of that.
+
+A *reading* is one place on the screen that has a whole wording. It has each line's visible
+characters, from left to right.
+"""
+from browser import admin_and_tab, wait_until
+
+# This looks through all the page's text, so it doesn't depend on how a wording is marked up. A text
+# box can't be measured, so a copy with its direction stands in for it.
+MEASURE = r"""wording => {
+  const isInk = c => !/[\s\p{Cf}]/u.test(c)
+  const lines = wording.split("\n").map(line => [...line].filter(isInk).join("")).filter(Boolean)
+  const within = document.querySelector("dialog[open]") ?? document.body
+  if (!within) return []
+
+  const copies = [...within.querySelectorAll("textarea")].map(box => {
+    const copy = within.appendChild(document.createElement("pre"))
+    const { direction, unicodeBidi } = getComputedStyle(box)
+    Object.assign(copy.style, { direction, unicodeBidi, whiteSpace: "pre" })
+    copy.textContent = box.value
+    return copy
+  })
+
+  const ink = [], walker = document.createTreeWalker(within, NodeFilter.SHOW_TEXT)
+  for (let node; node = walker.nextNode();) {
+    if (!node.parentElement.checkVisibility()) continue
+    node.data.split("").forEach((c, at) => { if (isInk(c)) ink.push({ c, node, at }) })
+  }
+
+  const middle = ({ node, at }) => {
+    const range = new Range()
+    range.setStart(node, at)
+    range.setEnd(node, at + 1)
+    const { left, right } = range.getBoundingClientRect()
+    return (left + right) / 2
+  }
+
+  const text = ink.map(it => it.c).join(""), sought = lines.join(""), readings = []
+  for (let at = 0; (at = text.indexOf(sought, at)) >= 0;) {
+    const is_box = copies.includes(ink[at].node.parentElement)
+    const drawn = lines.map(line => ink.slice(at, at += line.length))
+    for (const line of drawn) line.sort((a, b) => middle(a) - middle(b))
+    readings.push({ is_box, lines: drawn.map(line => line.map(it => it.c).join("")) })
+  }
+
+  copies.forEach(it => it.remove())
+  return readings
+}"""
+
+LANGUAGES = {"ar": "Arabic", "en": "English", "fr": "French"}
+BOOKING = "للحجز اتصل بنا\n020 7946 0958\n+1 555 0100\nWiFi مجاني في القاعة"
+
+
+def readings(wording, is_box=False):
+    def find():
+        return [it["lines"] for it in tab.run(MEASURE, wording) if it["is_box"] == is_box]
+
+    return wait_until(find, f"{wording!r} to be shown")
+
+
+def add_phrase(code, text):
+    details = {"title": "Notice", "topic": "general", "text": text}
+    return admin.call("phrases/add", details=details, code=code)
+
+
+def version(phrase, code):
+    versions = admin.call("phrases/get", id=phrase)["versions"]
+    return next((it for it in versions if it["language"]["code"] == code), {})
+
+
+def expect_booking(place):
+    for lines in readings(BOOKING):
+        assert lines[1:3] == ["02079460958", "+15550100"], (place, lines)
+        assert lines[3].endswith("WiFi"), (place, lines)
+
+
+def expect_booking_in_form(place):
+    assert readings(BOOKING, is_box=True)[0][1:3] == ["02079460958", "+15550100"], place
+    expect_booking(place)
+
+
+def check_phone_numbers_in_original():
+    phrase = add_phrase("ar", BOOKING)
+    for address in ["/?language=ar", f"/phrases/{phrase}/into/fr", f"/phrases/{phrase}"]:
+        tab.visit(address)
+        expect_booking(address)
+    tab.click("Correct the original")
+    expect_booking_in_form("Correct the original")
+
+    tab.visit("/overview")
+    tab.click("Write a phrase")
+    tab.type("Title", "Booking")
+    tab.type("Wording", BOOKING)
+    tab.choose("Written in", "ar")
+    expect_booking_in_form("New phrase")
+    tab.click("Post it")
+    posted = wait_until(lambda: admin.call("overview/of_phrases")["rows"][1:], "the new phrase")
+    assert (posted[0]["original"], posted[0]["text"]) == ("ar", BOOKING)
+
+
+def check_phone_numbers_in_translation():
+    phrase = add_phrase("en", "Call us to book")
+    tab.visit(f"/phrases/{phrase}/into/ar")
+    tab.type("Your Arabic", BOOKING)
+    expect_booking_in_form("the workbench")
+    tab.click("Save translation")
+    assert wait_until(lambda: version(phrase, "ar"), "the translation")["text"] == BOOKING
+    tab.visit("/?language=ar")
+    expect_booking("the board")
+
+
+with admin_and_tab() as (admin, tab):
+    for code, name in LANGUAGES.items():
+        language = {"code": code, "name": name, "own_name": name, "is_right_to_left": code == "ar"}
+        admin.call("languages/add", language=language)
+        admin.call("people/assign", id=admin.call("account/me")["id"], code=code)
+    check_phone_numbers_in_original()
+    check_phone_numbers_in_translation()
