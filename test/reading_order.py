@@ -4,6 +4,9 @@
 A *reading* is one place on the screen that has a whole wording. It has each line's visible
 characters, from left to right.
 """
+import random
+import unicodedata
+
 from browser import admin_and_tab, wait_until
 
 # This looks through all the page's text, so it doesn't depend on how a wording is marked up. A text
@@ -13,6 +16,11 @@ MEASURE = r"""wording => {
   const lines = wording.split("\n").map(line => [...line].filter(isInk).join("")).filter(Boolean)
   const within = document.querySelector("dialog[open]") ?? document.body
   if (!within) return []
+
+  // A line is measured across, so it mustn't wrap or be cut short.
+  const uncut = new CSSStyleSheet()
+  uncut.replaceSync("* { text-wrap-mode: nowrap !important; text-overflow: clip !important }")
+  document.adoptedStyleSheets = [uncut]
 
   const copies = [...within.querySelectorAll("textarea")].map(box => {
     const copy = within.appendChild(document.createElement("pre"))
@@ -69,6 +77,9 @@ def version(phrase, code):
     return next((it for it in versions if it["language"]["code"] == code), {})
 
 
+# ## The ticket's cases
+
+
 def expect_booking(place):
     for lines in readings(BOOKING):
         assert lines[1:3] == ["02079460958", "+15550100"], (place, lines)
@@ -110,6 +121,88 @@ def check_phone_numbers_in_translation():
     expect_booking("the board")
 
 
+# ## Any wording, wherever it's shown
+
+WORDS = ["نفتح", "يوم", "שלום", "WiFi", "open", "info@center.org"]
+FIGURES = [
+    *["020 7946", "+1 555", "9:15", "1/4", "(3)", "50%", "9 - 12", "!", "،", "؟"],
+    *["٠٢٠ ٧٩٤٦", "۱۲ ۳۴"],  # Arabic and Persian digits
+    *["7\u200f 8", "\u202b4 5\u202c", "\u20671 2\u2069"],  # as pasted, with direction marks
+]
+
+
+def draw_line(rng):
+    return " ".join(rng.choices(rng.choice([FIGURES, FIGURES + WORDS * 2]), k=rng.randint(1, 3)))
+
+
+def draw_wording(rng):
+    return "\n".join(draw_line(rng) for _ in range(10))
+
+
+def right_reading(code, wording):
+    """A line with no letters reads as it was typed, and any other as plain text of that language."""
+    show = """(line, dir) => {
+      document.body.replaceChildren(Object.assign(document.createElement("p"), { dir }))
+      document.body.firstChild.textContent = line
+    }"""
+    tab.send("Page.navigate", url="about:blank")
+    lines = []
+    for line in wording.split("\n"):
+        if any(c.isalpha() for c in line):
+            tab.run(show, line, "rtl" if code == "ar" else "ltr")
+            lines += readings(line)[0]
+        else:
+            lines.append("".join(c for c in line if unicodedata.category(c) not in ("Zs", "Cf")))
+    return lines
+
+
+def expect_reading(wording, right, place):
+    for lines in readings(wording):
+        assert lines == right, (place, [pair for pair in zip(lines, right) if pair[0] != pair[1]])
+
+
+def expect_reading_in_form(wording, right, place):
+    """Only the box may differ, and only if the form also shows the right order outside it."""
+    def find():
+        found = tab.run(MEASURE, wording)
+        return found if any(it["lines"] == right for it in found) else None
+
+    found = wait_until(find, f"{place} to show the order that visitors get")
+    assert all(it["is_box"] or it["lines"] == right for it in found), (place, found)
+
+
+def check_whole_wording(code, wording):
+    right = right_reading(code, wording)
+    phrase = add_phrase("fr", "Bonjour")
+    tab.visit(f"/phrases/{phrase}/into/{code}")
+    tab.type(f"Your {LANGUAGES[code]}", wording)
+    expect_reading_in_form(wording, right, "a translation's form")
+    tab.click("Cancel")
+
+    tab.visit("/overview")
+    tab.click("Write a phrase")
+    tab.choose("Written in", code)
+    tab.type("Title", "Drawn")
+    tab.type("Wording", wording)
+    expect_reading_in_form(wording, right, "New phrase")
+    tab.click("Post it")
+    tab.click("Correct the original")
+    expect_reading_in_form(wording, right, "Correct the original")
+    tab.click("Cancel")
+    tab.click(f"Raise a doubt about the {LANGUAGES[code]}")
+    tab.type("Your reason", "Why?")
+    expect_reading(wording, right, "Raise a doubt")
+    tab.click("Raise it")
+    tab.click("History")
+    expect_reading(wording, right, "the history")
+
+    phrase = admin.call("overview/of_phrases")["rows"][-1]["id"]
+    boards = [f"/?language={code}", "/?language=fr"]
+    for address in [*boards, "/desk", "/doubts", "/overview", f"/phrases/{phrase}/into/fr"]:
+        tab.visit(address)
+        expect_reading(wording, right, address)
+
+
 with admin_and_tab() as (admin, tab):
     for code, name in LANGUAGES.items():
         language = {"code": code, "name": name, "own_name": name, "is_right_to_left": code == "ar"}
@@ -117,3 +210,6 @@ with admin_and_tab() as (admin, tab):
         admin.call("people/assign", id=admin.call("account/me")["id"], code=code)
     check_phone_numbers_in_original()
     check_phone_numbers_in_translation()
+    rng = random.Random(1)
+    for code in ["ar", "en"] * 3:
+        check_whole_wording(code, draw_wording(rng))
