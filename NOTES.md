@@ -30,6 +30,7 @@ Who may see and do what:
 14. Nobody outside the team learns who raised a doubt, its reason or its answer.
 15. What's put back is exactly the words of the entry that was chosen.
 16. Only someone who may change a version puts a wording back in it.
+17. A wording reads in the same order for its writer, its translators and visitors.
 
 ## Other rules
 - A version whose own source has changed is "Awaiting another look". One further down is "Waiting on its source". The notice board calls both by the first name, in the reader's language if a coordinator has entered that.
@@ -55,6 +56,10 @@ Who may see and do what:
 - No two languages share a code or a name, and a code never changes. A language can be removed only while no phrase has a version in it.
 - Someone who loses a language can no longer change it, but what they translated stays.
 - A click outside a form's dialog does nothing, and Escape asks before it discards what's been entered. Cancel doesn't ask.
+
+The order of words:
+- Wherever a wording is shown, a line with no letters reads from left to right, in any script's digits. Any other line has its language's direction. Saved words don't change for this.
+- Under the box where a wording is written, a preview has the order that visitors will get. It's there in a right-to-left language, and in any other if a line with no letters has more than ASCII.
 
 Doubts:
 - A doubt needs a reason, and a person has at most one open on each version. It stays open if they leave the team.

@@ -28,6 +28,8 @@ fieldset[name=code] { display: contents }
   overflow-wrap: anywhere;
 }
 
+.bench textarea { min-height: 9rem }
+
 .difference { font-size: var(--wording-size, 1.15rem) }
 .difference [dir] { direction: inherit }
 

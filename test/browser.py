@@ -14,6 +14,9 @@ LOGIN = {"email": "admin@example.com", "password": "a-password-for-tests"}
 
 # Finds a button or a link by its name, or a field by its label. An open dialog hides the rest.
 CONTROL = """name => {
+  // A screen that the server drew isn't ready until the page's script has taken it over.
+  if (document.readyState != "complete" || document.getElementById("first-draw")) return
+
   const within = document.querySelector("dialog[open]") ?? document
   const label = it => it.ariaLabel ?? (it.labels?.[0]?.childNodes[0] ?? it).textContent.trim()
   const all = within.querySelectorAll("a, button, input, select, textarea")

@@ -10,7 +10,7 @@ import unicodedata
 from browser import admin_and_tab, wait_until
 
 # This looks through all the page's text, so it doesn't depend on how a wording is marked up. A text
-# box can't be measured, so a copy with its direction stands in for it.
+# box can't be measured, so copies of its lines, with its direction, stand in for it.
 MEASURE = r"""wording => {
   const isInk = c => !/[\s\p{Cf}]/u.test(c)
   const lines = wording.split("\n").map(line => [...line].filter(isInk).join("")).filter(Boolean)
@@ -22,12 +22,14 @@ MEASURE = r"""wording => {
   uncut.replaceSync("* { text-wrap-mode: nowrap !important; text-overflow: clip !important }")
   document.adoptedStyleSheets = [uncut]
 
-  const copies = [...within.querySelectorAll("textarea")].map(box => {
-    const copy = within.appendChild(document.createElement("pre"))
+  const copies = [...within.querySelectorAll("textarea")].flatMap(box => {
     const { direction, unicodeBidi } = getComputedStyle(box)
-    Object.assign(copy.style, { direction, unicodeBidi, whiteSpace: "pre" })
-    copy.textContent = box.value
-    return copy
+    return box.value.split("\n").map(line => {
+      const copy = within.appendChild(document.createElement("div"))
+      Object.assign(copy.style, { direction, unicodeBidi })
+      copy.textContent = line
+      return copy
+    })
   })
 
   const ink = [], walker = document.createTreeWalker(within, NodeFilter.SHOW_TEXT)
@@ -87,7 +89,8 @@ def expect_booking(place):
 
 
 def expect_booking_in_form(place):
-    assert readings(BOOKING, is_box=True)[0][1:3] == ["02079460958", "+15550100"], place
+    [lines] = readings(BOOKING, is_box=True)
+    assert lines[1:3] == ["02079460958", "+15550100"], (place, lines)
     expect_booking(place)
 
 

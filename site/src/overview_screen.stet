@@ -7,6 +7,7 @@ import ../../src/overview { PhraseRow }
 import ./badges { StatusIcon, status_label, status_tone }
 import ./layout { Layout }
 import ./phrase_forms { NewPhraseDialog }
+import ./words { Wording }
 
 view OverviewScreen() at "/overview" in Layout {
   live all = await Server.overview.of_phrases()
@@ -38,7 +39,7 @@ view OverviewScreen() at "/overview" in Layout {
   >
     view cell(row, field) {
       match field {
-        "title" => <TitleCell row={row}/>
+        "title" => <TitleCell row={row} languages={@all.languages}/>
         "flagged" => "{row.flagged}"
         else => <StatusCell row={row} languages={@all.languages} field={field}/>
       }
@@ -82,13 +83,15 @@ fn counted_as(status: Status) -> Status {
   if status == :in_doubt { :source_changed } else { status }
 }
 
-view TitleCell(row: PhraseRow) {
+view TitleCell(row: PhraseRow, languages: [Language]) {
   <div class="two-lines">
     <span>
       <a class="row-link" href="/phrases/{row.id}">{row.title}</a>
       if not row.is_posted { " " <span class="badge">"Taken down"</span> }
     </span>
-    <small class="muted excerpt wide-only" dir="auto">{row.text}</small>
+    if languages.first_where(it => it.code == row.original) is some(language) {
+      <Wording class="muted excerpt wide-only" language={language} text={row.text}/>
+    }
   </div>
 }
 

@@ -8,10 +8,13 @@ import ../../src/state { Topic }
 import ./doubt_list { DoubtsToAnswer }
 import ./form_dialog { FormDialog }
 import ./layout { Field }
+import ./wording_box { WordingBox }
 
 // `usual` is the code of the language to offer first.
 pub view NewPhraseDialog(languages: [Language], usual: Str, on.close) {
   var draft = Draft<Details>.blank()
+  live offered = languages.sorted_by(it => it.code != usual)
+  var code = @offered.first()?.code else ""
 
   <FormDialog aria-label="New phrase" on.close={on.close()}>
     <form
@@ -23,15 +26,21 @@ pub view NewPhraseDialog(languages: [Language], usual: Str, on.close) {
       }
     >
       <h2>"New phrase"</h2>
-      <DetailsFields details={edit @draft}/>
+      <TitleAndTopic details={edit @draft}/>
       <label>
         "Written in"
-        <select name="code">
-          for language in languages.sorted_by(it => it.code != usual) {
-            <option value={language.code}>{language.name}</option>
-          }
+        <select name="code" value={edit @code}>
+          for language in @offered { <option value={language.code}>{language.name}</option> }
         </select>
       </label>
+      if (@offered.first_where(it => it.code == @code) else @offered.first()) is some(language) {
+        <WordingBox
+          label="Wording"
+          language={language}
+          typed={@draft.text.text()}
+          value={edit @draft.text}
+        />
+      }
       <footer>
         <button type="button" on.click={on.close()}>"Cancel"</button>
         <button class="primary">"Post it"</button>
@@ -61,7 +70,13 @@ pub view CorrectPhraseDialog(phrase: ShownPhrase, open: [ShownDoubt], on.close) 
         included={edit @included}
         heading="A new wording, but not a new title or topic, will close:"
       />
-      <DetailsFields details={edit @draft}/>
+      <TitleAndTopic details={edit @draft}/>
+      <WordingBox
+        label="Wording"
+        language={phrase.versions[0].language}
+        typed={@draft.text.text()}
+        value={edit @draft.text}
+      />
       <Field
         label="Note for the translators (optional)"
         name="note"
@@ -82,16 +97,12 @@ pub view CorrectPhraseDialog(phrase: ShownPhrase, open: [ShownDoubt], on.close) 
   </FormDialog>
 }
 
-view DetailsFields(edit details: Draft<Details>) {
+view TitleAndTopic(edit details: Draft<Details>) {
   <Field label="Title" value={edit @details.title} required autofocus autocomplete="off"/>
   <label>
     "Topic"
     <select value={edit @details.topic}>
       for topic in Topic.all { <option value={topic.name}>{topic.name}</option> }
     </select>
-  </label>
-  <label>
-    "Wording"
-    <textarea class="wording" dir="auto" value={edit @details.text} required></textarea>
   </label>
 }

@@ -1,4 +1,5 @@
 // Text in one of the center's languages, which the browser is told the language and direction of.
+import unicode
 import extra/diff_view
 import extra/prose_diff
 import ../../src/language { Language }
@@ -12,8 +13,26 @@ pub view OwnName(language: Language) {
   <span lang={language.code} dir={direction(language)}>{language.own_name}</span>
 }
 
-pub view Wording(language: Language, text: Str) {
-  <p class="wording" lang={language.code} dir={direction(language)}>{text}</p>
+pub view Wording(language: Language, text: Str, ...p) {
+  <p class="wording" lang={language.code} dir={direction(language)} ...>
+    for i, line in text.split('\n').list() key i {
+      if i > 0 { "\n" }
+      if has_letters(line) {
+        <span dir={direction(language)}>{line}</span>
+      } else {
+        // It takes <bdo>, since groups of Arabic digits run leftward whatever a line's `dir` is.
+        <bdo dir="ltr">{without_overrides(line)}</bdo>
+      }
+    }
+  </p>
+}
+
+// A line without any reads from left to right in every language, as a phone number has to.
+pub fn has_letters(line: Str) -> Bool { line.chars.any(unicode.is_letter) }
+
+// Pasted numbers often come with invisible characters that would overrule a <bdo>.
+fn without_overrides(line: Str) -> Text {
+  unicode.split_where(line, c => c is '\u{202a}'..='\u{202e}' | '\u{2066}'..='\u{2069}').join("")
 }
 
 // Two wordings as one, with the words that were removed and added marked.

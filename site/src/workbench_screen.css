@@ -5,5 +5,3 @@
   gap: 1rem;
   --wording-size: 1.3rem;
 }
-
-textarea { min-height: 9rem }

@@ -14,7 +14,7 @@ import ./badges { StatusBadge }
 import ./doubt_list { DoubtsToAnswer, doubts_about }
 import ./layout { Field, Layout }
 import ./source_panel { SourcePanel }
-import ./words { direction }
+import ./wording_box { WordingBox }
 
 view WorkbenchScreen(
   id: Text,
@@ -134,16 +134,12 @@ view TranslationForm(bench: Workbench, source: ShownVersion, on.save, on.cancel)
       included={edit @included}
       heading="New words, or a note on why it's still right, will close:"
     />
-    <label>
-      "Your {bench.language.name}"
-      <textarea
-        class="wording"
-        lang={bench.language.code}
-        dir={direction(bench.language)}
-        value={edit @draft}
-        required
-      ></textarea>
-    </label>
+    <WordingBox
+      label="Your {bench.language.name}"
+      language={bench.language}
+      typed={@draft.text()}
+      value={edit @draft}
+    />
     if @arrived is some(it) and it.after == @saved_text {
       <ArrivalNotice language={bench.language} arrival={it}/>
     }
