@@ -32,7 +32,8 @@ MEASURE = r"""wording => {
     })
   })
 
-  const ink = [], walker = document.createTreeWalker(within, NodeFilter.SHOW_TEXT)
+  let ink = []
+  const walker = document.createTreeWalker(within, NodeFilter.SHOW_TEXT)
   for (let node; node = walker.nextNode();) {
     if (!node.parentElement.checkVisibility()) continue
     node.data.split("").forEach((c, at) => { if (isInk(c)) ink.push({ c, node, at }) })
@@ -46,7 +47,13 @@ MEASURE = r"""wording => {
     return (left + right) / 2
   }
 
-  const text = ink.map(it => it.c).join(""), sought = lines.join(""), readings = []
+  // Where two wordings are drawn as one, each is what's left without the other's marked words.
+  const sought = lines.join(""), readings = []
+  const without = tag => ink.filter(it => !it.node.parentElement.closest(tag))
+  const spell = letters => letters.map(it => it.c).join("")
+  ink = [ink, without("ins"), without("del")].find(it => spell(it).includes(sought)) ?? []
+
+  const text = spell(ink)
   for (let at = 0; (at = text.indexOf(sought, at)) >= 0;) {
     const is_box = copies.includes(ink[at].node.parentElement)
     const drawn = lines.map(line => ink.slice(at, at += line.length))
@@ -77,6 +84,33 @@ def add_phrase(code, text):
 def version(phrase, code):
     versions = admin.call("phrases/get", id=phrase)["versions"]
     return next((it for it in versions if it["language"]["code"] == code), {})
+
+
+def translate(phrase, code, source, text):
+    change = {"was": version(phrase, code).get("text"), "now": text}
+    seen = dict(source=source, seen_number=version(phrase, source)["number"])
+    admin.call("translations/save", id=phrase, code=code, change=change, **seen)
+
+
+def correct(phrase, text):
+    details = admin.call("phrases/get", id=phrase)["details"]
+    change = {"was": details, "now": {**details, "text": text}}
+    admin.call("phrases/correct", id=phrase, change=change, note="")
+
+
+def places_with_change(code, before, after):
+    """Corrects an original that's been put into French, and opens each place that marks that."""
+    phrase = add_phrase(code, before)
+    translate(phrase, "fr", code, "Bonjour")
+    correct(phrase, after)
+    for address in ["/desk", f"/phrases/{phrase}/into/fr"]:
+        tab.visit(address)
+        yield address
+    tab.visit(f"/phrases/{phrase}")
+    tab.click("History")
+    yield "the history"
+    tab.click(f"Put this back: Admin wrote the {LANGUAGES[code]}. Wording 1 of the original")
+    yield "Put this back"
 
 
 # ## The ticket's cases
@@ -122,6 +156,21 @@ def check_phone_numbers_in_translation():
     assert wait_until(lambda: version(phrase, "ar"), "the translation")["text"] == BOOKING
     tab.visit("/?language=ar")
     expect_booking("the board")
+
+    corrected = BOOKING.replace("0958", "0959")
+    translate(phrase, "ar", "en", corrected)
+    tab.visit(f"/phrases/{phrase}")
+    tab.click("History")
+    expect_booking("the history")
+    assert {lines[1] for lines in readings(corrected)} == {"02079460959"}
+
+
+def check_marked_figures(*figures):
+    before, after = [f"نفتح الساعة {it}" for it in figures]
+    for place in places_with_change("ar", before, after):
+        for wording, figure in zip([before, after], figures):
+            for [line] in readings(wording):
+                assert line.startswith(figure), (place, line)
 
 
 # ## Any wording, wherever it's shown
@@ -212,6 +261,9 @@ with admin_and_tab() as (admin, tab):
         admin.call("languages/add", language=language)
         admin.call("people/assign", id=admin.call("account/me")["id"], code=code)
     check_phone_numbers_in_original()
+    check_marked_figures("9:15", "10:15")
+    check_marked_figures("1/2", "1/4")
+    check_marked_figures("info@center.org", "help@center.org")
     check_phone_numbers_in_translation()
     rng = random.Random(1)
     for code in ["ar", "en"] * 3:
