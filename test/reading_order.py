@@ -5,6 +5,7 @@ A *reading* is one place on the screen that has a whole wording. It has each lin
 characters, from left to right.
 """
 import random
+import re
 import unicodedata
 
 from browser import admin_and_tab, wait_until
@@ -191,6 +192,15 @@ def draw_wording(rng):
     return "\n".join(draw_line(rng) for _ in range(10))
 
 
+def draw_correction(rng, wording):
+    """Changes digits, replaces or drops words, and joins and splits lines."""
+    parts = re.split(r"(\w+|\s)", wording)
+    for at in rng.sample(range(1, len(parts), 2), 6):
+        choices = ["\n", " "] if parts[at].isspace() else ["", "12", "٣", *WORDS]
+        parts[at] = rng.choice(choices)
+    return "".join(parts).strip()
+
+
 def right_reading(code, wording):
     """A line with no letters reads as it was typed, and any other as plain text of that language."""
     show = """(line, dir) => {
@@ -205,7 +215,7 @@ def right_reading(code, wording):
             lines += readings(line)[0]
         else:
             lines.append("".join(c for c in line if unicodedata.category(c) not in ("Zs", "Cf")))
-    return lines
+    return [line for line in lines if line]
 
 
 def expect_reading(wording, right, place):
@@ -255,6 +265,13 @@ def check_whole_wording(code, wording):
         expect_reading(wording, right, address)
 
 
+def check_marked_wordings(code, *wordings):
+    rights = [right_reading(code, wording) for wording in wordings]
+    for place in places_with_change(code, *wordings):
+        for wording, right in zip(wordings, rights):
+            expect_reading(wording, right, place)
+
+
 with admin_and_tab() as (admin, tab):
     for code, name in LANGUAGES.items():
         language = {"code": code, "name": name, "own_name": name, "is_right_to_left": code == "ar"}
@@ -268,3 +285,6 @@ with admin_and_tab() as (admin, tab):
     rng = random.Random(1)
     for code in ["ar", "en"] * 3:
         check_whole_wording(code, draw_wording(rng))
+    for code in ["ar", "ar", "en"] * 3:
+        wording = draw_wording(rng)
+        check_marked_wordings(code, wording, draw_correction(rng, wording))
