@@ -30,7 +30,7 @@ Who may see and do what:
 14. Nobody outside the team learns who raised a doubt, its reason or its answer.
 15. What's put back is exactly the words of the entry that was chosen.
 16. Only someone who may change a version puts a wording back in it.
-17. A wording reads in the same order for its writer, its translators and visitors.
+17. A wording reads in the same order for its writer, its translators and visitors, with changes marked or not.
 
 ## Other rules
 - A version whose own source has changed is "Awaiting another look". One further down is "Waiting on its source". The notice board calls both by the first name, in the reader's language if a coordinator has entered that.
@@ -59,6 +59,7 @@ Who may see and do what:
 
 The order of words:
 - Wherever a wording is shown, a line with no letters reads from left to right, in any script's digits. Any other line has its language's direction. Saved words don't change for this.
+- Where changes are marked, the old wording is shown whole above the new one, in every language. A line break that was added or removed is marked with ¶.
 - Under the box where a wording is written, a preview has the order that visitors will get. It's there in a right-to-left language, and in any other if a line with no letters has more than ASCII.
 
 Doubts:

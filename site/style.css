@@ -30,15 +30,6 @@ fieldset[name=code] { display: contents }
 
 .bench textarea { min-height: 9rem }
 
-.difference { font-size: var(--wording-size, 1.15rem) }
-.difference [dir] { direction: inherit }
-
-/* Otherwise a removed Arabic word would join up with the one that replaces it. */
-.difference :is(del, ins) { unicode-bidi: isolate }
-
-/* A notice is too short to need a count of its changed paragraphs. */
-.difference .prose-toolbar { display: none }
-
 /* What someone said about their correction. */
 .note {
   margin: 0.2rem 0 0;

@@ -78,3 +78,18 @@ test "the history has each raising and closing, with what was written" with test
       == "Nine?|Eight?|La puerta|La puerta|La puerta|About en|About pt|It's fine"
   })
 }
+
+test "a correction is shown as two whole wordings, with a line break that went marked too"
+    with test_tabs {
+  play(() => {
+    center = open_center()
+    center.correct_hours("We open\nat 9:15")
+    center.correct_hours("We open at 10:15")
+    tab = center.ana.open_tab("/phrases/{center.hours}")
+    tab.click("History")
+    expect tab.texts(css("li:first-child .difference p")) == ["We open at 9:15", "We open at 10:15"]
+    expect tab.texts(css("li:first-child span del")) == ["9"]
+    expect tab.texts(css("li:first-child span ins")).has("10")
+    expect tab.count(css("li:first-child del.break")) == 1
+  })
+}

@@ -33,8 +33,7 @@ MEASURE = r"""wording => {
     })
   })
 
-  let ink = []
-  const walker = document.createTreeWalker(within, NodeFilter.SHOW_TEXT)
+  const ink = [], walker = document.createTreeWalker(within, NodeFilter.SHOW_TEXT)
   for (let node; node = walker.nextNode();) {
     if (!node.parentElement.checkVisibility()) continue
     node.data.split("").forEach((c, at) => { if (isInk(c)) ink.push({ c, node, at }) })
@@ -48,13 +47,7 @@ MEASURE = r"""wording => {
     return (left + right) / 2
   }
 
-  // Where two wordings are drawn as one, each is what's left without the other's marked words.
-  const sought = lines.join(""), readings = []
-  const without = tag => ink.filter(it => !it.node.parentElement.closest(tag))
-  const spell = letters => letters.map(it => it.c).join("")
-  ink = [ink, without("ins"), without("del")].find(it => spell(it).includes(sought)) ?? []
-
-  const text = spell(ink)
+  const text = ink.map(it => it.c).join(""), sought = lines.join(""), readings = []
   for (let at = 0; (at = text.indexOf(sought, at)) >= 0;) {
     const is_box = copies.includes(ink[at].node.parentElement)
     const drawn = lines.map(line => ink.slice(at, at += line.length))
