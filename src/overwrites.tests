@@ -1,0 +1,82 @@
+// Rule 7 on the page: a colleague saves new words while someone has their own in the box.
+import calls { Edit }
+import test_tabs { BrowserTab, css }
+import server/scenarios { TestClient, wait }
+import ./center { Center, open_center, translate, translator }
+import ./chain { Words }
+import ./main { play }
+import ./people { invited }
+import ./phrases { Details }
+
+with scenarios
+
+const note_field = "Note for other translators (optional)"
+
+fn pantry(first_word: Str, number: Str) -> Words {
+  "{first_word} despensa abre los martes y jueves, de 9 a 12. Traiga sus propias bolsas, un documento de identidad y un comprobante de domicilio. Si no puede venir, llámenos al 555-{number}."
+}
+
+fn added(tab: BrowserTab) -> List<Text> { tab.texts(css("form ins")) }
+
+fn correct_hours(center: Center, coordinator: TestClient, text: Words) {
+  seen = coordinator.send(Server.phrases.get(center.hours)).details
+  change = Edit.of(seen, Details { ..seen, text })
+  _ = coordinator.send(Server.phrases.correct(center.hours, change, ""))
+}
+
+test "a translator is shown all of a colleague's long wording, each time that it changes"
+    with test_tabs {
+  play(() => {
+    center = open_center(in_spanish: pantry("La", "0100"))
+    eva = translator(center.cora, "eva", "es")
+    tab = center.ana.open_tab("/phrases/{center.hours}/into/es")
+    tab.type("Your Spanish", pantry("Nuestra", "0100"))
+    tab.type(note_field, "Más cálido")
+    for number in ["0199", "0177"] {
+      translate(eva, center.hours, "es", "en", pantry("La", number))
+      wait(3s)
+      tab.click("Save correction")
+      expect center.version("es")?.text == pantry("La", number)
+      expect tab.has_text(css("form"), pantry("La", number)) and added(tab).has(number)
+      expect tab.value("Your Spanish") == pantry("Nuestra", "0100")
+      expect tab.value(note_field) == "Más cálido"
+      if number == "0177" { tab.type("Your Spanish", pantry("Nuestra", number)) }
+      tab.click("Keep mine")
+    }
+
+    tab.click("Save correction")
+    expect center.version("es")?.text == pantry("Nuestra", "0177")
+  })
+}
+
+fn longest(first: Str, middle: Str, last: Str) -> Words {
+  "{first}{" word".repeat(199)} {middle}{" word".repeat(198)} {last}"
+}
+
+test "a coordinator can read all of a colleague's longest wording on a phone, and take it"
+    with test_tabs {
+  set_time_limit(2m)
+  play(() => {
+    (center, (dan, _)) = (open_center(), invited("dan", :coordinator))
+    dans = longest("Early", "most", "late")
+    expect dans.size == 2_000
+    center.correct_hours(longest("Early", "some", "last"))
+    tab = center.cora.open_tab("/phrases/{center.hours}")
+    tab.resize(390, 700)
+    tab.click("Correct the original")
+    tab.press_in("Wording", "ctrl+a")
+    tab.paste("Wording", longest("First", "some", "last"))
+    correct_hours(center, dan, dans)
+    wait(3s)
+    tab.click("Save")
+    expect center.version("en")?.text == dans and tab.has_text(css("dialog"), dans)
+    expect added(tab) == ["most", "late"]
+
+    // A step fails unless its target can be brought on to the screen.
+    expect not tab.overflows_horizontally(css("dialog"))
+    for word in added(tab) { tab.click(css("form ins", text: word)) }
+    tab.click("Use theirs")
+    expect tab.value("Wording") == dans
+    tab.click("Cancel")
+  })
+}
