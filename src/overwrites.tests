@@ -80,3 +80,92 @@ test "a coordinator can read all of a colleague's longest wording on a phone, an
     tab.click("Cancel")
   })
 }
+
+// ## Any order of saving, typing and choosing, in either form
+
+table Form | box: Str       | button: Str       | code: Str {
+  bench    | "Your Spanish" | "Save correction" | "es"
+  dialog   | "Wording"      | "Save"            | "en"
+}
+
+type Place = Int where 0 <= it <= 2
+type Move = colleague_changes(Place) | type_own | press | keep_mine | use_theirs
+
+// The words that change are far apart, so no short quote has two of them.
+fn spread(words: [Text]) -> Words { words.join("{" and so on".repeat(17)} ") }
+
+// Each word has two spellings, so a second change to it is a change back.
+fn changed(word: Str) -> Text { word.strip_suffix("s") else "{word}s" }
+
+fn Form.open(self, center: Center, text: Words) -> BrowserTab {
+  @save_as_colleague(center, text)
+  if self == :bench {
+    return center.ana.open_tab("/phrases/{center.hours}/into/es")
+  }
+
+  tab = center.cora.open_tab("/phrases/{center.hours}")
+  tab.click("Correct the original")
+  tab
+}
+
+// Any other screen is a colleague to this form, even one of the same person's.
+fn Form.save_as_colleague(self, center: Center, text: Words) {
+  match self {
+    :bench => translate(center.ana, center.hours, "es", "en", text)
+    :dialog => center.correct_hours(text)
+  }
+}
+
+test "a form has each of a colleague's changes whole and marked, and is stopped by it" (
+  form: Form,
+  moves: [Move; 12],
+) with test_tabs {
+  set_time_limit(5m)
+  play(() => {
+    center = open_center()
+    var saved: List<Text> = ["door", "hour", "phone"]
+    tab = form.open(center, spread(saved))
+
+    // These are what their own words were made from, and what the colleague last replaced.
+    var begun_from = copy saved, replaced = copy saved
+    var own: Text? = none, has_news = false, is_stop_due = false
+    for turn, move in [Move.type_own] + moves[..] {
+      match move {
+        :colleague_changes(place) => {
+          replaced = saved
+          saved[place] = changed(saved[place])
+          form.save_as_colleague(center, spread(saved))
+          if own is none { begun_from = saved } else { (has_news, is_stop_due) = (true, true) }
+        }
+        :type_own => {
+          own = "Mine {turn}"
+          tab.type(form.box, "Mine {turn}")
+        }
+        :press => if own is not none {
+          tab.click(form.button)
+          if center.version(form.code)?.text != spread(saved) {
+            expect not is_stop_due and center.version(form.code)?.text == own
+            return
+          }
+
+          expect has_news
+          is_stop_due = false
+        }
+        :keep_mine => if tab.is_visible("Keep mine") { tab.click("Keep mine") }
+        :use_theirs => if tab.is_visible("Use theirs") {
+          tab.click("Use theirs")
+          (own, begun_from, has_news) = (none, saved, false)
+        }
+      }
+
+      wait(3s)
+      expect tab.value(form.box) == (own else spread(saved))
+      if has_news {
+        expect tab.has_text(css("form"), spread(saved))
+        for i, word in saved {
+          if word != begun_from[i] or word != replaced[i] { expect added(tab).has(word) }
+        }
+      }
+    }
+  })
+}
