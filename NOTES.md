@@ -20,7 +20,7 @@ Who may see and do what:
 4. Only a coordinator writes or corrects an original, or changes the phrases, the languages or who is assigned to them.
 5. Work is marked against the source wording that its translator saw, even if a newer one has been saved since. Words that are put back are marked against the source wording that their entry names. Nothing is marked against a wording that doesn't exist yet.
 6. Every translation leads back to the original. None is translated from itself, however long the way round.
-7. Nobody's save overwrites words that they haven't seen.
+7. Nobody's save overwrites words that their form hasn't shown them, however long the wording.
 8. Every change to a version is in its phrase's history, which is never rewritten. It goes only when the whole phrase is deleted.
 9. Visitors never learn who the volunteers are, what they wrote in their notes, or what a phrase says once it's taken down.
 10. A check made beside a wording that has since been corrected never flags a version that was current.
@@ -41,7 +41,8 @@ Who may see and do what:
 - A translator may work from a source that isn't current, and may change source at any time. A new translation starts from the source that they last used.
 - If a source is corrected while someone works from it, their screen keeps the old wording until they ask for the new one, even if they look at another source in between. After a reload, typing that was meant for another wording is quoted in a notice, and isn't put back in the form.
 - "It's still right" is refused if the source wording on the screen has since been corrected, and the version is already marked against a later wording of that source, or the latest wording of another. The screen says why, and keeps the note. Any other late check, and any late save of new words, goes by rule 5.
-- New words that arrive in an untouched form are announced beside the box, with what changed. The next "It's still right" saves nothing and asks for them to be read, and each further change stops it once again. A form is untouched while its box has none of the translator's own unsaved words, even if they've typed a note.
+- If a colleague saves new words while the workbench or "Correct the original" has someone's own, the form shows them whole, with what has changed since the typing began, and then the latest change by itself if there were several. The next save is stopped until they choose whose to keep, and each further change stops it again, even one that was changed back. Their typing and note stay.
+- New words that arrive in either form while it's untouched enter the box, and are announced beside it, with what changed. On the workbench, the next "It's still right" saves nothing and asks for them to be read, and each further change stops it once again. A form is untouched while its box has none of the translator's own unsaved words, even if they've typed a note.
 - A check that changes nothing and has no note is left out of the history, unless it's of words that arrived in an untouched form.
 - Spaces at either end of a wording, and how an accent is encoded, aren't corrections. Nor is a new title or topic.
 - A wording has up to 2,000 characters, a title 60, and a note, a reason or an answer 300.

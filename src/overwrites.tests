@@ -18,6 +18,8 @@ fn pantry(first_word: Str, number: Str) -> Words {
 
 fn added(tab: BrowserTab) -> List<Text> { tab.texts(css("form ins")) }
 
+fn offers(tab: BrowserTab, button: Str) -> Bool { tab.texts(css("form button")).has(button) }
+
 fn correct_hours(center: Center, coordinator: TestClient, text: Words) {
   seen = coordinator.send(Server.phrases.get(center.hours)).details
   change = Edit.of(seen, Details { ..seen, text })
@@ -81,7 +83,7 @@ test "a coordinator can read all of a colleague's longest wording on a phone, an
   })
 }
 
-// ## Any order of saving, typing and choosing, in either form
+// ## In either form
 
 table Form | box: Str       | button: Str       | code: Str {
   bench    | "Your Spanish" | "Save correction" | "es"
@@ -114,6 +116,71 @@ fn Form.save_as_colleague(self, center: Center, text: Words) {
     :bench => translate(center.ana, center.hours, "es", "en", text)
     :dialog => center.correct_hours(text)
   }
+}
+
+test "words that were changed and changed back stop one press" with test_tabs {
+  play(() => {
+    (center, form) = (open_center(), each(Form.bench, Form.dialog))
+    tab = form.open(center, "Door 1")
+    tab.type(form.box, "Mine")
+    for number in [2, 1] {
+      form.save_as_colleague(center, "Door {number}")
+      wait(3s)
+    }
+
+    tab.double_click(form.button)
+    wait(3s)
+    expect center.version(form.code)?.text == "Door 1" and added(tab) == ["1"]
+    tab.click(form.button)
+    expect center.version(form.code)?.text == "Mine"
+  })
+}
+
+test "a change back takes away the question about the words that it replaced" with test_tabs {
+  play(() => {
+    (center, form) = (open_center(), each(Form.bench, Form.dialog))
+    tab = form.open(center, "Door 1")
+    tab.type(form.box, "Mine")
+    for number in [2, 1] {
+      form.save_as_colleague(center, "Door {number}")
+      wait(3s)
+      expect not offers(tab, "Use theirs")
+      tab.click(form.button)
+      wait(1s)
+      expect center.version(form.code)?.text == "Door {number}"
+      expect offers(tab, "Use theirs") == (number == 2)
+    }
+  })
+}
+
+test "words that only the server had at a press are shown, and stop just that one" with test_tabs {
+  play(() => {
+    (center, form) = (open_center(), each(Form.bench, Form.dialog))
+    tab = form.open(center, pantry("La", "0100"))
+    tab.type(form.box, "Mine")
+    tab.set_network(:offline)
+    form.save_as_colleague(center, pantry("La", "0199"))
+    tab.click(form.button)
+    tab.set_network(:ok)
+    wait(15s)
+    expect tab.has_text(css("form"), pantry("La", "0199")) and added(tab) == ["0199"]
+    expect center.version(form.code)?.text == pantry("La", "0199")
+    tab.click("Keep mine")
+    tab.click(form.button)
+    expect center.version(form.code)?.text == "Mine"
+  })
+}
+
+test "words that enter an untouched box are marked, and stay so once it's typed in" with test_tabs {
+  play(() => {
+    (center, form) = (open_center(), each(Form.bench, Form.dialog))
+    tab = form.open(center, pantry("La", "0100"))
+    form.save_as_colleague(center, pantry("La", "0199"))
+    wait(3s)
+    expect tab.value(form.box) == pantry("La", "0199")
+    tab.type(form.box, "Mine")
+    expect tab.has_text(css("form"), pantry("La", "0199")) and added(tab) == ["0199"]
+  })
 }
 
 test "a form has each of a colleague's changes whole and marked, and is stopped by it" (
@@ -151,8 +218,8 @@ test "a form has each of a colleague's changes whole and marked, and is stopped 
           expect has_news
           is_stop_due = false
         }
-        :keep_mine => if tab.is_visible("Keep mine") { tab.click("Keep mine") }
-        :use_theirs => if tab.is_visible("Use theirs") {
+        :keep_mine => if offers(tab, "Keep mine") { tab.click("Keep mine") }
+        :use_theirs => if offers(tab, "Use theirs") {
           tab.click("Use theirs")
           (own, begun_from, has_news) = (none, saved, false)
         }

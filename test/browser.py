@@ -96,6 +96,9 @@ class Tab:
         steps = f"name => {{ const it = ({CONTROL})(name); if (it) {{ {action} }}; return !!it }}"
         wait_until(lambda: self.run(steps, name), f"“{name}”")
 
+    def wait_for(self, name):
+        self.use(name, "")
+
     def click(self, name):
         self.use(name, "it.click()")
 

@@ -96,7 +96,13 @@ def places_with_change(code, before, after):
     """Corrects an original that's been put into French, and opens each place that marks that."""
     phrase = add_phrase(code, before)
     translate(phrase, "fr", code, "Bonjour")
+    tab.visit(f"/phrases/{phrase}")
+    tab.click("Correct the original")
+    tab.type("Wording", "Mine")
     correct(phrase, after)
+    tab.click("Save")
+    tab.wait_for("Keep mine")
+    yield "a save that's stopped"
     for address in ["/desk", f"/phrases/{phrase}/into/fr"]:
         tab.visit(address)
         yield address

@@ -1,10 +1,12 @@
 // The dialogs in which a coordinator writes a phrase, and corrects one.
+import calls { Edit }
 import editing { Draft }
 import router
 import ../../src/doubts { ShownDoubt }
 import ../../src/language { Language }
 import ../../src/phrases { Details, ShownPhrase }
 import ../../src/state { Topic }
+import ./arrival { new_words, read_change_back, stop_press }
 import ./doubt_list { DoubtsToAnswer }
 import ./form_dialog { FormDialog }
 import ./layout { Field }
@@ -53,6 +55,7 @@ pub view NewPhraseDialog(languages: [Language], usual: Str, on.close) {
 pub view CorrectPhraseDialog(phrase: ShownPhrase, open: [ShownDoubt], on.close) {
   var draft = Draft.of(phrase.details)
   var included = open.map(it => it.id)
+  live news = new_words(@draft.text.text(), phrase.details.text)
   live translations = phrase.versions.size - 1
 
   <FormDialog aria-label="Correction" on.close={on.close()}>
@@ -60,6 +63,7 @@ pub view CorrectPhraseDialog(phrase: ShownPhrase, open: [ShownDoubt], on.close) 
       edits={edit @draft}
       key={phrase.id}
       on.submit={
+        if @news.take_change_back() { await ask_to_read(form) }
         await Server.phrases.correct(phrase.id, form, doubt_ids: @included)
         on.close()
       }
@@ -76,6 +80,7 @@ pub view CorrectPhraseDialog(phrase: ShownPhrase, open: [ShownDoubt], on.close) 
         language={phrase.versions[0].language}
         typed={@draft.text.text()}
         value={edit @draft.text}
+        news={@news}
       />
       <Field
         label="Note for the translators (optional)"
@@ -96,6 +101,9 @@ pub view CorrectPhraseDialog(phrase: ShownPhrase, open: [ShownDoubt], on.close) 
     </form>
   </FormDialog>
 }
+
+// Taking the Edit spends any stop of the form's own on this press too, and not on the next.
+fn ask_to_read(_change: Edit<Details>) { await stop_press(read_change_back) }
 
 view TitleAndTopic(edit details: Draft<Details>) {
   <Field label="Title" value={edit @details.title} required autofocus autocomplete="off"/>

@@ -9,7 +9,7 @@ import ../../src/language { Language }
 import ../../src/shown { ShownVersion }
 import ../../src/translations
 import ../../src/workbench { Workbench }
-import ./arrival { Arrival, ArrivalNotice }
+import ./arrival { new_words, read_change_back, stop_press }
 import ./badges { StatusBadge }
 import ./doubt_list { DoubtsToAnswer, doubts_about }
 import ./layout { Field, Layout }
@@ -78,52 +78,31 @@ view TranslationForm(bench: Workbench, source: ShownVersion, on.save, on.cancel)
   // written for one wording never turn up, ready to save, beside a newer one.
   var opened_on = "{source.language.code} {source.number}"
 
-  live saved_text = bench.version?.text else ""
+  live news = new_words(@draft.text(), bench.version?.text else "")
   live is_check = bench.version?.text == @draft.text().trim()
 
   live doubts = doubts_about(bench.language, bench.doubts)
   var included = @doubts.map(it => it.id)
   live is_answering = @doubts.any(it => @included.has(it.id))
 
-  // The saved words that the box last held. It's none while the box has the translator's own, and
-  // then the form itself asks about someone else's change.
-  var untouched_text: Text? = some(@saved_text)
-  var arrived: Arrival? = none
-
-  task notice_new_words {
-    restart on @draft.text(), @saved_text
-
-    if @untouched_text == @draft.text() { return }
-    if @draft.text() != @saved_text {
-      @untouched_text = none
-      return
-    }
-
-    if @untouched_text is some(replaced) {
-      before = if @arrived is some(it) and it.is_unread { it.before } else { replaced }
-      @arrived = Arrival { before, after: @saved_text }
-    }
-
-    @untouched_text = @saved_text
-  }
-
   <form
     class="card"
     edits={edit @draft}
     key={@opened_on}
     on.submit={
-      if @is_check and @arrived is some(it) and it.is_unread {
-        @arrived = Arrival { ..it, is_unread: false }
-        await ask_to_read(form)
+      if @is_check and @news.arrived is some(it) and it.is_unread {
+        @news.mark_read()
+        await ask_to_read("Read the new words in the box, and press again if they're right.", form)
       }
 
+      if @news.take_change_back() { await ask_to_read(read_change_back, form) }
       await Server.translations.save(
         bench.id,
         bench.language.code,
         source.language.code,
         source.number,
         form,
-        must_record: @arrived is not none,
+        must_record: @news.arrived is not none,
         doubt_ids: @included,
       )
       await on.save()
@@ -139,10 +118,8 @@ view TranslationForm(bench: Workbench, source: ShownVersion, on.save, on.cancel)
       language={bench.language}
       typed={@draft.text()}
       value={edit @draft}
+      news={@news}
     />
-    if @arrived is some(it) and it.after == @saved_text {
-      <ArrivalNotice language={bench.language} arrival={it}/>
-    }
     if not bench.downstream.is_empty() {
       <p class="muted">"New words here will flag {locale.list(bench.downstream)}."</p>
     }
@@ -175,12 +152,7 @@ view TranslationForm(bench: Workbench, source: ShownVersion, on.save, on.cancel)
 }
 
 // Taking the Edit spends any stop of the form's own on this press too, and not on the next.
-fn ask_to_read(_change: Edit<Words?>) {
-  await sleep(500ms)  // A form takes no press while it waits, so a double click can't get past.
-  fail calls.invalid(
-    "Nothing was saved. Read the new words in the box, and press again if they're right."
-  )
-}
+fn ask_to_read(advice: Str, _change: Edit<Words?>) { await stop_press(advice) }
 
 fn save_label(is_new: Bool, is_check: Bool) -> Text {
   if is_new { return "Save translation" }
