@@ -61,3 +61,56 @@ test "two words are found across a line break, with any spaces between them" wit
     expect searches.both_find("closed tomorrow", [])
   })
 }
+
+// ## Any letters, spelled in any way
+
+// Each letter can be encoded in either of two ways, and looks like none of the others.
+table Letter | one: Str         | other: Str {
+  bengali    | "\u{9df}"        | "\u{9af}\u{9bc}"
+  hindi      | "\u{95c}"        | "\u{921}\u{93c}"
+  punjabi    | "\u{a36}"        | "\u{a38}\u{a3c}"
+  tamil      | "\u{b95}\u{bca}" | "\u{b95}\u{bc6}\u{bbe}"
+  korean     | "\u{d55c}"       | "\u{1112}\u{1161}\u{11ab}"
+  japanese   | "\u{304c}"       | "\u{304b}\u{3099}"
+  thai       | "\u{e19}\u{e33}" | "\u{e19}\u{e4d}\u{e32}"
+  vietnamese | "\u{1ec7}"       | "e\u{302}\u{323}"
+  russian    | "\u{439}"        | "\u{438}\u{306}"
+  urdu       | "\u{6c2}"        | "\u{6c1}\u{654}"
+  arabic     | "\u{628}"        | "\u{fe91}"
+  hebrew     | "\u{5e9}\u{5c1}" | "\u{fb2a}"
+}
+
+table Gap   | text: Str {
+  space     | " "
+  spaces    | "   "
+  no_break  | "\u{a0}"
+  wide      | " \u{3000}"
+  new_line  | "\n"
+  paragraph | " \n\n"
+}
+
+data Spelling { is_other: [Bool; 4], gap: Gap }
+
+// Two words, of two letters each.
+fn Spelling.of(self, letters: [Letter; 4]) -> Text {
+  all = List.filled_by(4, i => Text(if @is_other[i] { letters[i].other } else { letters[i].one }))
+  "{all[0]}{all[1]}{@gap.text}{all[2]}{all[3]}"
+}
+
+test "both searches find the same letters, however each side has encoded and spaced them" (
+  letters: [Letter; 4],
+  in_title: Spelling,
+  in_wording: Spelling,
+  in_search: Spelling,
+) with test_tabs {
+  set_time_limit(5m)
+  play(() => {
+    title = in_title.of(letters).replace("\n", " ")
+    searches = open_searches([(title, "1"), ("Worded", in_wording.of(letters)), ("Other", "2")])
+
+    // A search box has one line, and a browser makes a space of each line break that's pasted.
+    typed = in_search.of(letters).replace("\n", " ")
+    expect searches.find(typed).all(it => it.size == 2 and not it.has("Other"))
+    expect searches.both_find("{typed}z", [])
+  })
+}
