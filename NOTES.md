@@ -31,6 +31,7 @@ Who may see and do what:
 15. What's put back is exactly the words of the entry that was chosen.
 16. Only someone who may change a version puts a wording back in it.
 17. A wording reads in the same order for its writer, its translators and visitors, with changes marked or not.
+18. Searching a board for a wording, just as it was typed, finds its notice.
 
 ## Other rules
 - A version whose own source has changed is "Awaiting another look". One further down is "Waiting on its source". The notice board calls both by the first name, in the reader's language if a coordinator has entered that.
@@ -48,6 +49,7 @@ Who may see and do what:
 - A wording has up to 2,000 characters, a title 60, and a note, a reason or an answer 300.
 - A wording, title, name, label, reason or answer that has only invisible characters, such as a direction mark, counts as blank.
 - A phrase may be written in any listed language, and its original stays in that one.
+- Both searches ignore case, accents and how a letter is encoded, including ligatures and Arabic presentation forms. Any run of spaces and line breaks is one space. Notices looks for the words one after another, and Phrases for each of them in the title or the original.
 - Notices go by topic, and then oldest first. The board opens in the language of the oldest.
 - A phrase that's taken down leaves the board, the desks and the totals. The team can still open it by its address, and translate it.
 - "Post again" is refused if the title, the topic or the original's words differ from what the screen showed at the press. The coordinator is told why, and shown the phrase as it stands. New translations don't stop it, and "Take down" is never refused for this.

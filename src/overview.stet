@@ -17,8 +17,6 @@ pub data PhraseRow {
   flagged: Int,
 }
 
-pub PhraseRow is fields.Fields
-
 // The rows are oldest first.
 pub data Overview { languages: List<Language>, rows: List<PhraseRow> }
 

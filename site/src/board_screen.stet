@@ -1,6 +1,5 @@
 // The first screen, where a visitor picks their language and reads the notices.
 import icons { Icon }
-import text_search
 import ../../src/account
 import ../../src/board { Board, Notice }
 import ../../src/chain { Status }
@@ -10,6 +9,7 @@ import ../../src/samples
 import ./badges { StatusIcon, TopicIcon, status_label, status_tone }
 import ./layout { Layout }
 import ./sample
+import ./searching
 import ./words { OwnName, Wording, route_of }
 
 view BoardScreen(language: Text = "") at "/" in Layout {
@@ -75,9 +75,9 @@ view Notices(shown: Board) {
 }
 
 fn matches(notice: Notice, search: Str) -> Bool {
-  text_search.contains(
+  searching.has_phrase(
     "{notice.title} {notice.version?.text else ""} {notice.fallback?.text else ""}",
-    search.trim(),
+    search,
   )
 }
 

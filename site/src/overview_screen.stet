@@ -1,18 +1,40 @@
 // The coordinators' grid of every phrase in every language.
+import fields
 import icons { Icon }
-import extra/data_table { DataTable }
+import extra/data_table { DataTable, Query }
 import ../../src/chain { Status }
 import ../../src/language { Language }
 import ../../src/overview { PhraseRow }
 import ./badges { StatusIcon, status_label, status_tone }
 import ./layout { Layout }
 import ./phrase_forms { NewPhraseDialog }
+import ./searching
 import ./words { Wording }
+
+// The table's own search goes by how letters are encoded. So it's told the answer: `found_by` is
+// the search itself, for a phrase that has its words.
+data Listed { title: Text, flagged: Int, found_by: Text, row: PhraseRow }
+
+Listed is fields.Fields
+
+fn listed(row: PhraseRow, search: Str) -> Listed {
+  found_by = if searching.has_words("{row.title} {row.text}", search) { search } else { "" }
+  Listed { title: row.title, flagged: row.flagged, found_by, row }
+}
 
 view OverviewScreen() at "/overview" in Layout {
   live all = await Server.overview.of_phrases()
   live columns = columns_for(@all.languages)
-  live table = data_table.table(@all.rows, it => it.id, @columns, default_sort: "-flagged,title")
+  var query = Query {}
+  live rows = @all.rows.map(it => listed(it, @query.search))
+  live table = data_table.table(
+    @rows,
+    it => it.row.id,
+    @columns,
+    @query,
+    default_sort: "-flagged,title",
+    on.query: @query = value,
+  )
   var is_adding = false
 
   <title>"Phrases"</title>
@@ -37,11 +59,11 @@ view OverviewScreen() at "/overview" in Layout {
     cards={false}
     class="pin-first"
   >
-    view cell(row, field) {
+    view cell(it, field) {
       match field {
-        "title" => <TitleCell row={row} languages={@all.languages}/>
-        "flagged" => "{row.flagged}"
-        else => <StatusCell row={row} languages={@all.languages} field={field}/>
+        "title" => <TitleCell row={it.row} languages={@all.languages}/>
+        "flagged" => "{it.flagged}"
+        else => <StatusCell row={it.row} languages={@all.languages} field={field}/>
       }
     }
   </DataTable>
@@ -58,7 +80,7 @@ fn field_for(language: Language) -> Text { "in {language.code}" }
 
 fn columns_for(languages: [Language]) -> List<data_table.Column> {
   [
-    data_table.column("title", "Phrase", also_shows: ["text"]),
+    data_table.column("title", "Phrase", also_shows: ["found_by"]),
     data_table.column("flagged", "Flagged", searchable: false),
   ] + languages.map(it => data_table.column(field_for(it), it.name, has_data: false))
 }
