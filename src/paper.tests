@@ -226,6 +226,9 @@ data Both {
   assigned: Set<(Translator, Tongue)> = Set(),
   unsent: Map<(Translator, Int), Unsent> = Map(),
   raised: List<Text> = [],  // Every doubt's id, oldest first.
+
+  // What each translator last had beside them, when they saved a workbench in each language.
+  last_read: Map<(Translator, Tongue), Tongue> = Map(),
 }
 
 // Ana and Bo start with every language, so that most steps are allowed, and they often collide.
@@ -239,6 +242,8 @@ fn open_both() -> Both {
 
   ids: List<Text> = [center.hours, add_phrase(center.cora, "Pantry", "yes", code: "es")]
   var both = Both { center, ids, folders: [hours, pantry] }
+  both.last_read[(:ana, :es)] = :en
+  both.last_read[(:bo, :pt)] = :es
   for who in Translator.all {
     for tongue in Tongue.all { both.take_step(:toggle_assignment(who, tongue)) }
   }
@@ -419,7 +424,14 @@ fn Both.save_screen(edit self, who: Translator, phrase: Int) {
     outcome = if screen.own_text == typing.text() { "still_right" } else { "corrected" }
     folder.untag(screen.tags, who.name, outcome, typing.note())
     folder.write(who.name, screen.tongue, typing.text(), screen.source, note: typing.note())
+    @last_read[(who, screen.tongue)] = screen.source.tongue
   }
+}
+
+fn Both.first_source(self, who: Translator, phrase: Int, tongue: Tongue) -> Tongue {
+  folder = @folders[phrase]
+  if @last_read.get((who, tongue)) is some(it) and folder.sheets.has(it) { return it }
+  folder.original
 }
 
 // ## Comparing every query
@@ -467,9 +479,8 @@ fn Both.compare_phrase(self, phrase: Int) {
     expect bench.doubts.map(doubt_line) == folder.tags.map(it => it.line())
     expect bench.downstream.sorted() == below
     expect news(bench.changes) == folder.news(tongue)
-    if folder.sources(tongue).first() is some(chosen) {
-      expect bench.usual_source.language.code == chosen.tongue.name
-    }
+    chosen = folder.sources(tongue).first()?.tongue else @first_source(:ana, phrase, tongue)
+    expect bench.usual_source.language.code == chosen.name
   }
 }
 
@@ -494,6 +505,8 @@ fn Both.compare_desk(self, who: Translator, posted: [Int]) {
     for phrase in posted {
       job = jobs.first_where(it => it.id == @ids[phrase] and it.language.code == tongue.name)
       expect job?.status == @folders[phrase].status(tongue)
+      previewed = if job?.status == :missing { @first_source(who, phrase, tongue) } else { tongue }
+      expect job.map(it => card(it.preview)) == @folders[phrase].card(previewed)
       expect job.map(it => news(it.changes)) == @folders[phrase].news(tongue)
       tags = @folders[phrase].tags_on(tongue).filter(_ => tongue != @folders[phrase].original)
       expect job?.doubts.map(it => it.id) == tags
@@ -629,6 +642,29 @@ test "the server agrees with paper about putting back" (moves: [Redrawing; 20]) 
         :put_back(0, Undoing { who, tongue, age, has_note: false })
       }
     })
+  }
+
+  play_both(steps)
+}
+
+// Nor do they often leave one phrase untranslated while the same people work on the other.
+type AboutFrench = save(Translator, Tongue, Typing) | check_twice(Tongue) | put_back(Translator, u8)
+
+test "the server agrees with paper about where a translation starts" (moves: [AboutFrench; 8])
+    with scenarios {
+  set_time_limit(5m)
+  yes = Typing { says_yes: true, has_note: false }
+  french = Task { who: :ana, phrase: 0, tongue: :fr, source: :en }
+  var steps: List<Step> = [:translate(Task { ..french, phrase: 1, tongue: :en, source: :es }, yes)]
+  for move in moves {
+    match move {
+      :save(who, source, typing) => steps.push(:translate(Task { ..french, who, source }, typing))
+      :check_twice(source) => for who in Translator.all {
+        steps.push(:translate(Task { ..french, who, source }, yes))
+      }
+      :put_back(who, age) =>
+        steps.push(:put_back(0, Undoing { who, tongue: :fr, age, has_note: false }))
+    }
   }
 
   play_both(steps)
