@@ -1,8 +1,7 @@
 # Notes
 
 ## Open questions about the spec
-- What should "Put this back" do if the entry's source is now translated from this very version? Going back to that source would break rule 6, so for now it's refused, and says why.
-- Should a wording that's put back count as the source that its presser "last used"? They may not read that language. The ticket calls it a correction like any other, so for now it does.
+None.
 
 ## Rules that must always hold
 Who may see and do what:
@@ -39,7 +38,8 @@ Who may see and do what:
 - "It's still right" also clears the versions below that only waited on it, since its words never changed.
 - Visitors are shown a flagged version, clearly marked, with the nearest current version above it in the chain.
 - A coordinator needs an assignment to translate, like anyone else, and can assign themselves.
-- A translator may work from a source that isn't current, and may change source at any time. A new translation starts from the source that they last used.
+- A translator may work from a source that isn't current, and may change source at any time.
+- A new translation, and its card on the desk, start from the source of that person's latest translation, correction or check on the workbench in that language, or from the original if the phrase has no such version. A check counts even if it's left out of the history, and so does work on a phrase that's since been deleted. Work on an original doesn't, and nor does putting back.
 - If a source is corrected while someone works from it, their screen keeps the old wording until they ask for the new one, even if they look at another source in between. After a reload, typing that was meant for another wording is quoted in a notice, and isn't put back in the form.
 - "It's still right" is refused if the source wording on the screen has since been corrected, and the version is already marked against a later wording of that source, or the latest wording of another. The screen says why, and keeps the note. Any other late check, and any late save of new words, goes by rule 5.
 - If a colleague saves new words while the workbench or "Correct the original" has someone's own, the form shows them whole, with what has changed since the typing began, and then the latest change by itself if there were several. The next save is stopped until they choose whose to keep, and each further change stops it again, even one that was changed back. Their typing and note stay.
@@ -81,5 +81,5 @@ Putting a wording back:
 - It asks first, with how the words will change, the version's open doubts and an optional note. Afterward it gives the version's status.
 - A translation goes back to the entry's source, and to that wording of it. An original keeps its title and topic.
 - Otherwise it's a correction by whoever pressed, even while the phrase is down. It takes the next number, flags what's below it and closes doubts as new words do. Its entry says which wording was put back.
-- It's refused if the version's words have changed since the dialog opened. The dialog shows the change and keeps the note, which can be sent once they choose to go on with the new wording.
-- It's also refused if the version already has those words, or if they're from an early release and have only invisible characters.
+- It's refused if the version's words differ from those that the dialog opened with, so it goes ahead if they were changed and changed back. The dialog shows the change and keeps the note, which can be sent once they choose to go on with the new wording.
+- It's also refused if the version already has those words, if they're from an early release and have only invisible characters, or if the entry's source is now translated from this version, which would make a loop.

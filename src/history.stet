@@ -156,6 +156,7 @@ export mutation put_back(
 
   claim db.versions.differs_only_at(old db.versions, (id, code))
   claim identical(db.phrases, old db.phrases)
+  claim identical(db.last_sources, old db.last_sources)
   claim if succeeds { result == db.true_status(id, code) }
   claim if succeeds {
     doubts.closes_just(old db, db, id, code, doubt_ids, doubts.closing_by(tx, :corrected, note))

@@ -127,6 +127,7 @@ export mutation correct(
     }
   }
 
+  claim identical(db.last_sources, old db.last_sources)
   claim if succeeds { state.adds_true_entries(old db, db, tx) }
 
   phrase = access.phrase_to_manage(db, staff, id)

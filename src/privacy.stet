@@ -24,8 +24,9 @@ spec fn is_outsider(db: State, user: User?) -> Bool {
     and every code: Text { db.assignments.row((member.id, code)) is none }
 }
 
-// What anyone may ask for doesn't depend on people's names, the history or the doubts, which are
-// all that say who did something and what they wrote. It does depend on which doubts are open.
+// What anyone may ask for doesn't depend on people's names, the history, the doubts or their last
+// sources, which are all that say who did something and what they wrote. It does depend on which
+// doubts are open.
 pub fn public_queries_hide_people(
   edit db: State,
   other: State,
@@ -43,6 +44,7 @@ pub fn public_queries_hide_people(
   db.names = copy other.names
   db.history = copy other.history
   db.doubts = copy other.doubts
+  db.last_sources = copy other.last_sources
   after = (
     outcome(() => board.in_language(db, code)),
     outcome(() => phrases.get(user, db, id)),

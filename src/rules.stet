@@ -33,6 +33,12 @@ pub State is saved_state.Stored {
     )
     proved require kept_writers
 
+    kept_sources = tx.keeps_rule(
+      "only a translator sets their own last source",
+      has_own_sources(before, after, tx),
+    )
+    proved require kept_sources
+
     kept_numbers = tx.keeps_rule(
       "each new wording takes the next number, for as long as its phrase lasts",
       is_numbered(before, after),
@@ -143,6 +149,7 @@ fn has_same_lists(before: State, after: State) -> Bool {
     history: _,
     doubts: _,
     open_doubts: _,
+    last_sources: _,
   } = after
 
   languages.all_changes(before.languages, (_, _, _) => false)
@@ -159,6 +166,12 @@ fn is_by_right_writer(before: State, after: State, tx: Tx) -> Bool {
 fn may_write(db: State, tx: Tx, id: Str, code: Str) -> Bool {
   if db.phrases.get(id)?.original == code { return is_coordinator(tx) }
   db.assignments.has((tx.user_id, code))
+}
+
+fn has_own_sources(before: State, after: State, tx: Tx) -> Bool {
+  after.last_sources.all_changes(before.last_sources, ((user_id, code), _, _) => {
+    user_id == tx.user_id and after.assignments.has((user_id, code))
+  })
 }
 
 // ## How a phrase changes

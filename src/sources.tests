@@ -1,4 +1,5 @@
 // Which source a new translation starts from.
+import calls
 import test_tabs { css }
 import server/scenarios { TestClient }
 import ./center { add_phrase, open_center, putting_back, translate, translator }
@@ -6,6 +7,7 @@ import ./desk
 import ./main { play }
 import ./people { id_of }
 import ./workbench
+import ./phrases
 
 with scenarios
 
@@ -52,5 +54,20 @@ test "putting a wording back doesn't change where anyone's translations start" {
 
     translate(eva, ids[0], "es", "fr", "Buenas")
     expect starts_from(eva, ids[1], "es") == ["fr", "fr"]
+  })
+}
+
+test "a check counts even if it leaves no entry, and outlasts its phrase" {
+  play(() => {
+    center = open_center()
+    (luc, pantry) = (translator(center.cora, "luc", "fr"), add_phrase(center.cora, "Pantry", "Hi"))
+    translate(center.ana, pantry, "es", "en", "Hola")
+    for writer in [center.fay, luc] { translate(writer, center.hours, "fr", "es", "Ouvert") }
+
+    expect center.checks().is_empty() and starts_from(luc, pantry, "fr") == ["es", "es"]
+    center.cora.send(Server.phrases.take_down(center.hours))
+    seen = calls.Seen.of(center.cora.send(Server.phrases.get(center.hours)).versions)
+    center.cora.send(Server.phrases.delete(center.hours, seen))
+    expect starts_from(center.fay, pantry, "fr") == ["es", "es"]
   })
 }

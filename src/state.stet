@@ -72,6 +72,10 @@ pub type State {
 
   // This lets a visitor's query work out a status without looking inside a doubt.
   pub open_doubts: store.Table<DoubtKey, ()> = store.Table(),
+
+  // By user id and language, the source of their latest save on the workbench. The history can't
+  // say, since it leaves out some checks, and goes with its phrase.
+  pub last_sources: store.Table<(Text, Text), Text> = store.Table(),
 }
 
 pub State is store.Tables

@@ -94,6 +94,13 @@ test "a coordinator writes the original, and translators their own languages" {
   expect broken_rule("bo", db => db.versions.remove(("hours", "pt"))) == rule
 }
 
+test "only a translator sets their own last source" {
+  rule = "only a translator sets their own last source"
+  expect broken_rule("ana", db => db.last_sources.put(("ana", "es"), "en")) is none
+  expect broken_rule("ana", db => db.last_sources.put(("ana", "pt"), "en")) == rule
+  expect broken_rule(each("bo", "cora"), db => db.last_sources.put(("ana", "es"), "en")) == rule
+}
+
 test "each new wording takes the next number" {
   rule = "each new wording takes the next number, for as long as its phrase lasts"
   misnumbered = each(

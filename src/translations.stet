@@ -44,6 +44,8 @@ export mutation save(
   }
 
   claim db.versions.differs_only_at(old db.versions, (id, code))
+  claim if succeeds { db.last_sources.row((user.id, code)) == source }
+  claim db.last_sources.differs_only_at(old db.last_sources, (user.id, code))
   claim if succeeds and result == stored and not has_ink(note) { doubts.are_unchanged(old db, db) }
   claim if succeeds {
     doubts.closes_just(
@@ -86,6 +88,7 @@ export mutation save(
   closing = Closing(edit tx, outcome, note)
   doubts.close_by_save(access.teammate(db, user), edit db, id, code, doubt_ids, closing)
   db.save_version(edit tx, id, code, text, basis, note, must_record: must_record)
+  db.last_sources.put((user.id, code), source)
   proof state.checked_source_leads_back(chain, db.versions, id, code, source, chain.versions.size)
   proof state.saving_flagged_flags_no_other(old db, db, id, code)
   text

@@ -5,7 +5,7 @@ import ./changes { Change }
 import ./doubts { ShownDoubt }
 import ./language { Language }
 import ./shown { ShownVersion }
-import ./state { State }
+import ./state { Entry, State }
 
 // `sources` are the versions that they may work from, and `usual_source` is the one to start with.
 // `downstream` names the languages that new words would flag. `doubts` has all the phrase's open
@@ -51,10 +51,21 @@ export query open(user: User, db: State, id: Text, code: Text) -> Workbench {
   }
 }
 
-// The language that someone last translated from, which they can evidently read.
+// The language that someone last worked from on the workbench, which they can evidently read.
 pub fn last_source(db: State, teammate: Teammate, user_id: Str, code: Str) -> Text? {
-  entries = teammate.phrase_ids(db).flat_map(id => teammate.entries(db, id, code))
-  own = entries.filter(((_, entry)) => entry.author_id == user_id)
+  claim if db.last_sources.row((user_id, code)) is some(saved) { result == saved }
+
+  if db.last_sources.get((user_id, code)) is some(saved) { return saved }
+
+  // Work from before that table is only in the history.
+  last_source_in(teammate.phrase_ids(db).flat_map(id => teammate.entries(db, id, code)), user_id)
+}
+
+fn last_source_in(entries: [(Text, Entry)], user_id: Str) -> Text? {
+  own = entries.filter(((_, entry)) => {
+    entry.author_id == user_id and entry.version.basis is not none and entry.put_back is none
+  })
+
   (_, latest) = try own.max_by(((entry_id, _)) => entry_id)
   latest.version.basis?.language
 }

@@ -1,6 +1,7 @@
 import test_tabs { BrowserTab, css }
 import server/scenarios { becomes_true, wait }
 import ./center { add_phrase, open_center, translate, translator }
+import ./chain { Basis, Version }
 import ./main { play }
 import ./history
 
@@ -65,6 +66,27 @@ test "the source that's offered is the one that this translator used last" {
     translate(center.bo, ids[0], "pt", "en", "Olá")
     expect center.bo.send(opening).usual_source.text == "Hello"
   })
+}
+
+fn entry(author_id: Str, source: Str?, put_back: Int? = none) -> Entry {
+  version = Version {
+    text: "Hi",
+    number: 2,
+    basis: source.map(it => Basis { language: it, number: 1 }),
+  }
+
+  Entry { version, author_id, at: Moment.epoch(), note: "", put_back }
+}
+
+test "in an earlier release's data, the last source is that of their own work on the workbench" {
+  entries: List<(Text, Entry)> = [
+    ("2", entry("cora", "es")),
+    ("1", entry("cora", "pt")),
+    ("3", entry("cora", none)),
+    ("4", entry("cora", "fr", put_back: 1)),
+    ("5", entry("eva", "fr")),
+  ]
+  expect last_source_in(entries, "cora") == "es" and last_source_in(entries[2..], "cora") is none
 }
 
 test "a translator is warned of a source that isn't current, and can still use it" with test_tabs {
