@@ -24,14 +24,10 @@ pub view Difference(language: Language, before: Str, after: Str) {
   <div class="difference">
     if not before.is_empty() {
       <small class="muted">"Before"</small>
-      <Lines
-        class="before"
-        language={language}
-        segments={segments.filter(it => it.kind != :added)}
-      />
+      <Lines language={language} segments={segments.filter(it => it.kind != :added)}/>
     }
     <small class="muted">"After"</small>
-    <Lines class="after" language={language} segments={segments.filter(it => it.kind != :removed)}/>
+    <Lines language={language} segments={segments.filter(it => it.kind != :removed)}/>
   </div>
 }
 
