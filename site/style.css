@@ -45,6 +45,9 @@ fieldset[name=code] { display: contents }
 .wording-box.changed-back > .field-error > button { display: none }
 .wording-box.changed-back > .field-error:has(button)::before { content: "It has changed again." }
 
+/* Stet quotes typing that it can't put back. Run into one line, its numbers could read backward. */
+#notices span { max-height: 50dvh; overflow-y: auto; white-space: pre-line }
+
 /* What someone said about their correction. */
 .note {
   margin: 0.2rem 0 0;
