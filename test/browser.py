@@ -3,6 +3,7 @@ import contextlib
 import http.client
 import json
 import os
+import select
 import shutil
 import signal
 import subprocess
@@ -18,6 +19,12 @@ CONTROL = """name => {
   if (document.readyState != "complete" || document.getElementById("first-draw")) return
 
   const within = document.querySelector("dialog[open]") ?? document
+
+  // A script can press before a form's own code has come, and is then asked to press again.
+  if (within.querySelector(".form-error")?.textContent.includes("hasn't finished loading")) {
+    return void within.querySelector("form button.primary").click()
+  }
+
   const label = it => it.ariaLabel ?? (it.labels?.[0]?.childNodes[0] ?? it).textContent.trim()
   const all = within.querySelectorAll("a, button, input, select, textarea")
   return [...all].find(it => label(it) == name && it.checkVisibility())
@@ -58,24 +65,34 @@ class Tab:
         self.chromium, self.session, self.last_id, self.unread = chromium, {}, 0, b""
         target = self.send("Target.createTarget", url="about:blank")
         self.session = self.send("Target.attachToTarget", flatten=True, **target)
+        self.send("Page.enable")
         self.send("Emulation.setFocusEmulationEnabled", enabled=True)
         for cookie in cookies:
             name, value = cookie.split("=", 1)
             self.send("Network.setCookie", name=name, value=value, url=f"http://127.0.0.1:{PORT}")
         self.resize(1280, 900)
 
-    def send(self, method, **params):
+    def post(self, method, **params):
         self.last_id += 1
         message = {"id": self.last_id, "method": method, "params": params, **self.session}
         self.chromium.stdin.write(json.dumps(message).encode() + b"\0")
         self.chromium.stdin.flush()
+        return self.last_id
+
+    def send(self, method, **params):
+        sent_id = self.post(method, **params)
         while True:
             while b"\0" not in self.unread:
-                more = self.chromium.stdout.read1()
+                assert select.select([self.chromium.stdout], [], [], 120)[0], f"{method} hangs"
+                more = os.read(self.chromium.stdout.fileno(), 1 << 16)
                 assert more, "Chromium has stopped"
                 self.unread += more
             text, self.unread = self.unread.split(b"\0", 1)
-            if (reply := json.loads(text)).get("id") == self.last_id:
+            reply = json.loads(text)
+            if reply.get("method") == "Page.javascriptDialogOpening":
+                # The page asks "Leave site?" while a save's reply is still on its way.
+                self.post("Page.handleJavaScriptDialog", accept=True)
+            elif reply.get("id") == sent_id:
                 assert "result" in reply, (method, reply)
                 return reply["result"]
 
@@ -94,7 +111,11 @@ class Tab:
 
     def use(self, name, action):
         steps = f"name => {{ const it = ({CONTROL})(name); if (it) {{ {action} }}; return !!it }}"
-        wait_until(lambda: self.run(steps, name), f"“{name}”")
+        try:
+            wait_until(lambda: self.run(steps, name), f"“{name}”")
+        except AssertionError:
+            print("The page shows:", self.run("() => document.body.innerText"))
+            raise
 
     def wait_for(self, name):
         self.use(name, "")

@@ -143,8 +143,9 @@ def check_phone_numbers_in_original():
     tab.choose("Written in", "ar")
     expect_booking_in_form("New phrase")
     tab.click("Post it")
-    posted = wait_until(lambda: admin.call("overview/of_phrases")["rows"][1:], "the new phrase")
-    assert (posted[0]["original"], posted[0]["text"]) == ("ar", BOOKING)
+    tab.wait_for("History")
+    posted = admin.call("overview/of_phrases")["rows"][-1]
+    assert (posted["title"], posted["original"], posted["text"]) == ("Booking", "ar", BOOKING)
 
 
 def check_phone_numbers_in_translation():
@@ -153,7 +154,8 @@ def check_phone_numbers_in_translation():
     tab.type("Your Arabic", BOOKING)
     expect_booking_in_form("the workbench")
     tab.click("Save translation")
-    assert wait_until(lambda: version(phrase, "ar"), "the translation")["text"] == BOOKING
+    tab.wait_for("History")
+    assert version(phrase, "ar")["text"] == BOOKING
     tab.visit("/?language=ar")
     expect_booking("the board")
 
