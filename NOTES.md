@@ -1,7 +1,5 @@
 # Notes
-
-## Open questions about the spec
-None.
+README.md explains the words that these use. Comments in the code cite the rules by number.
 
 ## Rules that must always hold
 Who may see and do what:
@@ -13,73 +11,75 @@ Who may see and do what:
 | A coordinator | Also everyone's email address and languages | Write, correct, take down and delete phrases. Answer a doubt about an original, and dismiss any. Add languages, invite people and assign them |
 | An admin | The same | Also give out roles |
 
-1. A translation is current only if its source is current, and hasn't changed since it was translated or last checked.
-2. Correcting any wording flags everything that was translated from it, directly or through other languages.
-3. Nobody changes a translation unless they're assigned to its language.
-4. Only a coordinator writes or corrects an original, or changes the phrases, the languages or who is assigned to them.
-5. Work is marked against the source wording that its translator saw, even if a newer one has been saved since. Words that are put back are marked against the source wording that their entry names. Nothing is marked against a wording that doesn't exist yet.
+1. A translation is shown or offered as current only if it has no open doubt, and its source is current and hasn't changed since it was translated or last checked. So a correction, or a doubt about a translation, flags everything below it, directly or through other languages.
+2. Only someone who is assigned to a language changes a translation in it, and only a coordinator writes or changes an original. Putting a wording back is such a change. Only a coordinator changes the phrases, the languages or who is assigned to them.
+3. Work is marked against the source wording that its translator saw, even if a newer one has been saved since. Nothing is marked against a wording that doesn't exist yet.
+4. A check made beside a wording that has since been corrected never flags a version that was current.
+5. What's put back is exactly the words of the entry that was chosen, marked against the source wording that the entry names.
 6. Every translation leads back to the original. None is translated from itself, however long the way round.
 7. Nobody's save overwrites words that their form hasn't shown them, however long the wording.
-8. Every change to a version is in its phrase's history, which is never rewritten. It goes only when the whole phrase is deleted.
-9. Visitors never learn who the volunteers are, what they wrote in their notes, or what a phrase says once it's taken down.
-10. A check made beside a wording that has since been corrected never flags a version that was current.
-11. "Post again" never publishes a title or an original that its coordinator hasn't been shown.
-12. No translation with an open doubt, and nothing below it, is shown or offered as current.
-13. A doubt is closed only by someone who may close it, and who has been shown it. It closes once, and its raising and its closing stay in the history.
-14. Nobody outside the team learns who raised a doubt, its reason or its answer.
-15. What's put back is exactly the words of the entry that was chosen.
-16. Only someone who may change a version puts a wording back in it.
-17. A wording reads in the same order for its writer, its translators and visitors, with changes marked or not.
-18. Searching a board for a wording, just as it was typed, finds its notice.
+8. "Post again" never publishes a title or an original that its coordinator hasn't been shown.
+9. A doubt is closed only once, by someone who may close it and who has been shown it.
+10. Every change to a version, and each doubt's raising and closing, is in its phrase's history, which is never rewritten. It goes only when the whole phrase is deleted.
+11. Nobody outside the team learns who the volunteers are, what they wrote in their notes, who raised a doubt, its reason or its answer, or what a phrase says once it's taken down.
+12. A wording reads in the same order for its writer, its translators and visitors, with changes marked or not.
+13. Searching a board for a wording, just as it was typed, finds its notice.
 
 ## Other rules
-- A version whose own source has changed is "Awaiting another look". One further down is "Waiting on its source". The notice board calls both by the first name, in the reader's language if a coordinator has entered that.
-- A source that's corrected and then changed back still flags its translations.
+Statuses and the board:
+- A version whose own source has changed is "Awaiting another look". One further down is "Waiting on its source".
 - "It's still right" also clears the versions below that only waited on it, since its words never changed.
 - Visitors are shown a flagged version, clearly marked, with the nearest current version above it in the chain.
-- A coordinator needs an assignment to translate, like anyone else, and can assign themselves.
+- The board calls every flagged version "Awaiting another look", in the reader's language if a coordinator has entered that.
+- A source that's corrected and then changed back still flags its translations.
+- Spaces at either end of a wording, and how an accent is encoded, aren't corrections. Nor is a new title or topic.
+- Notices go by topic, and then oldest first. The board opens in the language of the oldest.
+- Both searches ignore case, accents and how a letter is encoded, including ligatures and Arabic presentation forms. Any run of spaces and line breaks is one space. Notices looks for the words one after another, and Phrases for each of them in the title or the original.
+
+Sources:
 - A translator may work from a source that isn't current, and may change source at any time.
 - A new translation, and its card on the desk, start from the source of that person's latest translation, correction or check on the workbench in that language, or from the original if the phrase has no such version. A check counts even if it's left out of the history, and so does work on a phrase that's since been deleted. Work on an original doesn't, and nor does putting back.
 - If a source is corrected while someone works from it, their screen keeps the old wording until they ask for the new one, even if they look at another source in between. After a reload, typing that was meant for another wording is quoted in a notice, and isn't put back in the form.
-- "It's still right" is refused if the source wording on the screen has since been corrected, and the version is already marked against a later wording of that source, or the latest wording of another. The screen says why, and keeps the note. Any other late check, and any late save of new words, goes by rule 5.
-- If a colleague saves new words while the workbench or "Correct the original" has someone's own, the form shows them whole, with what has changed since the typing began, and then the latest change by itself if there were several. The next save is stopped until they choose whose to keep, and each further change stops it again, even one that was changed back. Their typing and note stay.
-- New words that arrive in either form while it's untouched enter the box, and are announced beside it, with what changed. On the workbench, the next "It's still right" saves nothing and asks for them to be read, and each further change stops it once again. A form is untouched while its box has none of the translator's own unsaved words, even if they've typed a note.
-- A check that changes nothing and has no note is left out of the history, unless it's of words that arrived in an untouched form.
-- Spaces at either end of a wording, and how an accent is encoded, aren't corrections. Nor is a new title or topic.
+- "It's still right" is refused if the source wording on the screen has since been corrected, and the version is already marked against a later wording of that source, or the latest wording of another. The screen says why, and keeps the note.
+
+A colleague's new words, on the workbench or in "Correct the original":
+- If the box is untouched, they enter it, and are announced beside it, with what changed. On the workbench, the next "It's still right" saves nothing and asks for them to be read, and each further change stops it once again. A box is untouched while it has none of its user's own unsaved words, even if they've typed a note.
+- Otherwise the form shows them whole, with what has changed since the typing began, and then the latest change by itself if there were several. The next save is stopped until its user chooses whose to keep, and each further change stops it again, even one that was changed back. Their typing and note stay.
+- A check that changes nothing and has no note is left out of the history, unless it's of words that entered an untouched box.
+
+Forms:
 - A wording has up to 2,000 characters, a title 60, and a note, a reason or an answer 300.
 - A wording, title, name, label, reason or answer that has only invisible characters, such as a direction mark, counts as blank.
-- A phrase may be written in any listed language, and its original stays in that one.
-- Both searches ignore case, accents and how a letter is encoded, including ligatures and Arabic presentation forms. Any run of spaces and line breaks is one space. Notices looks for the words one after another, and Phrases for each of them in the title or the original.
-- Notices go by topic, and then oldest first. The board opens in the language of the oldest.
-- A phrase that's taken down leaves the board, the desks and the totals. The team can still open it by its address, and translate it.
-- "Post again" is refused if the title, the topic or the original's words differ from what the screen showed at the press. The coordinator is told why, and shown the phrase as it stands. New translations don't stop it, and "Take down" is never refused for this.
-- "Load sample notices" is offered only while there's no phrase at all, posted or not. Once there is one, a press from an old screen loads nothing, and says why.
-- There's no limit on a translator's saves.
-- A phrase is deleted only once it's down, and not if a version or its status has changed since the coordinator saw it. Its doubts go with it.
-- No two languages share a code or a name, and a code never changes. A language can be removed only while no phrase has a version in it.
-- Someone who loses a language can no longer change it, but what they translated stays.
 - A click outside a form's dialog does nothing, and Escape asks before it discards what's been entered. Cancel doesn't ask.
 
+Phrases, languages and people:
+- A phrase may be written in any listed language, and its original stays in that one.
+- A phrase that's taken down leaves the board, the desks and the totals. The team can still open it by its address, translate it, put a wording back, and raise and close doubts. Its doubts and their outcomes are on no desk, list or count until it's posted.
+- "Post again" is refused just when the title, the topic or the original's words differ from what the screen showed at the press. The coordinator is told why, and shown the phrase as it stands.
+- A phrase is deleted only once it's down, and not if a version or its status has changed since the coordinator saw it. Its doubts go with it.
+- "Load sample notices" is offered only while there's no phrase at all, posted or not. Once there is one, a press from an old screen loads nothing, and says why.
+- No two languages share a code or a name, and a code never changes. A language can be removed only while no phrase has a version in it.
+- A coordinator needs an assignment to translate, like anyone else, and can assign themselves.
+- If someone loses a language or leaves the team, what they translated stays, and their doubts stay open.
+
 The order of words:
-- Wherever a wording is shown, a line with no letters reads from left to right, in any script's digits. Any other line has its language's direction. Saved words don't change for this.
+- Wherever a wording is shown, a line with no letters reads from left to right, in any script's digits. Any other line has its language's direction.
 - Where changes are marked, the old wording is shown whole above the new one, in every language. A line break that was added or removed is marked with ¶.
-- Under the box where a wording is written, a preview has the order that visitors will get. It's there in a right-to-left language, and in any other if a line with no letters has more than ASCII.
+- Under the box where a wording is written, a preview has the order that visitors will get. It's there once something is typed in a right-to-left language, and in any other if a line with no letters has more than ASCII.
 
 Doubts:
-- A doubt needs a reason, and a person has at most one open on each version. It stays open if they leave the team.
+- A doubt needs a reason, and so does its dismissal. A person has at most one open on each version.
 - A doubt is refused if the wording on the screen has since been corrected, even if it was changed back. The dialog shows the new wording and keeps the reason, which can be sent once they choose to go on with that wording. The same goes for saying that an original is still right.
-- A translation with an open doubt is "In doubt", whatever its source's state, and holds up those below it. The notice board, the coordinators' totals and anyone outside the team have it as "Awaiting another look". A doubt about an original flags nothing, and is on no translator's desk.
+- A translation with an open doubt is "In doubt", whatever its source's state. The coordinators' totals and anyone outside the team have it as "Awaiting another look". A doubt about an original flags nothing, and is on no translator's desk.
 - A doubted translation heads its translators' desks, with its reasons oldest first, and counts once beside "My desk". Coordinators have every open doubt on Doubts, oldest first, where those about an original are marked.
 - New words close a version's doubts, and any note is the answer. So does "It's still right", which needs a note if it would close one. A new title or topic closes nothing, even with a note.
 - A save closes only the doubts that its form opened with, and any later one that was taken up when it was announced. A reload opens the form afresh. A doubt that outlasts a correction is shown with the words that it was about.
-- A dismissal needs a reason. Withdrawing or dismissing a doubt that's already closed changes nothing, and says so. A save just passes over it.
+- Withdrawing or dismissing a doubt that's already closed changes nothing, and says so. A save just passes over it.
 - When someone else closes a doubt, its raiser's desk has the outcome and any answer until they clear it. That doesn't count beside "My desk".
-- A phrase that's down can gain and close doubts, but they're on no desk, list or count, and nor are their outcomes until it's posted. They don't stop "Post again".
 
 Putting a wording back:
 - "Put this back" is on each entry that wrote, corrected or checked a version, if its words differ from the version's, for those who may change that version. An entry that put a wording back counts as a correction, and a doubt's entries don't count.
 - It asks first, with how the words will change, the version's open doubts and an optional note. Afterward it gives the version's status.
-- A translation goes back to the entry's source, and to that wording of it. An original keeps its title and topic.
-- Otherwise it's a correction by whoever pressed, even while the phrase is down. It takes the next number, flags what's below it and closes doubts as new words do. Its entry says which wording was put back.
-- It's refused if the version's words differ from those that the dialog opened with, so it goes ahead if they were changed and changed back. The dialog shows the change and keeps the note, which can be sent once they choose to go on with the new wording.
+- It's a correction by whoever pressed, so it takes the next number, flags what's below it and closes doubts as new words do. Its entry says which wording was put back. An original keeps its title and topic.
+- It's refused if the version's words differ from those that the dialog opened with. The dialog shows the change and keeps the note, which can be sent once they choose to go on with the new wording.
 - It's also refused if the version already has those words, if they're from an early release and have only invisible characters, or if the entry's source is now translated from this version, which would make a loop.

@@ -157,7 +157,7 @@ pub fn phrase_to_change(db: State, user: User, id: Str, code: Str) -> Phrase {
   phrase_to_translate(db, user, id, code)
 }
 
-// Rule 16, for a claim, which then doesn't share a mistake in the code.
+// Rule 2, for a claim, which then doesn't share a mistake in the code.
 pub spec fn is_writer(db: State, user: User, id: Str, code: Str) -> Bool {
   saved = db.phrases.row(id) else return false
   if saved.original == code { return user.role >= Role.coordinator.rank() }

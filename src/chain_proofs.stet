@@ -58,7 +58,7 @@ pub proof fn correction_flags_everything_below(
   flag_passes_down(chain, language, translation, distance, chain.versions.size)
 }
 
-// Rule 12: the same goes for a translation with an open doubt.
+// Rule 1: the same goes for a translation with an open doubt.
 pub proof fn doubt_flags_everything_below(
   chain: Chain,
   translation: Str,

@@ -129,7 +129,7 @@ export mutation raise(
 
 // ## Closing
 
-// Rule 13: whether each open doubt that's named has been given this closing, and no other has
+// Rule 9: whether each open doubt that's named has been given this closing, and no other has
 // changed.
 pub spec fn closes_just(
   before: State,

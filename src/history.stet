@@ -137,7 +137,7 @@ export mutation put_back(
       and has_ink(then.text)
       and if then.basis is some(source) { (old db).chain(id).can_translate(code, source.language) })
 
-  // Rule 15.
+  // Rule 5.
   claim if succeeds {
     earlier is some(then)
       and replaced is some(was)

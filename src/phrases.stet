@@ -218,7 +218,7 @@ export mutation post_again(staff: Staff, edit db: State, id: Text, seen: Seen<De
 
   claim db.phrases.differs_only_at(old db.phrases, id)
 
-  // Rule 11: any phrase that visitors can now read, and couldn't before, is as it was seen.
+  // Rule 8: any phrase that visitors can now read, and couldn't before, is as it was seen.
   claim every other: Text {
     if db.phrases.row(other)?.is_posted == true and (old db).phrases.row(other)?.is_posted != true {
       saved_details(db, other) == seen.value

@@ -1,4 +1,4 @@
-// Rules 9 and 14. Each function here makes one call on two stores, and is proved to get the same
+// Rule 11. Each function here makes one call on two stores, and is proved to get the same
 // reply or the same refusal from both. Nothing calls them.
 import server/backend { User }
 import ./board

@@ -58,7 +58,7 @@ export mutation save(
     )
   }
 
-  // Rule 10, for this version and every other.
+  // Rule 4, for this version and every other.
   claim every other: Text {
     if succeeds
         and (old db).is_valid()
