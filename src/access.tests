@@ -113,7 +113,7 @@ test "outsiders can't tell who put a wording back, or what their note said" with
   set_time_limit(5m)
   two_worlds.run(play, worlds => {
     center = open_center()
-    eva = translator(center.cora, "eva", "es")
+    eva = center.add_eva()
     translate(eva, center.hours, "es", "en", "Abrimos a las 8")
     outsiders = [joined("mal"), anonymous()]
     _ = worlds.secretly_either(

@@ -1,19 +1,19 @@
 // A colleague's words, which arrive in a workbench that's open.
 import test_tabs { BrowserTab, css }
 import server/scenarios { TestClient, wait }
-import ./center { Center, open_center, translate, translator }
+import ./center { Center, note_field, open_center, translate, translator }
 import ./chain { Words }
 import ./main { play }
+import ./marks { added, marked }
 
 with scenarios
 
-const note_field = "Note for other translators (optional)"
 const request = "Read the new words"
 
 // Eva's "Abrimos a las 8" has entered Ana's untouched form. Returns Eva, and Ana's tab.
 fn after_evas_words() -> (Center, TestClient, BrowserTab) {
   center = open_center()
-  eva = translator(center.cora, "eva", "es")
+  eva = center.add_eva()
   tab = center.ana.open_tab("/phrases/{center.hours}/into/es")
   translate(eva, center.hours, "es", "en", "Abrimos a las 8")
   wait(3s)
@@ -26,20 +26,17 @@ fn press(tab: BrowserTab) {
   wait(1s)
 }
 
-// What the form marks as removed, and then as added.
-fn marked(tab: BrowserTab) -> List<Text> { tab.texts(css("form del")) + tab.texts(css("form ins")) }
-
 test "each change of words in an untouched form stops one check" with test_tabs {
   play(() => {
     (center, eva, tab) = after_evas_words()
-    expect tab.value("Your Spanish") == "Abrimos a las 8" and marked(tab) == ["9", "8"]
+    expect tab.value("Your Spanish") == "Abrimos a las 8" and marked(tab, "form") == ["9", "8"]
     press(tab)
     expect tab.has_text(css("form"), request) and center.checks().is_empty()
 
     translate(eva, center.hours, "es", "en", "Abrimos a las nueve")
     press(tab)
     expect tab.has_text(css("form"), request) and center.checks().is_empty()
-    expect marked(tab) == ["8", "nueve"]
+    expect marked(tab, "form") == ["8", "nueve"]
     press(tab)
     expect center.checks() == ["ana: Abrimos a las nueve"]
   })
@@ -59,7 +56,7 @@ test "a note that's typed after new words arrive doesn't vouch for them" with te
 test "new words can't be checked beside a source that they've left behind" with test_tabs {
   play(() => {
     center = open_center()
-    eva = translator(center.cora, "eva", "es")
+    eva = center.add_eva()
     tab = center.ana.open_tab("/phrases/{center.hours}/into/es")
     center.correct_hours("We open at 10")
     translate(eva, center.hours, "es", "en", "Abrimos a las 10")
@@ -85,7 +82,7 @@ test "several changes before a press are shown together, and stop it once" with 
     (center, eva, tab) = after_evas_words()
     translate(eva, center.hours, "es", "en", "Abrimos a las 7")
     wait(3s)
-    expect marked(tab) == ["9", "7"]
+    expect marked(tab, "form") == ["9", "7"]
     translate(eva, center.hours, "es", "en", "Abrimos a las 9")
     press(tab)
     expect tab.has_text(css("form"), "changed and then changed back") and center.checks().is_empty()
@@ -114,14 +111,14 @@ test "new words stop a check again once a translator has given up their own" wit
     wait(3s)
     tab.click("Save correction")
     tab.click("Use theirs")
-    expect tab.value("Your Spanish") == "Abrimos a las 7" and marked(tab).is_empty()
+    expect tab.value("Your Spanish") == "Abrimos a las 7" and marked(tab, "form").is_empty()
     for hour in [6, 5] {
       translate(eva, center.hours, "es", "en", "Abrimos a las {hour}")
       press(tab)
       expect center.checks() == []
     }
 
-    expect marked(tab) == ["6", "5"]
+    expect marked(tab, "form") == ["6", "5"]
   })
 }
 
@@ -151,11 +148,11 @@ test "words that arrive after a press from offline stop the next one" with test_
     center = open_center()
     tab = center.ana.open_tab("/phrases/{center.hours}/into/es")
     tab.set_network(:offline)
-    translate(translator(center.cora, "eva", "es"), center.hours, "es", "en", "Abrimos a las 8")
+    translate(center.add_eva(), center.hours, "es", "en", "Abrimos a las 8")
     press(tab)
     tab.set_network(:ok)
     wait(10s)
-    expect marked(tab) == ["9", "8"]
+    expect marked(tab, "form") == ["9", "8"]
     press(tab)
     expect tab.has_text(css("form"), request) and center.checks().is_empty()
     press(tab)
@@ -189,7 +186,7 @@ test "a check is stopped just when the words have changed since the last press" 
   set_time_limit(5m)
   play(() => {
     center = open_center()
-    (eva, address) = (translator(center.cora, "eva", "es"), "/phrases/{center.hours}/into/es")
+    (eva, address) = (center.add_eva(), "/phrases/{center.hours}/into/es")
     tab = center.ana.open_tab(address)
     var words: Words = "Abrimos a las 9"
     var is_unread = false
@@ -200,7 +197,7 @@ test "a check is stopped just when the words have changed since the last press" 
           translate(eva, center.hours, "es", "en", words)
           is_unread = true
           wait(3s)
-          expect tab.texts(css("form ins")).has("1{turn}")
+          expect added(tab, "form").has("1{turn}")
         }
         :colleague_checks => translate(eva, center.hours, "es", "en", words, note: "Visto")
         :type_note => tab.type(note_field, "Nota {turn}")

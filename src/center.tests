@@ -11,8 +11,13 @@ import ./shown { ShownVersion }
 import ./state { Note, Reason, Title }
 import ./translations
 
+// The label of the workbench's note, while there's no doubt to answer.
+pub const note_field = "Note for other translators (optional)"
+
 // Cora coordinates. Ana writes Spanish, Bo Portuguese and Fay French. `hours` is a phrase's id.
 pub data Center { cora: TestClient, ana: TestClient, bo: TestClient, fay: TestClient, hours: Text }
+
+pub const hours_details = Details { title: "Hours", text: "We open at 9" }
 
 // The hours go from English to Spanish to Portuguese, and aren't in French yet.
 pub fn open_center(in_spanish: Words = "Abrimos a las 9") -> Center {
@@ -25,7 +30,7 @@ pub fn open_center(in_spanish: Words = "Abrimos a las 9") -> Center {
     ana: translator(cora, "ana", "es"),
     bo: translator(cora, "bo", "pt"),
     fay: translator(cora, "fay", "fr"),
-    hours: add_phrase(cora, "Hours", "We open at 9"),
+    hours: add_phrase(cora, hours_details.title, hours_details.text),
     cora,
   }
 
@@ -41,6 +46,12 @@ pub fn center_with_slip() -> Center {
   center
 }
 
+// Eva writes Spanish too. Few scenes need her or Dan, so those that do add them.
+pub fn Center.add_eva(self) -> TestClient { translator(@cora, "eva", "es") }
+
+// Dan coordinates too.
+pub fn add_dan() -> TestClient { invited("dan", :coordinator).0 }
+
 pub fn translator(coordinator: TestClient, name: Str, code: Str) -> TestClient {
   (client, id) = invited(name)
   coordinator.send(Server.people.assign(id, code))
@@ -51,9 +62,15 @@ pub fn add_phrase(coordinator: TestClient, title: Title, text: Words, code: Str 
   coordinator.send(Server.phrases.add(Details { title, text }, code))
 }
 
+// Corrects a phrase from a screen that's opened now.
+pub fn correct(coordinator: TestClient, id: Str, details: Details, note: Note = "") {
+  seen = coordinator.send(Server.phrases.get(id)).details
+  _ = coordinator.send(Server.phrases.correct(id, Edit.of(seen, details), note))
+}
+
+// Cora's correction of the words, under the first title and topic.
 pub fn Center.correct_hours(self, text: Words, note: Note = "") {
-  seen = @cora.send(Server.phrases.get(@hours)).details
-  _ = @cora.send(Server.phrases.correct(@hours, Edit.of(seen, Details { ..seen, text }), note))
+  correct(@cora, @hours, Details { ..hours_details, text }, note: note)
 }
 
 pub fn Center.version(self, code: Str) -> ShownVersion? { version_of(@cora, @hours, code) }

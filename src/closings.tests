@@ -181,7 +181,7 @@ test "a save isn't refused for a doubt that has been closed since" with test_tab
 test "a doubt outlasts a check that leaves it out, and one that's refused as late" with test_tabs {
   play(() => {
     center = center_with_slip()
-    eva = translator(center.cora, "eva", "es").open_tab("/phrases/{center.hours}/into/es")
+    eva = center.add_eva().open_tab("/phrases/{center.hours}/into/es")
     _ = center.doubt(center.bo, "es", "Nine?")
     ana = center.ana.open_tab("/phrases/{center.hours}/into/es")
     center.correct_hours("We open at 9.")

@@ -66,7 +66,7 @@ test "a new volunteer is told how to get started" with test_tabs {
 test "a doubted translation heads its translators' desks, and counts once" with test_tabs {
   play(() => {
     center = center_with_slip()
-    eva = translator(center.cora, "eva", "es")
+    eva = center.add_eva()
     _ = add_phrase(center.cora, "Pantry", "Bring a bag")
     _ = center.doubt(center.bo, "es", "Nine?")
     _ = center.doubt(center.cora, "es", "Eight?")

@@ -2,20 +2,19 @@
 import tasks
 import test_tabs { css }
 import server/scenarios { wait }
-import ./center { open_center, translate, translation, translator }
+import ./center { note_field, open_center, translate, translation, translator }
 import ./main { play }
 import ./workbench
 
 with scenarios
 
-const note_field = "Note for other translators (optional)"
 const refusal = "has already been checked against a newer wording"
 
 test "a late check doesn't undo a newer one, and can be made again from the new wording"
     with test_tabs {
   play(() => {
     center = open_center()
-    eva = translator(center.cora, "eva", "es")
+    eva = center.add_eva()
     tab = center.ana.open_tab("/phrases/{center.hours}/into/es")
     tab.set_network(each(:ok, :offline))
     center.correct_hours("We open at 9.")
@@ -66,7 +65,7 @@ test "late new words are saved against the wording that was seen, even after a n
     with test_tabs {
   play(() => {
     center = open_center()
-    eva = translator(center.cora, "eva", "es")
+    eva = center.add_eva()
     tab = center.ana.open_tab("/phrases/{center.hours}/into/es")
     center.correct_hours("We open at 9.")
     translate(eva, center.hours, "es", "en", "Abrimos a las 9")
@@ -82,7 +81,7 @@ test "late new words are saved against the wording that was seen, even after a n
 test "a late check that races a newer one flags nothing, even with a stray space" {
   play(() => {
     center = open_center()
-    eva = translator(center.cora, "eva", "es")
+    eva = center.add_eva()
     late = translation(center.ana, center.hours, "es", "en", "Abrimos a las 9 ")
     center.correct_hours("We open at 9.")
     newer = translation(eva, center.hours, "es", "en", "Abrimos a las 9")

@@ -1,7 +1,7 @@
 import test_tabs { css }
 import server/scenarios
 import ./account { signed_in }
-import ./center { add_phrase, open_center, translate, translator }
+import ./center { add_phrase, open_center, translate }
 import ./main { play }
 import ./people { id_of }
 
@@ -39,7 +39,7 @@ test "a new server's overview says where to begin" with test_tabs {
 test "the languages show who translates each, and which is holding up the others" with test_tabs {
   play(() => {
     center = open_center()
-    _ = translator(center.cora, "eva", "es")
+    _ = center.add_eva()
     translate(center.fay, center.hours, "fr", "pt", "Ouvert à 9 h")
     translate(
       center.bo,

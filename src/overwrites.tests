@@ -1,36 +1,25 @@
 // Rule 7 on the page: a colleague saves new words while someone has their own in the box.
-import calls { Edit }
 import test_tabs { BrowserTab, css }
-import server/scenarios { TestClient, wait }
-import ./center { Center, open_center, translate, translator }
+import server/scenarios { wait }
+import ./center { Center, add_dan, correct, hours_details, note_field, open_center, translate }
 import ./chain { Words }
 import ./main { play }
-import ./people { invited }
+import ./marks { added }
 import ./phrases { Details }
 
 with scenarios
-
-const note_field = "Note for other translators (optional)"
 
 fn pantry(first_word: Str, number: Str) -> Words {
   "{first_word} despensa abre los martes y jueves, de 9 a 12. Traiga sus propias bolsas, un documento de identidad y un comprobante de domicilio. Si no puede venir, llámenos al 555-{number}."
 }
 
-fn added(tab: BrowserTab) -> List<Text> { tab.texts(css("form ins")) }
-
 fn offers(tab: BrowserTab, button: Str) -> Bool { tab.texts(css("form button")).has(button) }
-
-fn correct_hours(center: Center, coordinator: TestClient, text: Words) {
-  seen = coordinator.send(Server.phrases.get(center.hours)).details
-  change = Edit.of(seen, Details { ..seen, text })
-  _ = coordinator.send(Server.phrases.correct(center.hours, change, ""))
-}
 
 test "a translator is shown all of a colleague's long wording, each time that it changes"
     with test_tabs {
   play(() => {
     center = open_center(in_spanish: pantry("La", "0100"))
-    eva = translator(center.cora, "eva", "es")
+    eva = center.add_eva()
     tab = center.ana.open_tab("/phrases/{center.hours}/into/es")
     tab.type("Your Spanish", pantry("Nuestra", "0100"))
     tab.type(note_field, "Más cálido")
@@ -39,7 +28,7 @@ test "a translator is shown all of a colleague's long wording, each time that it
       wait(3s)
       tab.click("Save correction")
       expect center.version("es")?.text == pantry("La", number)
-      expect tab.has_text(css("form"), pantry("La", number)) and added(tab).has(number)
+      expect tab.has_text(css("form"), pantry("La", number)) and added(tab, "form").has(number)
       expect tab.value("Your Spanish") == pantry("Nuestra", "0100")
       expect tab.value(note_field) == "Más cálido"
       if number == "0177" { tab.type("Your Spanish", pantry("Nuestra", number)) }
@@ -59,7 +48,7 @@ test "a coordinator can read all of a colleague's longest wording on a phone, an
     with test_tabs {
   set_time_limit(2m)
   play(() => {
-    (center, (dan, _)) = (open_center(), invited("dan", :coordinator))
+    (center, dan) = (open_center(), add_dan())
     dans = longest("Early", "most", "late")
     expect dans.size == 2_000
     center.correct_hours(longest("Early", "some", "last"))
@@ -68,15 +57,15 @@ test "a coordinator can read all of a colleague's longest wording on a phone, an
     tab.click("Correct the original")
     tab.press_in("Wording", "ctrl+a")
     tab.paste("Wording", longest("First", "some", "last"))
-    correct_hours(center, dan, dans)
+    correct(dan, center.hours, Details { ..hours_details, text: dans })
     wait(3s)
     tab.click("Save")
     expect center.version("en")?.text == dans and tab.has_text(css("dialog"), dans)
-    expect added(tab) == ["most", "late"]
+    expect added(tab, "form") == ["most", "late"]
 
     // A step fails unless its target can be brought on to the screen.
     expect not tab.overflows_horizontally(css("dialog"))
-    for word in added(tab) { tab.click(css("form ins", text: word)) }
+    for word in added(tab, "form") { tab.click(css("form ins", text: word)) }
     tab.click("Use theirs")
     expect tab.value("Wording") == dans
     tab.click("Cancel")
@@ -130,7 +119,7 @@ test "words that were changed and changed back stop one press" with test_tabs {
 
     tab.double_click(form.button)
     wait(3s)
-    expect center.version(form.code)?.text == "Door 1" and added(tab) == ["1"]
+    expect center.version(form.code)?.text == "Door 1" and added(tab, "form") == ["1"]
     tab.click(form.button)
     expect center.version(form.code)?.text == "Mine"
   })
@@ -163,7 +152,7 @@ test "words that only the server had at a press are shown, and stop just that on
     tab.click(form.button)
     tab.set_network(:ok)
     wait(15s)
-    expect tab.has_text(css("form"), pantry("La", "0199")) and added(tab) == ["0199"]
+    expect tab.has_text(css("form"), pantry("La", "0199")) and added(tab, "form") == ["0199"]
     expect center.version(form.code)?.text == pantry("La", "0199")
     tab.click("Keep mine")
     tab.click(form.button)
@@ -179,7 +168,7 @@ test "words that enter an untouched box are marked, and stay so once it's typed 
     wait(3s)
     expect tab.value(form.box) == pantry("La", "0199")
     tab.type(form.box, "Mine")
-    expect tab.has_text(css("form"), pantry("La", "0199")) and added(tab) == ["0199"]
+    expect tab.has_text(css("form"), pantry("La", "0199")) and added(tab, "form") == ["0199"]
   })
 }
 
@@ -230,7 +219,7 @@ test "a form has each of a colleague's changes whole and marked, and is stopped 
       if has_news {
         expect tab.has_text(css("form"), spread(saved))
         for i, word in saved {
-          if word != begun_from[i] or word != replaced[i] { expect added(tab).has(word) }
+          if word != begun_from[i] or word != replaced[i] { expect added(tab, "form").has(word) }
         }
       }
     }

@@ -1,6 +1,6 @@
 import test_tabs { BrowserTab, css, open_tab }
 import server/scenarios { anonymous, wait }
-import ./center { add_phrase, open_center, translate, translation }
+import ./center { add_phrase, correct, open_center, translate, translation }
 import ./main { play }
 import ./board
 import ./desk
@@ -33,9 +33,8 @@ test "a correction from an old screen doesn't overwrite a newer one" {
 test "a new title, a new topic or a stray space flags nothing" {
   play(() => {
     center = open_center()
-    seen = center.cora.send(Server.phrases.get(center.hours)).details
     typed = Details { title: "Times", topic: :hours, text: "We open at 9 \n" }
-    _ = center.cora.send(Server.phrases.correct(center.hours, Edit.of(seen, typed), ""))
+    correct(center.cora, center.hours, typed)
     expect center.cora.send(Server.phrases.get(center.hours)).details
       == Details { ..typed, text: "We open at 9" }
     expect center.statuses() == [:current, :current, :missing]

@@ -1,27 +1,20 @@
 // "Post again" and "Take down", pressed on a screen that may be behind.
-import calls { Edit, Seen }
+import calls { Seen }
 import test_tabs { BrowserTab, css }
 import server/scenarios { TestClient, wait }
-import ./center { Center, open_center, translate }
+import ./center { Center, add_dan, correct, hours_details, open_center, translate }
 import ./main { play }
-import ./people { invited }
 import ./phrases { Details }
 
 with scenarios
 
 const refusal = "has changed since you saw it, so your press didn't post it"
-const hours = Details { title: "Hours", text: "We open at 9" }
 
 // Returns Dan, who also coordinates, and Cora's tab on the hours.
 fn open_hours() -> (Center, TestClient, BrowserTab) {
   center = open_center()
   tab = center.cora.open_tab("/phrases/{center.hours}")
-  (center, invited("dan", :coordinator).0, tab)
-}
-
-fn correct(coordinator: TestClient, id: Str, details: Details) {
-  seen = coordinator.send(Server.phrases.get(id)).details
-  _ = coordinator.send(Server.phrases.correct(id, Edit.of(seen, details), ""))
+  (center, add_dan(), tab)
 }
 
 fn is_posted(center: Center) -> Bool {
@@ -42,9 +35,9 @@ test "Post again refuses a title, a topic or words that weren't shown, and shows
     press(tab, "Take down")
     tab.set_network(:offline)
     changed = each(
-      Details { ..hours, text: "We open at 10" },
-      Details { ..hours, title: "Times" },
-      Details { ..hours, topic: :safety },
+      Details { ..hours_details, text: "We open at 10" },
+      Details { ..hours_details, title: "Times" },
+      Details { ..hours_details, topic: :safety },
     )
     correct(dan, center.hours, changed)
     press(tab, "Post again")
@@ -72,7 +65,7 @@ test "an unseen correction doesn't stop Take down" with test_tabs {
   play(() => {
     (center, dan, tab) = open_hours()
     tab.set_network(:offline)
-    correct(dan, center.hours, Details { ..hours, text: "We open at 10" })
+    correct(dan, center.hours, Details { ..hours_details, text: "We open at 10" })
     press(tab, "Take down")
     expect not is_posted(center)
   })
@@ -82,7 +75,7 @@ test "only a coordinator posts a phrase again" {
   play(() => {
     center = open_center()
     center.cora.send(Server.phrases.take_down(center.hours))
-    expect center.ana.send(Server.phrases.post_again(center.hours, Seen.of(hours))) fails e
+    expect center.ana.send(Server.phrases.post_again(center.hours, Seen.of(hours_details))) fails e
       and e.kind is :forbidden
   })
 }
@@ -95,9 +88,21 @@ type Move = new_title | new_topic | new_words | new_spanish | go_offline | open_
 fn changed_by(details: Details, move: Move) -> Details {
   var changed = details
   match move {
-    :new_title => changed.title = if details.title == hours.title { "Times" } else { hours.title }
-    :new_topic => changed.topic = if details.topic == hours.topic { :safety } else { hours.topic }
-    else => changed.text = if details.text == hours.text { "DRAFT" } else { hours.text }
+    :new_title => changed.title = if details.title == hours_details.title {
+      "Times"
+    } else {
+      hours_details.title
+    }
+    :new_topic => changed.topic = if details.topic == hours_details.topic {
+      :safety
+    } else {
+      hours_details.topic
+    }
+    else => changed.text = if details.text == hours_details.text {
+      "DRAFT"
+    } else {
+      hours_details.text
+    }
   }
 
   changed
@@ -109,7 +114,7 @@ test "Post again posts a phrase just when the screen shows it as it stands" (mov
   play(() => {
     (center, dan, tab) = open_hours()
     press(tab, "Take down")
-    var saved = hours, shown = hours, is_online = true
+    var saved = hours_details, shown = hours_details, is_online = true
     for turn, move in moves {
       match move {
         :new_title | :new_topic | :new_words => {

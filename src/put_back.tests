@@ -1,14 +1,16 @@
 // Putting an earlier wording back.
-import calls { Edit, Seen }
+import calls { Seen }
 import tasks
 import test_tabs { BrowserTab, css }
 import server/scenarios { TestClient, anonymous, kill, start, wait }
 import ./account { joined }
 import ./center {
-  Center, add_phrase, open_center, putting_back, replies_to, translate, translation, translator,
+  Center, add_phrase, correct, open_center, putting_back, replies_to, translate, translation,
+  translator,
 }
 import ./history
 import ./main { play }
+import ./marks { marked }
 import ./people { id_of }
 import ./phrases { Details }
 import ./chain { Status }
@@ -18,13 +20,13 @@ with scenarios
 
 const first_spanish = "Put this back: ana wrote the Spanish. Wording 1, from English wording 1"
 const first_english = "Put this back: cora wrote the English. Wording 1 of the original"
-const note_field = "Note (optional)"
+const dialog_note = "Note (optional)"
 
 // Eva writes Spanish too, the French is from the English, and all are current.
 fn center_with_eva() -> (Center, TestClient) {
   center = open_center()
   translate(center.fay, center.hours, "fr", "en", "Ouvert à 9 h")
-  eva = translator(center.cora, "eva", "es")
+  eva = center.add_eva()
   (center, eva)
 }
 
@@ -52,11 +54,6 @@ fn open_history(center: Center, reader: TestClient) -> BrowserTab {
 // The headlines of the entries that have "Put this back", newest first.
 fn offered(tab: BrowserTab) -> List<Text> { tab.texts(css("ol li:has(button) strong")) }
 
-// What's marked as removed, and then as added, inside an element.
-fn marked(tab: BrowserTab, inside: Str) -> List<Text> {
-  tab.texts(css("{inside} del")) + tab.texts(css("{inside} ins"))
-}
-
 // ## Through the page
 
 test "a wording that's put back is a new correction, and its entry says which it was"
@@ -66,7 +63,7 @@ test "a wording that's put back is a new correction, and its entry says which it
     tab = open_history(center, center.ana)
     tab.click(first_spanish)
     expect marked(tab, ".proposed") == ["8", "9"]
-    tab.type(note_field, "Era a las 9")
+    tab.type(dialog_note, "Era a las 9")
     tab.set_network(each(:ok, :lost_reply(1)))
     tab.click("Put it back")
     wait(3s)
@@ -146,8 +143,7 @@ test "an original keeps its title and its topic, and a phrase that's down stays 
     (center, _) = center_with_eva()
     (cora, hours) = (center.cora, center.hours)
     winter = Details { title: "Winter hours", topic: :hours, text: "We open at 10" }
-    change = Edit.of(cora.send(Server.phrases.get(hours)).details, winter)
-    _ = cora.send(Server.phrases.correct(hours, change, ""))
+    correct(cora, hours, winter)
     cora.send(Server.phrases.take_down(hours))
     tab = open_history(center, cora)
     tab.click(first_english)
@@ -173,7 +169,7 @@ test "putting back closes the doubts that it opened with, and any that's taken u
     wait(3s)
     is_taken_up = each(false, true)
     if is_taken_up { tab.click("Take up fay's doubt") }
-    tab.type(note_field, "Sí")
+    tab.type(dialog_note, "Sí")
     tab.click("Put it back")
     expect center.version("es")?.text == "Abrimos a las 9"
     expect center.bo.open_tab("/desk").is_visible("Your doubt led to a correction.")
@@ -203,7 +199,7 @@ test "it's offered just to those who may change the version, and Cancel changes 
     (tab, before) = (open_history(center, center.ana), record_of(center))
     expect offered(tab) == ["ana wrote the Spanish"]
     tab.click(first_spanish)
-    tab.type(note_field, "No")
+    tab.type(dialog_note, "No")
     tab.click("Cancel")
     expect record_of(center) == before and tab.count(css("dialog")) == 0
   })
@@ -232,7 +228,7 @@ test "words that are saved while it asks aren't replaced until they've been read
     (center, eva) = after_evas_slip()
     tab = open_history(center, center.ana)
     tab.click(first_spanish)
-    tab.type(note_field, "Era a las 9")
+    tab.type(dialog_note, "Era a las 9")
     tab.set_network(each(:ok, :offline))
     translate(eva, center.hours, "es", "en", "Abrimos a las 7")
     wait(3s)
@@ -241,7 +237,7 @@ test "words that are saved while it asks aren't replaced until they've been read
     wait(10s)
     expect center.version("es")?.text == "Abrimos a las 7"
     expect tab.has_text(css("dialog"), "Nothing was saved")
-      and tab.value(note_field) == "Era a las 9"
+      and tab.value(dialog_note) == "Era a las 9"
     expect marked(tab, ".caution") == ["8", "7"] and marked(tab, ".proposed") == ["7", "9"]
 
     tab.click("Go on with the new wording")

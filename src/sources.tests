@@ -41,7 +41,7 @@ test "work on an original doesn't change where a coordinator's translations star
 test "putting a wording back doesn't change where anyone's translations start" {
   play(() => {
     center = open_center()
-    eva = translator(center.cora, "eva", "es")
+    eva = center.add_eva()
     ids = ["A", "B"].map(title => add_phrase(center.cora, title, "Hello"))
     for id in ids { translate(center.fay, id, "fr", "en", "Bonjour") }
 

@@ -1,6 +1,6 @@
 import test_tabs { BrowserTab, css }
 import server/scenarios { becomes_true, wait }
-import ./center { add_phrase, open_center, translate, translator }
+import ./center { add_phrase, note_field, open_center, translate, translator }
 import ./chain { Basis, Version }
 import ./main { play }
 import ./history
@@ -163,7 +163,7 @@ test "typing comes back after a reload, but never beside a different wording" wi
 test "a translator is asked before their words replace a colleague's" with test_tabs {
   play(() => {
     center = open_center()
-    eva = translator(center.cora, "eva", "es")
+    eva = center.add_eva()
     tab = center.ana.open_tab("/phrases/{center.hours}/into/es")
     tab.type("Your Spanish", "Abrimos a las nueve")
     translate(eva, center.hours, "es", "en", "Abierto desde las 9")
@@ -182,7 +182,7 @@ test "a correction and its note are saved once, whatever the network does" with 
     center = open_center()
     tab = center.ana.open_tab("/phrases/{center.hours}/into/es")
     tab.type("Your Spanish", "Abrimos a las nueve")
-    tab.type("Note for other translators (optional)", "En letras")
+    tab.type(note_field, "En letras")
     tab.set_network(each(:lost_request(1), :lost_reply(1), :repeat(5s)))
     tab.click("Save correction")
     wait(45s)
