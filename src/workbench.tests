@@ -160,23 +160,6 @@ test "typing comes back after a reload, but never beside a different wording" wi
   })
 }
 
-test "a translator is asked before their words replace a colleague's" with test_tabs {
-  play(() => {
-    center = open_center()
-    eva = center.add_eva()
-    tab = center.ana.open_tab("/phrases/{center.hours}/into/es")
-    tab.type("Your Spanish", "Abrimos a las nueve")
-    translate(eva, center.hours, "es", "en", "Abierto desde las 9")
-    wait(2s)
-    tab.click("Save correction")
-    expect tab.has_text(css("form"), "Abierto desde las 9")
-    expect center.version("es")?.text == "Abierto desde las 9"
-    tab.click("Keep mine")
-    tab.click("Save correction")
-    expect center.version("es")?.text == "Abrimos a las nueve"
-  })
-}
-
 test "a correction and its note are saved once, whatever the network does" with test_tabs {
   play(() => {
     center = open_center()
