@@ -118,6 +118,30 @@ test "a doubt about words that have since been corrected is refused, and keeps i
   })
 }
 
+test "a doubt is refused even if the words were changed and changed back" with test_tabs {
+  play(() => {
+    center = open_center()
+    eva = center.add_eva()
+    tab = center.bo.open_tab("/phrases/{center.hours}")
+    tab.click("Raise a doubt about the Spanish")
+    tab.type("Your reason", "Is it 9?")
+    for hour in [8, 9] {
+      translate(eva, center.hours, "es", "en", "Abrimos a las {hour}")
+    }
+
+    wait(3s)
+    expect tab.has_text(
+      css("dialog"),
+      "It was changed and then changed back, so it reads as it did.",
+    )
+    tab.click("Raise it")
+    expect center.open_doubts().is_empty() and tab.value("Your reason") == "Is it 9?"
+    tab.click("Go on with the new wording")
+    tab.click("Raise it")
+    expect center.open_doubts() == ["bo: Is it 9?"]
+  })
+}
+
 test "a doubt beside an outdated source is refused too, and the translator's typing stays"
     with test_tabs {
   play(() => {

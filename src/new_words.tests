@@ -9,6 +9,7 @@ import ./chain { Words }
 import ./main { play }
 import ./marks { added, marked }
 import ./phrases { Details }
+import ./history
 
 with scenarios
 
@@ -299,6 +300,29 @@ test "a coordinator can read all of a colleague's longest wording on a phone, an
     tab.click("Use theirs")
     expect tab.value("Wording") == dans
     tab.click("Cancel")
+  })
+}
+
+test "a colleague's new title isn't new words, though it too stops one press" with test_tabs {
+  play(() => {
+    (center, dan) = (open_center(), add_dan())
+    history = Server.history.of_phrase(center.hours)
+    earlier_ids = center.cora.send(history).map(it => it.id)
+    tab = center.cora.open_tab("/phrases/{center.hours}")
+    tab.click("Correct the original")
+    tab.type("Wording", "We open at 10")
+    correct(dan, center.hours, Details { ..hours_details, title: "Opening hours" })
+    wait(3s)
+    expect tab.value("Title") == "Opening hours" and tab.count(css("dialog .caution")) == 0
+
+    tab.click("Save")
+    expect center.version("en")?.text == "We open at 9"
+    expect tab.has_text(css("dialog"), "has changed since you opened it")
+    tab.click("Save")
+    expect center.cora.send(Server.phrases.get(center.hours)).details
+      == Details { title: "Opening hours", text: "We open at 10" }
+    events = center.cora.send(history)
+    expect events[0].author == "cora" and events[1..].map(it => it.id) == earlier_ids
   })
 }
 

@@ -86,23 +86,12 @@ type Move = new_title | new_topic | new_words | new_spanish | go_offline | open_
 
 // A second change of the same kind changes it back.
 fn changed_by(details: Details, move: Move) -> Details {
+  first = hours_details
   var changed = details
   match move {
-    :new_title => changed.title = if details.title == hours_details.title {
-      "Times"
-    } else {
-      hours_details.title
-    }
-    :new_topic => changed.topic = if details.topic == hours_details.topic {
-      :safety
-    } else {
-      hours_details.topic
-    }
-    else => changed.text = if details.text == hours_details.text {
-      "DRAFT"
-    } else {
-      hours_details.text
-    }
+    :new_title => changed.title = if details.title == first.title { "Times" } else { first.title }
+    :new_topic => changed.topic = if details.topic == first.topic { :safety } else { first.topic }
+    else => changed.text = if details.text == first.text { "DRAFT" } else { first.text }
   }
 
   changed

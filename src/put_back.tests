@@ -246,6 +246,25 @@ test "words that are saved while it asks aren't replaced until they've been read
   })
 }
 
+test "words that are changed and changed back while it asks don't stop it" with test_tabs {
+  play(() => {
+    center = open_center()
+    eva = center.add_eva()
+    translate(eva, center.hours, "es", "en", "Abrimos a las 8")
+    tab = open_history(center, center.ana)
+    tab.click(first_spanish)
+    for hour in [7, 8] {
+      translate(eva, center.hours, "es", "en", "Abrimos a las {hour}")
+      wait(3s)
+    }
+
+    expect tab.count(css("dialog .caution")) == 0
+    tab.click("Put it back")
+    expect center.version("es")?.text == "Abrimos a las 9" and center.version("es")?.number == 5
+    expect center.statuses() == [:current, :source_changed, :missing]
+  })
+}
+
 test "someone is told if a colleague puts the same words back first" with test_tabs {
   play(() => {
     (center, eva) = after_evas_slip()

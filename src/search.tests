@@ -2,16 +2,17 @@
 import test_tabs { BrowserTab, css, open_tab }
 import server/scenarios
 import ./account { signed_in }
-import ./center { add_phrase }
+import ./center { add_phrase, open_center }
 import ./language { Language }
 import ./main { play }
 import ./languages
 
 with scenarios
 
-// Notices and then Phrases, in a center with one language.
+// A tab on each of the two screens.
 data Searches { notices: BrowserTab, phrases: BrowserTab }
 
+// The center has one language, and these titles and wordings.
 fn open_searches(phrases: [(Text, Text)]) -> Searches {
   admin = signed_in("admin")
   admin.send(Server.languages.add(Language { code: "bn", name: "Bengali", own_name: "বাংলা" }))
@@ -59,6 +60,23 @@ test "two words are found across a line break, with any spaces between them" wit
     for typed in ["closed today", "closed  today"] { expect searches.both_find(typed, ["Sign"]) }
 
     expect searches.both_find("closed tomorrow", [])
+  })
+}
+
+test "Notices looks for words in a row among what it shows, and Phrases for each in an original"
+    with test_tabs {
+  play(() => {
+    center = open_center()
+    _ = add_phrase(center.cora, "Pantry", "Bring a bag")
+    searches = Searches {
+      notices: open_tab("/?language=es"),
+      phrases: center.cora.open_tab("/overview"),
+    }
+
+    expect searches.both_find("bring a bag", ["Pantry"])
+    expect searches.find("ABRIMOS") == [["Hours"], []]
+    expect searches.find("bag bring") == [[], ["Pantry"]]
+    expect searches.find("we open") == [[], ["Hours"]]
   })
 }
 

@@ -71,3 +71,26 @@ test "a check counts even if it leaves no entry, and outlasts its phrase" {
     expect starts_from(center.fay, pantry, "fr") == ["es", "es"]
   })
 }
+
+test "work on a phrase that's down counts, and outlasts losing the language" with test_tabs {
+  play(() => {
+    center = open_center()
+    ids = ["A", "B"].map(title => add_phrase(center.cora, title, "Notice {title}"))
+    translate(center.ana, ids[0], "es", "en", "Aviso A")
+    center.cora.send(Server.phrases.take_down(center.hours))
+    tab = center.fay.open_tab("/phrases/{center.hours}/into/fr")
+    tab.click("From Spanish")
+    tab.type("Your French", "Ouvert à 9 h")
+    tab.click("Save translation")
+    expect tab.is_visible("Saved. The French is current.")
+
+    fay_id = id_of(center.cora, "fay")
+    center.cora.send(Server.people.unassign(fay_id, "fr"))
+    center.cora.send(Server.people.assign(fay_id, "fr"))
+    tab.visit("/desk")
+    expect tab.texts(css("article h3")) == ["A in French", "B in French"]
+    expect tab.texts(css("article .wording")) == ["Aviso A", "Notice B"]
+    expect starts_from(center.fay, ids[0], "fr") == ["es", "es"]
+    expect starts_from(center.fay, ids[1], "fr") == ["en", "en"]
+  })
+}

@@ -3,6 +3,7 @@ import server/scenarios { becomes_true, wait }
 import ./center { add_phrase, note_field, open_center, translate, translator }
 import ./chain { Basis, Version }
 import ./main { play }
+import ./marks { marked }
 import ./history
 
 with scenarios
@@ -110,6 +111,23 @@ test "a translator is told if their source was changed and then changed back" wi
     center.correct_hours("We open at 9")
     tab = center.ana.open_tab("/phrases/{center.hours}/into/es")
     expect tab.is_visible("It was changed and then changed back, so it reads as it did.")
+  })
+}
+
+test "a source that's changed and changed back during the work still flags it" with test_tabs {
+  play(() => {
+    center = open_center()
+    tab = center.ana.open_tab("/phrases/{center.hours}/into/es")
+    for hour in [10, 9] { center.correct_hours("We open at {hour}") }
+
+    wait_for_correction(tab)
+    expect tab.has_text(css(".source"), "The English was corrected while you were working.")
+    expect tab.texts(css(".source .difference > *"))
+      == ["Before", "We open at 9", "After", "We open at 9"]
+    expect marked(tab, ".source").is_empty()
+    tab.click("It's still right")
+    expect tab.has_text(css(".toast"), "Saved against the English that you saw.")
+    expect center.statuses() == [:source_changed, :waiting, :missing]
   })
 }
 
