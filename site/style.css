@@ -30,21 +30,6 @@ fieldset[name=code] { display: contents }
 
 .bench textarea { min-height: 9rem }
 
-/* When a save is stopped, Stet asks whose words to keep. Its quote of the other's is cut short and
-   has no direction, so the question goes without it, below the notice that has them whole. */
-.wording-box > .field-error:has(button) { order: 1 }
-.wording-box > .field-error:has(button) > span { display: none }
-
-.wording-box > .field-error:has(button)::before {
-  content: "Which wording do you want?";
-  display: block;
-  margin-bottom: 0.3rem;
-}
-
-/* It leaves that question up after a change back, when "Use theirs" no longer does anything. */
-.wording-box.changed-back > .field-error > button { display: none }
-.wording-box.changed-back > .field-error:has(button)::before { content: "It has changed again." }
-
 /* Stet quotes typing that it can't put back. Run into one line, its numbers could read backward. */
 #notices span { max-height: 50dvh; overflow-y: auto; white-space: pre-line }
 

@@ -1,5 +1,5 @@
 // Rule 7 on the page: a colleague saves new words while someone has a form open for that version.
-// site/src/arrival.stet has the code.
+// site/src/new_words.stet has the code.
 import test_tabs { BrowserTab, css }
 import server/scenarios { TestClient, wait }
 import ./center {

@@ -1,15 +1,14 @@
 // The dialogs in which a coordinator writes a phrase, and corrects one.
-import calls { Edit }
 import editing { Draft }
 import router
 import ../../src/doubts { ShownDoubt }
 import ../../src/language { Language }
 import ../../src/phrases { Details, ShownPhrase }
 import ../../src/state { Topic }
-import ./arrival { new_words, read_change_back, stop_press }
 import ./doubt_list { DoubtsToAnswer }
 import ./form_dialog { FormDialog }
 import ./layout { Field }
+import ./new_words { stop_correction, watch_words }
 import ./wording_box { WordingBox }
 
 // `usual` is the code of the language to offer first.
@@ -55,7 +54,7 @@ pub view NewPhraseDialog(languages: [Language], usual: Str, on.close) {
 pub view CorrectPhraseDialog(phrase: ShownPhrase, open: [ShownDoubt], on.close) {
   var draft = Draft.of(phrase.details)
   var included = open.map(it => it.id)
-  live news = new_words(@draft.text.text(), phrase.details.text)
+  live news = watch_words(@draft.text.text(), phrase.details.text)
   live translations = phrase.versions.size - 1
 
   <FormDialog aria-label="Correction" on.close={on.close()}>
@@ -63,7 +62,7 @@ pub view CorrectPhraseDialog(phrase: ShownPhrase, open: [ShownDoubt], on.close) 
       edits={edit @draft}
       key={phrase.id}
       on.submit={
-        if @news.take_change_back() { await ask_to_read(form) }
+        if @news.take_stop(is_check: false) is some(stop) { await stop_correction(stop, form) }
         await Server.phrases.correct(phrase.id, form, doubt_ids: @included)
         on.close()
       }
@@ -101,9 +100,6 @@ pub view CorrectPhraseDialog(phrase: ShownPhrase, open: [ShownDoubt], on.close) 
     </form>
   </FormDialog>
 }
-
-// Taking the Edit spends any stop of the form's own on this press too, and not on the next.
-fn ask_to_read(_change: Edit<Details>) { await stop_press(read_change_back) }
 
 view TitleAndTopic(edit details: Draft<Details>) {
   <Field label="Title" value={edit @details.title} required autofocus autocomplete="off"/>

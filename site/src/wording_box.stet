@@ -1,26 +1,27 @@
 // The box in which an original or a translation is written.
 import ../../src/language { Language }
-import ./arrival { NewWordsNotice, new_words }
+import ./new_words { WithNewWords, watch_words }
 import ./words { Wording, direction, has_letters }
 
 // A box can't order each line as `Wording` does, so wherever the two might differ, it has a
-// preview.
+// preview. If a colleague could save meanwhile, pass `news`, which new_words.stet explains.
 pub view WordingBox(
   label: Str,
   language: Language,
   typed: Str,
-  news: new_words? = none,
+  news: watch_words? = none,
   ...textarea,
 ) {
   figures = typed.lines().filter(it => not it.is_blank() and not has_letters(it))
+  is_line_by_line = language.is_right_to_left and not figures.is_empty()
   may_differ = language.is_right_to_left or figures.any(it => not it.is_ascii())
 
-  <div class="wording-box" class.changed-back={news?.is_changed_back == true}>
+  <WithNewWords class="wording-box" language={language} news={news}>
     <label>
       {label}
       <textarea
         class="wording"
-        class.line-by-line={language.is_right_to_left and not figures.is_empty()}
+        class.line-by-line={is_line_by_line}
         lang={language.code}
         dir={direction(language)}
         required
@@ -33,6 +34,5 @@ pub view WordingBox(
         <Wording language={language} text={typed.trim()}/>
       </div>
     }
-    if news is some(heard) { <NewWordsNotice language={language} news={heard}/> }
-  </div>
+  </WithNewWords>
 }

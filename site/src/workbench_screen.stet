@@ -1,18 +1,17 @@
 // Where a translator chooses a source, and writes or checks their version beside it.
-import calls { Edit }
 import editing { Draft }
 import locale
 import router
 import widgets/toasts
-import ../../src/chain { Status, Words }
+import ../../src/chain { Status }
 import ../../src/language { Language }
 import ../../src/shown { ShownVersion }
 import ../../src/translations
 import ../../src/workbench { Workbench }
-import ./arrival { new_words, read_change_back, stop_press }
 import ./badges { StatusBadge }
 import ./doubt_list { DoubtsToAnswer, doubts_about }
 import ./layout { Field, Layout }
+import ./new_words { stop_translation, watch_words }
 import ./source_panel { SourcePanel }
 import ./wording_box { WordingBox }
 
@@ -78,7 +77,7 @@ view TranslationForm(bench: Workbench, source: ShownVersion, on.save, on.cancel)
   // written for one wording never turn up, ready to save, beside a newer one.
   var opened_on = "{source.language.code} {source.number}"
 
-  live news = new_words(@draft.text(), bench.version?.text else "")
+  live news = watch_words(@draft.text(), bench.version?.text else "")
   live is_check = bench.version?.text == @draft.text().trim()
 
   live doubts = doubts_about(bench.language, bench.doubts)
@@ -90,19 +89,14 @@ view TranslationForm(bench: Workbench, source: ShownVersion, on.save, on.cancel)
     edits={edit @draft}
     key={@opened_on}
     on.submit={
-      if @is_check and @news.arrived is some(it) and it.is_unread {
-        @news.mark_read()
-        await ask_to_read("Read the new words in the box, and press again if they're right.", form)
-      }
-
-      if @news.take_change_back() { await ask_to_read(read_change_back, form) }
+      if @news.take_stop(is_check: @is_check) is some(stop) { await stop_translation(stop, form) }
       await Server.translations.save(
         bench.id,
         bench.language.code,
         source.language.code,
         source.number,
         form,
-        must_record: @news.arrived is not none,
+        must_record: @news.has_had_arrival,
         doubt_ids: @included,
       )
       await on.save()
@@ -150,9 +144,6 @@ view TranslationForm(bench: Workbench, source: ShownVersion, on.save, on.cancel)
     </footer>
   </form>
 }
-
-// Taking the Edit spends any stop of the form's own on this press too, and not on the next.
-fn ask_to_read(advice: Str, _change: Edit<Words?>) { await stop_press(advice) }
 
 fn save_label(is_new: Bool, is_check: Bool) -> Text {
   if is_new { return "Save translation" }
