@@ -1,7 +1,8 @@
 // A small community center, which most scenes start from.
 import calls { Edit, ExportCall, Seen }
 import server/scenarios { TestClient }
-import ./chain { Status, Words }
+import ../share/status { Status }
+import ./chain { Words }
 import ./doubts
 import ./history
 import ./languages { english, french, portuguese, spanish }

@@ -5,6 +5,8 @@
 // it's asked for, so a correction has no flags to set, and can't miss one.
 part chain_proofs
 
+import ../share/status { Status }
+
 pub type Words = Text
   where not it.is_blank() and it.char_count() <= 2_000,
     "Enter the wording, in up to 2,000 characters."
@@ -15,13 +17,6 @@ pub data Basis { language: Text, number: Int }
 // A phrase in one language. `number` goes up whenever `text` changes. Only the original has no
 // `basis`.
 pub data Version { text: Words, number: Int, basis: Basis? }
-
-pub type Status =
-  | current
-  | source_changed  // The wording that it was translated from has been corrected.
-  | waiting         // Its source reads as it did, but isn't current.
-  | missing         // Nobody has translated it yet.
-  | in_doubt        // It's a translation with an open doubt, whatever its source's state.
 
 // Both are by language. `doubted` has those whose version has an open doubt.
 pub data Chain { versions: Map<Text, Version> = Map(), doubted: Set<Text> = Set() }

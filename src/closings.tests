@@ -3,8 +3,8 @@ import calls { Edit }
 import tasks
 import test_tabs { css }
 import server/scenarios { wait }
+import ../share/status { Status }
 import ./center { center_with_slip, replies_to, translation, translator }
-import ./chain { Status }
 import ./doubts
 import ./history
 import ./main { play }

@@ -1,7 +1,7 @@
 // A translator's own list of what needs doing, among the phrases that are posted.
 import server/backend { User }
+import ../share/status { Status }
 import ./access { Teammate }
-import ./chain { Status }
 import ./changes { Change }
 import ./doubts { ShownDoubt }
 import ./language { Language }
@@ -77,7 +77,7 @@ export query review_count(user: User, db: State) -> Int {
   codes = access.languages_of(db, user.id)
   access.posted_phrases(db).sum(((id, _)) => {
     chain = db.chain(id)
-    codes.count(code => chain.status(code) is :source_changed | :in_doubt)
+    codes.count(code => chain.status(code).is_translators_turn())
   })
 }
 

@@ -1,9 +1,10 @@
 // Who did what to a phrase, and putting an earlier wording back. Only the team may read this.
 import calls { Seen }
 import server/backend { Tx, User }
+import ../share/status { Status }
 import ./access
 import ./account
-import ./chain { Basis, Chain, Status, Words }
+import ./chain { Basis, Chain, Words }
 import ./doubts
 import ./language { Language }
 import ./state { Closing, Doubt, DoubtKey, Entry, Note, Outcome, Phrase, State }

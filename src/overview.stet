@@ -1,8 +1,9 @@
 // The coordinators' view of every phrase in every language.
 import fields
 import server/backend { Staff }
+import ../share/status { Status }
 import ./access
-import ./chain { Chain, Status }
+import ./chain { Chain }
 import ./language { Language }
 import ./state { State }
 
@@ -37,7 +38,7 @@ export query of_phrases(staff: Staff, db: State) -> Overview {
       text: db.original_text(id, phrase),
       original: phrase.original,
       is_posted: phrase.is_posted,
-      flagged: statuses.count(it => it is :source_changed | :waiting | :in_doubt),
+      flagged: statuses.count(it => it.is_flagged()),
       statuses,
     }
   })
@@ -71,11 +72,8 @@ export query of_languages(_: Staff, db: State) -> List<LanguageRow> {
 
 fn LanguageRow.add(edit self, chain: Chain) {
   status = chain.status(@language.code)
-  match status {
-    :current => @current += 1
-    :source_changed | :waiting | :in_doubt => @flagged += 1
-    :missing => @missing += 1
-  }
-
-  if status is :source_changed | :in_doubt { @holding_up += chain.downstream(@language.code).size }
+  if status == :current { @current += 1 }
+  if status == :missing { @missing += 1 }
+  if status.is_flagged() { @flagged += 1 }
+  if status.is_translators_turn() { @holding_up += chain.downstream(@language.code).size }
 }

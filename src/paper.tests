@@ -3,9 +3,10 @@
 // that someone has worked from, or is still working from.
 import calls { ExportCall }
 import server/scenarios { TestClient, anonymous, kill, start }
+import ../share/status { Status }
 import ./board
 import ./center { Center, add_phrase, open_center, putting_back, replies_to, translation }
-import ./chain { Status, Words }
+import ./chain { Words }
 import ./changes { Change }
 import ./desk
 import ./doubts { ShownDoubt }

@@ -3,6 +3,7 @@ import calls { Seen }
 import tasks
 import test_tabs { BrowserTab, css }
 import server/scenarios { TestClient, anonymous, kill, start, wait }
+import ../share/status { Status }
 import ./account { joined }
 import ./center {
   Center, add_phrase, correct, open_center, putting_back, replies_to, translate, translation,
@@ -13,7 +14,6 @@ import ./main { play }
 import ./marks { marked }
 import ./people { id_of }
 import ./phrases { Details }
-import ./chain { Status }
 import ./doubts
 
 with scenarios

@@ -1,6 +1,7 @@
 // A version as the page is sent it. Anyone outside the team is sent it through `for_visitors`.
+import ../share/status { Status }
 import ./access
-import ./chain { Chain, Status, Words }
+import ./chain { Chain, Words }
 import ./language { Language }
 import ./state { State }
 
@@ -47,9 +48,9 @@ pub fn version(db: State, chain: Chain, code: Str) -> ShownVersion? {
   }
 }
 
-// To them, a version that's in doubt just awaits another look.
 pub fn ShownVersion.for_visitors(take self) -> ShownVersion {
-  if @status == :in_doubt { ShownVersion { ..self, status: :source_changed } } else { self }
+  @status = @status.hiding_doubt()
+  self
 }
 
 // The original is first, and each version is followed by those that were made from it.

@@ -10,7 +10,8 @@ import server/members
 import server/private_rows { Private, Reader }
 import server/saved_state { Tx }
 import server/store
-import ./chain { Basis, Chain, Status, Version, Words, revised, status_is_exact }
+import ../share/status { Status }
+import ./chain { Basis, Chain, Version, Words, revised, status_is_exact }
 import ./language { Language }
 import ./roles { Role }
 import ./typing { has_ink }

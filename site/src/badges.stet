@@ -1,6 +1,6 @@
 // The pictures and words for a status and a topic. A status always has a shape as well as a color.
 import icons { Icon }
-import ../../src/chain { Status }
+import ../../share/status { Status }
 import ../../src/state { Topic }
 
 pub table status_label(status: Status) -> Literal {

@@ -1,8 +1,8 @@
 // The first screen, where a visitor picks their language and reads the notices.
 import icons { Icon }
+import ../../share/status { Status }
 import ../../src/account
 import ../../src/board { Board, Notice }
-import ../../src/chain { Status }
 import ../../src/language { Language }
 import ../../src/languages
 import ../../src/samples
@@ -84,7 +84,7 @@ fn matches(notice: Notice, search: Str) -> Bool {
 view NoticeCard(notice: Notice, language: Language) {
   live status = notice.version?.status else :missing
 
-  <article class="card" class.behind={@status is :source_changed | :waiting}>
+  <article class="card" class.behind={@status.is_flagged()}>
     <header>
       <TopicIcon topic={notice.topic}/>
       <h2>{notice.title}</h2>
@@ -109,14 +109,14 @@ view NoticeCard(notice: Notice, language: Language) {
 // A reader needs to know whether to trust a version, in words that they can read. Whose turn it is
 // to look at it makes no difference to them.
 view ReaderBadge(status: Status, language: Language) {
-  live simplified: Status = if status == :waiting { :source_changed } else { status }
-  live label = match status {
+  live simplified: Status = if status.is_flagged() { :source_changed } else { status }
+  live label = match @simplified {
     :current => language.labels.current
-    :source_changed | :waiting | :in_doubt => language.labels.awaiting
     :missing => language.labels.missing
+    else => language.labels.awaiting
   }
 
-  <span class="badge {status_tone(status)}" data-tip={status_label(@simplified)}>
+  <span class="badge {status_tone(@simplified)}" data-tip={status_label(@simplified)}>
     <StatusIcon status={@simplified}/>
     if @label.is_blank() {
       {status_label(@simplified)}

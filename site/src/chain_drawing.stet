@@ -1,6 +1,6 @@
 // Draws a phrase's chain, with an arrow from each version to those that were translated from it.
 // It's a nested list, so a screen reader hears the same shape, and the style sheet adds the arrows.
-import ../../src/chain { Status }
+import ../../share/status { Status }
 import ../../src/doubts { ShownDoubt }
 import ../../src/shown { ShownVersion }
 import ./badges { StatusIcon, status_label, status_tone }

@@ -1,6 +1,6 @@
 // A translator's list of what needs doing, most pressing first.
 import locale
-import ../../src/chain { Status }
+import ../../share/status { Status }
 import ../../src/desk { Desk, Job }
 import ../../src/doubts
 import ./badges { TopicIcon }
@@ -73,7 +73,7 @@ view Pile(jobs: [Job], status: Status, heading: Str, hint: Str) {
 }
 
 view JobCard(job: Job) {
-  <article class="card" class.behind={job.status is :source_changed | :in_doubt}>
+  <article class="card" class.behind={job.status.is_translators_turn()}>
     <header>
       <TopicIcon topic={job.topic}/>
       <h3>"{job.title} in {job.language.name}"</h3>

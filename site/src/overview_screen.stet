@@ -2,7 +2,7 @@
 import fields
 import icons { Icon }
 import extra/data_table { DataTable, Query }
-import ../../src/chain { Status }
+import ../../share/status { Status }
 import ../../src/language { Language }
 import ../../src/overview { PhraseRow }
 import ./badges { StatusIcon, status_label, status_tone }
@@ -89,20 +89,16 @@ view Totals(rows: [PhraseRow]) {
   live statuses = rows.filter(it => it.is_posted).flat_map(it => it.statuses)
 
   <dl class="stats">
-    for status in Status.all if counted_as(status) == status {
+    for status in Status.all if status.hiding_doubt() == status {
       <div>
         <dt>
           <span class={status_tone(status)}><StatusIcon status={status}/></span>
           " {status_label(status)}"
         </dt>
-        <dd>"{@statuses.count(it => counted_as(it) == status)}"</dd>
+        <dd>"{@statuses.count(it => it.hiding_doubt() == status)}"</dd>
       </div>
     }
   </dl>
-}
-
-fn counted_as(status: Status) -> Status {
-  if status == :in_doubt { :source_changed } else { status }
 }
 
 view TitleCell(row: PhraseRow, languages: [Language]) {

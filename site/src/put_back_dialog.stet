@@ -1,7 +1,7 @@
 // Asks before an entry's words are put back in their version.
 import calls { Seen }
 import widgets/toasts
-import ../../src/chain { Status }
+import ../../share/status { Status }
 import ../../src/doubts { ShownDoubt }
 import ../../src/history { Event }
 import ../../src/shown { ShownVersion }

@@ -3,7 +3,7 @@ import editing { Draft }
 import locale
 import router
 import widgets/toasts
-import ../../src/chain { Status }
+import ../../share/status { Status }
 import ../../src/language { Language }
 import ../../src/shown { ShownVersion }
 import ../../src/translations
@@ -158,11 +158,7 @@ pub view WorkbenchLink(
   status: Status,
   from_desk: Bool = false,
 ) {
-  live verb = match status {
-    :missing => "Translate"
-    :source_changed | :in_doubt => "Review"
-    :current | :waiting => "Edit"
-  }
+  live verb = link_verb(status)
 
   <a
     class="button"
@@ -171,4 +167,9 @@ pub view WorkbenchLink(
   >
     {@verb}
   </a>
+}
+
+fn link_verb(status: Status) -> Literal {
+  if status == :missing { return "Translate" }
+  if status.is_translators_turn() { "Review" } else { "Edit" }
 }
