@@ -5,6 +5,7 @@ import ../../src/doubts { ShownDoubt }
 import ../../src/shown { ShownVersion }
 import ./badges { StatusIcon, status_label, status_tone }
 import ./doubt_list { doubts_about }
+import ./original { is_original }
 
 pub view ChainDrawing(versions: [ShownVersion], open: [ShownDoubt]) {
   <figure>
@@ -41,9 +42,9 @@ view Branches(versions: [ShownVersion], open: [ShownDoubt], source: Str?) {
 }
 
 view Node(version: ShownVersion, doubt_count: Int) {
-  <a href="#in-{version.language.code}" class.original={version.route.is_empty()}>
+  <a href="#in-{version.language.code}" class.original={is_original(version)}>
     <strong>{version.language.name}</strong>
-    if version.route.is_empty() {
+    if is_original(version) {
       <small>"Original"</small>
     } else {
       <small class={status_tone(version.status)}>

@@ -1,7 +1,7 @@
 // The corrections that have flagged a version, with the changed words marked.
 import widgets/relative_time { RelativeTime }
 import ../../src/changes { Change }
-import ./words { Difference }
+import ./words { WhatChanged }
 
 pub view ChangeList(changes: [Change]) {
   for change in changes key change.language.code {
@@ -11,11 +11,7 @@ pub view ChangeList(changes: [Change]) {
           "The {change.language.name} has changed since it was put into {change.awaited_in}"
         </strong>
       </p>
-      if change.before == change.after {
-        <p>"It was changed and then changed back, so it reads as it did."</p>
-      } else {
-        <Difference language={change.language} before={change.before} after={change.after}/>
-      }
+      <WhatChanged language={change.language} before={change.before} after={change.after}/>
       for i, correction in change.corrections key i {
         <div class="note">
           if not correction.note.is_blank() { <p dir="auto">{correction.note}</p> }

@@ -5,7 +5,8 @@ import ../../src/shown { ShownVersion }
 import ./doubt_list { DoubtNote, DoubtsToAnswer }
 import ./form_dialog { FormDialog }
 import ./layout { Field }
-import ./words { Difference, Wording }
+import ./original { is_original }
+import ./words { WhatChanged, Wording }
 
 pub view RaiseDialog(phrase_id: Str, version: ShownVersion, on.close) {
   var seen = version
@@ -23,7 +24,7 @@ pub view RaiseDialog(phrase_id: Str, version: ShownVersion, on.close) {
       <SeenWording phrase_id={phrase_id} seen={edit @seen}/>
       <Field label="Your reason" name="reason" dir="auto" required autofocus autocomplete="off"/>
       <p class="muted">
-        if version.route.is_empty() {
+        if is_original(version) {
           "This goes to the coordinators, and flags nothing."
         } else {
           "This version and those below it won't be current until your doubt is closed."
@@ -99,11 +100,7 @@ view SeenWording(phrase_id: Str, edit seen: ShownVersion) {
 pub view CorrectedNotice(latest: ShownVersion, edit seen: ShownVersion) {
   <div class="caution" role="alert">
     <strong>"The {latest.language.name} was corrected while you had it open."</strong>
-    if latest.text == @seen.text {
-      <p>"It was changed and then changed back, so it reads as it did."</p>
-    } else {
-      <Difference language={latest.language} before={@seen.text} after={latest.text}/>
-    }
+    <WhatChanged language={latest.language} before={@seen.text} after={latest.text}/>
     <button type="button" on.click={@seen = latest}>"Go on with the new wording"</button>
   </div>
 }

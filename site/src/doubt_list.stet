@@ -5,6 +5,7 @@ import ../../src/doubts { ShownDoubt }
 import ../../src/language { Language }
 import ../../src/shown { ShownVersion }
 import ./doubt_forms { DismissDialog, RaiseDialog, StillRightDialog }
+import ./original { is_original }
 import ./words { Wording }
 
 pub fn doubts_about(language: Language, all: [ShownDoubt]) -> List<ShownDoubt> {
@@ -24,7 +25,7 @@ pub view VersionDoubts(phrase_id: Str, version: ShownVersion, open: [ShownDoubt]
         <DoubtButtons doubt={doubt} on.dismiss={@dismissing = doubt}/>
       </DoubtNote>
     }
-    if version.route.is_empty() and @own.any(it => it.may_manage) {
+    if is_original(version) and @own.any(it => it.may_manage) {
       <button class="small" on.click={@is_confirming = true}>"Say it's still right"</button>
     }
     if not @own.any(it => it.is_mine) {

@@ -16,7 +16,7 @@ import unicode
 import ../../src/chain { Words }
 import ../../src/language { Language }
 import ../../src/phrases { Details }
-import ./words { Difference }
+import ./words { Difference, WhatChanged }
 
 // ## What a form remembers
 
@@ -157,7 +157,7 @@ view Notice(language: Language, news: watch_words) {
       if news.clash is some(clash) {
         <ClashDetails language={language} clash={clash}/>
       } else if news.arrival is some(arrival) {
-        <Change language={language} before={arrival.before} after={arrival.after}/>
+        <WhatChanged language={language} before={arrival.before} after={arrival.after}/>
       }
     </div>
   }
@@ -165,19 +165,11 @@ view Notice(language: Language, news: watch_words) {
 
 view ClashDetails(language: Language, clash: Clash) {
   <p>"If you keep yours and save, they'll replace these."</p>
-  <Change language={language} before={clash.begun_from} after={clash.after}/>
+  <WhatChanged language={language} before={clash.begun_from} after={clash.after}/>
 
   // That alone would hide a change which undid an earlier one.
   if clash.replaced != clash.begun_from {
     <p>"There has been more than one save. The latest changed this:"</p>
     <Difference language={language} before={clash.replaced} after={clash.after}/>
-  }
-}
-
-view Change(language: Language, before: Str, after: Str) {
-  if before == after {
-    <p>"It was changed and then changed back, so it reads as it did."</p>
-  } else {
-    <Difference language={language} before={before} after={after}/>
   }
 }

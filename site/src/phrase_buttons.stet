@@ -6,6 +6,7 @@ import widgets/dialog
 import ../../src/doubts
 import ../../src/phrases { ShownPhrase }
 import ./doubt_list { doubts_about }
+import ./original { original_of }
 import ./phrase_forms { CorrectPhraseDialog }
 
 pub view PhraseButtons(phrase: ShownPhrase) {
@@ -48,7 +49,7 @@ pub view PhraseButtons(phrase: ShownPhrase) {
     <CorrectPhraseDialog
       key={phrase.id}
       phrase={phrase}
-      open={doubts_about(phrase.versions[0].language, @open_doubts else [])}
+      open={doubts_about(original_of(phrase).language, @open_doubts else [])}
       on.close={@is_correcting = false}
     />
   }

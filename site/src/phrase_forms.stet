@@ -9,6 +9,7 @@ import ./doubt_list { DoubtsToAnswer }
 import ./form_dialog { FormDialog }
 import ./layout { Field }
 import ./new_words { stop_correction, watch_words }
+import ./original { original_of }
 import ./wording_box { WordingBox }
 
 // `usual` is the code of the language to offer first.
@@ -76,7 +77,7 @@ pub view CorrectPhraseDialog(phrase: ShownPhrase, open: [ShownDoubt], on.close) 
       <TitleAndTopic details={edit @draft}/>
       <WordingBox
         label="Wording"
-        language={phrase.versions[0].language}
+        language={original_of(phrase).language}
         typed={@draft.text.text()}
         value={edit @draft.text}
         news={@news}

@@ -10,6 +10,7 @@ import ./chain_drawing { ChainDrawing }
 import ./doubt_list { VersionDoubts, doubts_about }
 import ./history_list { HistoryList }
 import ./layout { Layout }
+import ./original { original_of }
 import ./phrase_buttons { PhraseButtons }
 import ./put_back_dialog { PutBackDialog }
 import ./words { OwnName, Wording }
@@ -46,7 +47,7 @@ view ToBePosted(phrase: ShownPhrase) {
     <small class="muted">
       "“Post again” will publish this. Its topic is {phrase.details.topic.name}."
     </small>
-    <Wording language={phrase.versions[0].language} text={phrase.details.text}/>
+    <Wording language={original_of(phrase).language} text={phrase.details.text}/>
   </div>
 }
 

@@ -10,6 +10,8 @@
 
 .difference p:not(:last-child) { padding-bottom: 0.3rem; border-bottom: 1px solid var(--border) }
 
+.reads-as-before { margin: 0 }
+
 /* A mark mustn't have a direction of its own, or it would reorder the words around it. */
 del, ins { border-radius: 3px; color: inherit }
 del { background: color-mix(in oklab, var(--destructive) 20%, transparent); text-decoration: line-through }

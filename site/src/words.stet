@@ -3,6 +3,7 @@ import diff { ChangeKind, Segment }
 import unicode
 import ../../src/language { Language }
 import ../../src/shown { ShownVersion }
+import ./original { is_original }
 
 pub fn direction(language: Language) -> Literal {
   if language.is_right_to_left { "rtl" } else { "ltr" }
@@ -29,6 +30,15 @@ pub view Difference(language: Language, before: Str, after: Str) {
     <small class="muted">"After"</small>
     <Lines language={language} segments={segments.filter(it => it.kind != :removed)}/>
   </div>
+}
+
+// The same, for two wordings that may read alike, though there were saves between them.
+pub view WhatChanged(language: Language, before: Str, after: Str) {
+  if before == after {
+    <p class="reads-as-before">"It was changed and then changed back, so it reads as it did."</p>
+  } else {
+    <Difference language={language} before={before} after={after}/>
+  }
 }
 
 // Every wording is drawn by this, so it reads in one order everywhere.
@@ -91,6 +101,6 @@ fn without_overrides(line: Str) -> Text {
 
 // Such as "English → French → Arabic".
 pub fn route_of(version: ShownVersion) -> Text {
-  if version.route.is_empty() { return "Original" }
+  if is_original(version) { return "Original" }
   (version.route + [version.language]).map(it => it.name).join(" → ")
 }
