@@ -41,6 +41,9 @@ fieldset[name=code] { display: contents }
   overflow-wrap: anywhere;
 }
 
+/* A version's open doubts, beside it or in its form. */
+.doubts { display: grid; justify-items: start; gap: 0.5rem }
+
 /* Something that a translator should know before they save. */
 .caution {
   display: grid;

@@ -2,11 +2,12 @@
 import ../../src/doubts { ShownDoubt }
 import ../../src/phrases
 import ../../src/shown { ShownVersion }
+import ./corrected_notice { CorrectedNotice }
 import ./doubt_list { DoubtNote, DoubtsToAnswer }
 import ./form_dialog { FormDialog }
 import ./layout { Field }
 import ./original { is_original }
-import ./words { WhatChanged, Wording }
+import ./words { Wording }
 
 pub view RaiseDialog(phrase_id: Str, version: ShownVersion, on.close) {
   var seen = version
@@ -95,12 +96,4 @@ view SeenWording(phrase_id: Str, edit seen: ShownVersion) {
 
   <Wording language={@latest.language} text={@latest.text}/>
   if @latest.number != @seen.number { <CorrectedNotice latest={@latest} seen={edit @seen}/> }
-}
-
-pub view CorrectedNotice(latest: ShownVersion, edit seen: ShownVersion) {
-  <div class="caution" role="alert">
-    <strong>"The {latest.language.name} was corrected while you had it open."</strong>
-    <WhatChanged language={latest.language} before={@seen.text} after={latest.text}/>
-    <button type="button" on.click={@seen = latest}>"Go on with the new wording"</button>
-  </div>
 }

@@ -1,8 +1,9 @@
 // The coordinators' list of every open doubt.
 import extra/data_table
 import ../../src/doubts { ShownDoubt }
+import ./doubt_actions { DoubtButtons }
 import ./doubt_forms { DismissDialog }
-import ./doubt_list { DoubtButtons, DoubtNote }
+import ./doubt_list { DoubtNote }
 import ./layout { Layout }
 import ./words { Wording }
 

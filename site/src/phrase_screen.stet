@@ -7,7 +7,8 @@ import ../../src/phrases { ShownPhrase }
 import ../../src/shown { ShownVersion }
 import ./badges { StatusBadge, TopicIcon }
 import ./chain_drawing { ChainDrawing }
-import ./doubt_list { VersionDoubts, doubts_about }
+import ./doubt_actions { VersionDoubts }
+import ./doubt_list { doubts_about }
 import ./history_list { HistoryList }
 import ./layout { Layout }
 import ./original { original_of }

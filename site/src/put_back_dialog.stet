@@ -5,7 +5,7 @@ import ../../share/status { Status }
 import ../../src/doubts { ShownDoubt }
 import ../../src/history { Event }
 import ../../src/shown { ShownVersion }
-import ./doubt_forms { CorrectedNotice }
+import ./corrected_notice { CorrectedNotice }
 import ./doubt_list { DoubtsToAnswer }
 import ./form_dialog { FormDialog }
 import ./layout { Field }

@@ -3,7 +3,7 @@ import ../../src/shown { ShownVersion }
 import ../../src/workbench { Workbench }
 import ./badges { StatusIcon, status_label, status_tone }
 import ./change_list { ChangeList }
-import ./doubt_list { VersionDoubts }
+import ./doubt_actions { VersionDoubts }
 import ./words { Difference, OwnName, Wording, route_of }
 
 // `source` is the wording that they're reading, which may be older than the one in `bench`.
