@@ -6,8 +6,8 @@ import ./changes { Change }
 import ./doubts { ShownDoubt }
 import ./language { Language }
 import ./shown { ShownVersion }
+import ./starting_source
 import ./state { Phrase, State, Topic }
-import ./workbench
 
 // `preview` is their own version, or until there is one, a version that they can probably read.
 pub data Job {
@@ -88,9 +88,9 @@ fn jobs_in(db: State, teammate: Teammate, user: User, language: Language) -> Lis
 
   claim if succeeds { has_every_phrase(db, result, language.code) }
 
-  usual_source = workbench.last_source(db, teammate, user.id, language.code)
+  last_source = starting_source.last_source(db, teammate, user.id, language.code)
   access.posted_phrases(db)
-    .map(((id, phrase)) => job_for(db, teammate, user, id, phrase, language, usual_source))
+    .map(((id, phrase)) => job_for(db, teammate, user, id, phrase, language, last_source))
 }
 
 fn job_for(
@@ -100,7 +100,7 @@ fn job_for(
   id: Text,
   phrase: Phrase,
   language: Language,
-  usual_source: Text?,
+  last_source: Text?,
 ) -> Job {
   claim if succeeds {
     result.id == id and result.language == language and result.is_true(db)
@@ -116,8 +116,7 @@ fn job_for(
     language,
     status,
     preview: shown.version(db, chain, code)
-      else shown.version(db, chain, usual_source else phrase.original)
-      else shown.version(db, chain, phrase.original)
+      else shown.version(db, chain, starting_source.choose(chain, phrase, last_source))
       else panic("a phrase is added with its original"),
     changes: changes.above(db, teammate, id, chain, code),
     doubts: if status == :in_doubt { doubts.of_version(user, db, id, code) } else { [] },

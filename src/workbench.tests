@@ -1,40 +1,17 @@
 import test_tabs { BrowserTab, css }
 import server/scenarios { becomes_true, wait }
-import ./center { add_phrase, note_field, open_center, translate, translator }
-import ./chain { Basis, Version }
+import ./center { note_field, open_center, translate }
 import ./main { play }
 import ./marks { marked }
 import ./history
 
 with scenarios
 
-fn source_text(tab: BrowserTab) -> Text { tab.texts(css(".source .wording")).join("|") }
+pub fn source_text(tab: BrowserTab) -> Text { tab.texts(css(".source .wording")).join("|") }
 
 fn wait_for_correction(tab: BrowserTab) {
   expect becomes_true(5s, () => tab.is_visible("Work from the new wording"))
   wait(1s)
-}
-
-test "a translator picks a source that they can read, and is offered it next time" with test_tabs {
-  play(() => {
-    center = open_center()
-    tab = center.fay.open_tab("/phrases/{center.hours}")
-    expect tab.texts(css(".versions a")) == ["Translate"]
-    tab.click("Translate: Hours in French")
-    expect source_text(tab) == "We open at 9"
-    tab.type("Your French", "Ouvert à 9 h")
-    tab.click("From Spanish")
-    expect source_text(tab) == "Abrimos a las 9"
-    tab.click("Save translation")
-    expect tab.is_visible("Saved. The French is current.")
-    expect center.version("fr")?.route.last()?.code == "es"
-
-    pantry = add_phrase(center.cora, "Pantry", "Bring a bag")
-    expect center.fay.send(Server.workbench.open(pantry, "fr")).usual_source.text == "Bring a bag"
-    translate(center.ana, pantry, "es", "en", "Traiga una bolsa")
-    tab.visit("/phrases/{pantry}/into/fr")
-    expect source_text(tab) == "Traiga una bolsa"
-  })
 }
 
 test "a translator sees all that changed since they last looked, and keeps their words"
@@ -54,40 +31,6 @@ test "a translator sees all that changed since they last looked, and keeps their
     tab.click("It's still right")
     expect center.statuses() == [:current, :current, :missing]
   })
-}
-
-test "the source that's offered is the one that this translator used last" {
-  play(() => {
-    center = open_center()
-    ids = ["Pantry", "Alarm"].map(title => add_phrase(center.cora, title, "Hello"))
-    translate(center.ana, ids[1], "es", "en", "Hola")
-    opening = Server.workbench.open(ids[1], "pt")
-    expect center.bo.send(opening).usual_source.text == "Hola"
-    expect translator(center.cora, "rui", "pt").send(opening).usual_source.text == "Hello"
-    translate(center.bo, ids[0], "pt", "en", "Olá")
-    expect center.bo.send(opening).usual_source.text == "Hello"
-  })
-}
-
-fn entry(author_id: Str, source: Str?, put_back: Int? = none) -> Entry {
-  version = Version {
-    text: "Hi",
-    number: 2,
-    basis: source.map(it => Basis { language: it, number: 1 }),
-  }
-
-  Entry { version, author_id, at: Moment.epoch(), note: "", put_back }
-}
-
-test "in an earlier release's data, the last source is that of their own work on the workbench" {
-  entries: List<(Text, Entry)> = [
-    ("2", entry("cora", "es")),
-    ("1", entry("cora", "pt")),
-    ("3", entry("cora", none)),
-    ("4", entry("cora", "fr", put_back: 1)),
-    ("5", entry("eva", "fr")),
-  ]
-  expect last_source_in(entries, "cora") == "es" and last_source_in(entries[2..], "cora") is none
 }
 
 test "a translator is warned of a source that isn't current, and can still use it" with test_tabs {

@@ -3,11 +3,12 @@ import calls
 import test_tabs { css }
 import server/scenarios { TestClient }
 import ./center { add_phrase, open_center, putting_back, translate, translator }
+import ./chain { Basis, Version }
 import ./desk
 import ./main { play }
 import ./people { id_of }
-import ./workbench
 import ./phrases
+import ./workbench { source_text }
 
 with scenarios
 
@@ -18,6 +19,41 @@ fn starts_from(writer: TestClient, id: Str, code: Str) -> List<Text> {
     else panic("it's on their desk")
   bench = writer.send(Server.workbench.open(id, code))
   [bench.usual_source.language.code, job.preview.language.code]
+}
+
+test "a translator picks a source that they can read, and is offered it next time" with test_tabs {
+  play(() => {
+    center = open_center()
+    tab = center.fay.open_tab("/phrases/{center.hours}")
+    expect tab.texts(css(".versions a")) == ["Translate"]
+    tab.click("Translate: Hours in French")
+    expect source_text(tab) == "We open at 9"
+    tab.type("Your French", "Ouvert à 9 h")
+    tab.click("From Spanish")
+    expect source_text(tab) == "Abrimos a las 9"
+    tab.click("Save translation")
+    expect tab.is_visible("Saved. The French is current.")
+    expect center.version("fr")?.route.last()?.code == "es"
+
+    pantry = add_phrase(center.cora, "Pantry", "Bring a bag")
+    expect center.fay.send(Server.workbench.open(pantry, "fr")).usual_source.text == "Bring a bag"
+    translate(center.ana, pantry, "es", "en", "Traiga una bolsa")
+    tab.visit("/phrases/{pantry}/into/fr")
+    expect source_text(tab) == "Traiga una bolsa"
+  })
+}
+
+test "the source that's offered is the one that this translator used last" {
+  play(() => {
+    center = open_center()
+    ids = ["Pantry", "Alarm"].map(title => add_phrase(center.cora, title, "Hello"))
+    translate(center.ana, ids[1], "es", "en", "Hola")
+    opening = Server.workbench.open(ids[1], "pt")
+    expect center.bo.send(opening).usual_source.text == "Hola"
+    expect translator(center.cora, "rui", "pt").send(opening).usual_source.text == "Hello"
+    translate(center.bo, ids[0], "pt", "en", "Olá")
+    expect center.bo.send(opening).usual_source.text == "Hello"
+  })
 }
 
 test "work on an original doesn't change where a coordinator's translations start" with test_tabs {
@@ -34,7 +70,7 @@ test "work on an original doesn't change where a coordinator's translations star
     tab = center.cora.open_tab("/desk")
     expect tab.texts(css(".missing .wording")) == ["Hola"]
     tab.click("Translate: B in English")
-    expect tab.texts(css(".source .wording")) == ["Hola"]
+    expect source_text(tab) == "Hola"
   })
 }
 
@@ -93,4 +129,25 @@ test "work on a phrase that's down counts, and outlasts losing the language" wit
     expect starts_from(center.fay, ids[0], "fr") == ["es", "es"]
     expect starts_from(center.fay, ids[1], "fr") == ["en", "en"]
   })
+}
+
+fn entry(author_id: Str, source: Str?, put_back: Int? = none) -> Entry {
+  version = Version {
+    text: "Hi",
+    number: 2,
+    basis: source.map(it => Basis { language: it, number: 1 }),
+  }
+
+  Entry { version, author_id, at: Moment.epoch(), note: "", put_back }
+}
+
+test "in an earlier release's data, the last source is that of their own work on the workbench" {
+  entries: List<(Text, Entry)> = [
+    ("2", entry("cora", "es")),
+    ("1", entry("cora", "pt")),
+    ("3", entry("cora", none)),
+    ("4", entry("cora", "fr", put_back: 1)),
+    ("5", entry("eva", "fr")),
+  ]
+  expect last_source_in(entries, "cora") == "es" and last_source_in(entries[2..], "cora") is none
 }
