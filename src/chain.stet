@@ -85,6 +85,15 @@ pub fn Chain.reaches_original(self, language: Str, avoided: Str, steps: Size) ->
   steps > 0 and @reaches_original(basis.language, avoided, steps - 1)
 }
 
+pub type BasisFault = no_such_wording | makes_loop
+
+// Why `language` can't be marked against this wording, if it can't. These are rules 3 and 6.
+pub fn Chain.fault_in(self, language: Str, basis: Basis) -> BasisFault? {
+  latest = @versions.get(basis.language)?.number else 0
+  if not 1 <= basis.number <= latest { return :no_such_wording }
+  if @can_translate(language, basis.language) { none } else { :makes_loop }
+}
+
 // The languages that a version came through, from its source back to the original.
 pub fn Chain.upstream(self, language: Str) -> List<Text> {
   var sources = List<Text>(), next = @basis_of(language)

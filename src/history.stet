@@ -195,7 +195,7 @@ export mutation put_back(
     fail calls.invalid("That wording has nothing to see, so it can't be put back.")
   }
 
-  check_source(chain, phrase, code, chosen.basis)
+  check_entry_basis(chain, phrase, code, chosen.basis)
   closing = Closing(edit tx, :corrected, note)
   doubts.close_by_save(teammate, edit db, id, code, doubt_ids, closing)
   db.save_version(edit tx, id, code, chosen.text, chosen.basis, note, put_back: chosen.number)
@@ -209,7 +209,7 @@ export mutation put_back(
 }
 
 // The chain may have been redrawn since an entry was made, and rule 6 still has to hold.
-fn check_source(chain: Chain, phrase: Phrase, code: Str, basis: Basis?) {
+fn check_entry_basis(chain: Chain, phrase: Phrase, code: Str, basis: Basis?) {
   claim succeeds == if basis is some(it) { chain.can_translate(code, it.language) }
   claim if basis is some(it) {
     code != phrase.original
@@ -221,12 +221,10 @@ fn check_source(chain: Chain, phrase: Phrase, code: Str, basis: Basis?) {
 
   if (basis is none) != (code == phrase.original) { panic("just a translation has a source") }
   source = basis else return
-  if not (chain.versions.get(source.language) is some(it) and 1 <= source.number <= it.number) {
-    panic("an entry names a wording that has existed")
-  }
-
-  if not chain.can_translate(code, source.language) {
-    fail calls.invalid(
+  fault = chain.fault_in(code, source) else return
+  match fault {
+    :no_such_wording => panic("an entry names a wording that has existed")
+    :makes_loop => fail calls.invalid(
       "Nothing was saved. Those words were made from a version that now comes from this one, so the chain would never reach the original. You can enter them as a correction, from another source."
     )
   }

@@ -122,13 +122,12 @@ spec fn is_overtaken(db: State, id: Str, code: Str, source: Str, seen_number: In
 }
 
 fn check_basis(chain: Chain, code: Str, basis: Basis) {
-  latest = chain.versions.get(basis.language)?.number else 0
-  if not 1 <= basis.number <= latest {
-    fail calls.invalid("This phrase has no such wording to translate from. Choose another source.")
-  }
-
-  if not chain.can_translate(code, basis.language) {
-    fail calls.invalid(
+  fault = chain.fault_in(code, basis) else return
+  match fault {
+    :no_such_wording => fail calls.invalid(
+      "This phrase has no such wording to translate from. Choose another source."
+    )
+    :makes_loop => fail calls.invalid(
       "That version comes from yours, so the chain would never reach the original. Choose another source."
     )
   }
