@@ -40,13 +40,14 @@ pub data Source { language_name: Text, number: Int }
 // Newest first.
 export query of_phrase(user: User, db: State, id: Text) -> List<Event> {
   teammate = access.teammate(db, user)
-  saves = access.languages(db).flat_map(language => events_in(db, user, teammate, id, language))
-  of_doubts = teammate.doubts(db, id).flat_map(((key, doubt)) => events_of(db, key, doubt))
+  saves = access.languages(db).flat_map(language => save_events(db, user, teammate, id, language))
+  of_doubts = teammate.doubts(db, id).flat_map(((key, doubt)) => doubt_events(db, key, doubt))
   events = saves + of_doubts
   events.sorted_by(it => it.id).reversed()
 }
 
-fn events_in(
+// One event for each save of a version, oldest first.
+fn save_events(
   db: State,
   user: User,
   teammate: access.Teammate,
@@ -84,7 +85,8 @@ fn deed(earlier_text: Str?, entry: Entry) -> Deed {
   if earlier == entry.version.text { :checked } else { :corrected(earlier) }
 }
 
-fn events_of(db: State, key: DoubtKey, doubt: Doubt) -> List<Event> {
+// A doubt's raising, and its closing if it has one.
+fn doubt_events(db: State, key: DoubtKey, doubt: Doubt) -> List<Event> {
   (_, code, id) = key
   raising = Event {
     id,

@@ -37,7 +37,7 @@ export mutation remove(_: Staff, edit db: State, code: Text) {
 }
 
 // Returns the language as it was saved.
-pub fn save(edit db: State, language: Language) -> Language {
+fn save(edit db: State, language: Language) -> Language {
   check_has_ink(language.name, "name")
   check_has_ink(language.own_name, "own_name")
   name = unicode.name_key(language.name)

@@ -11,9 +11,9 @@ import ./roles { Role }
 import ./state { State }
 import ./workbench
 
-type Outcome<T, E> = replied(T) | refused(E)
+type Response<T, E> = replied(T) | refused(E)
 
-fn outcome<T, E>(ask: fn() -> T fails E) -> Outcome<T, E> {
+fn response<T, E>(ask: fn() -> T fails E) -> Response<T, E> {
   :replied(ask() catch refusal { return :refused(refusal) })
 }
 
@@ -37,18 +37,18 @@ pub fn public_queries_hide_people(
   claim result
 
   before = (
-    outcome(() => board.in_language(db, code)),
-    outcome(() => phrases.get(user, db, id)),
-    outcome(() => languages.list(db)),
+    response(() => board.in_language(db, code)),
+    response(() => phrases.get(user, db, id)),
+    response(() => languages.list(db)),
   )
   db.names = copy other.names
   db.history = copy other.history
   db.doubts = copy other.doubts
   db.last_sources = copy other.last_sources
   after = (
-    outcome(() => board.in_language(db, code)),
-    outcome(() => phrases.get(user, db, id)),
-    outcome(() => languages.list(db)),
+    response(() => board.in_language(db, code)),
+    response(() => phrases.get(user, db, id)),
+    response(() => languages.list(db)),
   )
   proof_only(identical(before, after))
 }
@@ -60,8 +60,8 @@ pub fn taken_down_looks_absent(db: State, other: State, user: User?, id: Text) -
   proved require is_hidden(db, user, id), is_hidden(other, user, id)
   claim result
 
-  here = outcome(() => phrases.get(user, db, id))
-  there = outcome(() => phrases.get(user, other, id))
+  here = response(() => phrases.get(user, db, id))
+  there = response(() => phrases.get(user, other, id))
   proof_only(identical(here, there))
 }
 
@@ -75,8 +75,8 @@ pub fn desk_tells_nothing(db: State, other: State, user: User) -> ProofOnly<Bool
   proved require is_outsider(db, user), is_outsider(other, user)
   claim result
 
-  here = outcome(() => desk.mine(user, db))
-  there = outcome(() => desk.mine(user, other))
+  here = response(() => desk.mine(user, db))
+  there = response(() => desk.mine(user, other))
   proof_only(identical(here, there))
 }
 
@@ -85,8 +85,8 @@ pub fn review_count_tells_nothing(db: State, other: State, user: User) -> ProofO
   proved require is_outsider(db, user), is_outsider(other, user)
   claim result
 
-  here = outcome(() => desk.review_count(user, db))
-  there = outcome(() => desk.review_count(user, other))
+  here = response(() => desk.review_count(user, db))
+  there = response(() => desk.review_count(user, other))
   proof_only(identical(here, there))
 }
 
@@ -95,8 +95,8 @@ pub fn history_tells_nothing(db: State, other: State, user: User, id: Text) -> P
   proved require is_outsider(db, user), is_outsider(other, user)
   claim result
 
-  here = outcome(() => history.of_phrase(user, db, id))
-  there = outcome(() => history.of_phrase(user, other, id))
+  here = response(() => history.of_phrase(user, db, id))
+  there = response(() => history.of_phrase(user, other, id))
   proof_only(identical(here, there))
 }
 
@@ -110,8 +110,8 @@ pub fn workbench_tells_nothing(
   proved require is_outsider(db, user), is_outsider(other, user)
   claim result
 
-  here = outcome(() => workbench.open(user, db, id, code))
-  there = outcome(() => workbench.open(user, other, id, code))
+  here = response(() => workbench.open(user, db, id, code))
+  there = response(() => workbench.open(user, other, id, code))
   proof_only(identical(here, there))
 }
 
@@ -120,8 +120,8 @@ pub fn doubts_tell_nothing(db: State, other: State, user: User, id: Text) -> Pro
   proved require is_outsider(db, user), is_outsider(other, user)
   claim result
 
-  here = (outcome(() => doubts.of_phrase(user, db, id)), outcome(() => doubts.replies(user, db)))
+  here = (response(() => doubts.of_phrase(user, db, id)), response(() => doubts.replies(user, db)))
   there =
-    (outcome(() => doubts.of_phrase(user, other, id)), outcome(() => doubts.replies(user, other)))
+    (response(() => doubts.of_phrase(user, other, id)), response(() => doubts.replies(user, other)))
   proof_only(identical(here, there))
 }
