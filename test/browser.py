@@ -1,17 +1,13 @@
-"""Starts the built server and a real Chromium, for a script that needs to see what's drawn."""
+"""Drives a real Chromium, for a script that needs to see what's drawn."""
 import contextlib
-import http.client
 import json
 import os
 import select
 import shutil
-import signal
 import subprocess
 import tempfile
-import time
 
-PORT = int(os.environ["PORT"])
-LOGIN = {"email": "admin@example.com", "password": "a-password-for-tests"}
+from server import PORT, running, wait_until
 
 # Finds a button or a link by its name, or a field by its label. An open dialog hides the rest.
 CONTROL = """name => {
@@ -29,33 +25,6 @@ CONTROL = """name => {
   const all = within.querySelectorAll("a, button, input, select, textarea")
   return [...all].find(it => label(it) == name && it.checkVisibility())
 }"""
-
-
-def wait_until(condition, what):
-    deadline = time.monotonic() + 60
-    while not (result := condition()):
-        assert time.monotonic() < deadline, f"gave up waiting for {what}"
-        time.sleep(0.03)
-    return result
-
-
-class Client:
-    """Calls the server's exports, as the admin."""
-
-    def __init__(self):
-        self.cookies = []
-        self.call("account/sign_in", **LOGIN)
-
-    def call(self, export, **arguments):
-        headers = {"content-type": "application/json", "cookie": "; ".join(self.cookies)}
-        with contextlib.closing(http.client.HTTPConnection("127.0.0.1", PORT, 60)) as connection:
-            connection.request("POST", f"/_calls/{export}", json.dumps(arguments), headers)
-            reply = connection.getresponse()
-            body = reply.read()
-        assert reply.status in (200, 204), (export, reply.status, body[:300])
-        if cookies := reply.headers.get_all("set-cookie"):
-            self.cookies = [cookie.split(";")[0] for cookie in cookies]
-        return json.loads(body or "null")
 
 
 class Tab:
@@ -132,38 +101,16 @@ class Tab:
         self.use(name, f"it.value = {json.dumps(value)}; {tell}")
 
 
-def is_listening():
-    with contextlib.closing(http.client.HTTPConnection("127.0.0.1", PORT)) as connection:
-        with contextlib.suppress(ConnectionRefusedError):
-            connection.connect()
-            return True
-
-
 @contextlib.contextmanager
-def running(command, **options):
-    process = subprocess.Popen(command, stderr=subprocess.DEVNULL, start_new_session=True, **options)
-    try:
-        yield process
-    finally:
-        os.killpg(process.pid, signal.SIGKILL)
-        process.wait()
-
-
-@contextlib.contextmanager
-def admin_and_tab():
+def new_tab(client):
+    """Runs Chromium, and gives a Tab that's signed in as `client` is."""
     path = os.environ.get("CHROME_PATH") or shutil.which("chromium") or "google-chrome"
     with tempfile.TemporaryDirectory(ignore_cleanup_errors=True) as folder:
-        settings = dict(ADMIN_EMAIL=LOGIN["email"], ADMIN_PASSWORD=LOGIN["password"])
-        flags = ["--headless", "--remote-debugging-pipe", f"--user-data-dir={folder}/profile"]
+        flags = ["--headless", "--remote-debugging-pipe", f"--user-data-dir={folder}"]
         if os.geteuid() == 0 or os.environ.get("STET_NO_BROWSER_SANDBOX"):
             flags.append("--no-sandbox")
 
         # Chromium takes its commands from descriptor 3, and answers on 4.
         launch = ["sh", "-c", 'exec "$@" 3<&0 4>&1 >/dev/null', "sh", path, *flags]
-        with (
-            running([os.environ["PROGRAM"]], env={**os.environ, **settings, "DATA": f"{folder}/data"}),
-            running(launch, stdin=subprocess.PIPE, stdout=subprocess.PIPE) as chromium,
-        ):
-            wait_until(is_listening, "the server")
-            admin = Client()
-            yield admin, Tab(chromium, admin.cookies)
+        with running(launch, stdin=subprocess.PIPE, stdout=subprocess.PIPE) as chromium:
+            yield Tab(chromium, client.cookies)

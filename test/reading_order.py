@@ -8,7 +8,8 @@ import random
 import re
 import unicodedata
 
-from browser import admin_and_tab, wait_until
+from browser import new_tab
+from server import new_server, wait_until
 
 # This looks through all the page's text, so it doesn't depend on how a wording is marked up. A text
 # box can't be measured, so copies of its lines, with its direction, stand in for it.
@@ -63,43 +64,43 @@ LANGUAGES = {"ar": "Arabic", "en": "English", "fr": "French"}
 BOOKING = "للحجز اتصل بنا\n020 7946 0958\n+1 555 0100\nWiFi مجاني في القاعة"
 
 
-def readings(wording, is_box=False):
+def readings(tab, wording, is_box=False):
     def find():
         return [it["lines"] for it in tab.run(MEASURE, wording) if it["is_box"] == is_box]
 
     return wait_until(find, f"{wording!r} to be shown")
 
 
-def add_phrase(code, text):
+def add_phrase(admin, code, text):
     details = {"title": "Notice", "topic": "general", "text": text}
     return admin.call("phrases/add", details=details, code=code)
 
 
-def version(phrase, code):
+def version(admin, phrase, code):
     versions = admin.call("phrases/get", id=phrase)["versions"]
     return next((it for it in versions if it["language"]["code"] == code), {})
 
 
-def translate(phrase, code, source, text):
-    change = {"was": version(phrase, code).get("text"), "now": text}
-    seen = dict(source=source, seen_number=version(phrase, source)["number"])
+def translate(admin, phrase, code, source, text):
+    change = {"was": version(admin, phrase, code).get("text"), "now": text}
+    seen = dict(source=source, seen_number=version(admin, phrase, source)["number"])
     admin.call("translations/save", id=phrase, code=code, change=change, **seen)
 
 
-def correct(phrase, text):
+def correct(admin, phrase, text):
     details = admin.call("phrases/get", id=phrase)["details"]
     change = {"was": details, "now": {**details, "text": text}}
     admin.call("phrases/correct", id=phrase, change=change, note="")
 
 
-def places_with_change(code, before, after):
+def places_with_change(admin, tab, code, before, after):
     """Corrects an original that's been put into French, and opens each place that marks that."""
-    phrase = add_phrase(code, before)
-    translate(phrase, "fr", code, "Bonjour")
+    phrase = add_phrase(admin, code, before)
+    translate(admin, phrase, "fr", code, "Bonjour")
     tab.visit(f"/phrases/{phrase}")
     tab.click("Correct the original")
     tab.type("Wording", "Mine")
-    correct(phrase, after)
+    correct(admin, phrase, after)
     tab.click("Save")
     tab.wait_for("Keep mine")
     yield "a save that's stopped"
@@ -113,65 +114,65 @@ def places_with_change(code, before, after):
     yield "Put this back"
 
 
-# ## The ticket's cases
+# ## Phone numbers, times and addresses in Arabic
 
 
-def expect_booking(place):
-    for lines in readings(BOOKING):
+def expect_booking(tab, place):
+    for lines in readings(tab, BOOKING):
         assert lines[1:3] == ["02079460958", "+15550100"], (place, lines)
         assert lines[3].endswith("WiFi"), (place, lines)
 
 
-def expect_booking_in_form(place):
-    [lines] = readings(BOOKING, is_box=True)
+def expect_booking_in_form(tab, place):
+    [lines] = readings(tab, BOOKING, is_box=True)
     assert lines[1:3] == ["02079460958", "+15550100"], (place, lines)
-    expect_booking(place)
+    expect_booking(tab, place)
 
 
-def check_phone_numbers_in_original():
-    phrase = add_phrase("ar", BOOKING)
+def check_phone_numbers_in_original(admin, tab):
+    phrase = add_phrase(admin, "ar", BOOKING)
     for address in ["/?language=ar", f"/phrases/{phrase}/into/fr", f"/phrases/{phrase}"]:
         tab.visit(address)
-        expect_booking(address)
+        expect_booking(tab, address)
     tab.click("Correct the original")
-    expect_booking_in_form("Correct the original")
+    expect_booking_in_form(tab, "Correct the original")
 
     tab.visit("/overview")
     tab.click("Write a phrase")
     tab.type("Title", "Booking")
     tab.type("Wording", BOOKING)
     tab.choose("Written in", "ar")
-    expect_booking_in_form("New phrase")
+    expect_booking_in_form(tab, "New phrase")
     tab.click("Post it")
     tab.wait_for("History")
     posted = admin.call("overview/of_phrases")["rows"][-1]
     assert (posted["title"], posted["original"], posted["text"]) == ("Booking", "ar", BOOKING)
 
 
-def check_phone_numbers_in_translation():
-    phrase = add_phrase("en", "Call us to book")
+def check_phone_numbers_in_translation(admin, tab):
+    phrase = add_phrase(admin, "en", "Call us to book")
     tab.visit(f"/phrases/{phrase}/into/ar")
     tab.type("Your Arabic", BOOKING)
-    expect_booking_in_form("the workbench")
+    expect_booking_in_form(tab, "the workbench")
     tab.click("Save translation")
     tab.wait_for("History")
-    assert version(phrase, "ar")["text"] == BOOKING
+    assert version(admin, phrase, "ar")["text"] == BOOKING
     tab.visit("/?language=ar")
-    expect_booking("the board")
+    expect_booking(tab, "the board")
 
     corrected = BOOKING.replace("0958", "0959")
-    translate(phrase, "ar", "en", corrected)
+    translate(admin, phrase, "ar", "en", corrected)
     tab.visit(f"/phrases/{phrase}")
     tab.click("History")
-    expect_booking("the history")
-    assert {lines[1] for lines in readings(corrected)} == {"02079460959"}
+    expect_booking(tab, "the history")
+    assert {lines[1] for lines in readings(tab, corrected)} == {"02079460959"}
 
 
-def check_marked_figures(*figures):
+def check_marked_figures(admin, tab, *figures):
     before, after = [f"نفتح الساعة {it}" for it in figures]
-    for place in places_with_change("ar", before, after):
+    for place in places_with_change(admin, tab, "ar", before, after):
         for wording, figure in zip([before, after], figures):
-            for [line] in readings(wording):
+            for [line] in readings(tab, wording):
                 assert line.startswith(figure), (place, line)
 
 
@@ -202,7 +203,7 @@ def draw_correction(rng, wording):
     return "".join(parts).strip()
 
 
-def right_reading(code, wording):
+def right_reading(tab, code, wording):
     """A line with no letters reads as it was typed, and any other as plain text of that language."""
     show = """(line, dir) => {
       document.body.replaceChildren(Object.assign(document.createElement("p"), { dir }))
@@ -213,18 +214,18 @@ def right_reading(code, wording):
     for line in wording.split("\n"):
         if any(c.isalpha() for c in line):
             tab.run(show, line, "rtl" if code == "ar" else "ltr")
-            lines += readings(line)[0]
+            lines += readings(tab, line)[0]
         else:
             lines.append("".join(c for c in line if unicodedata.category(c) not in ("Zs", "Cf")))
     return [line for line in lines if line]
 
 
-def expect_reading(wording, right, place):
-    for lines in readings(wording):
+def expect_reading(tab, wording, right, place):
+    for lines in readings(tab, wording):
         assert lines == right, (place, [pair for pair in zip(lines, right) if pair[0] != pair[1]])
 
 
-def expect_reading_in_form(wording, right, place):
+def expect_reading_in_form(tab, wording, right, place):
     """Only the box may differ, and only if the form also shows the right order outside it."""
     def find():
         found = tab.run(MEASURE, wording)
@@ -234,12 +235,12 @@ def expect_reading_in_form(wording, right, place):
     assert all(it["is_box"] or it["lines"] == right for it in found), (place, found)
 
 
-def check_whole_wording(code, wording):
-    right = right_reading(code, wording)
-    phrase = add_phrase("fr", "Bonjour")
+def check_whole_wording(admin, tab, code, wording):
+    right = right_reading(tab, code, wording)
+    phrase = add_phrase(admin, "fr", "Bonjour")
     tab.visit(f"/phrases/{phrase}/into/{code}")
     tab.type(f"Your {LANGUAGES[code]}", wording)
-    expect_reading_in_form(wording, right, "a translation's form")
+    expect_reading_in_form(tab, wording, right, "a translation's form")
     tab.click("Cancel")
 
     tab.visit("/overview")
@@ -247,45 +248,49 @@ def check_whole_wording(code, wording):
     tab.choose("Written in", code)
     tab.type("Title", "Drawn")
     tab.type("Wording", wording)
-    expect_reading_in_form(wording, right, "New phrase")
+    expect_reading_in_form(tab, wording, right, "New phrase")
     tab.click("Post it")
     tab.click("Correct the original")
-    expect_reading_in_form(wording, right, "Correct the original")
+    expect_reading_in_form(tab, wording, right, "Correct the original")
     tab.click("Cancel")
     tab.click(f"Raise a doubt about the {LANGUAGES[code]}")
     tab.type("Your reason", "Why?")
-    expect_reading(wording, right, "Raise a doubt")
+    expect_reading(tab, wording, right, "Raise a doubt")
     tab.click("Raise it")
     tab.click("History")
-    expect_reading(wording, right, "the history")
+    expect_reading(tab, wording, right, "the history")
 
     phrase = admin.call("overview/of_phrases")["rows"][-1]["id"]
     boards = [f"/?language={code}", "/?language=fr"]
     for address in [*boards, "/desk", "/doubts", "/overview", f"/phrases/{phrase}/into/fr"]:
         tab.visit(address)
-        expect_reading(wording, right, address)
+        expect_reading(tab, wording, right, address)
 
 
-def check_marked_wordings(code, *wordings):
-    rights = [right_reading(code, wording) for wording in wordings]
-    for place in places_with_change(code, *wordings):
+def check_marked_wordings(admin, tab, code, *wordings):
+    rights = [right_reading(tab, code, wording) for wording in wordings]
+    for place in places_with_change(admin, tab, code, *wordings):
         for wording, right in zip(wordings, rights):
-            expect_reading(wording, right, place)
+            expect_reading(tab, wording, right, place)
 
 
-with admin_and_tab() as (admin, tab):
+def check_everything(admin, tab):
     for code, name in LANGUAGES.items():
         language = {"code": code, "name": name, "own_name": name, "is_right_to_left": code == "ar"}
         admin.call("languages/add", language=language)
         admin.call("people/assign", id=admin.call("account/me")["id"], code=code)
-    check_phone_numbers_in_original()
-    check_marked_figures("9:15", "10:15")
-    check_marked_figures("1/2", "1/4")
-    check_marked_figures("info@center.org", "help@center.org")
-    check_phone_numbers_in_translation()
+    check_phone_numbers_in_original(admin, tab)
+    check_marked_figures(admin, tab, "9:15", "10:15")
+    check_marked_figures(admin, tab, "1/2", "1/4")
+    check_marked_figures(admin, tab, "info@center.org", "help@center.org")
+    check_phone_numbers_in_translation(admin, tab)
     rng = random.Random(1)
     for code in ["ar", "en"] * 3:
-        check_whole_wording(code, draw_wording(rng))
+        check_whole_wording(admin, tab, code, draw_wording(rng))
     for code in ["ar", "ar", "en"] * 3:
         wording = draw_wording(rng)
-        check_marked_wordings(code, wording, draw_correction(rng, wording))
+        check_marked_wordings(admin, tab, code, wording, draw_correction(rng, wording))
+
+
+with new_server() as client, new_tab(client) as its_tab:
+    check_everything(client, its_tab)
