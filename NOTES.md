@@ -12,7 +12,7 @@ Who may see and do what:
 | An admin | The same | Also give out roles |
 
 1. A translation is shown or offered as current only if it has no open doubt, and its source is current and hasn't changed since it was translated or last checked. So a correction, or a doubt about a translation, flags everything below it, directly or through other languages.
-2. Only someone who is assigned to a language changes a translation in it, and only a coordinator writes or changes an original. Putting a wording back is such a change. Only a coordinator changes the phrases, the languages or who is assigned to them.
+2. Only someone who is assigned to a language changes a translation in it, and only a coordinator writes or changes an original. Putting a wording back is such a change. Only a coordinator changes the phrases, the languages or who is assigned to them. Only an admin changes a role, or invites anyone but a volunteer.
 3. Work is marked against the source wording that its translator saw, even if a newer one has been saved since. Nothing is marked against a wording that doesn't exist yet.
 4. A check made beside a wording that has since been corrected never flags a version that was current.
 5. What's put back is exactly the words of the entry that was chosen, marked against the source wording that the entry names.
@@ -20,16 +20,13 @@ Who may see and do what:
 7. Nobody's save overwrites words that their form hasn't shown them, however long the wording.
 8. "Post again" never publishes a title or an original that its coordinator hasn't been shown.
 9. A doubt is closed only once, by someone who may close it and who has been shown it.
-10. Every change to a version, and each doubt's raising and closing, is in its phrase's history, which is never rewritten. It goes only when the whole phrase is deleted.
+10. Every change to a version, and each doubt's raising and closing, is in its phrase's history, with who did it and when. That's never rewritten, and goes only when the whole phrase is deleted.
 11. Nobody outside the team learns who the volunteers are, what they wrote in their notes, who raised a doubt, its reason or its answer, or what a phrase says once it's taken down.
 12. A wording reads in the same order for its writer, its translators and visitors, with changes marked or not.
 13. Searching a board for a wording, just as it was typed, finds its notice.
 
 ## Other rules
 Statuses and the board:
-- A version whose own source has changed is "Awaiting another look". One further down is "Waiting on its source".
-- "It's still right" also clears the versions below that only waited on it, since its words never changed.
-- Visitors are shown a flagged version, clearly marked, with the nearest current version above it in the chain.
 - The board calls every flagged version "Awaiting another look", in the reader's language if a coordinator has entered that.
 - A source that's corrected and then changed back still flags its translations.
 - Spaces at either end of a wording, and how an accent is encoded, aren't corrections. Nor is a new title or topic.
@@ -59,7 +56,6 @@ Phrases, languages and people:
 - A phrase is deleted only once it's down, and not if a version or its status has changed since the coordinator saw it. Its doubts go with it.
 - "Load sample notices" is offered only while there's no phrase at all, posted or not. Once there is one, a press from an old screen loads nothing, and says why.
 - No two languages share a code or a name, and a code never changes. A language can be removed only while no phrase has a version in it.
-- A coordinator needs an assignment to translate, like anyone else, and can assign themselves.
 - If someone loses a language or leaves the team, what they translated stays, and their doubts stay open.
 
 The order of words:
