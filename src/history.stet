@@ -197,7 +197,7 @@ export mutation put_back(
     fail calls.invalid("That wording has nothing to see, so it can't be put back.")
   }
 
-  check_entry_basis(chain, phrase, code, chosen.basis)
+  check_source(chain, phrase, code, chosen.basis)
   closing = Closing(edit tx, :corrected, note)
   doubts.close_by_save(teammate, edit db, id, code, doubt_ids, closing)
   db.save_version(edit tx, id, code, chosen.text, chosen.basis, note, put_back: chosen.number)
@@ -211,7 +211,7 @@ export mutation put_back(
 }
 
 // The chain may have been redrawn since an entry was made, and rule 6 still has to hold.
-fn check_entry_basis(chain: Chain, phrase: Phrase, code: Str, basis: Basis?) {
+fn check_source(chain: Chain, phrase: Phrase, code: Str, basis: Basis?) {
   claim succeeds == if basis is some(it) { chain.can_translate(code, it.language) }
   claim if basis is some(it) {
     code != phrase.original
