@@ -53,7 +53,7 @@ fn Watch.note_save(edit self, saved: Str) {
     begun_from: @last_in_box(),
     replaced: @saved,
     after: saved,
-    is_stop_due: @earlier.has(saved),
+    is_stop_due: @earlier.has(saved),  // Stet stops a press for any other change.
   }
 
   @earlier.add(replace(edit @saved, saved))
@@ -146,11 +146,11 @@ fn refuse(stop: Stop) {
 pub view WithNewWords(language: Language, news: watch_words?, children: view(), ...div) {
   <div class="watched" class.changed-back={news?.is_changed_back == true} ...>
     children()
-    if news is some(heard) { <Notice language={language} news={heard}/> }
+    if news is some(heard) { <NewWordsNotice language={language} news={heard}/> }
   </div>
 }
 
-view Notice(language: Language, news: watch_words) {
+view NewWordsNotice(language: Language, news: watch_words) {
   if news.clash is not none or news.arrival is not none {
     <div class="caution" role="alert">
       <strong>"New words were saved in the {language.name} while you had it open."</strong>
